@@ -1,0 +1,16 @@
+# Notes
+
+## Open questions about the spec
+- **How wide are packed coordinates?** SPEC.md doesn't say. They are one 64-bit word here, in which a dimension of n labels takes log2(n) bits, rounded up. A table or a join that needs more is refused as `too_wide`.
+- **How large are the integers, and what counts as overflow?** A cell holds a signed 64-bit integer. SPEC.md would let an order fail when a figure along the way is too large. Here those figures are kept exactly, so only a cell of the answer can overflow, and it does so in every order.
+- **What if a label is in one table and not in another?** It is taken to be empty in the other, so it adds nothing to the answer. That isn't an error.
+- **What does "memory used" cover?** The hash slots and join indexes, which grow with the number of cells. Labels and a few kilobytes of fixed buffers aren't counted.
+
+## Rules that must always hold
+1. Every figure in an answer is exactly the sum of the products that belong to it.
+2. Figures are matched by their labels, whatever order the labels, cells and dimensions were loaded in.
+3. Every join order that completes gives the same figures.
+4. A figure that doesn't fit is reported as an overflow, and is never wrapped or rounded.
+5. A figure that cancels to zero takes no slot.
+6. A change that's refused leaves the table as it was.
+7. The memory record never shows less than the slots and indexes that were really held.
