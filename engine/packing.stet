@@ -1,0 +1,94 @@
+// Packs a cell's coordinates into one 64-bit key. A coordinate is the number of a label, and each
+// dimension has its own run of bits for it.
+
+pub const key_bits = 64
+
+// No list is long enough to need more bits than this for its positions.
+const max_field_bits = 56
+
+type Shift = Int where 0 <= it < key_bits
+type FieldBits = Int where 0 <= it <= max_field_bits
+
+pub data Field { shift: Shift, bits: FieldBits } where shift + bits <= key_bits
+
+// Returns the bits that it takes to number this many labels. A single label needs none.
+pub fn bits_for(label_count: Size) -> FieldBits {
+  claim label_count <= 1 << result
+  claim result == 0 or label_count > 1 << (result - 1)
+
+  max(label_count - 1, 0).bit_width()
+}
+
+// Returns fields with these widths, or none if they don't fit in a key.
+pub fn lay_out(widths: [FieldBits]) -> List<Field>? {
+  claim (result is none) == (widths.sum() > key_bits)
+  claim if result is some(fields) {
+    fields.size == widths.size and every i, field in fields { field.bits == widths[i] }
+  }
+
+  claim if result is some(fields) {
+    every i in 0..fields.size {
+      every j in 0..i { fields[i].is_apart_from(fields[j]) }
+    }
+  }
+
+  var fields = List<Field>(), used = 0
+  for at, bits in widths {
+    invariant used == widths[..at].sum() and 0 <= used <= key_bits and fields.size == at
+    invariant every i, field in fields {
+      field.bits == widths[i] and field.shift + field.bits <= used
+    }
+
+    invariant every i in 0..fields.size {
+      every j in 0..i { fields[i].is_apart_from(fields[j]) }
+    }
+
+    if used + bits > key_bits { return none }
+    fields.push(Field { shift: if bits == 0 { 0 } else { used }, bits })
+    used += bits
+  }
+
+  fields
+}
+
+// Returns the narrowest fields for dimensions with this many labels, or none if they don't fit.
+pub fn tight_fields(label_counts: [Size]) -> List<Field>? {
+  lay_out(label_counts.map(count => bits_for(count)))
+}
+
+// Like tight_fields, but shares out the spare bits, so that new labels seldom need a new layout.
+pub fn roomy_fields(label_counts: [Size]) -> List<Field>? {
+  spare = try Size.of(key_bits - label_counts.sum(count => Int(bits_for(count))))
+  lay_out(label_counts.map(count => {
+    FieldBits(min(bits_for(count) + spare / label_counts.size, max_field_bits))
+  }))
+}
+
+pub fn Field.can_hold(self, coordinate: Int) -> Bool { 0 <= coordinate < 1 << @bits }
+
+// Returns a coordinate's part of a key. The parts are combined with `|`.
+pub inline fn Field.pack(self, coordinate: Int) -> u64 {
+  require @can_hold(coordinate)
+
+  u64(coordinate) << @shift
+}
+
+pub inline fn Field.unpack(self, key: u64) -> Int { Int((key >> @shift) & ((u64(1) << @bits) - 1)) }
+
+pub spec fn Field.is_apart_from(self, other: Field) -> Bool {
+  @shift + @bits <= other.shift or other.shift + other.bits <= @shift
+}
+
+// A coordinate that's packed into an unused field reads back the same.
+pub proof fn coordinate_reads_back(field: Field, coordinate: Int, key: u64) {
+  require field.can_hold(coordinate), field.unpack(key) == 0
+
+  claim field.unpack(key | field.pack(coordinate)) == coordinate
+}
+
+// Packing one coordinate never changes another.
+pub proof fn other_fields_are_kept(field: Field, coordinate: Int, other: Field, key: u64) {
+  require field.can_hold(coordinate), field.is_apart_from(other)
+
+  claim other.unpack(key | field.pack(coordinate)) == other.unpack(key)
+}
