@@ -1,0 +1,147 @@
+// A table, and the calls that load and read it.
+
+part of sparsetable
+
+// A label's coordinate is its position in `labels`.
+type Dimension { name: Text, labels: Set<Text>, field: Field }
+
+// Integers that are addressed by one label in each dimension. Only those that aren't zero are
+// stored.
+pub type Table { dimensions: List<Dimension>, cells: CellMap }
+
+// A figure that isn't zero. Its labels are borrowed from the table.
+pub data Entry { labels: List<Str>, value: Int }
+
+// Returns an empty table. With no dimensions, it holds a single figure.
+pub fn Table.new(dimensions: [Str]) -> Table fails Problem {
+  check_distinct(dimensions)
+  fields = packing.roomy_fields(List.filled(dimensions.size, Size(0)))
+    else panic("dimensions with no labels need no bits")
+
+  Table {
+    dimensions: List.filled_by(dimensions.size, at => {
+      Dimension { name: dimensions[at], labels: Set(), field: fields[at] }
+    }),
+    cells: CellMap.new(0),
+  }
+}
+
+// Returns the names of the dimensions, in the order that a cell's labels are given in.
+pub fn Table.dimension_names(self) -> List<Str> { @dimensions.map(dimension => dimension.name[..]) }
+
+// Returns the number of figures that aren't zero.
+pub fn Table.size(self) -> Size { @cells.size }
+
+// Returns the memory that the table's hash slots take, whether they're in use or vacant.
+pub fn Table.bytes(self) -> Int { @cells.bytes() }
+
+// Returns a figure, which is zero if the cell is empty or a label has never been seen.
+pub fn Table.get(self, labels: [Str]) -> Int fails Problem {
+  @check_label_count(labels)
+  if @key_of(labels) is some(key) { @cells.get(key) } else { 0 }
+}
+
+// Adds an amount to a cell. New labels need no introduction.
+pub fn Table.add(edit self, labels: [Str], amount: Int) fails Problem {
+  claim if fails { identical(self, old self) }
+
+  @check_label_count(labels)
+  if amount == 0 { return }
+  key = @key_of(labels) else {
+    @cells.set(@register(labels), amount)
+    return
+  }
+
+  total = @cells.get(key).checked_add(amount) else fail :overflow(owned(labels))
+  @cells.set(key, total)
+  @cells.shrink_if_sparse()
+}
+
+// Gives a dimension another name, which decides what it's matched with in other tables.
+pub fn Table.rename(edit self, name: Str, new_name: Str) fails Problem {
+  claim if fails { identical(self, old self) }
+
+  at = @find_dimension(name) else fail :unknown_dimension(name)
+  if new_name != name and @find_dimension(new_name) is not none {
+    fail :repeated_dimension(new_name)
+  }
+
+  @dimensions[at].name = new_name
+}
+
+// Calls `visit` with the labels and value of each figure that isn't zero, in no particular order.
+// It stops at the first call that fails.
+pub fn Table.each<E>(self, visit: fn([Str], Int) fails E) fails E {
+  var labels = List<Str>()
+  @cells.each(cell => {
+    labels.clear()
+    for dimension in @dimensions { labels.push(dimension.label_in(cell.key)) }
+    visit(labels, cell.value)
+  })
+}
+
+// Returns the figures that aren't zero, sorted by their labels. `each` is faster.
+pub fn Table.entries(self) -> List<Entry> {
+  var entries = List<Entry>()
+  @cells.each(cell => entries.push(Entry { labels: @labels_of(cell.key), value: cell.value }))
+  entries.sort_with((a, b) => a.labels < b.labels)
+  entries
+}
+
+fn Table.find_dimension(self, name: Str) -> Int? {
+  @dimensions.find_where(dimension => dimension.name == name)
+}
+
+fn Table.check_label_count(self, labels: [Str]) fails Problem {
+  if labels.size != @dimensions.size {
+    fail :wrong_label_count(LabelCount { expected: @dimensions.size, given: labels.size })
+  }
+}
+
+// Returns none if any of the labels is new.
+fn Table.key_of(self, labels: [Str]) -> u64? {
+  var key: u64 = 0
+  for at, dimension in @dimensions {
+    key |= dimension.field.pack(try dimension.labels.position(labels[at]))
+  }
+
+  key
+}
+
+fn Table.labels_of(self, key: u64) -> List<Str> {
+  @dimensions.map(dimension => dimension.label_in(key))
+}
+
+fn Dimension.label_in(self, key: u64) -> Str { @labels.key_at(@field.unpack(key)) }
+
+// Gives a coordinate to each label that's new, and returns the key of their cell.
+fn Table.register(edit self, labels: [Str]) -> u64 fails Problem {
+  claim if fails { identical(self, old self) }
+
+  var counts = List<Size>(), has_room = true
+  for at, dimension in @dimensions {
+    count = dimension.labels.size + Int(not dimension.labels.has(labels[at]))
+    counts.push(count)
+    has_room = has_room and dimension.field.can_hold(count - 1)
+  }
+
+  if not has_room {
+    fields = packing.roomy_fields(counts) else fail :too_wide(owned(@dimension_names()))
+    @repack(fields)
+  }
+
+  for at, edit dimension in @dimensions { _ = dimension.labels.add(labels[at]) }
+  @key_of(labels) else panic("every label was just added")
+}
+
+fn Table.repack(edit self, fields: [Field]) {
+  var repacked = CellMap.new(@cells.seed, room_for: @cells.size)
+  @cells.each(cell => {
+    var key: u64 = 0
+    for at, dimension in @dimensions { key |= fields[at].pack(dimension.field.unpack(cell.key)) }
+    repacked.set(key, cell.value)
+  })
+
+  @cells = repacked
+  for at, edit dimension in @dimensions { dimension.field = fields[at] }
+}

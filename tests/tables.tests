@@ -1,0 +1,99 @@
+import sparsetable { Entry, LabelCount, Problem, Table }
+
+test "amounts for one cell add up, and other cells are zero" {
+  var output = Table.new(["industry", "year"])
+  output.add(["steel", "2025"], 70)
+  output.add(["farming", "2026"], 9)
+  output.add(["steel", "2025"], 5)
+  expect output.get(["steel", "2025"]) == 75
+  expect output.get(["steel", "2026"]) == 0 and output.get(["mining", "2025"]) == 0
+  expect output.entries() == [
+    Entry { labels: ["farming", "2026"], value: 9 },
+    Entry { labels: ["steel", "2025"], value: 75 },
+  ]
+}
+
+test "a table with no dimensions holds one figure" {
+  var total = Table.new([])
+  total.add([], 4)
+  expect total.get([]) == 4 and total.size() == 1
+}
+
+test "figures that cancel give their slots back" {
+  var ledger = Table.new(["account"])
+  empty_bytes = ledger.bytes()
+  for n in 0..500 { ledger.add(["{n}"], n) }
+  expect ledger.size() == 499
+  for n in 0..500 { ledger.add(["{n}"], -n) }
+  expect ledger.size() == 0 and ledger.bytes() == empty_bytes
+}
+
+test "a total that doesn't fit is refused" {
+  var ledger = Table.new(["account"])
+  ledger.add(["assets"], Int.max_value())
+  ledger.add(["debts"], Int.min_value())
+  expect ledger.add(["assets"], 1) fails :overflow(["assets"])
+  expect ledger.add(["debts"], -1) fails :overflow(["debts"])
+  expect ledger.get(["assets"]) == Int.max_value() and ledger.get(["debts"]) == Int.min_value()
+}
+
+test "a cell needs one label for each dimension" {
+  var output = Table.new(["industry", "year"])
+  expect output.add(["steel"], 0) fails :wrong_label_count(LabelCount { expected: 2, given: 1 })
+  expect output.get(["a", "b", "c"]) fails :wrong_label_count(LabelCount { expected: 2, given: 3 })
+}
+
+test "a table's dimensions have different names" {
+  expect Table.new(["year", "region", "year"]) fails :repeated_dimension("year")
+  var trade = Table.new(["seller", "buyer"])
+  expect trade.rename("seller", "buyer") fails :repeated_dimension("buyer")
+  expect trade.rename("year", "period") fails :unknown_dimension("year")
+  trade.rename("seller", "seller")
+  trade.rename("buyer", "region")
+  expect trade.dimension_names() == ["seller", "region"]
+}
+
+test "coordinates can fill all 64 bits, and one more label is refused" {
+  names = List.filled_by(16, n => "d{n}")
+  var wide = Table.new(names.map(name => name[..]))
+  for n in 0..16 { wide.add(List.filled(16, "{n}"[..]), n + 1) }
+  before = copy wide
+  expect wide.add(List.filled(16, "new"), 1) fails :too_wide(_)
+  expect wide.entries() == before.entries() and wide.size() == 16
+  wide.add(List.filled(16, "15"), 1)
+  expect wide.get(List.filled(16, "15")) == 17
+}
+
+type FewLabels = u8 where it < 12
+data Change { first: FewLabels, last: FewLabels, amount: Int }
+
+// Among 32 dimensions each starts with two bits, so a fifth label makes the table repack its keys.
+test "a table agrees with a Map as it outgrows its fields" (changes: List<Change>) {
+  names = List.filled_by(32, n => "d{n}")
+  var table = Table.new(names.map(name => name[..])), model = Map<(Text, Text), Int>()
+  for change in changes {
+    first = "{change.first}"
+    last = "{change.last}"
+    labels = [first[..]] + List.filled(30, "same") + [last[..]]
+    if (model.get((first, last)) else 0).checked_add(change.amount) is some(total) {
+      table.add(labels, change.amount)
+      model[(first, last)] = total
+    } else {
+      expect table.add(labels, change.amount) fails :overflow(_)
+    }
+
+    expect table.get(labels) == model[(first, last)]
+  }
+
+  model.retain((_, value) => value != 0)
+  var visited = Map<(Text, Text), Int>()
+  table.each((labels, value) => { visited[("{labels[0]}", "{labels[31]}")] = value })
+  expect visited == model and table.size() == model.size
+}
+
+test "a problem says what went wrong" {
+  expect "{Problem.overflow(["steel", "2025"])}"
+    == "the figure at (steel, 2025) doesn't fit in 64 bits"
+  expect "{Problem.wrong_label_count(LabelCount { expected: 1, given: 2 })}"
+    == "expected 1 label, but got 2"
+}
