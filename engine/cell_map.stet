@@ -41,6 +41,9 @@ pub fn CellMap.bytes(self) -> Int { @slots.size * cell_bytes }
 // Returns zero for a key that isn't stored.
 pub fn CellMap.get(self, key: u64) -> Int { @slots[@position(key)].value }
 
+// Starts to load a key's slot into the cache, for a lookup that will come soon.
+pub inline fn CellMap.prefetch(self, key: u64) { @slots.prefetch(@home(key)) }
+
 // Storing a zero removes the cell.
 pub fn CellMap.set(edit self, key: u64, value: Int) { @update(key, _ => value) }
 

@@ -1,0 +1,56 @@
+import big { Integer }
+
+const most = Int.max_value()
+const least = Int.min_value()
+
+fn Sums.exact(self, key: u64) -> Integer {
+  var total = Integer.from_int(0)
+  for digit in reverse @digits { total = total.shl(64).add_int(digit.get(key)) }
+  total
+}
+
+fn Sums.overflows(self) -> Set<u64> {
+  var keys = Set<u64>()
+  @each_overflow(key => { _ = keys.add(key) })
+  keys
+}
+
+type Few = u8 where it < 3
+data Addition { place: Few, key: Few, left: Int, right: Int }
+
+test "sums agree with big integers" (additions: List<Addition>) {
+  var sums = Sums.new(0), model = List.filled(3, Integer.from_int(0))
+  for each in additions {
+    sums.add_all(each.place, [Term { key: each.key, left: each.left, right: each.right }])
+    product = Integer.from_int(each.left).mul_int(each.right).shl(64 * Int(each.place))
+    model[each.key] = model[each.key].add(product)
+  }
+
+  sums.trim()
+  for key, total in model {
+    expect sums.exact(u64(key)) == total
+    expect sums.overflows().has(u64(key)) == (total.to_int() is none)
+  }
+
+  expect (sums.digits.size == 1) == sums.overflows().is_empty()
+}
+
+test "a sum can pass 128 bits and come back" {
+  var sums = Sums.new(0)
+  sums.add_all(0, List.filled(9, Term { key: 7, left: least, right: least }))
+  expect sums.digits.size == 3
+  sums.add_all(0, List.filled(9, Term { key: 7, left: least, right: most }))
+  sums.add_all(0, List.filled(10, Term { key: 7, left: least, right: 1 }))
+  sums.trim()
+  expect sums.into_ints().get(7) == least
+}
+
+test "sums that cancel leave no slots behind" {
+  var sums = Sums.new(0)
+  for sign in [1, -1] {
+    sums.add_all(0, List.filled_by(100, key => Term { key: u64(key), left: most, right: 4 * sign }))
+  }
+
+  sums.trim()
+  expect sums.into_ints().bytes() == CellMap.new(0).bytes()
+}
