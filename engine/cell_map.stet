@@ -62,6 +62,13 @@ pub inline fn CellMap.update(edit self, key: u64, change: fn(Int) -> Int) {
   if is_crowded(@size, @slots.size) { @resize(@slots.size * 2) }
 }
 
+// Replaces each stored value with another that isn't zero.
+pub fn CellMap.replace_values(edit self, change: fn(Int) -> Int) {
+  for edit cell in @slots {
+    if cell.value != 0 { cell.value = change(cell.value) }
+  }
+}
+
 // Gives back all the slots that the cells don't need.
 pub fn CellMap.shrink_to_fit(edit self) {
   needed = slots_for(@size)

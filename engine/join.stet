@@ -1,0 +1,96 @@
+// A hash join that multiplies the cells that match, and adds up the products by their output keys.
+
+import splitmix
+import ./cell_map { Cell, CellMap }
+import ./rows { Column, Row, batch_size, each_batch }
+import ./sums { Sums, Term }
+
+// One side of a join. Its values are in the form that Sums uses, with a map for each digit.
+pub data Side { digits: List<read CellMap>, columns: List<Column> }
+
+pub data Joined { sums: Sums, products: Int }
+
+// A dimension that's on both sides and in the output can have an output field on either or both.
+pub fn join(left: Side, right: Side) -> Joined {
+  if left.size() < right.size() { probe(right, indexed: left) } else { probe(left, indexed: right) }
+}
+
+fn Side.size(self) -> Int { @digits.sum(digit => Int(digit.size)) }
+
+fn probe(scanned: Side, indexed: Side) -> Joined {
+  // The index and the sums are filled from both sides' slots, so they need seeds that neither has.
+  var seeds = scanned.digits[0].seed +% splitmix.mix(indexed.digits[0].seed)
+  var sums = Sums.new(splitmix.next(edit seeds)), products = 0
+  for indexed_place, indexed_digit in indexed.digits {
+    index = Index.new(indexed_digit, indexed.columns, splitmix.next(edit seeds))
+    for scanned_place, scanned_digit in scanned.digits {
+      each_batch(scanned_digit, scanned.columns, batch => {
+        products += index.multiply(batch, indexed_place + scanned_place, edit sums)
+      })
+    }
+  }
+
+  sums.trim()
+  Joined { sums, products }
+}
+
+// Rows that are grouped by their join keys. `groups` has each row's output key and value, with a
+// zero value before and after each group, and `starts` has the position of each group's first row.
+// A key that isn't in `starts` reads as position 0, which is an empty group.
+type Index { starts: CellMap, groups: List<Cell> }
+
+fn Index.new(cells: CellMap, columns: [Column], seed: u64) -> Index {
+  // This is a counting sort. `starts` holds each group's size, then its end, and then its start.
+  var starts = CellMap.new(seed)
+  each_batch(cells, columns, batch => {
+    for row in batch { starts.prefetch(row.join_key) }
+    for row in batch { starts.update(row.join_key, size => size + 1) }
+  })
+
+  var end = 0
+  starts.replace_values(size => {
+    end += 1 + size
+    end
+  })
+
+  var groups = List.filled(end + 1, Cell { key: 0, value: 0 })
+  each_batch(cells, columns, batch => {
+    for row in batch { starts.prefetch(row.join_key) }
+    for row in batch {
+      starts.update(row.join_key, start => {
+        groups[start - 1] = Cell { key: row.output_key, value: row.value }
+        start - 1
+      })
+    }
+  })
+
+  Index { starts, groups }
+}
+
+// Adds the product of each row with each of its matches to the sums, and returns how many there
+// were.
+fn Index.multiply(self, batch: [Row], place: Size, edit sums: Sums) -> Int {
+  var starts = [0; batch_size]
+  for row in batch { @starts.prefetch(row.join_key) }
+  for at, row in batch {
+    starts[at] = @starts.get(row.join_key)
+    @groups.prefetch(starts[at])
+  }
+
+  var terms = [Term { key: 0, left: 0, right: 0 }; batch_size], pending = 0, products = 0
+  for at, row in batch {
+    for other in @groups[starts[at]..] {
+      if other.value == 0 { break }
+      terms[pending] = Term { key: row.output_key | other.key, left: row.value, right: other.value }
+      pending += 1
+      if pending == batch_size {
+        sums.add_all(place, terms)
+        products += pending
+        pending = 0
+      }
+    }
+  }
+
+  sums.add_all(place, terms[..pending])
+  products + pending
+}

@@ -1,0 +1,77 @@
+import ./packing { Field }
+
+const low = Field { shift: 0, bits: 8 }
+const high = Field { shift: 8, bits: 8 }
+
+// A matrix has its row in the high field, and its column in the low one.
+fn key(row: Int, column: Int) -> u64 { high.pack(row) | low.pack(column) }
+
+fn matrix_product(left: CellMap, right: CellMap, translation: [Int]? = none) -> Joined {
+  join(
+    Side {
+      digits: [left],
+      columns: [Column { source: high, output: high }, Column { source: low, join: low }],
+    },
+    Side {
+      digits: [right],
+      columns: [
+        Column { source: high, translation, join: low },
+        Column { source: low, output: low },
+      ],
+    },
+  )
+}
+
+type Few = u8 where it < 4
+
+fn matrix(cells: [(Few, Few, i8)]) -> CellMap {
+  var map = CellMap.new(0)
+  for (row, column, value) in cells { map.set(key(row, column), value) }
+  map
+}
+
+test "a join multiplies matrices" (
+  left_cells: List<(Few, Few, i8)>,
+  right_cells: List<(Few, Few, i8)>,
+) {
+  left = matrix(left_cells)
+  right = matrix(right_cells)
+  product = matrix_product(left, right).sums.into_ints()
+  for row in 0..4 {
+    for column in 0..4 {
+      var total = 0
+      for k in 0..4 { total += left.get(key(row, k)) * right.get(key(k, column)) }
+      expect product.get(key(row, column)) == total
+    }
+  }
+}
+
+test "coordinates are translated, and unmatched ones are left out" {
+  left = matrix([(0, 0, 2), (0, 1, 3)])
+  right = matrix([(0, 0, 10), (1, 1, 100), (2, 2, 7)])
+  joined = matrix_product(left, right, [1, rows.unmatched, 0])
+  expect joined.products == 2
+  product = joined.sums.into_ints()
+  expect product.size == 2 and product.get(key(0, 0)) == 30 and product.get(key(0, 2)) == 14
+}
+
+test "no product is lost between batches" {
+  var ones = CellMap.new(0)
+  for n in 0..900 { ones.set(key(n / 30, n % 30), 1) }
+  joined = matrix_product(ones, ones)
+  expect joined.products == 27_000
+  product = joined.sums.into_ints()
+  expect product.size == 900
+  product.each(cell => { expect cell.value == 30 })
+}
+
+test "digits are multiplied place by place" {
+  // (2 + 3 * 2^64) * (5 + 7 * 2^64)
+  digits = [2, 3, 5, 7].map(n => matrix([(0, 0, i8(n))]))
+  joined = join(
+    Side { digits: [digits[0], digits[1]], columns: [] },
+    Side { digits: [digits[2], digits[3]], columns: [] },
+  )
+
+  expect joined.sums.digits.map(digit => digit.get(0)) == [10, 29, 21]
+}
