@@ -1,0 +1,81 @@
+// Works out the steps of a contraction from its order of joins, without looking at any cell.
+//
+// An axis is a dimension's number in the whole contraction. An operand is a table or a join's
+// result: the tables are numbered from 0, and each result takes the next number.
+
+pub data Join { left: Int, right: Int }
+
+// `uses` counts the tables that have the axis, plus one if the answer keeps it.
+pub data Axis { label_count: Size, uses: Int }
+
+// An axis of an operand. `uses` counts the tables inside the operand that have it.
+pub data Held { axis: Int, uses: Int }
+
+pub data Shape { held: List<Held> }
+
+pub data Network { axes: List<Axis>, tables: List<Shape> }
+
+// A step with no `right` sums a table on its own, and its result stands in for that table.
+pub data Step { left: Int, right: Int?, result: Int, shape: Shape }
+
+pub fn Shape.axes(self) -> List<Int> { @held.map(held => held.axis) }
+
+fn Shape.uses_of(self, axis: Int) -> Int {
+  @held.first_where(held => held.axis == axis)?.uses else 0
+}
+
+// Whether the order joins everything into one result, using each operand once and after it's made.
+pub fn is_complete(order: [Join], table_count: Int) -> Bool {
+  if order.size != table_count - 1 { return false }
+  var used = Set<Int>()
+  for at, join in order {
+    for operand in [join.left, join.right] {
+      if not 0 <= operand < table_count + at or not used.add(operand) { return false }
+    }
+  }
+
+  true
+}
+
+// An axis is summed away as soon as nothing else needs it. For one that only a single table has,
+// that's just before the table's join, which then has fewer rows to multiply.
+pub fn Network.steps(self, order: [Join]) -> List<Step> {
+  require is_complete(order, @tables.size)
+
+  var shapes = @tables.map(shape => @summed(shape)), steps = List<Step>()
+  if order.is_empty() {
+    return [Step { left: 0, right: none, result: 0, shape: shapes[0] }]
+  }
+
+  for join in order {
+    for operand in [join.left, join.right] {
+      if operand < @tables.size and shapes[operand].held.size < @tables[operand].held.size {
+        steps.push(Step { left: operand, right: none, result: operand, shape: shapes[operand] })
+      }
+    }
+
+    shape = @joined(shapes[join.left], shapes[join.right])
+    steps.push(Step { left: join.left, right: join.right, result: shapes.size, shape })
+    shapes.push(shape)
+  }
+
+  steps
+}
+
+// Returns a shape without the axes that nothing outside it needs.
+pub fn Network.summed(self, shape: Shape) -> Shape {
+  Shape { held: shape.held.filter(held => held.uses < @axes[held.axis].uses) }
+}
+
+pub fn Network.joined(self, left: Shape, right: Shape) -> Shape {
+  var held = left.held.map(each => Held { ..each, uses: each.uses + right.uses_of(each.axis) })
+  for each in right.held {
+    if left.uses_of(each.axis) == 0 { held.push(each) }
+  }
+
+  @summed(Shape { held })
+}
+
+pub fn Network.label_counts(self, axes: [Int]) -> List<Size> {
+  axes.map(axis => @axes[axis].label_count)
+}

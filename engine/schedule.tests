@@ -1,0 +1,38 @@
+fn joins(pairs: [(Int, Int)]) -> List<Join> { pairs.map(((left, right)) => Join { left, right }) }
+
+fn network(tables: [List<Int>], keep: [Int]) -> Network {
+  Network {
+    axes: List.filled_by(4, axis => Axis {
+      label_count: 10,
+      uses: tables.count(axes => axes.has(axis)) + Int(keep.has(axis)),
+    }),
+    tables: tables.map(axes => Shape { held: axes.map(axis => Held { axis, uses: 1 }) }),
+  }
+}
+
+test "an order has to use each operand once, after it's made" {
+  expect is_complete([], 1)
+  expect is_complete(joins([(2, 0), (1, 3)]), 3)
+  expect not is_complete([], 0)
+  expect not is_complete(joins([(0, 1)]), 3)
+  expect not is_complete(joins([(0, 0)]), 2)
+  expect not is_complete(joins([(0, -1)]), 2)
+  expect not is_complete(joins([(0, 3), (1, 2)]), 3)
+  expect not is_complete(joins([(0, 1), (1, 2)]), 3)
+}
+
+test "an axis stays until the last table that has it is joined" {
+  steps = network([[0, 1], [1], [1, 2]], keep: [0, 2]).steps(joins([(0, 1), (3, 2)]))
+  expect steps.map(step => step.shape.axes()) == [[0, 1], [0, 2]]
+  expect steps.map(step => step.result) == [3, 4]
+}
+
+test "an axis that one table has is summed before the join" {
+  steps = network([[0, 1], [1, 2]], keep: [2]).steps(joins([(0, 1)]))
+  expect steps.map(step => step.shape.axes()) == [[1], [2]]
+  expect steps[0].right is none and steps[0].result == 0
+}
+
+test "a lone table takes one step, even with nothing to sum" {
+  expect network([[0, 1]], keep: [0, 1]).steps([]).size == 1
+}
