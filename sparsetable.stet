@@ -2,10 +2,14 @@
 
 pub module
 
-part tables
+part tables, matching, contraction
 
 import ./engine/cell_map { CellMap }
+import ./engine/join { Joined, Side }
 import ./engine/packing { Field }
+import ./engine/rows { Column }
+import ./engine/schedule { Axis, Held, Network, Shape }
+import ./engine/sums { Sums }
 
 pub type Problem =
   // A name was given twice, for a table's dimensions or for those to keep.
@@ -18,6 +22,10 @@ pub type Problem =
   | overflow(List<Text>)
   // These dimensions have too many labels to be packed into 64 bits together.
   | too_wide(List<Text>)
+  // A contraction needs at least one table.
+  | no_tables
+  // An order of joins has to use each table and each earlier result exactly once.
+  | bad_order
 
 pub data LabelCount { expected: Int, given: Int }
 
@@ -30,6 +38,8 @@ Problem is Shown {
         "expected {count.expected.with_noun("label")}, but got {count.given}"
       :overflow(labels) => "the figure at ({labels.join(", ")}) doesn't fit in 64 bits"
       :too_wide(names) => "the coordinates of ({names.join(", ")}) don't fit in 64 bits"
+      :no_tables => "there are no tables to multiply"
+      :bad_order => "the order doesn't join each table and each earlier result exactly once"
     }
   }
 }

@@ -1,0 +1,117 @@
+// Runs a contraction: multiplies tables where their labels match, and sums away the dimensions that
+// aren't kept.
+
+part of sparsetable
+
+// Two operands to join. The tables are numbered from 0, and each join's result takes the next
+// number.
+pub type Join = schedule.Join
+
+pub data Answer { table: Table }
+
+// Like `contract`, but makes the joins that it's given, in that order.
+pub fn contract_in_order(tables: [read Table], keep: [Str], order: [Join]) -> Answer fails Problem {
+  matching = Matching.new(tables, keep)
+  if not schedule.is_complete(order, tables.size) { fail :bad_order }
+  run(tables, matching, matching.network.steps(order))
+}
+
+// What a step has made. `fields` has the field of each axis.
+type Partial { sums: Sums, axes: List<Int>, fields: List<Field> }
+
+// An operand as a step reads it, with a column for each axis.
+type Operand { axes: List<Int>, side: Side }
+
+fn run(tables: [read Table], matching: Matching, steps: [schedule.Step]) -> Answer fails Problem {
+  // An order that's too wide is refused before any work is done.
+  _ = matching.fields(matching.keep)
+  layouts = steps.map(step => matching.fields(step.shape.axes()))
+
+  // To sum a table on its own is to join it with the number 1.
+  var one = CellMap.new(0)
+  one.set(0, 1)
+
+  var partials = Map<Int, Partial>()
+  for at, step in steps {
+    axes = step.shape.axes()
+    left = operand(step.left, tables, matching, partials)
+    right = if step.right is some(number) {
+      operand(number, tables, matching, partials)
+    } else {
+      Operand { axes: [], side: Side { digits: [one], columns: [] } }
+    }
+
+    joined = join_operands(left, right, matching, axes, layouts[at])
+    partials.swap_remove(step.left)
+    if step.right is some(number) { partials.swap_remove(number) }
+    partials.put(step.result, Partial { sums: take joined.sums, axes, fields: layouts[at] })
+  }
+
+  last = partials.swap_remove(steps[steps.size - 1].result) else panic("the last step made this")
+  Answer { table: last.into_table(matching) }
+}
+
+fn operand(
+  number: Int,
+  tables: [read Table],
+  matching: Matching,
+  partials: Map<Int, Partial>,
+) -> Operand {
+  if partials.get(number) is some(partial) {
+    var digits = List<read CellMap>()
+    for digit in partial.sums.digits { digits.push(digit) }
+    columns = partial.fields.map(source => Column { source })
+    return Operand { axes: partial.axes, side: Side { digits, columns } }
+  }
+
+  table = tables[number]
+  columns = List.filled_by(table.dimensions.size, at => {
+    Column { source: table.dimensions[at].field, translation: matching.translations[number][at] }
+  })
+
+  Operand {
+    axes: matching.network.tables[number].axes(),
+    side: Side { digits: [table.cells], columns },
+  }
+}
+
+// Joins on every axis that both operands have, and packs the result's `axes` into `fields`.
+fn join_operands(
+  take left: Operand,
+  take right: Operand,
+  matching: Matching,
+  axes: [Int],
+  fields: [Field],
+) -> Joined fails Problem {
+  common = left.axes.filter(axis => right.axes.has(axis))
+  join_fields = matching.fields(common)
+  left.route(common, join_fields, axes, fields)
+  right.route(common, join_fields, axes, fields)
+  join.join(left.side, right.side)
+}
+
+fn Operand.route(edit self, join_axes: [Int], join_fields: [Field], axes: [Int], fields: [Field]) {
+  for at, axis in @axes {
+    @side.columns[at].join = join_axes.find(axis).map(found => join_fields[found])
+    @side.columns[at].output = axes.find(axis).map(found => fields[found])
+  }
+}
+
+fn Partial.into_table(take self, matching: Matching) -> Table fails Problem {
+  dimensions = matching.keep.map(axis => Dimension {
+    name: matching.labels.key_at(axis),
+    labels: Set.of(owned(matching.labels.value_at(axis).keys())),
+    field: @fields[@axes.find(axis) else panic("a kept axis is never summed away")],
+  })
+
+  // Of several cells that overflow, the first by its labels is reported, so that the order of
+  // loading or joining makes no difference.
+  var first: List<Str>? = none
+  @sums.each_overflow(key => {
+    labels = dimensions.map(dimension => dimension.label_in(key))
+    if first is not some(earlier) or labels < earlier { first = labels }
+  })
+
+  if first is some(labels) { fail :overflow(owned(labels)) }
+  Table { dimensions, cells: (take @sums).into_ints() }
+}

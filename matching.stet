@@ -1,0 +1,85 @@
+// Matches dimensions by name and labels by text, and gives each a number that all the tables share.
+
+part of sparsetable
+
+type Matching {
+  // Each axis's labels, by the axis's name. Positions are the numbers of axes and of labels.
+  labels: Map<Str, Set<Str>>,
+  keep: List<Int>,
+  // For each table and each of its dimensions, the shared coordinate of each of its own.
+  translations: List<List<List<Int>>>,
+  network: Network,
+}
+
+// A product is zero unless each of its factors has a figure. So an axis only gets the labels that
+// have one in every table with that dimension, and cells with other labels are never read.
+fn Matching.new(tables: [read Table], keep: [Str]) -> Matching fails Problem {
+  if tables.is_empty() { fail :no_tables }
+  check_distinct(keep)
+
+  var labels = Map<Str, Set<Str>>()
+  for table in tables {
+    for dimension in table.dimensions {
+      in_use = dimension.labels_in_use(table.cells_per_label(dimension))
+      if edit labels.get(dimension.name) is some(common) {
+        common.retain(label => in_use.has(label))
+      } else {
+        labels.put(dimension.name, in_use)
+      }
+    }
+  }
+
+  kept = keep.map(name => labels.position(name) else fail Problem.unknown_dimension(name))
+  var axes = labels.map((_, common) => Axis { label_count: common.size, uses: 0 })
+  for axis in kept { axes[axis].uses += 1 }
+
+  var translations = List<List<List<Int>>>(), shapes = List<Shape>()
+  for table in tables {
+    var held = List<Held>()
+    for dimension in table.dimensions {
+      axis = labels.position(dimension.name) else panic("every dimension was given an axis")
+      axes[axis].uses += 1
+      held.push(Held { axis, uses: 1 })
+    }
+
+    translations.push(
+      table.dimensions.map(dimension => dimension.translation(labels[dimension.name]))
+    )
+    shapes.push(Shape { held })
+  }
+
+  Matching { labels, keep: kept, translations, network: Network { axes, tables: shapes } }
+}
+
+fn Matching.names(self, axes: [Int]) -> List<Text> { axes.map(axis => "{@labels.key_at(axis)}") }
+
+fn Matching.fields(self, axes: [Int]) -> List<Field> fails Problem {
+  packing.tight_fields(@network.label_counts(axes)) else fail :too_wide(@names(axes))
+}
+
+fn Table.cells_per_label(self, dimension: Dimension) -> List<Int> {
+  var counts = List.filled(dimension.labels.size, 0)
+  if counts.is_empty() { return counts }
+
+  // A vacant slot's key is 0, which reads as the first label.
+  for cell in @cells.slots {
+    counts[dimension.field.unpack(cell.key)] += Int(cell.value != 0)
+  }
+
+  counts
+}
+
+fn Dimension.labels_in_use(self, cells_per_label: [Int]) -> Set<Str> {
+  from self
+
+  var in_use = Set<Str>()
+  for at, count in cells_per_label {
+    if count > 0 { _ = in_use.add(@labels.key_at(at)) }
+  }
+
+  in_use
+}
+
+fn Dimension.translation(self, common: Set<Str>) -> List<Int> {
+  List.filled_by(@labels.size, at => common.position(@labels.key_at(at)) else rows.unmatched)
+}

@@ -1,0 +1,63 @@
+import sparsetable { Join, Table, contract_in_order }
+import ./helpers { every_order, lines_of, table_of }
+
+const one_join = [Join { left: 0, right: 1 }]
+
+test "labels are matched by their text, and unmatched ones add nothing" {
+  made =
+    table_of("industry product", ["mills flour 3", "mills bran 4", "mines ore 5", "mines gold 1"])
+  prices = table_of("product", ["ore 100", "salt 7", "bran 1", "flour 10"])
+  answer = contract_in_order([made, prices], ["industry"], one_join)
+  expect lines_of(answer.table) == ["mills 34", "mines 500"]
+}
+
+test "the answer's dimensions are in the order that they were asked for" {
+  trade = table_of("seller buyer year", ["a b 2025 1", "a b 2026 2", "b c 2025 4"])
+  answer = contract_in_order([trade], ["buyer", "seller"], [])
+  expect answer.table.dimension_names() == ["buyer", "seller"]
+  expect lines_of(answer.table) == ["b a 3", "c b 4"]
+}
+
+test "products that cancel take no slot" {
+  var flows = Table.new(["region", "side"])
+  for region in 0..300 {
+    flows.add(["{region}", "in"], 6)
+    flows.add(["{region}", "out"], 4)
+  }
+
+  weights = table_of("side", ["in 2", "out -3"])
+  balance = contract_in_order([flows, weights], ["region"], one_join).table
+  expect balance.size() == 0 and balance.bytes() == Table.new([]).bytes()
+}
+
+test "an overflow names the first cell that doesn't fit" {
+  big = table_of("region", ["west {1 << 62}", "north 1", "south {1 << 62}", "east {-(1 << 62)}"])
+  two = table_of("", ["2"])
+  expect contract_in_order([big, two], ["region"], one_join) fails :overflow(["south"])
+}
+
+test "a figure along the way may be huge, if the answer fits" {
+  most = Int.max_value()
+  huge = table_of("side", ["in {most}", "out {most}", "rest 3"])
+  signs = table_of("side", ["in 1", "out -1", "rest 1"])
+  for order in every_order(4) {
+    expect contract_in_order([huge, huge, huge, signs], [], order).table.get([]) == 27
+  }
+}
+
+test "an answer can be added to, and used again" {
+  sales = table_of("region year", ["north 2025 1", "south 2025 2"])
+  var totals = contract_in_order([sales], ["year", "region"], []).table
+  totals.add(["2026", "east"], 5)
+  totals.add(["2025", "north"], 1)
+  expect lines_of(totals) == ["2025 north 2", "2025 south 2", "2026 east 5"]
+  expect contract_in_order([totals, sales], [], one_join).table.get([]) == 6
+}
+
+test "a request that makes no sense is refused" {
+  sales = table_of("region year", [])
+  expect contract_in_order([], [], []) fails :no_tables
+  expect contract_in_order([sales], ["product"], []) fails :unknown_dimension("product")
+  expect contract_in_order([sales], ["year", "year"], []) fails :repeated_dimension("year")
+  expect contract_in_order([sales, sales], [], []) fails :bad_order
+}

@@ -1,0 +1,35 @@
+import sparsetable { Join, Table }
+
+// Builds a table from lines such as "steel 2025 70", which have the labels and then the amount.
+pub fn table_of(dimensions: Str, lines: [Str]) -> Table {
+  var table = Table.new(dimensions.words().list())
+  for line in lines {
+    words = line.words().list()
+    amount = words[words.size - 1].to_int() else panic("a line ends with its amount")
+    table.add(words[..words.size - 1], amount)
+  }
+
+  table
+}
+
+pub fn lines_of(table: Table) -> List<Text> {
+  table.entries().map(entry => "{entry.labels.join(" ")} {entry.value}".trim())
+}
+
+// Returns every way to join this many tables, apart from swapping a join's two sides.
+pub fn every_order(table_count: Int) -> List<List<Join>> {
+  orders_of(List.filled_by(table_count, n => n), table_count)
+}
+
+fn orders_of(operands: [Int], next: Int) -> List<List<Join>> {
+  if operands.size == 1 { return [[]] }
+  var orders = List<List<Join>>()
+  for at, left in operands {
+    for right in operands[at + 1..] {
+      rest = operands.filter(operand => operand != left and operand != right) + [next]
+      for order in orders_of(rest, next + 1) { orders.push([Join { left, right }] + order) }
+    }
+  }
+
+  orders
+}
