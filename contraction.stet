@@ -7,7 +7,19 @@ part of sparsetable
 // number.
 pub type Join = schedule.Join
 
-pub data Answer { table: Table }
+// A step joins two operands. Or it sums one table on its own, and the result keeps that table's
+// number.
+pub data PlannedStep { operands: List<Int>, dimensions: List<Text>, estimated_cells: F64 }
+
+pub data Step {
+  planned: PlannedStep,
+  // The slots in use in its result. A figure that's too large for an Int may take several.
+  cells: Int,
+  // The multiplications that it made, or for a sum of one table, the cells that it added up.
+  products: Int,
+}
+
+pub data Answer { table: Table, steps: List<Step> }
 
 // Like `contract`, but makes the joins that it's given, in that order.
 pub fn contract_in_order(tables: [read Table], keep: [Str], order: [Join]) -> Answer fails Problem {
@@ -23,15 +35,13 @@ type Partial { sums: Sums, axes: List<Int>, fields: List<Field> }
 type Operand { axes: List<Int>, side: Side }
 
 fn run(tables: [read Table], matching: Matching, steps: [schedule.Step]) -> Answer fails Problem {
-  // An order that's too wide is refused before any work is done.
-  _ = matching.fields(matching.keep)
-  layouts = steps.map(step => matching.fields(step.shape.axes()))
+  layouts = matching.layouts(steps)
 
   // To sum a table on its own is to join it with the number 1.
   var one = CellMap.new(0)
   one.set(0, 1)
 
-  var partials = Map<Int, Partial>()
+  var partials = Map<Int, Partial>(), record = List<Step>()
   for at, step in steps {
     axes = step.shape.axes()
     left = operand(step.left, tables, matching, partials)
@@ -42,13 +52,30 @@ fn run(tables: [read Table], matching: Matching, steps: [schedule.Step]) -> Answ
     }
 
     joined = join_operands(left, right, matching, axes, layouts[at])
-    partials.swap_remove(step.left)
-    if step.right is some(number) { partials.swap_remove(number) }
+    planned = matching.describe(step)
+    for number in planned.operands { partials.swap_remove(number) }
+    record.push(Step { planned, cells: joined.sums.size(), products: joined.products })
     partials.put(step.result, Partial { sums: take joined.sums, axes, fields: layouts[at] })
   }
 
   last = partials.swap_remove(steps[steps.size - 1].result) else panic("the last step made this")
-  Answer { table: last.into_table(matching) }
+  Answer { table: last.into_table(matching), steps: record }
+}
+
+// Returns the fields of each step's result, so that an order that's too wide is refused before any
+// join is made.
+fn Matching.layouts(self, steps: [schedule.Step]) -> List<List<Field>> fails Problem {
+  // If the answer itself is too wide, no other order would help, so that's the one to report.
+  _ = @fields(@keep)
+  steps.map(step => @fields(step.shape.axes()))
+}
+
+fn Matching.describe(self, step: schedule.Step) -> PlannedStep {
+  PlannedStep {
+    operands: if step.right is some(right) { [step.left, right] } else { [step.left] },
+    dimensions: @names(step.shape.axes()),
+    estimated_cells: step.shape.cells,
+  }
 }
 
 fn operand(
@@ -58,8 +85,7 @@ fn operand(
   partials: Map<Int, Partial>,
 ) -> Operand {
   if partials.get(number) is some(partial) {
-    var digits = List<read CellMap>()
-    for digit in partial.sums.digits { digits.push(digit) }
+    digits: List<read CellMap> = partial.sums.digits.map(digit => digit)
     columns = partial.fields.map(source => Column { source })
     return Operand { axes: partial.axes, side: Side { digits, columns } }
   }

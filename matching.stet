@@ -17,10 +17,11 @@ fn Matching.new(tables: [read Table], keep: [Str]) -> Matching fails Problem {
   if tables.is_empty() { fail :no_tables }
   check_distinct(keep)
 
+  counts = tables.map(table => table.dimensions.map(dimension => table.cells_per_label(dimension)))
   var labels = Map<Str, Set<Str>>()
-  for table in tables {
-    for dimension in table.dimensions {
-      in_use = dimension.labels_in_use(table.cells_per_label(dimension))
+  for number, table in tables {
+    for at, dimension in table.dimensions {
+      in_use = dimension.labels_in_use(counts[number][at])
       if edit labels.get(dimension.name) is some(common) {
         common.retain(label => in_use.has(label))
       } else {
@@ -34,21 +35,32 @@ fn Matching.new(tables: [read Table], keep: [Str]) -> Matching fails Problem {
   for axis in kept { axes[axis].uses += 1 }
 
   var translations = List<List<List<Int>>>(), shapes = List<Shape>()
-  for table in tables {
-    var held = List<Held>()
-    for dimension in table.dimensions {
+  for number, table in tables {
+    var shape = Shape { held: [], cells: F64(table.size()) }
+    translations.push([])
+    for at, dimension in table.dimensions {
       axis = labels.position(dimension.name) else panic("every dimension was given an axis")
+      translation = dimension.translation(labels.value_at(axis))
       axes[axis].uses += 1
-      held.push(Held { axis, uses: 1 })
+      shape.held.push(Held { axis, uses: 1 })
+      shape.cells *= matched_share(counts[number][at], translation)
+      translations[number].push(translation)
     }
 
-    translations.push(
-      table.dimensions.map(dimension => dimension.translation(labels[dimension.name]))
-    )
-    shapes.push(Shape { held })
+    shapes.push(shape)
   }
 
   Matching { labels, keep: kept, translations, network: Network { axes, tables: shapes } }
+}
+
+// Returns the share of a table's cells whose label in one dimension is matched.
+fn matched_share(cells_per_label: [Int], translation: [Int]) -> F64 {
+  var matched = 0
+  for at, count in cells_per_label {
+    if translation[at] != rows.unmatched { matched += count }
+  }
+
+  if matched == 0 { 0.0 } else { F64(matched) / F64(cells_per_label.sum()) }
 }
 
 fn Matching.names(self, axes: [Int]) -> List<Text> { axes.map(axis => "{@labels.key_at(axis)}") }

@@ -1,4 +1,5 @@
-// Works out the steps of a contraction from its order of joins, without looking at any cell.
+// Works out the steps of a contraction from its order of joins, and estimates their sizes. The
+// estimates suppose that cells are spread evenly and independently over the labels.
 //
 // An axis is a dimension's number in the whole contraction. An operand is a table or a join's
 // result: the tables are numbered from 0, and each result takes the next number.
@@ -11,7 +12,8 @@ pub data Axis { label_count: Size, uses: Int }
 // An axis of an operand. `uses` counts the tables inside the operand that have it.
 pub data Held { axis: Int, uses: Int }
 
-pub data Shape { held: List<Held> }
+// `cells` is an estimate.
+pub data Shape { held: List<Held>, cells: F64 }
 
 pub data Network { axes: List<Axis>, tables: List<Shape> }
 
@@ -64,7 +66,14 @@ pub fn Network.steps(self, order: [Join]) -> List<Step> {
 
 // Returns a shape without the axes that nothing outside it needs.
 pub fn Network.summed(self, shape: Shape) -> Shape {
-  Shape { held: shape.held.filter(held => held.uses < @axes[held.axis].uses) }
+  held = shape.held.filter(each => @is_needed(each))
+  if held.size == shape.held.size { return shape }
+
+  // A cell of the result is empty only if all the cells that are summed into it are.
+  kept = @space(shape, each => @is_needed(each))
+  merged = @space(shape, each => not @is_needed(each))
+  density = min(shape.cells / (kept * merged), 1.0)
+  Shape { held, cells: kept * -(merged * (-density).log1p()).expm1() }
 }
 
 pub fn Network.joined(self, left: Shape, right: Shape) -> Shape {
@@ -73,7 +82,25 @@ pub fn Network.joined(self, left: Shape, right: Shape) -> Shape {
     if left.uses_of(each.axis) == 0 { held.push(each) }
   }
 
-  @summed(Shape { held })
+  @summed(Shape { held, cells: @products(left, right) })
+}
+
+// Estimates how many pairs of cells match.
+pub fn Network.products(self, left: Shape, right: Shape) -> F64 {
+  left.cells * right.cells / @space(left, each => right.uses_of(each.axis) > 0)
+}
+
+fn Network.is_needed(self, held: Held) -> Bool { held.uses < @axes[held.axis].uses }
+
+// Returns the number of combinations of the chosen axes' labels. An axis with no labels counts as
+// one, so that this can be divided by. Its tables are estimated to be empty anyway.
+fn Network.space(self, shape: Shape, is_chosen: fn(Held) -> Bool) -> F64 {
+  var space = 1.0
+  for held in shape.held {
+    if is_chosen(held) { space *= F64(max(@axes[held.axis].label_count, 1)) }
+  }
+
+  space
 }
 
 pub fn Network.label_counts(self, axes: [Int]) -> List<Size> {

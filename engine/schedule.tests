@@ -6,7 +6,10 @@ fn network(tables: [List<Int>], keep: [Int]) -> Network {
       label_count: 10,
       uses: tables.count(axes => axes.has(axis)) + Int(keep.has(axis)),
     }),
-    tables: tables.map(axes => Shape { held: axes.map(axis => Held { axis, uses: 1 }) }),
+    tables: tables.map(axes => Shape {
+      held: axes.map(axis => Held { axis, uses: 1 }),
+      cells: 10.0,
+    }),
   }
 }
 
@@ -35,4 +38,17 @@ test "an axis that one table has is summed before the join" {
 
 test "a lone table takes one step, even with nothing to sum" {
   expect network([[0, 1]], keep: [0, 1]).steps([]).size == 1
+}
+
+fn estimate(tables: [List<Int>], keep: [Int]) -> F64 {
+  whole = network(tables, keep)
+  whole.joined(whole.tables[0], whole.tables[1]).cells.round_to(2)
+}
+
+// Each table has 10 cells, and each axis has 10 labels.
+test "estimates follow from how many cells match, and how many of those merge" {
+  expect estimate([[0], [1]], keep: [0, 1]) == 100.0
+  expect estimate([[0, 1], [0, 1]], keep: [0, 1]) == 1.0
+  expect estimate([[0, 1], [1, 2]], keep: [0, 2]) == (100.0 * (1.0 - 0.99.powi(10))).round_to(2)
+  expect estimate([[0], [0]], keep: []) == 1.0
 }

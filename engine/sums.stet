@@ -17,6 +17,9 @@ pub type Sums { pub readonly digits: List<CellMap> } where digits.size >= 1
 
 pub fn Sums.new(seed: u64) -> Sums { Sums { digits: [CellMap.new(seed)] } }
 
+// Returns the number of slots in use.
+pub fn Sums.size(self) -> Int { @digits.sum(digit => Int(digit.size)) }
+
 // Adds each term's product, times 2^(64 * place). Taking terms in batches lets their cache misses
 // overlap.
 pub fn Sums.add_all(edit self, place: Size, terms: [Term]) {

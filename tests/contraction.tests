@@ -1,5 +1,5 @@
 import sparsetable { Join, Table, contract_in_order }
-import ./helpers { every_order, lines_of, table_of }
+import ./helpers { every_order, lines_of, scattered, table_of }
 
 const one_join = [Join { left: 0, right: 1 }]
 
@@ -60,4 +60,29 @@ test "a request that makes no sense is refused" {
   expect contract_in_order([sales], ["product"], []) fails :unknown_dimension("product")
   expect contract_in_order([sales], ["year", "year"], []) fails :repeated_dimension("year")
   expect contract_in_order([sales, sales], [], []) fails :bad_order
+}
+
+test "each step is recorded" {
+  made = table_of("industry product year", [
+    "mills flour 2025 3", "mills flour 2026 4", "mills bran 2025 1",
+  ])
+  prices = table_of("product", ["bran 1", "flour 10"])
+  steps = contract_in_order([made, prices], ["industry"], one_join).steps
+  expect steps.map(step => step.planned.operands) == [[0], [0, 1]]
+  expect steps.map(step => step.planned.dimensions) == [["industry", "product"], ["industry"]]
+  expect steps.map(step => (step.products, step.cells)) == [(3, 2), (2, 1)]
+}
+
+test "on evenly spread cells, estimates are close, even if half the labels are unmatched" {
+  supply = scattered([("industry", 100), ("product", 200), ("year", 3)], 2000, seed: 1)
+  demand = scattered([("product", 100), ("region", 50)], 500, seed: 2)
+  for step in contract_in_order([supply, demand], ["industry", "region"], one_join).steps {
+    expect 0.9 < step.planned.estimated_cells / F64(step.cells) < 1.1
+  }
+}
+
+test "an empty table makes the answer empty, and its estimate too" {
+  answer =
+    contract_in_order([table_of("a b", []), table_of("b c", ["x y 1"])], ["a", "c"], one_join)
+  expect answer.table.size() == 0 and answer.steps[0].planned.estimated_cells == 0.0
 }

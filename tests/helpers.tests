@@ -1,3 +1,4 @@
+import random
 import sparsetable { Join, Table }
 
 // Builds a table from lines such as "steel 2025 70", which have the labels and then the amount.
@@ -7,6 +8,18 @@ pub fn table_of(dimensions: Str, lines: [Str]) -> Table {
     words = line.words().list()
     amount = words[words.size - 1].to_int() else panic("a line ends with its amount")
     table.add(words[..words.size - 1], amount)
+  }
+
+  table
+}
+
+// Builds a table by adding 1 to `count` random cells. Each dimension comes with its number of
+// labels.
+pub fn scattered(dimensions: [(Str, Int)], count: Int, seed: u64) -> Table {
+  var table = Table.new(dimensions.map(((name, _)) => name)), rng = random.new(seed)
+  for _ in 0..count {
+    labels = dimensions.map(((_, label_count)) => "{rng.below(label_count)}")
+    table.add(labels.map(label => label[..]), 1)
   }
 
   table
