@@ -21,6 +21,25 @@ pub data Step {
 
 pub data Answer { table: Table, steps: List<Step> }
 
+// Multiplies the tables, matching dimensions by name and cells by label, and sums away every
+// dimension that isn't in `keep`. The answer has the kept dimensions, in the order given.
+//
+// The joins are made in the order that's estimated to be cheapest. The figures are exact, and only
+// one in the answer can overflow. The tables are borrowed, so pass a list of your own as
+// `tables.map(table => table)`.
+pub fn contract(tables: [read Table], keep: [Str]) -> Answer fails Problem {
+  matching = Matching.new(tables, keep)
+  run(tables, matching, matching.cheapest_steps())
+}
+
+// Returns the steps that `contract` would take, without joining anything.
+pub fn plan(tables: [read Table], keep: [Str]) -> List<PlannedStep> fails Problem {
+  matching = Matching.new(tables, keep)
+  steps = matching.cheapest_steps()
+  _ = matching.layouts(steps)
+  steps.map(step => matching.describe(step))
+}
+
 // Like `contract`, but makes the joins that it's given, in that order.
 pub fn contract_in_order(tables: [read Table], keep: [Str], order: [Join]) -> Answer fails Problem {
   matching = Matching.new(tables, keep)
@@ -68,6 +87,10 @@ fn Matching.layouts(self, steps: [schedule.Step]) -> List<List<Field>> fails Pro
   // If the answer itself is too wide, no other order would help, so that's the one to report.
   _ = @fields(@keep)
   steps.map(step => @fields(step.shape.axes()))
+}
+
+fn Matching.cheapest_steps(self) -> List<schedule.Step> {
+  @network.steps(planner.cheapest_order(@network))
 }
 
 fn Matching.describe(self, step: schedule.Step) -> PlannedStep {

@@ -7,6 +7,7 @@ part tables, matching, contraction
 import ./engine/cell_map { CellMap }
 import ./engine/join { Joined, Side }
 import ./engine/packing { Field }
+import ./engine/planner
 import ./engine/rows { Column }
 import ./engine/schedule { Axis, Held, Network, Shape }
 import ./engine/sums { Sums }

@@ -3,7 +3,7 @@
 
 import big { Integer }
 import random
-import sparsetable { Answer, Table, contract_in_order }
+import sparsetable { Answer, Table, contract, contract_in_order }
 import ./helpers { every_order }
 
 const dimension_names: List<Text> = ["industry", "product", "region", "year"]
@@ -108,6 +108,7 @@ fn compare_with_plain(seed: u64, table_count: Int) -> Outcome {
 
   loaded = plain.map(table => load(table, edit rng))
   tables: List<read Table> = loaded.map(table => table)
+  expect outcome_of(() => contract(tables, borrowed(keep))) == expected
   for order in every_order(table_count) {
     expect outcome_of(() => contract_in_order(tables, borrowed(keep), order)) == expected
   }

@@ -1,0 +1,71 @@
+// Chooses the order of joins that's estimated to be cheapest. A join costs its multiplications plus
+// the cells of its result. An order whose results all fit in a key is preferred at any cost.
+
+import ./packing
+import ./schedule { Join, Network, Shape }
+
+pub fn cheapest_order(network: Network) -> List<Join> {
+  require network.tables.size >= 1
+
+  search_subsets(network, network.tables.map(shape => network.summed(shape)))
+}
+
+// The cheapest way that's known to join a set of tables. Sets are bit masks, and `left` is the set
+// on one side of the last join.
+type Subplan { shape: Shape, cost: F64, left: Int }
+
+fn search_subsets(network: Network, tables: [Shape]) -> List<Join> {
+  var best = [Subplan { shape: Shape { held: [], cells: 1.0 }, cost: 0.0, left: 0 }].list()
+  for set in 1..1 << tables.size {
+    best.push(
+      if set.is_power_of_two() {
+        Subplan { shape: tables[set.trailing_zeros()], cost: 0.0, left: 0 }
+      } else {
+        cheapest_split(network, best, set)
+      }
+    )
+  }
+
+  var order = List<Join>()
+  _ = add_joins(best, best.size - 1, tables.size, edit order)
+  order
+}
+
+fn cheapest_split(network: Network, best: [Subplan], set: Int) -> Subplan {
+  // The set's first table always goes on the left, so that each split is tried only once.
+  others = set & (set - 1)
+  var cheapest = split(network, best, set - others, others), right = (others - 1) & others
+  while right != 0 {
+    candidate = split(network, best, set - right, right)
+    if candidate.cost < cheapest.cost { cheapest = candidate }
+    right = (right - 1) & others
+  }
+
+  cheapest
+}
+
+fn split(network: Network, best: [Subplan], left: Int, right: Int) -> Subplan {
+  shape = network.joined(best[left].shape, best[right].shape)
+  so_far = best[left].cost + best[right].cost
+  cost = if so_far.is_finite() and fits(network, shape) {
+    so_far + network.products(best[left].shape, best[right].shape) + shape.cells
+  } else {
+    F64.infinity()
+  }
+
+  Subplan { shape, cost, left }
+}
+
+// Adds the joins that make a set, and returns the number of the operand that holds it.
+fn add_joins(best: [Subplan], set: Int, table_count: Int, edit order: List<Join>) -> Int {
+  if set.is_power_of_two() { return set.trailing_zeros() }
+  left = add_joins(best, best[set].left, table_count, edit order)
+  right = add_joins(best, set - best[set].left, table_count, edit order)
+  order.push(Join { left, right })
+  table_count + order.size - 1
+}
+
+fn fits(network: Network, shape: Shape) -> Bool {
+  shape.held.sum(held => Int(packing.bits_for(network.axes[held.axis].label_count)))
+    <= packing.key_bits
+}

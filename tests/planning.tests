@@ -1,0 +1,86 @@
+import sparsetable { Answer, Join, Table, contract, contract_in_order, plan }
+import ./helpers { every_order, lines_of, scattered, table_of }
+
+fn work(answer: Answer) -> Int { answer.steps.sum(step => step.products + step.cells) }
+
+fn expect_cheapest(tables: [read Table], keep: [Str]) {
+  chosen = contract(tables, keep)
+  expect chosen.steps.map(step => step.planned) == plan(tables, keep)
+  works = every_order(tables.size).map(order => work(contract_in_order(tables, keep, order)))
+  expect work(chosen) == works.min()
+  expect work(chosen) * 3 < (works.max() else 0)
+}
+
+test "a vector is applied first, wherever it's listed" {
+  first = scattered([("i", 30), ("j", 30)], 150, seed: 1)
+  second = scattered([("j", 30), ("k", 30)], 150, seed: 2)
+  vector = scattered([("k", 30)], 60, seed: 3)
+  expect_cheapest([first, second, vector], ["i"])
+  expect_cheapest([first, vector, second], ["i"])
+  expect_cheapest([vector, first, second], ["i"])
+}
+
+test "two halves are each made small before they meet" {
+  first = scattered([("i", 4), ("j", 60)], 60, seed: 1)
+  second = scattered([("j", 60), ("k", 2)], 60, seed: 2)
+  third = scattered([("k", 2), ("l", 60)], 60, seed: 3)
+  fourth = scattered([("l", 60), ("m", 4)], 60, seed: 4)
+  steps = plan([first, second, third, fourth], ["i", "m"])
+  expect steps.map(step => step.operands) == [[0, 1], [2, 3], [4, 5]]
+}
+
+test "if one table picks a year, no order multiplies the other years" {
+  supply = scattered([("industry", 20), ("product", 10), ("year", 10)], 300, seed: 1)
+  demand = scattered([("product", 10), ("region", 20)], 100, seed: 2)
+  year = table_of("year", ["7 1"])
+  supply_that_year = contract([supply, year], ["industry", "product"]).table
+  needed = contract([supply_that_year, demand], ["industry", "region"]).steps[0].products
+  for order in every_order(3) {
+    steps = contract_in_order([supply, demand, year], ["industry", "region"], order).steps
+    expect steps.all(step => step.products <= needed)
+  }
+}
+
+test "a table that picks few cells is applied before the large join" {
+  supply = scattered([("industry", 20), ("product", 20)], 400, seed: 1)
+  demand = scattered([("product", 20), ("region", 20)], 400, seed: 2)
+  picks = scattered([("industry", 20), ("product", 20)], 30, seed: 3)
+  expect_cheapest([supply, demand, picks], ["industry", "region"])
+}
+
+// Has 16 cells on its diagonal, so each dimension takes 4 bits.
+fn diagonal(names: [Text]) -> Table {
+  var table = Table.new(names.map(name => name[..]))
+  for n in 0..16 { table.add(List.filled(names.size, "{n}"[..]), 1) }
+  table
+}
+
+fn ten_names(prefix: Str) -> List<Text> { List.filled_by(10, n => "{prefix}{n}") }
+
+test "an order that's too wide is refused, and the planner finds another" {
+  left = diagonal(ten_names("a"))
+  right = diagonal(ten_names("b"))
+  bad = [Join { left: 0, right: 1 }, Join { left: 4, right: 2 }, Join { left: 5, right: 3 }]
+  expect contract_in_order([left, right, left, right], [], bad) fails :too_wide(_)
+  expect lines_of(contract([left, right, left, right], []).table) == ["256"]
+}
+
+test "an answer can take 64 bits, and no more" {
+  left = diagonal(ten_names("a"))
+  right = diagonal(ten_names("b"))
+  names = ten_names("a") + ten_names("b")
+  keep = names.map(name => name[..])
+  widest = contract([left, right], keep[..16]).table
+  expect widest.size() == 256 and widest.get(List.filled(16, "15")) == 1
+  expect contract([left, right], keep[..17]) fails :too_wide(_)
+  expect plan([left, right], keep[..17]) fails :too_wide(_)
+}
+
+test "if every order is too wide, that's reported" {
+  // Each pair of tables shares 20 bits, so any join of two has 80.
+  pairs = List.filled_by(6, pair => List.filled_by(5, n => "p{pair}d{n}"))
+  tables = [(0, 1, 2), (0, 3, 4), (1, 3, 5), (2, 4, 5)].map(
+    ((a, b, c)) => diagonal(pairs[a] + pairs[b] + pairs[c])
+  )
+  expect contract(tables.map(table => table), []) fails :too_wide(_)
+}
