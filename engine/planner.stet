@@ -4,10 +4,18 @@
 import ./packing
 import ./schedule { Join, Network, Shape }
 
+// The search tries about 3^n / 2 splits, which for this many tables takes some milliseconds.
+const max_searched_tables = 10
+
 pub fn cheapest_order(network: Network) -> List<Join> {
   require network.tables.size >= 1
 
-  search_subsets(network, network.tables.map(shape => network.summed(shape)))
+  tables = network.tables.map(shape => network.summed(shape))
+  if tables.size <= max_searched_tables {
+    search_subsets(network, tables)
+  } else {
+    join_greedily(network, tables)
+  }
 }
 
 // The cheapest way that's known to join a set of tables. Sets are bit masks, and `left` is the set
@@ -64,6 +72,50 @@ fn add_joins(best: [Subplan], set: Int, table_count: Int, edit order: List<Join>
   order.push(Join { left, right })
   table_count + order.size - 1
 }
+
+// A join that could come next. The lowest rank is the best.
+type Candidate { join: Join, rank: (Bool, Bool, F64) }
+
+// Always makes the cheapest join that's available. A join's cost depends only on its two operands,
+// so each pair is estimated once.
+fn join_greedily(network: Network, tables: [Shape]) -> List<Join> {
+  var shapes = List<Shape?>(), candidates = Heap<Candidate>(), order = List<Join>()
+  for shape in tables { offer(network, shape, edit shapes, edit candidates) }
+  while order.size < tables.size - 1 {
+    next = candidates.pop(is_better) else panic("every pair of operands has a candidate")
+    left = shapes[next.join.left] else continue
+    right = shapes[next.join.right] else continue
+    shape = network.joined(left, right)
+    shapes[next.join.left] = none
+    shapes[next.join.right] = none
+    order.push(next.join)
+    offer(network, shape, edit shapes, edit candidates)
+  }
+
+  order
+}
+
+// Adds an operand, and a candidate for joining it with each of the others that are left.
+fn offer(
+  network: Network,
+  take shape: Shape,
+  edit shapes: List<Shape?>,
+  edit candidates: Heap<Candidate>,
+) {
+  for number, slot in shapes {
+    other = slot else continue
+    joined = network.joined(other, shape)
+    cost = network.products(other, shape) + joined.cells
+
+    // Joining two small operands with no axis in common looks cheap, but makes later joins wider.
+    rank = (not fits(network, joined), not other.meets(shape), cost)
+    candidates.push(Candidate { join: Join { left: number, right: shapes.size }, rank }, is_better)
+  }
+
+  shapes.push(shape)
+}
+
+fn is_better(a: Candidate, b: Candidate) -> Bool { a.rank < b.rank }
 
 fn fits(network: Network, shape: Shape) -> Bool {
   shape.held.sum(held => Int(packing.bits_for(network.axes[held.axis].label_count)))

@@ -22,6 +22,8 @@ pub data Step { left: Int, right: Int?, result: Int, shape: Shape }
 
 pub fn Shape.axes(self) -> List<Int> { @held.map(held => held.axis) }
 
+pub fn Shape.meets(self, other: Shape) -> Bool { @held.any(held => other.uses_of(held.axis) > 0) }
+
 fn Shape.uses_of(self, axis: Int) -> Int {
   @held.first_where(held => held.axis == axis)?.uses else 0
 }

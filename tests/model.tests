@@ -126,6 +126,26 @@ test "every order of loading and joining gives the plain version's answer" (
   _ = compare_with_plain(seed, count)
 }
 
+test "a dozen tables, which are planned greedily, give the plain version's answer" (seed: u64) {
+  set_time_limit(120s)
+  var rng = random.new(seed)
+  var plain = List.filled_by(12, _ => random_table(edit rng))
+
+  // With so many factors, nearly every product would be zero or too large.
+  for edit table in plain {
+    for labels in combinations(table.dimensions.size) {
+      if rng.below(10) > 0 {
+        table.cells[labels] = small_amounts[rng.below(small_amounts.size)]
+      }
+    }
+  }
+
+  keep = some_of(Set.of(plain.flat_map(table => table.dimensions)).keys(), edit rng)
+  loaded = plain.map(table => load(table, edit rng))
+  outcome = outcome_of(() => contract(loaded.map(table => table), borrowed(keep)))
+  expect outcome == plain_contract(plain, keep)
+}
+
 test "the random cases include overflows, empty answers and answers with several figures" {
   outcomes = List.filled_by(100, seed => compare_with_plain(u64(seed), 3))
   expect outcomes.count(outcome => outcome is :overflow(_)) >= 10

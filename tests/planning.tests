@@ -84,3 +84,17 @@ test "if every order is too wide, that's reported" {
   )
   expect contract(tables.map(table => table), []) fails :too_wide(_)
 }
+
+test "a long chain is followed link by link, however it's listed" {
+  var chain = [table_of("t0", ["now 1"])].list()
+  for n in 0..60 {
+    link = n * 7 % 60
+    chain.push(table_of("t{link} t{link + 1}", ["now now 1", "now before 1", "before now 1"]))
+  }
+
+  answer = contract(chain.map(table => table), ["t60"])
+
+  // These are the 60th and 61st Fibonacci numbers.
+  expect lines_of(answer.table) == ["before 1548008755920", "now 2504730781961"]
+  expect answer.steps.all(step => step.planned.dimensions.size == 1)
+}
