@@ -17,9 +17,24 @@ pub data Step {
   cells: Int,
   // The multiplications that it made, or for a sum of one table, the cells that it added up.
   products: Int,
+  index_bytes: Int,
+  result_bytes: Int,
+  // The most that was held during the step: the earlier results that were still needed, the index,
+  // and the result as it grew.
+  peak_bytes: Int,
 }
 
-pub data Answer { table: Table, steps: List<Step> }
+// The memory of hash slots and join indexes. Labels and small buffers aren't counted.
+pub data Memory {
+  // What the given tables take, counting one each time that it's given. They're never copied.
+  input_bytes: Int,
+  // The most that was held at once on top of the inputs, including the answer.
+  peak_bytes: Int,
+  // What the answer's table takes.
+  result_bytes: Int,
+}
+
+pub data Answer { table: Table, memory: Memory, steps: List<Step> }
 
 // Multiplies the tables, matching dimensions by name and cells by label, and sums away every
 // dimension that isn't in `keep`. The answer has the kept dimensions, in the order given.
@@ -60,7 +75,7 @@ fn run(tables: [read Table], matching: Matching, steps: [schedule.Step]) -> Answ
   var one = CellMap.new(0)
   one.set(0, 1)
 
-  var partials = Map<Int, Partial>(), record = List<Step>()
+  var partials = Map<Int, Partial>(), record = List<Step>(), held_bytes = 0
   for at, step in steps {
     axes = step.shape.axes()
     left = operand(step.left, tables, matching, partials)
@@ -71,14 +86,33 @@ fn run(tables: [read Table], matching: Matching, steps: [schedule.Step]) -> Answ
     }
 
     joined = join_operands(left, right, matching, axes, layouts[at])
-    planned = matching.describe(step)
-    for number in planned.operands { partials.swap_remove(number) }
-    record.push(Step { planned, cells: joined.sums.size(), products: joined.products })
+    done = Step {
+      planned: matching.describe(step),
+      cells: joined.sums.size(),
+      products: joined.products,
+      index_bytes: joined.index_bytes,
+      result_bytes: joined.sums.bytes(),
+      peak_bytes: held_bytes + joined.index_bytes + joined.sums.peak_bytes(),
+    }
+
+    held_bytes += done.result_bytes
+    for number in done.planned.operands {
+      if partials.swap_remove(number) is some(used) { held_bytes -= used.sums.bytes() }
+    }
+
+    record.push(done)
     partials.put(step.result, Partial { sums: take joined.sums, axes, fields: layouts[at] })
   }
 
   last = partials.swap_remove(steps[steps.size - 1].result) else panic("the last step made this")
-  Answer { table: last.into_table(matching), steps: record }
+  table = last.into_table(matching)
+  memory = Memory {
+    input_bytes: tables.sum(input => input.bytes()),
+    peak_bytes: record.map(step => step.peak_bytes).max() else panic("there's always a step"),
+    result_bytes: table.bytes(),
+  }
+
+  Answer { table, memory, steps: record }
 }
 
 // Returns the fields of each step's result, so that an order that's too wide is refused before any

@@ -21,10 +21,19 @@ pub type CellMap {
   // Cells that arrive in the order of their hashes pile up in one place, which takes quadratic
   // time. So a map that's filled from another one's slots needs a different seed.
   pub readonly seed: u64,
+
+  // The most that it has held at once. While it resizes, that's both the old slots and the new.
+  pub readonly peak_bytes: Int,
 }
 
 pub fn CellMap.new(seed: u64, room_for: Size = 0) -> CellMap {
-  CellMap { slots: List.filled(slots_for(room_for), vacant), size: 0, seed }
+  slot_count = slots_for(room_for)
+  CellMap {
+    slots: List.filled(slot_count, vacant),
+    size: 0,
+    seed,
+    peak_bytes: slot_count * cell_bytes,
+  }
 }
 
 // Returns the fewest slots that can hold this many cells.
@@ -124,6 +133,7 @@ fn CellMap.vacate(edit self, position: Int) {
 
 fn CellMap.resize(edit self, slot_count: Int) {
   hint.no_inline()
+  @peak_bytes = max(@peak_bytes, @bytes() + slot_count * cell_bytes)
   old_slots = replace(edit @slots, List.filled(slot_count, vacant))
   for cell in old_slots {
     if cell.value != 0 { @slots[@position(cell.key)] = cell }

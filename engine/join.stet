@@ -1,14 +1,14 @@
 // A hash join that multiplies the cells that match, and adds up the products by their output keys.
 
 import splitmix
-import ./cell_map { Cell, CellMap }
+import ./cell_map { Cell, CellMap, cell_bytes }
 import ./rows { Column, Row, batch_size, each_batch }
 import ./sums { Sums, Term }
 
 // One side of a join. Its values are in the form that Sums uses, with a map for each digit.
 pub data Side { digits: List<read CellMap>, columns: List<Column> }
 
-pub data Joined { sums: Sums, products: Int }
+pub data Joined { sums: Sums, products: Int, index_bytes: Int }
 
 // A dimension that's on both sides and in the output can have an output field on either or both.
 pub fn join(left: Side, right: Side) -> Joined {
@@ -20,9 +20,10 @@ fn Side.size(self) -> Int { @digits.sum(digit => Int(digit.size)) }
 fn probe(scanned: Side, indexed: Side) -> Joined {
   // The index and the sums are filled from both sides' slots, so they need seeds that neither has.
   var seeds = scanned.digits[0].seed +% splitmix.mix(indexed.digits[0].seed)
-  var sums = Sums.new(splitmix.next(edit seeds)), products = 0
+  var sums = Sums.new(splitmix.next(edit seeds)), products = 0, index_bytes = 0
   for indexed_place, indexed_digit in indexed.digits {
     index = Index.new(indexed_digit, indexed.columns, splitmix.next(edit seeds))
+    index_bytes = max(index_bytes, index.bytes())
     for scanned_place, scanned_digit in scanned.digits {
       each_batch(scanned_digit, scanned.columns, batch => {
         products += index.multiply(batch, indexed_place + scanned_place, edit sums)
@@ -31,7 +32,7 @@ fn probe(scanned: Side, indexed: Side) -> Joined {
   }
 
   sums.trim()
-  Joined { sums, products }
+  Joined { sums, products, index_bytes }
 }
 
 // Rows that are grouped by their join keys. `groups` has each row's output key and value, with a
@@ -66,6 +67,9 @@ fn Index.new(cells: CellMap, columns: [Column], seed: u64) -> Index {
 
   Index { starts, groups }
 }
+
+// This is also its peak, since `groups` outweighs any slots that `starts` has outgrown.
+fn Index.bytes(self) -> Int { @starts.bytes() + @groups.size * cell_bytes }
 
 // Adds the product of each row with each of its matches to the sums, and returns how many there
 // were.

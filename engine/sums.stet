@@ -13,12 +13,18 @@ const base: i128 = 0x1_0000_0000_0000_0000
 // A product that belongs to a key's sum.
 pub data Term { key: u64, left: Int, right: Int }
 
-pub type Sums { pub readonly digits: List<CellMap> } where digits.size >= 1
+// `dropped_bytes` is the peak of the maps that trim has removed.
+pub type Sums { pub readonly digits: List<CellMap>, dropped_bytes: Int = 0 } where digits.size >= 1
 
 pub fn Sums.new(seed: u64) -> Sums { Sums { digits: [CellMap.new(seed)] } }
 
 // Returns the number of slots in use.
 pub fn Sums.size(self) -> Int { @digits.sum(digit => Int(digit.size)) }
+
+pub fn Sums.bytes(self) -> Int { @digits.sum(digit => digit.bytes()) }
+
+// With several digits, this supposes that all of them peaked together.
+pub fn Sums.peak_bytes(self) -> Int { @dropped_bytes + @digits.sum(digit => digit.peak_bytes) }
 
 // Adds each term's product, times 2^(64 * place). Taking terms in batches lets their cache misses
 // overlap.
@@ -47,7 +53,10 @@ pub fn Sums.add_all(edit self, place: Size, terms: [Term]) {
 
 // Gives back the slots and the places that were only needed by sums that have since canceled.
 pub fn Sums.trim(edit self) {
-  while @digits.size > 1 and @digits[@digits.size - 1].size == 0 { @digits.pop() }
+  while @digits.size > 1 and @digits[@digits.size - 1].size == 0 {
+    @dropped_bytes += @digits.remove(@digits.size - 1).peak_bytes
+  }
+
   for at in 0..@digits.size { @digits[at].shrink_to_fit() }
 }
 
