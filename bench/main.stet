@@ -1,0 +1,105 @@
+// Times the package on random accounts, beside a plain version that uses the standard Map, and
+// checks that the two agree. The argument is the number of cells in the largest table.
+
+import random
+import sparsetable { Answer, Table, contract }
+
+const industries = 500
+const products = 5000
+const regions = 200
+const years = 30
+
+data Figure { coordinates: List<Int>, value: Int }
+data Mismatch { name: Text }
+
+fn random_figures(count: Int, label_counts: [Int], seed: u64) -> List<Figure> {
+  var rng = random.new(seed)
+  List.filled_by(count, _ => Figure {
+    coordinates: label_counts.map(label_count => rng.below(label_count)),
+    value: rng.below(2001) - 1000,
+  })
+}
+
+fn load(dimensions: [Str], figures: [Figure]) -> Table {
+  names = List.filled_by(products, n => "{n}")
+  var table = Table.new(dimensions), labels = List<Str>()
+  for figure in figures {
+    labels.clear()
+    for coordinate in figure.coordinates { labels.push(names[coordinate]) }
+    table.add(labels, figure.value)
+  }
+
+  table
+}
+
+// Joins supply (industry, product, region, year) with a table whose first dimension is the product.
+fn plain_join(
+  supply: [Figure],
+  other: [Figure],
+  key: fn([Int], [Int]) -> (Int, Int, Int),
+) -> Map<(Int, Int, Int), Int> {
+  by_product = other.group_by(figure => figure.coordinates[0])
+  var sums = Map<(Int, Int, Int), Int>()
+  for left in supply {
+    matches = by_product.get(left.coordinates[1]) else continue
+    for right in matches {
+      sums.get_or_insert(key(left.coordinates, right.coordinates), 0) += left.value * right.value
+    }
+  }
+
+  sums.retain((_, value) => value != 0)
+  sums
+}
+
+fn timed<T: Owned, E>(name: Str, work: fn() -> T fails E) -> T fails E {
+  start = Clock.monotonic()
+  outcome = work()
+  Console.print("{name.pad_end(32)}{"{(Clock.monotonic() - start).ms()}".pad_start(6)} ms")
+  outcome
+}
+
+fn check(name: Str, answer: Answer, plain: Map<(Int, Int, Int), Int>) {
+  if answer.table.size() != plain.size { fail Mismatch { name } }
+  for (a, b, c), value in plain {
+    if answer.table.get(["{a}", "{b}", "{c}"]) != value { fail Mismatch { name } }
+  }
+
+  made = answer.steps.sum(step => step.products).with_commas()
+  megabytes = answer.memory.peak_bytes / 1_000_000
+  Console.print("  {made} products, {plain.size.with_commas()} cells, a peak of {megabytes} MB")
+}
+
+fn main() {
+  count = Env.args().first()?.to_int() else 5_000_000
+  supply_figures = random_figures(count, [industries, products, regions, years], seed: 1)
+  price_figures = random_figures(products, [products], seed: 2)
+  use_figures = random_figures(products * 4, [products, industries], seed: 3)
+  dimensions = ["industry", "product", "region", "year"]
+  supply = timed("load", () => load(dimensions, supply_figures))
+  prices = load(["product"], price_figures)
+  use = load(["product", "buyer"], use_figures)
+
+  valued =
+    timed("value at prices", () => contract([supply, prices], ["industry", "region", "year"]))
+  check("prices", valued, timed("  with a plain Map", () => {
+    plain_join(supply_figures, price_figures, (left, _) => (left[0], left[2], left[3]))
+  }))
+
+  flows =
+    timed("flows between industries", () => contract([supply, use], ["industry", "buyer", "year"]))
+  check("flows", flows, timed("  with a plain Map", () => {
+    plain_join(supply_figures, use_figures, (left, right) => (left[0], right[1], left[3]))
+  }))
+
+  _ = timed("join two large tables", () => contract([supply, supply], ["region"]))
+  _ = timed("join four tables", () => contract([supply, use, prices, supply], ["buyer", "year"]))
+
+  // Both tables have the same labels and the same hash, which is the worst case for `each`.
+  var merged = copy supply
+  more = load(
+    dimensions,
+    supply_figures[..count / 10]
+      + random_figures(count, [industries, products, regions, years], seed: 4),
+  )
+  timed("add one table to another", () => more.each((labels, value) => merged.add(labels, value)))
+}
