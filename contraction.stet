@@ -77,7 +77,6 @@ fn run(tables: [read Table], matching: Matching, steps: [schedule.Step]) -> Answ
 
   var partials = Map<Int, Partial>(), record = List<Step>(), held_bytes = 0
   for at, step in steps {
-    axes = step.shape.axes()
     left = operand(step.left, tables, matching, partials)
     right = if step.right is some(number) {
       operand(number, tables, matching, partials)
@@ -85,7 +84,7 @@ fn run(tables: [read Table], matching: Matching, steps: [schedule.Step]) -> Answ
       Operand { axes: [], side: Side { digits: [one], columns: [] } }
     }
 
-    joined = join_operands(left, right, matching, axes, layouts[at])
+    joined = join_operands(left, right, matching, step.shape, layouts[at])
     done = Step {
       planned: matching.describe(step),
       cells: joined.sums.size(),
@@ -101,7 +100,11 @@ fn run(tables: [read Table], matching: Matching, steps: [schedule.Step]) -> Answ
     }
 
     record.push(done)
-    partials.put(step.result, Partial { sums: take joined.sums, axes, fields: layouts[at] })
+    partials.put(step.result, Partial {
+      sums: take joined.sums,
+      axes: step.shape.axes(),
+      fields: layouts[at],
+    })
   }
 
   last = partials.swap_remove(steps[steps.size - 1].result) else panic("the last step made this")
@@ -158,19 +161,20 @@ fn operand(
   }
 }
 
-// Joins on every axis that both operands have, and packs the result's `axes` into `fields`.
+// Joins on every axis that both operands have, and packs the result's axes into `fields`.
 fn join_operands(
   take left: Operand,
   take right: Operand,
   matching: Matching,
-  axes: [Int],
+  shape: Shape,
   fields: [Field],
 ) -> Joined fails Problem {
+  axes = shape.axes()
   common = left.axes.filter(axis => right.axes.has(axis))
   join_fields = matching.fields(common)
   left.route(common, join_fields, axes, fields)
   right.route(common, join_fields, axes, fields)
-  join.join(left.side, right.side)
+  join.join(left.side, right.side, shape.cells)
 }
 
 fn Operand.route(edit self, join_axes: [Int], join_fields: [Field], axes: [Int], fields: [Field]) {

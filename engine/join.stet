@@ -11,16 +11,20 @@ pub data Side { digits: List<read CellMap>, columns: List<Column> }
 pub data Joined { sums: Sums, products: Int, index_bytes: Int }
 
 // A dimension that's on both sides and in the output can have an output field on either or both.
-pub fn join(left: Side, right: Side) -> Joined {
-  if left.size() < right.size() { probe(right, indexed: left) } else { probe(left, indexed: right) }
+//
+// Making room for the estimated cells at the start saves growing. An estimate can be far too high,
+// so it's only believed up to the number of cells that go in.
+pub fn join(left: Side, right: Side, estimated_cells: F64 = 0.0) -> Joined {
+  room = estimated_cells.to_int_clamped(0, left.size() + right.size())
+  if left.size() < right.size() { probe(right, left, room) } else { probe(left, right, room) }
 }
 
 fn Side.size(self) -> Int { @digits.sum(digit => Int(digit.size)) }
 
-fn probe(scanned: Side, indexed: Side) -> Joined {
+fn probe(scanned: Side, indexed: Side, room: Size) -> Joined {
   // The index and the sums are filled from both sides' slots, so they need seeds that neither has.
   var seeds = scanned.digits[0].seed +% splitmix.mix(indexed.digits[0].seed)
-  var sums = Sums.new(splitmix.next(edit seeds)), products = 0, index_bytes = 0
+  var sums = Sums.new(splitmix.next(edit seeds), room), products = 0, index_bytes = 0
   for indexed_place, indexed_digit in indexed.digits {
     index = Index.new(indexed_digit, indexed.columns, splitmix.next(edit seeds))
     index_bytes = max(index_bytes, index.bytes())

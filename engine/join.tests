@@ -75,3 +75,9 @@ test "digits are multiplied place by place" {
 
   expect joined.sums.digits.map(digit => digit.get(0)) == [10, 29, 21]
 }
+
+test "an estimate that's far too high doesn't take far too much memory" {
+  cells = matrix([(0, 0, 1), (1, 1, 1)])
+  side = Side { digits: [cells], columns: [] }
+  expect join(side, side, estimated_cells: 1.0e30).sums.peak_bytes() == (8 + 4) * cell_bytes
+}

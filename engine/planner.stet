@@ -66,8 +66,9 @@ fn split(network: Network, best: [Subplan], left: Int, right: Int) -> Subplan {
 
 // Adds the joins that make a set, and returns the number of the operand that holds it.
 fn add_joins(best: [Subplan], set: Int, table_count: Int, edit order: List<Join>) -> Int {
-  // allow(may-not-terminate): each side of a split has fewer of the ten or so tables than its set
   if set.is_power_of_two() { return set.trailing_zeros() }
+
+  // allow(may-not-terminate): each side of a split has fewer of the ten or so tables than its set
   left = add_joins(best, best[set].left, table_count, edit order)
   right = add_joins(best, set - best[set].left, table_count, edit order)
   order.push(Join { left, right })

@@ -16,7 +16,9 @@ pub data Term { key: u64, left: Int, right: Int }
 // `dropped_bytes` is the peak of the maps that trim has removed.
 pub type Sums { pub readonly digits: List<CellMap>, dropped_bytes: Int = 0 } where digits.size >= 1
 
-pub fn Sums.new(seed: u64) -> Sums { Sums { digits: [CellMap.new(seed)] } }
+pub fn Sums.new(seed: u64, room_for: Size = 0) -> Sums {
+  Sums { digits: [CellMap.new(seed, room_for)] }
+}
 
 // Returns the number of slots in use.
 pub fn Sums.size(self) -> Int { @digits.sum(digit => Int(digit.size)) }

@@ -15,14 +15,14 @@ test "the record agrees with a count by hand" {
   order = [Join { left: 0, right: 1 }, Join { left: 4, right: 2 }, Join { left: 5, right: 3 }]
   answer = contract_in_order([ten, ones("b", 5), ten, ones("b", 5)], [], order)
 
-  // The index has 4 slots, and one group of 5 rows between 2 markers. The 50 products grow from 64
-  // slots to 128.
+  // The index has 4 slots, and one group of 5 rows between 2 markers. The 50 products grow from 32
+  // slots to 64 and then 128.
   expect answer.steps[0].index_bytes == (4 + 7) * slot
   expect answer.steps[0].result_bytes == 128 * slot
   expect answer.steps[0].peak_bytes == (11 + 64 + 128) * slot
 
-  // Those are held while 10 groups of one row are indexed, and 5 sums grow from 4 slots to 8.
-  expect answer.steps[1].peak_bytes == (128 + (16 + 21) + (4 + 8)) * slot
+  // Those are held while 10 groups of one row are indexed, and 8 slots are made for the 5 sums.
+  expect answer.steps[1].peak_bytes == (128 + (16 + 21) + 8) * slot
 
   // By now the 50 products have been freed.
   expect answer.steps[2].peak_bytes == (8 + (8 + 11) + 4) * slot
