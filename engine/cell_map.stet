@@ -12,6 +12,7 @@ pub const cell_bytes = 16
 
 const vacant = Cell { key: 0, value: 0 }
 const min_slots = 4
+const lookahead = 16
 
 pub type CellMap {
   // The number of slots is a power of two, and at most three quarters of them are in use.
@@ -50,8 +51,15 @@ pub fn CellMap.bytes(self) -> Int { @slots.size * cell_bytes }
 // Returns zero for a key that isn't stored.
 pub fn CellMap.get(self, key: u64) -> Int { @slots[@position(key)].value }
 
-// Starts to load a key's slot into the cache, for a lookup that will come soon.
-pub inline fn CellMap.prefetch(self, key: u64) { @slots.prefetch(@home(key)) }
+// A loop that looks up each item's key calls this on each pass, to start loading the slots of later
+// items. Keeping a fixed distance ahead is faster than prefetching a whole batch at once.
+pub inline fn CellMap.prefetch_ahead<T: Any>(self, items: [T], at: Int, key_of: fn(T) -> u64) {
+  if at == 0 {
+    for item in items.first_items(lookahead) { @prefetch(key_of(item)) }
+  }
+
+  if items.get(at + lookahead) is some(later) { @prefetch(key_of(later)) }
+}
 
 // Storing a zero removes the cell.
 pub fn CellMap.set(edit self, key: u64, value: Int) { @update(key, _ => value) }
@@ -96,7 +104,7 @@ pub fn CellMap.each<E>(self, visit: fn(Cell) fails E) fails E {
   mask = @slots.size - 1
   var at = 0
   for _ in 0..@slots.size {
-    @slots.prefetch((at + 16 * stride) & mask)
+    @slots.prefetch((at + lookahead * stride) & mask)
     if @slots[at].value != 0 { visit(@slots[at]) }
     at = (at + stride) & mask
   }
@@ -105,6 +113,13 @@ pub fn CellMap.each<E>(self, visit: fn(Cell) fails E) fails E {
 // The high bits of the hash choose the slot, so that resizing reads and writes in order.
 inline fn CellMap.home(self, key: u64) -> Int {
   Int(splitmix.mix(key +% @seed).mul_high(u64(@slots.size)))
+}
+
+// A probe often runs on into the next cache line, so that's loaded too.
+inline fn CellMap.prefetch(self, key: u64) {
+  at = @home(key)
+  @slots.prefetch(at)
+  @slots.prefetch(at + 3)
 }
 
 // Returns the slot that holds the key, or else the vacant one where it belongs.

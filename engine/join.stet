@@ -48,8 +48,10 @@ fn Index.new(cells: CellMap, columns: [Column], seed: u64) -> Index {
   // This is a counting sort. `starts` holds each group's size, then its end, and then its start.
   var starts = CellMap.new(seed)
   each_batch(cells, columns, batch => {
-    for row in batch { starts.prefetch(row.join_key) }
-    for row in batch { starts.update(row.join_key, size => size + 1) }
+    for at, row in batch {
+      starts.prefetch_ahead(batch, at, later => later.join_key)
+      starts.update(row.join_key, size => size + 1)
+    }
   })
 
   var end = 0
@@ -60,8 +62,8 @@ fn Index.new(cells: CellMap, columns: [Column], seed: u64) -> Index {
 
   var groups = List.filled(end + 1, Cell { key: 0, value: 0 })
   each_batch(cells, columns, batch => {
-    for row in batch { starts.prefetch(row.join_key) }
-    for row in batch {
+    for at, row in batch {
+      starts.prefetch_ahead(batch, at, later => later.join_key)
       starts.update(row.join_key, start => {
         groups[start - 1] = Cell { key: row.output_key, value: row.value }
         start - 1
@@ -79,8 +81,8 @@ fn Index.bytes(self) -> Int { @starts.bytes() + @groups.size * cell_bytes }
 // were.
 fn Index.multiply(self, batch: [Row], place: Size, edit sums: Sums) -> Int {
   var starts = [0; batch_size]
-  for row in batch { @starts.prefetch(row.join_key) }
   for at, row in batch {
+    @starts.prefetch_ahead(batch, at, later => later.join_key)
     starts[at] = @starts.get(row.join_key)
     @groups.prefetch(starts[at])
   }

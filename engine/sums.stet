@@ -33,10 +33,9 @@ pub fn Sums.peak_bytes(self) -> Int { @dropped_bytes + @digits.sum(digit => digi
 pub fn Sums.add_all(edit self, place: Size, terms: [Term]) {
   @reach(place)
   edit digit = @digits[place]
-  for term in terms { digit.prefetch(term.key) }
-
   var carries = List<(u64, Int)>()
-  for term in terms {
+  for at, term in terms {
+    digit.prefetch_ahead(terms, at, later => later.key)
     var carry = 0
     digit.update(term.key, before => {
       (low, high) = multiply_add(term.left, term.right, before)
