@@ -1,0 +1,53 @@
+// Runs a million cells and a thousand tables through the package, with answers that are known in
+// advance.
+
+import sparsetable { Table, contract }
+
+data Wrong { what: Text }
+
+fn check(holds: Bool, what: Str) {
+  if not holds { fail Wrong { what } }
+}
+
+// Each of a thousand sellers sends 1 to each of a thousand of the two thousand buyers.
+fn trade(sign: Int) -> Table {
+  var table = Table.new(["seller", "buyer"])
+  for n in 0..1_000_000 { table.add(["{n / 1000}", "{n / 1000 + n % 1000}"], sign) }
+  table
+}
+
+fn many_cells() {
+  var sales = trade(1)
+  refunds = trade(-1)
+  by_seller = contract([sales, refunds], ["seller"]).table
+  check(
+    by_seller.size() == 1000 and by_seller.entries().all(entry => entry.value == -1000),
+    "totals",
+  )
+
+  // The two tables have the same keys and the same hash.
+  refunds.each((labels, value) => sales.add(labels, value))
+  check(sales.size() == 0 and sales.bytes() == Table.new([]).bytes(), "canceled cells")
+
+  // Visiting slots in order would make this quadratic.
+  var refilled = copy sales
+  refunds.each((labels, value) => refilled.add(labels, value))
+  check(refilled.size() == 1_000_000, "refilled cells")
+}
+
+// Each table moves every one of seven labels on to the next.
+fn many_tables() {
+  links = List.filled_by(1000, n => {
+    var link = Table.new(["t{n}", "t{n + 1}"])
+    for day in 0..7 { link.add(["{day}", "{(day + 1) % 7}"], 1) }
+    link
+  })
+
+  moved = contract(links.map(link => link), ["t0", "t1000"]).table
+  check(moved.size() == 7 and moved.get(["0", "{1000 % 7}"]) == 1, "a long chain")
+}
+
+fn main() {
+  many_cells()
+  many_tables()
+}
