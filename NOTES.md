@@ -14,3 +14,11 @@
 5. A figure that cancels to zero takes no slot.
 6. A change that's refused leaves the table as it was.
 7. The memory record never shows less than the slots and indexes that were really held.
+
+## Other rules
+- A table remembers a label after its figures have canceled, and the label still counts toward that table's 64 bits. Adding 0 doesn't introduce a label.
+- An answer remembers every label that was matched in a kept dimension, even one whose figures all came to zero.
+- Labels and dimension names are compared byte for byte, and sorted that way, so "10" comes before "9".
+- If several cells of an answer overflow, the one that's reported is the first by its labels.
+- `add` checks each running total, so loading can overflow even if a later amount would have brought the cell back.
+- With up to ten tables, `contract` fails with `too_wide` only if every order would. With more, it may miss an order that fits, which `contract_in_order` can still be given.
