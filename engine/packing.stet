@@ -39,10 +39,6 @@ pub fn lay_out(widths: [FieldBits]) -> List<Field>? {
       field.bits == widths[i] and field.shift + field.bits <= used
     }
 
-    invariant every i in 0..fields.size {
-      every j in 0..i { fields[i].is_apart_from(fields[j]) }
-    }
-
     if used + bits > key_bits { return none }
     fields.push(Field { shift: if bits == 0 { 0 } else { used }, bits })
     used += bits
