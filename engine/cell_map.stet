@@ -3,7 +3,6 @@
 // A value of zero marks a vacant slot, so a zero can't be stored. Removing a cell moves later ones
 // back into its place, and so leaves no tombstone.
 
-import hint
 import splitmix
 
 pub data Cell { key: u64, value: Int }
@@ -147,7 +146,6 @@ fn CellMap.vacate(edit self, position: Int) {
 }
 
 fn CellMap.resize(edit self, slot_count: Int) {
-  hint.no_inline()
   @peak_bytes = max(@peak_bytes, @bytes() + slot_count * cell_bytes)
   old_slots = replace(edit @slots, List.filled(slot_count, vacant))
   for cell in old_slots {

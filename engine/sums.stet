@@ -5,7 +5,6 @@
 // zero. Zeros take no slot, so there's usually only one map, and the order of the terms can't
 // decide whether a sum overflows.
 
-import hint
 import ./cell_map { CellMap }
 
 const base: i128 = 0x1_0000_0000_0000_0000
@@ -43,10 +42,7 @@ pub fn Sums.add_all(edit self, place: Size, terms: [Term]) {
       low
     })
 
-    if carry != 0 {
-      hint.cold_path()
-      carries.push((term.key, carry))
-    }
+    if carry != 0 { carries.push((term.key, carry)) }
   }
 
   for (key, carry) in carries { @carry(place + 1, key, carry) }
