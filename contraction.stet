@@ -187,7 +187,7 @@ fn Operand.route(edit self, join_axes: [Int], join_fields: [Field], axes: [Int],
 fn Partial.into_table(take self, matching: Matching) -> Table fails Problem {
   dimensions = matching.keep.map(axis => Dimension {
     name: matching.labels.key_at(axis),
-    labels: Set.of(owned(matching.labels.value_at(axis).keys())),
+    labels: Labels.of(matching.labels.value_at(axis).keys()),
     field: @fields[@axes.find(axis) else panic("a kept axis is never summed away")],
   })
 

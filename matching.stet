@@ -70,7 +70,7 @@ fn Matching.fields(self, axes: [Int]) -> List<Field> fails Problem {
 }
 
 fn Table.cells_per_label(self, dimension: Dimension) -> List<Int> {
-  var counts = List.filled(dimension.labels.size, 0)
+  var counts = List.filled(dimension.labels.count(), 0)
   if counts.is_empty() { return counts }
 
   // A vacant slot's key is 0, which reads as the first label.
@@ -86,12 +86,12 @@ fn Dimension.labels_in_use(self, cells_per_label: [Int]) -> Set<Str> {
 
   var in_use = Set<Str>()
   for at, count in cells_per_label {
-    if count > 0 { _ = in_use.add(@labels.key_at(at)) }
+    if count > 0 { _ = in_use.add(@labels.texts[at]) }
   }
 
   in_use
 }
 
 fn Dimension.translation(self, common: Set<Str>) -> List<Int> {
-  List.filled_by(@labels.size, at => common.position(@labels.key_at(at)) else rows.unmatched)
+  List.filled_by(@labels.count(), at => common.position(@labels.texts[at]) else rows.unmatched)
 }

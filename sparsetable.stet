@@ -6,6 +6,7 @@ part tables, matching, contraction
 
 import ./engine/cell_map { CellMap }
 import ./engine/join { Joined, Side }
+import ./engine/labels { Labels }
 import ./engine/packing { Field }
 import ./engine/planner
 import ./engine/rows { Column }

@@ -2,8 +2,8 @@
 
 part of sparsetable
 
-// A label's coordinate is its position in `labels`.
-type Dimension { name: Text, labels: Set<Text>, field: Field }
+// A label's coordinate is its number in `labels`.
+type Dimension { name: Text, labels: Labels, field: Field }
 
 // Integers that are addressed by one label in each dimension. Only those that aren't zero are
 // stored.
@@ -20,7 +20,7 @@ pub fn Table.new(dimensions: [Str]) -> Table fails Problem {
 
   Table {
     dimensions: List.filled_by(dimensions.size, at => {
-      Dimension { name: dimensions[at], labels: Set(), field: fields[at] }
+      Dimension { name: dimensions[at], labels: Labels.new(), field: fields[at] }
     }),
     cells: CellMap.new(0),
   }
@@ -43,7 +43,7 @@ pub fn Table.get(self, labels: [Str]) -> Int fails Problem {
 
 // Adds an amount to a cell. New labels need no introduction.
 pub fn Table.add(edit self, labels: [Str], amount: Int) fails Problem {
-  claim if fails { identical(self, old self) }
+  tested claim if fails { identical(self, old self) }
 
   @check_label_count(labels)
   if amount == 0 { return }
@@ -59,7 +59,7 @@ pub fn Table.add(edit self, labels: [Str], amount: Int) fails Problem {
 
 // Gives a dimension another name, which decides what it's matched with in other tables.
 pub fn Table.rename(edit self, name: Str, new_name: Str) fails Problem {
-  claim if fails { identical(self, old self) }
+  tested claim if fails { identical(self, old self) }
 
   at = @find_dimension(name) else fail :unknown_dimension(name)
   if new_name != name and @find_dimension(new_name) is not none {
@@ -102,7 +102,7 @@ fn Table.check_label_count(self, labels: [Str]) fails Problem {
 fn Table.key_of(self, labels: [Str]) -> u64? {
   var key: u64 = 0
   for at, dimension in @dimensions {
-    key |= dimension.field.pack(try dimension.labels.position(labels[at]))
+    key |= dimension.field.pack(try dimension.labels.find(labels[at]))
   }
 
   key
@@ -112,15 +112,15 @@ fn Table.labels_of(self, key: u64) -> List<Str> {
   @dimensions.map(dimension => dimension.label_in(key))
 }
 
-fn Dimension.label_in(self, key: u64) -> Str { @labels.key_at(@field.unpack(key)) }
+fn Dimension.label_in(self, key: u64) -> Str { @labels.texts[@field.unpack(key)] }
 
 // Gives a coordinate to each label that's new, and returns the key of their cell.
 fn Table.register(edit self, labels: [Str]) -> u64 fails Problem {
-  claim if fails { identical(self, old self) }
+  tested claim if fails { identical(self, old self) }
 
   var counts = List<Size>(), has_room = true
   for at, dimension in @dimensions {
-    count = dimension.labels.size + Int(not dimension.labels.has(labels[at]))
+    count = dimension.labels.count() + Int(dimension.labels.find(labels[at]) is none)
     counts.push(count)
     has_room = has_room and dimension.field.can_hold(count - 1)
   }
@@ -130,7 +130,10 @@ fn Table.register(edit self, labels: [Str]) -> u64 fails Problem {
     @repack(fields)
   }
 
-  for at, edit dimension in @dimensions { _ = dimension.labels.add(labels[at]) }
+  for at, edit dimension in @dimensions {
+    if dimension.labels.find(labels[at]) is none { dimension.labels.push(labels[at]) }
+  }
+
   @key_of(labels) else panic("every label was just added")
 }
 

@@ -1,0 +1,39 @@
+fn expect_numbered_like_a_set(texts: [Text]) {
+  var labels = Labels.new(), model = Set<Text>()
+  for text in texts {
+    expect labels.find(text) == model.position(text)
+    if model.add(text) { labels.push(text) }
+  }
+
+  expect labels.texts == model.keys()
+  for text in texts { expect labels.find(text) == model.position(text) }
+}
+
+test "labels are numbered as a Set would number them" (texts: List<Text>) {
+  expect_numbered_like_a_set(texts + texts)
+}
+
+test "labels that differ in one byte, or only in length, are told apart" {
+  var texts = List<Text>()
+  for filler in ["a", "\0"] {
+    for size in 0..=36 {
+      texts.push(filler.repeat(size))
+      for at in 0..size {
+        texts.push("{filler.repeat(at)}b{filler.repeat(size - at - 1)}")
+      }
+    }
+  }
+
+  expect_numbered_like_a_set(texts)
+}
+
+test "long labels with the same stamp are told apart" {
+  var labels = Labels.new()
+  labels.push("manufacture of basic metals")
+  labels.texts[0] = "manufacture of basic drugs"
+  expect labels.find("manufacture of basic metals") is none
+}
+
+test "the index always has a vacant slot, which ends a search" (count: u32) {
+  expect index_size(count) > count and index_size(count).is_power_of_two()
+}
