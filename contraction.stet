@@ -185,9 +185,10 @@ fn Operand.route(edit self, join_axes: [Int], join_fields: [Field], axes: [Int],
 }
 
 fn Partial.into_table(take self, matching: Matching) -> Table fails Problem {
-  dimensions = matching.keep.map(axis => Dimension {
+  var dimensions = matching.keep.map(axis => Dimension {
     name: matching.labels.key_at(axis),
-    labels: Labels.of(matching.labels.value_at(axis).keys()),
+    labels: Labels.of(matching.labels.value_at(axis)),
+    cell_counts: List.filled(matching.labels.value_at(axis).size, 0),
     field: @fields[@axes.find(axis) else panic("a kept axis is never summed away")],
   })
 
@@ -200,5 +201,10 @@ fn Partial.into_table(take self, matching: Matching) -> Table fails Problem {
   })
 
   if first is some(labels) { fail :overflow(owned(labels)) }
-  Table { dimensions, cells: (take @sums).into_ints() }
+  cells = (take @sums).into_ints()
+  cells.each(cell => {
+    for edit dimension in dimensions { dimension.count(cell.key, 1) }
+  })
+
+  Table { dimensions, cells }
 }

@@ -4,53 +4,86 @@ part of sparsetable
 
 type Matching {
   // Each axis's labels, by the axis's name. Positions are the numbers of axes and of labels.
-  labels: Map<Str, Set<Str>>,
+  labels: Map<Str, List<Str>>,
   keep: List<Int>,
   // For each table and each of its dimensions, the shared coordinate of each of its own.
   translations: List<List<List<Int>>>,
   network: Network,
 }
 
-// A product is zero unless each of its factors has a figure. So an axis only gets the labels that
-// have one in every table with that dimension, and cells with other labels are never read.
+// One dimension of one table, by their positions.
+data Holder { table: Int, dimension: Int }
+
 fn Matching.new(tables: [read Table], keep: [Str]) -> Matching fails Problem {
   if tables.is_empty() { fail :no_tables }
   check_distinct(keep)
 
-  counts = tables.map(table => table.dimensions.map(dimension => table.cells_per_label(dimension)))
-  var labels = Map<Str, Set<Str>>()
+  var holders = Map<Str, List<Holder>>()
   for number, table in tables {
     for at, dimension in table.dimensions {
-      in_use = dimension.labels_in_use(counts[number][at])
-      if edit labels.get(dimension.name) is some(common) {
-        common.retain(label => in_use.has(label))
-      } else {
-        labels.put(dimension.name, in_use)
-      }
+      holders.get_or_insert(dimension.name, []).push(Holder { table: number, dimension: at })
     }
   }
 
-  kept = keep.map(name => labels.position(name) else fail Problem.unknown_dimension(name))
-  var axes = labels.map((_, common) => Axis { label_count: common.size, uses: 0 })
+  kept = keep.map(name => holders.position(name) else fail Problem.unknown_dimension(name))
+  counts = tables.map(table => table.cells_per_label())
+  var translations = counts.map(each => each.map(cells => List.filled(cells.size, rows.unmatched)))
+  var labels = Map<Str, List<Str>>(), axes = List<Axis>()
+  for name, sharing in holders {
+    common = match_labels(tables, counts, sharing, edit translations)
+    axes.push(Axis { label_count: common.size, uses: sharing.size })
+    labels.put(name, common)
+  }
+
   for axis in kept { axes[axis].uses += 1 }
 
-  var translations = List<List<List<Int>>>(), shapes = List<Shape>()
+  var shapes = List<Shape>()
   for number, table in tables {
     var shape = Shape { held: [], cells: F64(table.size()) }
-    translations.push([])
     for at, dimension in table.dimensions {
       axis = labels.position(dimension.name) else panic("every dimension was given an axis")
-      translation = dimension.translation(labels.value_at(axis))
-      axes[axis].uses += 1
       shape.held.push(Held { axis, uses: 1 })
-      shape.cells *= matched_share(counts[number][at], translation)
-      translations[number].push(translation)
+      shape.cells *= matched_share(counts[number][at], translations[number][at])
     }
 
     shapes.push(shape)
   }
 
   Matching { labels, keep: kept, translations, network: Network { axes, tables: shapes } }
+}
+
+// Returns one axis's labels, and fills in its translations.
+//
+// A product is zero unless each of its factors has a figure. So an axis only gets the labels that
+// have one in every table with that dimension, and cells with other labels are never read. They're
+// numbered in the largest table's order, so that its coordinates seldom need translating.
+fn match_labels(
+  tables: [read Table],
+  cells_per_label: [List<List<Int>>],
+  holders: [Holder],
+  edit translations: [List<List<Int>>],
+) -> List<Str> {
+  from tables
+
+  largest = holders.max_by(holder => tables[holder.table].cells.size) else panic("it has a holder")
+  var common = List<Str>(), coordinates = List<Int>()
+  for label in tables[largest.table].dimensions[largest.dimension].labels.texts {
+    coordinates.clear()
+    for holder in holders {
+      own = tables[holder.table].dimensions[holder.dimension].labels.find(label) else break
+      if cells_per_label[holder.table][holder.dimension][own] == 0 { break }
+      coordinates.push(own)
+    }
+
+    if coordinates.size < holders.size { continue }
+    for at, holder in holders {
+      translations[holder.table][holder.dimension][coordinates[at]] = common.size
+    }
+
+    common.push(label)
+  }
+
+  common
 }
 
 // Returns the share of a table's cells whose label in one dimension is matched.
@@ -67,31 +100,4 @@ fn Matching.names(self, axes: [Int]) -> List<Text> { axes.map(axis => "{@labels.
 
 fn Matching.fields(self, axes: [Int]) -> List<Field> fails Problem {
   packing.tight_fields(@network.label_counts(axes)) else fail :too_wide(@names(axes))
-}
-
-fn Table.cells_per_label(self, dimension: Dimension) -> List<Int> {
-  var counts = List.filled(dimension.labels.count(), 0)
-  if counts.is_empty() { return counts }
-
-  // A vacant slot's key is 0, which reads as the first label.
-  for cell in @cells.slots {
-    counts[dimension.field.unpack(cell.key)] += Int(cell.value != 0)
-  }
-
-  counts
-}
-
-fn Dimension.labels_in_use(self, cells_per_label: [Int]) -> Set<Str> {
-  from self
-
-  var in_use = Set<Str>()
-  for at, count in cells_per_label {
-    if count > 0 { _ = in_use.add(@labels.texts[at]) }
-  }
-
-  in_use
-}
-
-fn Dimension.translation(self, common: Set<Str>) -> List<Int> {
-  List.filled_by(@labels.count(), at => common.position(@labels.texts[at]) else rows.unmatched)
 }

@@ -2,8 +2,9 @@
 
 part of sparsetable
 
-// A label's coordinate is its number in `labels`.
-type Dimension { name: Text, labels: Labels, field: Field }
+// A label's coordinate is its number in `labels`. `cell_counts` has the number of cells with each
+// label, so that a contraction can be planned without reading them.
+type Dimension { name: Text, labels: Labels, field: Field, cell_counts: List<Int> = [] }
 
 // Integers that are addressed by one label in each dimension. Only those that aren't zero are
 // stored.
@@ -47,13 +48,11 @@ pub fn Table.add(edit self, labels: [Str], amount: Int) fails Problem {
 
   @check_label_count(labels)
   if amount == 0 { return }
-  key = @key_of(labels) else {
-    @cells.set(@register(labels), amount)
-    return
-  }
-
-  total = @cells.get(key).checked_add(amount) else fail :overflow(owned(labels))
+  key = @key_of(labels) else @register(labels)
+  before = @cells.get(key)
+  total = before.checked_add(amount) else fail :overflow(owned(labels))
   @cells.set(key, total)
+  for edit dimension in @dimensions { dimension.count(key, Int(total != 0) - Int(before != 0)) }
   @cells.shrink_if_sparse()
 }
 
@@ -114,6 +113,14 @@ fn Table.labels_of(self, key: u64) -> List<Str> {
 
 fn Dimension.label_in(self, key: u64) -> Str { @labels.texts[@field.unpack(key)] }
 
+inline fn Dimension.count(edit self, key: u64, change: Int) {
+  @cell_counts[@field.unpack(key)] += change
+}
+
+fn Table.cells_per_label(self) -> List<List<Int>> {
+  @dimensions.map(dimension => dimension.cell_counts)
+}
+
 // Gives a coordinate to each label that's new, and returns the key of their cell.
 fn Table.register(edit self, labels: [Str]) -> u64 fails Problem {
   tested claim if fails { identical(self, old self) }
@@ -131,7 +138,10 @@ fn Table.register(edit self, labels: [Str]) -> u64 fails Problem {
   }
 
   for at, edit dimension in @dimensions {
-    if dimension.labels.find(labels[at]) is none { dimension.labels.push(labels[at]) }
+    if dimension.labels.find(labels[at]) is none {
+      dimension.labels.push(labels[at])
+      dimension.cell_counts.push(0)
+    }
   }
 
   @key_of(labels) else panic("every label was just added")

@@ -86,3 +86,13 @@ test "an empty table makes the answer empty, and its estimate too" {
     contract_in_order([table_of("a b", []), table_of("b c", ["x y 1"])], ["a", "c"], one_join)
   expect answer.table.size() == 0 and answer.steps[0].planned.estimated_cells == 0.0
 }
+
+test "a label whose figures have all canceled isn't matched, in a table or in an answer" {
+  loaded = table_of("a b", ["x in 1", "y in 2", "y out 3", "x in -1", "y in -2"])
+  signed = table_of("a b c", ["x in plus 1", "x in minus -1", "y out plus 3"])
+  for table in [loaded, contract_in_order([signed], ["a", "b"], []).table] {
+    // With two labels on either axis, only a share of the one cell would be expected to match.
+    step = contract_in_order([table, table], ["a", "b"], one_join).steps[0]
+    expect step.planned.estimated_cells == 1.0
+  }
+}
