@@ -16,12 +16,9 @@ pub data Entry { labels: List<Str>, value: Int }
 // Returns an empty table. With no dimensions, it holds a single figure.
 pub fn Table.new(dimensions: [Str]) -> Table fails Problem {
   check_distinct(dimensions)
-  fields = packing.roomy_fields(List.filled(dimensions.size, Size(0)))
-    else panic("dimensions with no labels need no bits")
-
   Table {
-    dimensions: List.filled_by(dimensions.size, at => {
-      Dimension { name: dimensions[at], labels: Labels.new(), field: fields[at] }
+    dimensions: dimensions.map(name => {
+      Dimension { name, labels: Labels.new(), field: Field { shift: 0, bits: 0 } }
     }),
     cells: CellMap.new(0),
   }
@@ -125,15 +122,15 @@ fn Table.cells_per_label(self) -> List<List<Int>> {
 fn Table.register(edit self, labels: [Str]) -> u64 fails Problem {
   tested claim if fails { identical(self, old self) }
 
-  var counts = List<Size>(), has_room = true
+  var counts = List<Size>(), outgrown: Int? = none
   for at, dimension in @dimensions {
     count = dimension.labels.count() + Int(dimension.labels.find(labels[at]) is none)
     counts.push(count)
-    has_room = has_room and dimension.field.can_hold(count - 1)
+    if not dimension.field.can_hold(count - 1) { outgrown = at }
   }
 
-  if not has_room {
-    fields = packing.roomy_fields(counts) else fail :too_wide(owned(@dimension_names()))
+  if outgrown is some(at) {
+    fields = packing.open_fields(counts, at) else fail :too_wide(owned(@dimension_names()))
     @repack(fields)
   }
 

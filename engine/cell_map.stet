@@ -1,21 +1,20 @@
 // A flat hash map from packed coordinates to integers, with open addressing and linear probing.
 //
 // A value of zero marks a vacant slot, so a zero can't be stored. Removing a cell moves later ones
-// back into its place, and so leaves no tombstone.
+// back into its place, and so leaves no tombstone. A slot is one word for as long as every key and
+// value can share one, and otherwise two. Positions are counted in words.
 
 import splitmix
+import ./encoding { Cell, Encoding, magnitude, word_bytes }
 
-pub data Cell { key: u64, value: Int }
-
-pub const cell_bytes = 16
-
-const vacant = Cell { key: 0, value: 0 }
-const min_slots = 4
+// A probe starts at the beginning of a cache line, and tests all of its slots at once.
+const line_words = 8
 const lookahead = 16
 
 pub type CellMap {
-  // The number of slots is a power of two, and at most three quarters of them are in use.
-  pub readonly slots: List<Cell>,
+  // The number of words is a power of two, and at most three quarters of them are in use.
+  pub readonly words: List<u64>,
+  pub readonly encoding: Encoding,
   pub readonly size: Size,
 
   // Cells that arrive in the order of their hashes pile up in one place, which takes quadratic
@@ -26,29 +25,34 @@ pub type CellMap {
   pub readonly peak_bytes: Int,
 }
 
-pub fn CellMap.new(seed: u64, room_for: Size = 0) -> CellMap {
-  slot_count = slots_for(room_for)
+pub fn CellMap.new(
+  seed: u64,
+  room_for: Size = 0,
+  start_with: Encoding = encoding.smallest,
+) -> CellMap {
+  word_count = words_for(room_for, start_with)
   CellMap {
-    slots: List.filled(slot_count, vacant),
+    words: List.filled(word_count, u64(0)),
+    encoding: start_with,
     size: 0,
     seed,
-    peak_bytes: slot_count * cell_bytes,
+    peak_bytes: word_count * word_bytes,
   }
 }
 
-// Returns the fewest slots that can hold this many cells.
-pub fn slots_for(cells: Size) -> Int {
-  var slots = min_slots
-  while is_crowded(cells, slots) { slots *= 2 }
-  slots
+// Returns the fewest words that can hold this many cells.
+fn words_for(cells: Size, slot: Encoding) -> Int {
+  var words = line_words
+  while is_crowded(cells * slot.step(), words) { words *= 2 }
+  words
 }
 
-fn is_crowded(cells: Int, slots: Int) -> Bool { cells * 4 > slots * 3 }
+fn is_crowded(used: Int, words: Int) -> Bool { used * 4 > words * 3 }
 
-pub fn CellMap.bytes(self) -> Int { @slots.size * cell_bytes }
+pub fn CellMap.bytes(self) -> Int { @words.size * word_bytes }
 
 // Returns zero for a key that isn't stored.
-pub fn CellMap.get(self, key: u64) -> Int { @slots[@position(key)].value }
+pub simd fn CellMap.get(self, key: u64) -> Int { @value_at(@position(key)) }
 
 // A loop that looks up each item's key calls this on each pass, to start loading the slots of later
 // items. Keeping a fixed distance ahead is faster than prefetching a whole batch at once.
@@ -61,94 +65,137 @@ pub inline fn CellMap.prefetch_ahead<T: Any>(self, items: [T], at: Int, key_of: 
 }
 
 // Storing a zero removes the cell.
-pub fn CellMap.set(edit self, key: u64, value: Int) { @update(key, _ => value) }
+pub simd fn CellMap.set(edit self, key: u64, value: Int) { @update(key, _ => value) }
 
-// Replaces a key's value, which is zero if it isn't stored, with what `change` makes of it.
+// Replaces a key's value, which is zero if it isn't stored, with what `change` makes of it. It's
+// only fast in a `simd fn`.
 pub inline fn CellMap.update(edit self, key: u64, change: fn(Int) -> Int) {
-  at = @position(key)
-  before = @slots[at].value
-  value = change(before)
-  if value == 0 {
+  var at = @position(key)
+  before = @value_at(at)
+  cell = Cell { key, value: change(before) }
+  if cell.value == 0 {
     if before != 0 { @vacate(at) }
     return
   }
 
-  @slots[at] = Cell { key, value }
+  if not @encoding.can_hold(cell) { at = @reencode_for(cell) }
+  @encoding.write(edit @words, at, cell)
   @size += Int(before == 0)
-  if is_crowded(@size, @slots.size) { @resize(@slots.size * 2) }
+  if is_crowded(@size << @encoding.extra, @words.size) { @rebuild(@encoding) }
 }
 
 // Replaces each stored value with another that isn't zero.
 pub fn CellMap.replace_values(edit self, change: fn(Int) -> Int) {
-  for edit cell in @slots {
-    if cell.value != 0 { cell.value = change(cell.value) }
+  if @encoding != encoding.wide { @rebuild(encoding.wide) }
+  for at in 1..@words.size by 2 {
+    if @words[at] != 0 { @words[at] = u64.wrap(change(Int.wrap(@words[at]))) }
   }
 }
 
 // Gives back all the slots that the cells don't need.
 pub fn CellMap.shrink_to_fit(edit self) {
-  needed = slots_for(@size)
-  if needed < @slots.size { @resize(needed) }
+  if words_for(@size, @encoding) < @words.size { @rebuild(@encoding) }
 }
 
 // Gives back slots once seven eighths are vacant. That's rare enough to call after every change.
 pub fn CellMap.shrink_if_sparse(edit self) {
-  if @size * 8 <= @slots.size { @shrink_to_fit() }
+  if @size * @encoding.step() * 8 <= @words.size { @shrink_to_fit() }
 }
 
 // Visits every cell, in an order that's safe for filling another map with the same seed.
 pub fn CellMap.each<E>(self, visit: fn(Cell) fails E) fails E {
-  // An odd stride reaches every slot, and one near the golden ratio spreads its visits evenly.
-  stride = Int(splitmix.increment.mul_high(u64(@slots.size))) | 1
-  mask = @slots.size - 1
-  var at = 0
-  for _ in 0..@slots.size {
-    @slots.prefetch((at + lookahead * stride) & mask)
-    if @slots[at].value != 0 { visit(@slots[at]) }
-    at = (at + stride) & mask
+  // An odd stride reaches every line, and one near the golden ratio spreads its visits evenly.
+  lines = @words.size / line_words
+  stride = (Int(splitmix.increment.mul_high(u64(lines))) | 1) * line_words
+  mask = @words.size - 1
+  var start = 0
+  for _ in 0..lines {
+    @words.prefetch((start + lookahead * stride) & mask)
+    for at in start..start + line_words by @encoding.step() {
+      cell = @encoding.read(@words, at)
+      if cell.value == 0 { break }
+      visit(cell)
+    }
+
+    start = (start + stride) & mask
   }
 }
 
-// The high bits of the hash choose the slot, so that resizing reads and writes in order.
-inline fn CellMap.home(self, key: u64) -> Int {
-  Int(splitmix.mix(key +% @seed).mul_high(u64(@slots.size)))
-}
+pub inline fn CellMap.prefetch(self, key: u64) { @words.prefetch(@home(key)) }
 
-// A probe often runs on into the next cache line, so that's loaded too.
-inline fn CellMap.prefetch(self, key: u64) {
-  at = @home(key)
-  @slots.prefetch(at)
-  @slots.prefetch(at + 3)
+inline fn CellMap.value_at(self, at: Int) -> Int { @encoding.value(@words[at + @encoding.extra]) }
+
+// The high bits of the hash choose the line, so that resizing reads and writes in order.
+inline fn CellMap.home(self, key: u64) -> Int {
+  Int(splitmix.mix(key +% @seed).mul_high(u64(@words.size))) & -line_words
 }
 
 // Returns the slot that holds the key, or else the vacant one where it belongs.
 inline fn CellMap.position(self, key: u64) -> Int {
-  var at = @home(key)
-  while (@slots[at].value != 0) & (@slots[at].key != key) { at = (at + 1) & (@slots.size - 1) }
-  at
+  first_words: u32 = if @encoding.extra == 0 { 0xff } else { 0x55 }
+  var start = @home(key)
+  loop {
+    line = @words[start..start + line_words]
+    var equal: u32 = 0, zero: u32 = 0
+    for k in 0..line_words {
+      equal |= if @encoding.key(line[k]) == key { u32(1) << k } else { 0 }
+    }
+
+    for k in 0..line_words {
+      zero |= if line[k] == 0 { u32(1) << k } else { 0 }
+    }
+
+    stops = (equal | (zero >> @encoding.extra)) & first_words
+    if stops != 0 { return start + stops.trailing_zeros() }
+    start = (start + line_words) & (@words.size - 1)
+  }
 }
 
 fn CellMap.vacate(edit self, position: Int) {
-  mask = @slots.size - 1
-  var gap = position, at = (position + 1) & mask
-  while @slots[at].value != 0 {
+  mask = @words.size - 1
+  var gap = position, at = (position + @encoding.step()) & mask
+  while @value_at(at) != 0 {
     // A cell can move back into the gap unless that would put it before its home.
-    if ((at - @home(@slots[at].key)) & mask) >= ((at - gap) & mask) {
-      @slots[gap] = @slots[at]
+    cell = @encoding.read(@words, at)
+    if ((at - @home(cell.key)) & mask) >= ((at - gap) & mask) {
+      @encoding.write(edit @words, gap, cell)
       gap = at
     }
 
-    at = (at + 1) & mask
+    at = (at + @encoding.step()) & mask
   }
 
-  @slots[gap] = vacant
+  @encoding.write(edit @words, gap, Cell { key: 0, value: 0 })
   @size -= 1
 }
 
-fn CellMap.resize(edit self, slot_count: Int) {
-  @peak_bytes = max(@peak_bytes, @bytes() + slot_count * cell_bytes)
-  old_slots = replace(edit @slots, List.filled(slot_count, vacant))
-  for cell in old_slots {
-    if cell.value != 0 { @slots[@position(cell.key)] = cell }
+// Changes a narrow encoding to one that can hold this cell too, and returns the cell's position.
+simd fn CellMap.reencode_for(edit self, cell: Cell) -> Int {
+  before = @encoding
+  var magnitudes = magnitude(cell.value)
+  for word in @words { magnitudes |= magnitude(before.value(word)) }
+  after = encoding.fitting(before.key_mask | cell.key, magnitudes)
+  if after == encoding.wide {
+    @rebuild(after)
+  } else {
+    for edit word in @words {
+      word = after.narrow_word(before.key(word), before.value(word))
+    }
+
+    @encoding = after
+  }
+
+  @position(cell.key)
+}
+
+// Moves the cells into the fewest slots that can hold them.
+simd fn CellMap.rebuild(edit self, new_encoding: Encoding) {
+  word_count = words_for(@size, new_encoding)
+  @peak_bytes = max(@peak_bytes, @bytes() + word_count * word_bytes)
+  old_words = replace(edit @words, List.filled(word_count, u64(0)))
+  old_encoding = replace(edit @encoding, new_encoding)
+  for at in 0..old_words.size by old_encoding.step() {
+    cell = old_encoding.read(old_words, at)
+    if cell.value != 0 { new_encoding.write(edit @words, @position(cell.key), cell) }
   }
 }

@@ -1,6 +1,10 @@
 type FewKeys = u8 where it < 24
 type Step = set(FewKeys, Int) | remove(FewKeys) | shrink
 
+fn CellMap.slots_in_use(self) -> Int {
+  @words.chunks(@encoding.step()).filter(slot => slot.any(word => word != 0)).size
+}
+
 test "it agrees with a Map that drops its zeros" (seed: u64, steps: List<Step>) {
   var map = CellMap.new(seed), model = Map<u64, Int>()
   for step in steps {
@@ -17,7 +21,7 @@ test "it agrees with a Map that drops its zeros" (seed: u64, steps: List<Step>) 
     }
 
     model.retain((_, value) => value != 0)
-    expect map.size == model.size and map.slots.count(cell => cell.value != 0) == model.size
+    expect map.size == model.size and map.slots_in_use() == model.size
     for key in 0..24 { expect map.get(u64(key)) == (model.get(u64(key)) else 0) }
   }
 
@@ -27,9 +31,9 @@ test "it agrees with a Map that drops its zeros" (seed: u64, steps: List<Step>) 
 }
 
 test "removing a cell from a full map never hides another" (seed: u64) {
-  var map = CellMap.new(seed)
+  var map = CellMap.new(seed, 0, each(encoding.smallest, encoding.wide))
   for key in 0..48 { map.set(u64(key), key + 1) }
-  expect map.slots.size == 64
+  expect map.words.size == 64 * map.encoding.step()
   for removed in 0..48 {
     map.set(u64(removed), 0)
     for key in 0..48 {
@@ -48,18 +52,30 @@ test "the lowest and highest keys are ordinary ones" {
 test "a map that empties gives its slots back" {
   var map = CellMap.new(0)
   for key in 0..1000 { map.set(u64(key), 1) }
-  expect map.bytes() == 2048 * 16
+  expect map.bytes() == 2048 * 8
   for key in 0..1000 {
     map.set(u64(key), 0)
     map.shrink_if_sparse()
-    expect map.slots.size <= max(4, map.size * 8)
+    expect map.words.size <= max(8, map.size * 8)
   }
 }
 
-test slots_for {
-  0  => 4
-  3  => 4
-  4  => 8
-  48 => 64
-  49 => 128
+test "slots are one word until a key and a value no longer fit in one" {
+  var map = CellMap.new(0)
+  for bits in 0..40 { map.set(u64(1) << bits, -(1 << 23)) }
+  expect map.bytes() == 64 * 8
+  last = each(Cell { key: 1 << 40, value: 1 }, Cell { key: 3, value: 1 << 23 })
+  map.set(last.key, last.value)
+  expect map.bytes() == 64 * 16 and map.get(last.key) == last.value
+  for bits in 0..40 { expect map.get(u64(1) << bits) == -(1 << 23) }
+}
+
+test words_for {
+  0, encoding.wide      => 8
+  3, encoding.wide      => 8
+  4, encoding.wide      => 16
+  48, encoding.wide     => 128
+  49, encoding.wide     => 256
+  48, encoding.smallest => 64
+  49, encoding.smallest => 128
 }

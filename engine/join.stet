@@ -1,9 +1,12 @@
 // A hash join that multiplies the cells that match, and adds up the products by their output keys.
 
 import splitmix
-import ./cell_map { Cell, CellMap, cell_bytes }
+import ./cell_map { CellMap }
+import ./encoding { Cell }
 import ./rows { Column, Row, batch_size, each_batch }
 import ./sums { Sums, Term }
+
+const cell_bytes = 16
 
 // One side of a join. Its values are in the form that Sums uses, with a map for each digit.
 pub data Side { digits: List<read CellMap>, columns: List<Column> }
@@ -44,9 +47,9 @@ fn probe(scanned: Side, indexed: Side, room: Size) -> Joined {
 // A key that isn't in `starts` reads as position 0, which is an empty group.
 type Index { starts: CellMap, groups: List<Cell> }
 
-fn Index.new(cells: CellMap, columns: [Column], seed: u64) -> Index {
+simd fn Index.new(cells: CellMap, columns: [Column], seed: u64) -> Index {
   // This is a counting sort. `starts` holds each group's size, then its end, and then its start.
-  var starts = CellMap.new(seed)
+  var starts = CellMap.new(seed, 0, encoding.wide)
   each_batch(cells, columns, batch => {
     for at, row in batch {
       starts.prefetch_ahead(batch, at, later => later.join_key)

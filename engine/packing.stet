@@ -52,12 +52,15 @@ pub fn tight_fields(label_counts: [Size]) -> List<Field>? {
   lay_out(label_counts.map(count => bits_for(count)))
 }
 
-// Like tight_fields, but shares out the spare bits, so that new labels seldom need a new layout.
-pub fn roomy_fields(label_counts: [Size]) -> List<Field>? {
-  spare = try Size.of(key_bits - label_counts.sum(count => Int(bits_for(count))))
-  lay_out(label_counts.map(count => {
-    FieldBits(min(bits_for(count) + spare / label_counts.size, max_field_bits))
-  }))
+// Like tight_fields, but one dimension goes above the others and gets the spare bits. Keys stay as
+// short as they can be, and the dimension that's growing seldom needs another layout.
+pub fn open_fields(label_counts: [Size], growing: Int) -> List<Field>? {
+  var widths = label_counts.map(count => bits_for(count))
+  needed = widths.remove(growing)
+  widths.push(FieldBits((key_bits - widths.sum()).clamp(needed, max_field_bits)))
+  var fields = try lay_out(widths)
+  fields[growing..].rotate_right(1)
+  fields
 }
 
 pub fn Field.can_hold(self, coordinate: Int) -> Bool { 0 <= coordinate < 1 << @bits }

@@ -13,16 +13,18 @@ test "all 64 bits can be used, and a dimension of one label still fits after the
   expect tight_fields([1 << 32, 1 << 32, 2]) is none
 }
 
-test "spare bits are shared out" {
-  expect (try roomy_fields([0, 0, 0, 0])).map(field => field.bits) == [16, 16, 16, 16]
-  expect (try roomy_fields([1 << 40, 2])).map(field => field.bits) == [51, 12]
-  expect (try roomy_fields([])).is_empty()
+test "the dimension that's growing is on top, with the spare bits" {
+  expect (try open_fields([4, 3, 8], 1))
+    == [Field { shift: 0, bits: 2 }, Field { shift: 5, bits: 56 }, Field { shift: 2, bits: 3 }]
+
+  expect (try open_fields([1 << 40, 2], 1)).map(field => field.bits) == [40, 24]
 }
 
-test "roomy fields hold every label whenever tight ones do" (counts: List<u16>) {
-  sizes = counts.map(count => Size(count))
-  expect (roomy_fields(sizes) is none) == (tight_fields(sizes) is none)
-  if roomy_fields(sizes) is some(fields) {
+test "open fields hold every label whenever tight ones do" (counts: List<u16>, growing: u8) {
+  sizes = counts.map(count => Size(count)) + [0]
+  open = open_fields(sizes, growing % sizes.size)
+  expect (open is none) == (tight_fields(sizes) is none)
+  if open is some(fields) {
     for at, size in sizes { expect size == 0 or fields[at].can_hold(size - 1) }
   }
 }

@@ -25,10 +25,11 @@ pub data Row { join_key: u64, output_key: u64, value: Int }
 pub fn each_batch(cells: CellMap, columns: [Column], visit: fn([Row])) {
   var keys = [u64(0); batch_size]
   var rows = [Row { join_key: 0, output_key: 0, value: 0 }; batch_size]
-  for slots in cells.slots.chunks(batch_size) {
+  for words in cells.words.chunks(batch_size) {
     // A branch on whether a slot is vacant would be mispredicted half the time.
     var count = 0
-    for cell in slots {
+    for at in 0..words.size by cells.encoding.step() {
+      cell = cells.encoding.read(words, at)
       keys[count] = cell.key
       rows[count] = Row { join_key: 0, output_key: 0, value: cell.value }
       count += Int(cell.value != 0)

@@ -6,6 +6,7 @@
 // decide whether a sum overflows.
 
 import ./cell_map { CellMap }
+import ./encoding
 
 const base: i128 = 0x1_0000_0000_0000_0000
 
@@ -16,7 +17,7 @@ pub data Term { key: u64, left: Int, right: Int }
 pub type Sums { pub readonly digits: List<CellMap>, dropped_bytes: Int = 0 } where digits.size >= 1
 
 pub fn Sums.new(seed: u64, room_for: Size = 0) -> Sums {
-  Sums { digits: [CellMap.new(seed, room_for)] }
+  Sums { digits: [CellMap.new(seed, room_for, encoding.wide)] }
 }
 
 // Returns the number of slots in use.
@@ -29,7 +30,7 @@ pub fn Sums.peak_bytes(self) -> Int { @dropped_bytes + @digits.sum(digit => digi
 
 // Adds each term's product, times 2^(64 * place). Taking terms in batches lets their cache misses
 // overlap.
-pub fn Sums.add_all(edit self, place: Size, terms: [Term]) {
+pub simd fn Sums.add_all(edit self, place: Size, terms: [Term]) {
   @reach(place)
   edit digit = @digits[place]
   var carries = List<(u64, Int)>()
@@ -81,7 +82,7 @@ fn Sums.carry(edit self, first_place: Size, key: u64, amount: Int) {
 }
 
 fn Sums.reach(edit self, place: Size) {
-  while @digits.size <= place { @digits.push(CellMap.new(@digits[0].seed)) }
+  while @digits.size <= place { @digits.push(CellMap.new(@digits[0].seed, 0, encoding.wide)) }
 }
 
 // Returns the low and high digits of left * right + addend.

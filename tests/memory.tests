@@ -2,7 +2,8 @@ import sim
 import sparsetable { Join, Memory, Table, contract, contract_in_order }
 import ./helpers { scattered, table_of }
 
-const slot = 16
+const word = 8
+const slot = 2 * word
 
 fn ones(dimension: Str, count: Int) -> Table {
   var table = Table.new([dimension])
@@ -27,7 +28,7 @@ test "the record agrees with a count by hand" {
   // By now the 50 products have been freed.
   expect answer.steps[2].peak_bytes == (8 + (8 + 11) + 4) * slot
   expect answer.memory == Memory {
-    input_bytes: (16 + 8 + 16 + 8) * slot,
+    input_bytes: (16 + 8 + 16 + 8) * word,
     peak_bytes: answer.steps[0].peak_bytes,
     result_bytes: 4 * slot,
   }
@@ -46,7 +47,7 @@ test "carries count toward the peak, even if they cancel" {
 // are larger than that, so copying one would show too.
 test "the peak is close to what the heap was asked for" {
   set_time_limit(120s)
-  left = scattered([("i", 40), ("j", 40), ("k", 40)], 20_000, seed: 1)
+  left = scattered([("i", 40), ("j", 40), ("k", 40)], 35_000, seed: 1)
   right = scattered([("j", 40), ("k", 40), ("l", 40)], 2000, seed: 2)
   var peak = 0
   allocated =

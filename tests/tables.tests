@@ -67,7 +67,7 @@ test "coordinates can fill all 64 bits, and one more label is refused" {
 type FewLabels = u8 where it < 12
 data Change { first: FewLabels, last: FewLabels, amount: Int }
 
-// Among 32 dimensions each starts with two bits, so a fifth label makes the table repack its keys.
+// The table repacks its keys whenever the dimension in the low bits runs out of them.
 test "a table agrees with a Map as it outgrows its fields" (changes: List<Change>) {
   names = List.filled_by(32, n => "d{n}")
   var table = Table.new(names.map(name => name[..])), model = Map<(Text, Text), Int>()

@@ -1,0 +1,59 @@
+// How a cell is written in 64-bit words. A narrow cell is one word, with its value above its key.
+// A wide one is two, its key and then its value. Either way, a last word of zero means no cell.
+
+pub data Cell { key: u64, value: Int }
+
+pub const word_bytes = 8
+
+type Shift = Int where 0 <= it < 64
+type Extra = Int where 0 <= it <= 1
+
+// `extra` is the number of words after the first, so both kinds can be read with no branch.
+pub type Encoding {
+  pub readonly key_mask: u64,
+  pub readonly value_shift: Shift,
+  pub readonly extra: Extra,
+}
+
+pub const smallest = fitting(0, 0)
+pub const wide = Encoding { key_mask: u64.max_value(), value_shift: 0, extra: 1 }
+
+// Returns the smallest encoding for some cells, given the `|` of their keys and of their
+// magnitudes.
+pub fn fitting(keys: u64, magnitudes: u64) -> Encoding {
+  key_bits = keys.bit_width()
+  if key_bits + magnitudes.bit_width() >= 64 { return wide }
+  Encoding { key_mask: (u64(1) << key_bits) - 1, value_shift: key_bits, extra: 0 }
+}
+
+// Returns the bits of a value that differ from its sign.
+pub inline fn magnitude(value: Int) -> u64 { u64.wrap(value ^ (value >> 63)) }
+
+pub inline fn Encoding.step(self) -> Int { 1 + @extra }
+
+pub inline fn Encoding.can_hold(self, cell: Cell) -> Bool {
+  (cell.key <= @key_mask) & ((magnitude(cell.value) >> (63 - @value_shift)) == 0)
+}
+
+pub inline fn Encoding.key(self, first_word: u64) -> u64 { first_word & @key_mask }
+
+pub inline fn Encoding.value(self, last_word: u64) -> Int { Int.wrap(last_word) >> @value_shift }
+
+pub inline fn Encoding.read(self, words: [u64], at: Int) -> Cell {
+  Cell { key: @key(words[at]), value: @value(words[at + @extra]) }
+}
+
+// A narrow encoding's word for a cell that it can hold.
+pub inline fn Encoding.narrow_word(self, key: u64, value: Int) -> u64 {
+  (u64.wrap(value) <<% @value_shift) | key
+}
+
+// The encoding has to be able to hold the cell.
+pub inline fn Encoding.write(self, edit words: [u64], at: Int, cell: Cell) {
+  if @extra == 0 {
+    words[at] = @narrow_word(cell.key, cell.value)
+  } else {
+    words[at] = cell.key
+    words[at + 1] = u64.wrap(cell.value)
+  }
+}
