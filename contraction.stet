@@ -72,16 +72,17 @@ fn run(tables: [read Table], matching: Matching, steps: [schedule.Step]) -> Answ
   layouts = matching.layouts(steps)
 
   // To sum a table on its own is to join it with the number 1.
-  var one = CellMap.new(0)
-  one.set(0, 1)
+  var one = [CellMap.new(0)]
+  one[0].set(0, 1)
 
+  snapshots = tables.map(table => table.cells.snapshot())
   var partials = Map<Int, Partial>(), record = List<Step>(), held_bytes = 0
   for at, step in steps {
-    left = operand(step.left, tables, matching, partials)
+    left = operand(step.left, tables, snapshots, matching, partials)
     right = if step.right is some(number) {
-      operand(number, tables, matching, partials)
+      operand(number, tables, snapshots, matching, partials)
     } else {
-      Operand { axes: [], side: Side { digits: [one], columns: [] } }
+      Operand { axes: [], side: Side.of(one, []) }
     }
 
     joined = join_operands(left, right, matching, step.shape, layouts[at])
@@ -141,13 +142,13 @@ fn Matching.describe(self, step: schedule.Step) -> PlannedStep {
 fn operand(
   number: Int,
   tables: [read Table],
+  snapshots: [Snapshot],
   matching: Matching,
   partials: Map<Int, Partial>,
 ) -> Operand {
   if partials.get(number) is some(partial) {
-    digits: List<read CellMap> = partial.sums.digits.map(digit => digit)
     columns = partial.fields.map(source => Column { source })
-    return Operand { axes: partial.axes, side: Side { digits, columns } }
+    return Operand { axes: partial.axes, side: Side.of(partial.sums.digits, columns) }
   }
 
   table = tables[number]
@@ -157,7 +158,7 @@ fn operand(
 
   Operand {
     axes: matching.network.tables[number].axes(),
-    side: Side { digits: [table.cells], columns },
+    side: Side { digits: [snapshots[number].pieces()], size: table.size(), seed: 0, columns },
   }
 }
 
@@ -202,9 +203,9 @@ fn Partial.into_table(take self, matching: Matching) -> Table fails Problem {
 
   if first is some(labels) { fail :overflow(owned(labels)) }
   cells = (take @sums).into_ints()
-  cells.each(cell => {
-    for edit dimension in dimensions { dimension.count(cell.key, 1) }
+  pieces.each_cell([cells.slots()], (key, _) => {
+    for edit dimension in dimensions { dimension.cell_counts[dimension.field.unpack(key)] += 1 }
   })
 
-  Table { dimensions, cells }
+  Table { dimensions, cells: Store.of(cells) }
 }

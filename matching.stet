@@ -65,7 +65,7 @@ fn match_labels(
 ) -> List<Str> {
   from tables
 
-  largest = holders.max_by(holder => tables[holder.table].cells.size) else panic("it has a holder")
+  largest = holders.max_by(holder => tables[holder.table].bytes()) else panic("it has a holder")
   var common = List<Str>(), coordinates = List<Int>()
   for label in tables[largest.table].dimensions[largest.dimension].labels.texts {
     coordinates.clear()

@@ -8,9 +8,11 @@ import ./engine/cell_map { CellMap }
 import ./engine/join { Joined, Side }
 import ./engine/labels { Labels }
 import ./engine/packing { Field }
+import ./engine/pieces
 import ./engine/planner
 import ./engine/rows { Column }
 import ./engine/schedule { Axis, Held, Network, Shape }
+import ./engine/store { Change, Snapshot, Store }
 import ./engine/sums { Sums }
 
 pub type Problem =

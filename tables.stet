@@ -3,12 +3,12 @@
 part of sparsetable
 
 // A label's coordinate is its number in `labels`. `cell_counts` has the number of cells with each
-// label, so that a contraction can be planned without reading them.
+// label, so that a contraction can be planned without reading them. It leaves out what's queued.
 type Dimension { name: Text, labels: Labels, field: Field, cell_counts: List<Int> = [] }
 
 // Integers that are addressed by one label in each dimension. Only those that aren't zero are
 // stored.
-pub type Table { dimensions: List<Dimension>, cells: CellMap }
+pub type Table { dimensions: List<Dimension>, cells: Store }
 
 // A figure that isn't zero. Its labels are borrowed from the table.
 pub data Entry { labels: List<Str>, value: Int }
@@ -20,7 +20,7 @@ pub fn Table.new(dimensions: [Str]) -> Table fails Problem {
     dimensions: dimensions.map(name => {
       Dimension { name, labels: Labels.new(), field: Field { shift: 0, bits: 0 } }
     }),
-    cells: CellMap.new(0),
+    cells: Store.of(CellMap.new(0)),
   }
 }
 
@@ -28,7 +28,7 @@ pub fn Table.new(dimensions: [Str]) -> Table fails Problem {
 pub fn Table.dimension_names(self) -> List<Str> { @dimensions.map(dimension => dimension.name[..]) }
 
 // Returns the number of figures that aren't zero.
-pub fn Table.size(self) -> Size { @cells.size }
+pub fn Table.size(self) -> Size { @cells.size() }
 
 // Returns the memory that the table's hash slots take, whether they're in use or vacant.
 pub fn Table.bytes(self) -> Int { @cells.bytes() }
@@ -46,11 +46,9 @@ pub fn Table.add(edit self, labels: [Str], amount: Int) fails Problem {
   @check_label_count(labels)
   if amount == 0 { return }
   key = @key_of(labels) else @register(labels)
-  before = @cells.get(key)
-  total = before.checked_add(amount) else fail :overflow(owned(labels))
-  @cells.set(key, total)
-  for edit dimension in @dimensions { dimension.count(key, Int(total != 0) - Int(before != 0)) }
-  @cells.shrink_if_sparse()
+  if not @cells.add(key, amount, changes => count_changes(edit @dimensions, changes)) {
+    fail :overflow(owned(labels))
+  }
 }
 
 // Gives a dimension another name, which decides what it's matched with in other tables.
@@ -68,18 +66,22 @@ pub fn Table.rename(edit self, name: Str, new_name: Str) fails Problem {
 // Calls `visit` with the labels and value of each figure that isn't zero, in no particular order.
 // It stops at the first call that fails.
 pub fn Table.each<E>(self, visit: fn([Str], Int) fails E) fails E {
-  var labels = List<Str>()
-  @cells.each(cell => {
-    labels.clear()
-    for dimension in @dimensions { labels.push(dimension.label_in(cell.key)) }
-    visit(labels, cell.value)
+  var labels = List.filled(@dimensions.size, ""[..])
+  snapshot = @cells.snapshot()
+  pieces.each_cell(snapshot.scattered_pieces(), (key, value) => {
+    for at, dimension in @dimensions { labels[at] = dimension.label_in(key) }
+    visit(labels, value)
   })
 }
 
 // Returns the figures that aren't zero, sorted by their labels. `each` is faster.
 pub fn Table.entries(self) -> List<Entry> {
   var entries = List<Entry>()
-  @cells.each(cell => entries.push(Entry { labels: @labels_of(cell.key), value: cell.value }))
+  snapshot = @cells.snapshot()
+  pieces.each_cell(snapshot.pieces(), (key, value) => {
+    entries.push(Entry { labels: @dimensions.map(dimension => dimension.label_in(key)), value })
+  })
+
   entries.sort_with((a, b) => a.labels < b.labels)
   entries
 }
@@ -88,14 +90,14 @@ fn Table.find_dimension(self, name: Str) -> Int? {
   @dimensions.find_where(dimension => dimension.name == name)
 }
 
-fn Table.check_label_count(self, labels: [Str]) fails Problem {
+inline fn Table.check_label_count(self, labels: [Str]) fails Problem {
   if labels.size != @dimensions.size {
     fail :wrong_label_count(LabelCount { expected: @dimensions.size, given: labels.size })
   }
 }
 
 // Returns none if any of the labels is new.
-fn Table.key_of(self, labels: [Str]) -> u64? {
+inline fn Table.key_of(self, labels: [Str]) -> u64? {
   var key: u64 = 0
   for at, dimension in @dimensions {
     key |= dimension.field.pack(try dimension.labels.find(labels[at]))
@@ -104,18 +106,25 @@ fn Table.key_of(self, labels: [Str]) -> u64? {
   key
 }
 
-fn Table.labels_of(self, key: u64) -> List<Str> {
-  @dimensions.map(dimension => dimension.label_in(key))
-}
-
 fn Dimension.label_in(self, key: u64) -> Str { @labels.texts[@field.unpack(key)] }
 
-inline fn Dimension.count(edit self, key: u64, change: Int) {
-  @cell_counts[@field.unpack(key)] += change
+inline fn count_changes(edit dimensions: [Dimension], changes: [Change]) {
+  for edit dimension in dimensions {
+    count_labels(edit dimension.cell_counts, dimension.field, changes)
+  }
+}
+
+inline fn count_labels(edit cell_counts: [Int], field: Field, changes: [Change]) {
+  for change in changes { cell_counts[field.unpack(change.key)] += change.growth() }
 }
 
 fn Table.cells_per_label(self) -> List<List<Int>> {
-  @dimensions.map(dimension => dimension.cell_counts)
+  queued = @cells.changes()
+  @dimensions.map(dimension => {
+    var counts = copy dimension.cell_counts
+    count_labels(edit counts, dimension.field, queued)
+    counts
+  })
 }
 
 // Gives a coordinate to each label that's new, and returns the key of their cell.
@@ -145,13 +154,15 @@ fn Table.register(edit self, labels: [Str]) -> u64 fails Problem {
 }
 
 fn Table.repack(edit self, fields: [Field]) {
-  var repacked = CellMap.new(@cells.seed, room_for: @cells.size)
-  @cells.each(cell => {
+  @cells.settle(can_wait: false, changes => count_changes(edit @dimensions, changes))
+  var repacked = CellMap.new(0, room_for: @cells.size())
+  snapshot = @cells.snapshot()
+  pieces.each_cell(snapshot.scattered_pieces(), (old_key, value) => {
     var key: u64 = 0
-    for at, dimension in @dimensions { key |= fields[at].pack(dimension.field.unpack(cell.key)) }
-    repacked.set(key, cell.value)
+    for at, dimension in @dimensions { key |= fields[at].pack(dimension.field.unpack(old_key)) }
+    repacked.set(key, value)
   })
 
-  @cells = repacked
+  @cells = Store.of(repacked)
   for at, edit dimension in @dimensions { dimension.field = fields[at] }
 }

@@ -6,6 +6,7 @@
 
 import splitmix
 import ./encoding { Cell, Encoding, magnitude, word_bytes }
+import ./pieces { Piece }
 
 // A probe starts at the beginning of a cache line, and tests all of its slots at once.
 const line_words = 8
@@ -16,6 +17,9 @@ pub type CellMap {
   pub readonly words: List<u64>,
   pub readonly encoding: Encoding,
   pub readonly size: Size,
+
+  // The `|` of the magnitudes of all the values that it has held.
+  pub readonly magnitudes: u64 = 0,
 
   // Cells that arrive in the order of their hashes pile up in one place, which takes quadratic
   // time. So a map that's filled from another one's slots needs a different seed.
@@ -78,6 +82,7 @@ pub inline fn CellMap.update(edit self, key: u64, change: fn(Int) -> Int) {
     return
   }
 
+  @magnitudes |= magnitude(cell.value)
   if not @encoding.can_hold(cell) { at = @reencode_for(cell) }
   @encoding.write(edit @words, at, cell)
   @size += Int(before == 0)
@@ -86,7 +91,8 @@ pub inline fn CellMap.update(edit self, key: u64, change: fn(Int) -> Int) {
 
 // Replaces each stored value with another that isn't zero.
 pub fn CellMap.replace_values(edit self, change: fn(Int) -> Int) {
-  if @encoding != encoding.wide { @rebuild(encoding.wide) }
+  require @encoding == encoding.wide
+
   for at in 1..@words.size by 2 {
     if @words[at] != 0 { @words[at] = u64.wrap(change(Int.wrap(@words[at]))) }
   }
@@ -98,28 +104,14 @@ pub fn CellMap.shrink_to_fit(edit self) {
 }
 
 // Gives back slots once seven eighths are vacant. That's rare enough to call after every change.
-pub fn CellMap.shrink_if_sparse(edit self) {
+pub inline fn CellMap.shrink_if_sparse(edit self) {
   if @size * @encoding.step() * 8 <= @words.size { @shrink_to_fit() }
 }
 
-// Visits every cell, in an order that's safe for filling another map with the same seed.
-pub fn CellMap.each<E>(self, visit: fn(Cell) fails E) fails E {
-  // An odd stride reaches every line, and one near the golden ratio spreads its visits evenly.
-  lines = @words.size / line_words
-  stride = (Int(splitmix.increment.mul_high(u64(lines))) | 1) * line_words
-  mask = @words.size - 1
-  var start = 0
-  for _ in 0..lines {
-    @words.prefetch((start + lookahead * stride) & mask)
-    for at in start..start + line_words by @encoding.step() {
-      cell = @encoding.read(@words, at)
-      if cell.value == 0 { break }
-      visit(cell)
-    }
+pub fn CellMap.slots(self) -> Piece { Piece { words: @words, encoding: @encoding } }
 
-    start = (start + stride) & mask
-  }
-}
+// Returns where a key is stored, or would be.
+pub simd fn CellMap.position_of(self, key: u64) -> Int { @position(key) }
 
 pub inline fn CellMap.prefetch(self, key: u64) { @words.prefetch(@home(key)) }
 
@@ -172,9 +164,7 @@ fn CellMap.vacate(edit self, position: Int) {
 // Changes a narrow encoding to one that can hold this cell too, and returns the cell's position.
 simd fn CellMap.reencode_for(edit self, cell: Cell) -> Int {
   before = @encoding
-  var magnitudes = magnitude(cell.value)
-  for word in @words { magnitudes |= magnitude(before.value(word)) }
-  after = encoding.fitting(before.key_mask | cell.key, magnitudes)
+  after = encoding.fitting(before.key_mask | cell.key, @magnitudes)
   if after == encoding.wide {
     @rebuild(after)
   } else {

@@ -26,7 +26,7 @@ test "it agrees with a Map that drops its zeros" (seed: u64, steps: List<Step>) 
   }
 
   var visited = Map<u64, Int>()
-  map.each(cell => { expect visited.put(cell.key, cell.value) is none })
+  pieces.each_cell([map.slots()], (key, value) => { expect visited.put(key, value) is none })
   expect visited == model
 }
 

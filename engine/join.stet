@@ -3,13 +3,23 @@
 import splitmix
 import ./cell_map { CellMap }
 import ./encoding { Cell }
-import ./rows { Column, Row, batch_size, each_batch }
+import ./pieces { Piece, batch_size }
+import ./rows { Column, Row, each_batch }
 import ./sums { Sums, Term }
 
 const cell_bytes = 16
 
-// One side of a join. Its values are in the form that Sums uses, with a map for each digit.
-pub data Side { digits: List<read CellMap>, columns: List<Column> }
+// One side of a join. Its values are in the form that Sums uses, with cells for each digit.
+pub data Side { digits: List<List<Piece>>, size: Int, seed: u64, columns: List<Column> }
+
+pub fn Side.of(digits: [CellMap], take columns: List<Column>) -> Side {
+  Side {
+    digits: digits.map(digit => [digit.slots()].list()),
+    size: digits.sum(digit => Int(digit.size)),
+    seed: digits[0].seed,
+    columns,
+  }
+}
 
 pub data Joined { sums: Sums, products: Int, index_bytes: Int }
 
@@ -18,15 +28,13 @@ pub data Joined { sums: Sums, products: Int, index_bytes: Int }
 // Making room for the estimated cells at the start saves growing. An estimate can be far too high,
 // so it's only believed up to the number of cells that go in.
 pub fn join(left: Side, right: Side, estimated_cells: F64 = 0.0) -> Joined {
-  room = estimated_cells.to_int_clamped(0, left.size() + right.size())
-  if left.size() < right.size() { probe(right, left, room) } else { probe(left, right, room) }
+  room = estimated_cells.to_int_clamped(0, left.size + right.size)
+  if left.size < right.size { probe(right, left, room) } else { probe(left, right, room) }
 }
-
-fn Side.size(self) -> Int { @digits.sum(digit => Int(digit.size)) }
 
 fn probe(scanned: Side, indexed: Side, room: Size) -> Joined {
   // The index and the sums are filled from both sides' slots, so they need seeds that neither has.
-  var seeds = scanned.digits[0].seed +% splitmix.mix(indexed.digits[0].seed)
+  var seeds = scanned.seed +% splitmix.mix(indexed.seed)
   var sums = Sums.new(splitmix.next(edit seeds), room), products = 0, index_bytes = 0
   for indexed_place, indexed_digit in indexed.digits {
     index = Index.new(indexed_digit, indexed.columns, splitmix.next(edit seeds))
@@ -47,7 +55,7 @@ fn probe(scanned: Side, indexed: Side, room: Size) -> Joined {
 // A key that isn't in `starts` reads as position 0, which is an empty group.
 type Index { starts: CellMap, groups: List<Cell> }
 
-simd fn Index.new(cells: CellMap, columns: [Column], seed: u64) -> Index {
+simd fn Index.new(cells: [Piece], columns: [Column], seed: u64) -> Index {
   // This is a counting sort. `starts` holds each group's size, then its end, and then its start.
   var starts = CellMap.new(seed, 0, encoding.wide)
   each_batch(cells, columns, batch => {

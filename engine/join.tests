@@ -8,17 +8,11 @@ fn key(row: Int, column: Int) -> u64 { high.pack(row) | low.pack(column) }
 
 fn matrix_product(left: CellMap, right: CellMap, translation: [Int]? = none) -> Joined {
   join(
-    Side {
-      digits: [left],
-      columns: [Column { source: high, output: high }, Column { source: low, join: low }],
-    },
-    Side {
-      digits: [right],
-      columns: [
-        Column { source: high, translation, join: low },
-        Column { source: low, output: low },
-      ],
-    },
+    Side.of([left], [Column { source: high, output: high }, Column { source: low, join: low }]),
+    Side.of(
+      [right],
+      [Column { source: high, translation, join: low }, Column { source: low, output: low }],
+    ),
   )
 }
 
@@ -62,22 +56,18 @@ test "no product is lost between batches" {
   expect joined.products == 27_000
   product = joined.sums.into_ints()
   expect product.size == 900
-  product.each(cell => { expect cell.value == 30 })
+  pieces.each_cell([product.slots()], (_, value) => { expect value == 30 })
 }
 
 test "digits are multiplied place by place" {
   // (2 + 3 * 2^64) * (5 + 7 * 2^64)
   digits = [2, 3, 5, 7].map(n => matrix([(0, 0, i8(n))]))
-  joined = join(
-    Side { digits: [digits[0], digits[1]], columns: [] },
-    Side { digits: [digits[2], digits[3]], columns: [] },
-  )
-
+  joined = join(Side.of(digits[..2], []), Side.of(digits[2..], []))
   expect joined.sums.digits.map(digit => digit.get(0)) == [10, 29, 21]
 }
 
 test "an estimate that's far too high doesn't take far too much memory" {
-  cells = matrix([(0, 0, 1), (1, 1, 1)])
-  side = Side { digits: [cells], columns: [] }
+  cells = [matrix([(0, 0, 1), (1, 1, 1)])]
+  side = Side.of(cells, [])
   expect join(side, side, estimated_cells: 1.0e30).sums.peak_bytes() == (8 + 4) * cell_bytes
 }

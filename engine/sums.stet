@@ -7,6 +7,7 @@
 
 import ./cell_map { CellMap }
 import ./encoding
+import ./pieces
 
 const base: i128 = 0x1_0000_0000_0000_0000
 
@@ -60,7 +61,7 @@ pub fn Sums.trim(edit self) {
 
 // Calls `visit` at least once for each key whose sum doesn't fit in an Int.
 pub fn Sums.each_overflow(self, visit: fn(u64)) {
-  for digit in @digits[1..] { digit.each(cell => visit(cell.key)) }
+  for digit in @digits[1..] { pieces.each_cell([digit.slots()], (key, _) => visit(key)) }
 }
 
 pub fn Sums.into_ints(take self) -> CellMap {

@@ -1,0 +1,57 @@
+type FewKeys = u8 where it < 40
+type Bits = Int where 0 <= it < 64
+data Addition { key: FewKeys, amount: Int, shift: Bits, cancels: Bool }
+
+// Has just enough cells for amounts to wait. Half of the keys that the tests use are among them.
+fn large_store() -> Store {
+  var map = CellMap.new(0, min_cells_for_waiting + 2)
+  for n in 0..min_cells_for_waiting + 2 { map.set(u64(20 + n), 1) }
+  Store.of(map)
+}
+
+const large = large_store()
+
+fn low_cells(all: [Piece]) -> Map<u64, Int> {
+  var cells = Map<u64, Int>()
+  pieces.each_cell(all, (key, value) => {
+    if key < 40 { expect cells.put(key, value) is none }
+  })
+
+  cells
+}
+
+test "a store agrees with a Map, whatever is waiting" (additions: List<Addition>, is_small: Bool) {
+  var store = copy large, model = low_cells([large.map.slots()]), reported = 0
+  others = store.size() - model.size
+  for addition in additions + additions {
+    key = u64(addition.key)
+    before = model.get(key) else 0
+    amount = if addition.cancels {
+      0 -% before
+    } else {
+      addition.amount >> if is_small { max(addition.shift, 8) } else { addition.shift }
+    }
+
+    is_added = store.add(key, amount, changes => { reported += changes.sum(c => c.growth()) })
+    expect is_added == (before.checked_add(amount) is not none)
+    if is_added { model[key] = before + amount }
+    model.retain((_, value) => value != 0)
+    expect store.get(key) == (model.get(key) else 0) and store.size() == others + model.size
+  }
+
+  expect store.map.size == large.size() + reported
+  snapshot = store.snapshot()
+  expect low_cells(snapshot.pieces()) == model and low_cells(snapshot.scattered_pieces()) == model
+}
+
+test "a full queue of the largest amounts that may wait can't overflow" {
+  var store = copy large
+  amount = each(Int(max_magnitude_for_waiting) - 1, -Int(max_magnitude_for_waiting))
+  var added = 0
+  while store.add(0, amount, _ => {}) {
+    added += 1
+    if added == max_waiting - 1 { expect store.waiting.size == added }
+  }
+
+  expect added == 128 and store.get(0) == 128 * amount
+}
