@@ -4,12 +4,17 @@
 // back into its place, and so leaves no tombstone. A slot is one word for as long as every key and
 // value can share one, and otherwise two. Positions are counted in words.
 
+import parallel
 import splitmix
 import ./encoding { Cell, Encoding, magnitude, word_bytes }
-import ./pieces { Piece }
+import ./pieces { Piece, batch_size }
 
 // A probe starts at the beginning of a cache line, and tests all of its slots at once.
-const line_words = 8
+const line_bits = 3
+const line_words = 1 << line_bits
+
+// A large map is filled in parts that fit in one core's cache.
+const part_words = 1 << 15
 const lookahead = 16
 
 pub type CellMap {
@@ -117,9 +122,11 @@ pub inline fn CellMap.prefetch(self, key: u64) { @words.prefetch(@home(key)) }
 
 inline fn CellMap.value_at(self, at: Int) -> Int { @encoding.value(@words[at + @encoding.extra]) }
 
+inline fn CellMap.home(self, key: u64) -> Int { home_of(key, @seed, @words.size) }
+
 // The high bits of the hash choose the line, so that resizing reads and writes in order.
-inline fn CellMap.home(self, key: u64) -> Int {
-  Int(splitmix.mix(key +% @seed).mul_high(u64(@words.size))) & -line_words
+inline fn home_of(key: u64, seed: u64, word_count: Int) -> Int {
+  Int((splitmix.mix(key +% seed) >> 1) >> word_count.leading_zeros()) & -line_words
 }
 
 // Returns the slot that holds the key, or else the vacant one where it belongs.
@@ -178,14 +185,81 @@ simd fn CellMap.reencode_for(edit self, cell: Cell) -> Int {
   @position(cell.key)
 }
 
-// Moves the cells into the fewest slots that can hold them.
-simd fn CellMap.rebuild(edit self, new_encoding: Encoding) {
+// Moves the cells into the fewest slots that can hold them. Both lists are in the order of the
+// hashes, so each part of the new one is filled from the same part of the old.
+fn CellMap.rebuild(edit self, new_encoding: Encoding) {
   word_count = words_for(@size, new_encoding)
   @peak_bytes = max(@peak_bytes, @bytes() + word_count * word_bytes)
   old_words = replace(edit @words, List.filled(word_count, u64(0)))
   old_encoding = replace(edit @encoding, new_encoding)
-  for at in 0..old_words.size by old_encoding.step() {
-    cell = old_encoding.read(old_words, at)
-    if cell.value != 0 { new_encoding.write(edit @words, @position(cell.key), cell) }
+  share = old_words.size / part_count(word_count)
+  @fill(number => [Piece { words: old_words.chunk(number, share), encoding: old_encoding }])
+}
+
+fn part_count(word_count: Int) -> Int { max(word_count / part_words, 1) }
+
+// Fills vacant slots with cells whose keys are all different, a part at a time and in parallel.
+// `cells_for` gives the cells for one part. It's fastest if their homes are in that part.
+inline fn CellMap.fill(edit self, cells_for: pure fn(Int) -> List<Piece>) {
+  parts = part_count(@words.size)
+  bounds = List.filled_by(parts + 1, number => number * (@words.size / parts))
+  placing = Placing { seed: @seed, word_count: @words.size, encoding: @encoding }
+  left_over = parallel.map_parts(edit @words, bounds, (number, edit part) => {
+    placing.fill_part(edit part, bounds[number], cells_for(number))
+  })
+
+  for cell in left_over.flatten() { @encoding.write(edit @words, @position_of(cell.key), cell) }
+}
+
+data Placing { seed: u64, word_count: Int, encoding: Encoding }
+
+// Returns the cells that don't belong in this part, or that ran off its end.
+simd fn Placing.fill_part(self, edit part: [u64], first_word: Int, cells: [Piece]) -> List<Cell> {
+  var used = List.filled(part.size / line_words, u8(0)), left_over = List<Cell>()
+  var lines = [0; batch_size]
+  pieces.each_batch(cells, (edit keys, edit values) => {
+    for at, key in keys {
+      lines[at] = (home_of(key, @seed, @word_count) - first_word) >> line_bits
+    }
+
+    var done = 0
+    loop {
+      done += place(
+        edit part,
+        edit used,
+        @encoding,
+        lines[done..keys.size],
+        keys[done..],
+        values[done..],
+      )
+      if done == keys.size { break }
+      left_over.push(Cell { key: keys[done], value: values[done] })
+      done += 1
+    }
+  })
+
+  left_over
+}
+
+// Puts each cell in the first line from its own that has room. `used` counts each line's words.
+// Returns the number of cells that were placed before one had no line.
+inline fn place(
+  edit part: [u64],
+  edit used: [u8],
+  slot: Encoding,
+  lines: [Int],
+  keys: [u64],
+  values: [Int],
+) -> Int {
+  require keys.size == lines.size, values.size == lines.size
+
+  for at, key in keys {
+    var line = lines[at]
+    while (used.get(line) else return at) >= line_words { line += 1 }
+    offset = Int(used[line])
+    used[line] = u8(offset + slot.step())
+    slot.write(edit part, line * line_words + offset, Cell { key, value: values[at] })
   }
+
+  keys.size
 }

@@ -70,6 +70,19 @@ test "slots are one word until a key and a value no longer fit in one" {
   for bits in 0..40 { expect map.get(u64(1) << bits) == -(1 << 23) }
 }
 
+test "a map of several parts loses no cell as it grows, widens and shrinks" {
+  var map = CellMap.new(0)
+  count = part_words * 3 / 4 + 1
+  for key in 0..count { map.set(u64(key), key + 1) }
+  expect part_count(map.words.size) == 2
+  map.set(0, Int.max_value())
+  expect part_count(map.words.size) == 4
+  map.set(0, 0)
+  map.shrink_to_fit()
+  expect part_count(map.words.size) == 2 and map.slots_in_use() == count - 1
+  for key in 1..count { expect map.get(u64(key)) == key + 1 }
+}
+
 test words_for {
   0, encoding.wide      => 8
   3, encoding.wide      => 8
