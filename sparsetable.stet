@@ -2,13 +2,16 @@
 
 pub module
 
-part tables, matching, contraction
+part tables, reading, matching, contraction
 
+import parallel
 import ./engine/cell_map { CellMap }
+import ./engine/encoding { Cell }
+import ./engine/grouping
 import ./engine/join { Joined, Side }
 import ./engine/labels { Labels }
 import ./engine/packing { Field }
-import ./engine/pieces
+import ./engine/pieces { Piece }
 import ./engine/planner
 import ./engine/rows { Column }
 import ./engine/schedule { Axis, Held, Network, Shape }

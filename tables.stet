@@ -1,4 +1,4 @@
-// A table, and the calls that load and read it.
+// A table, and the calls that load it and read one figure.
 
 part of sparsetable
 
@@ -9,9 +9,6 @@ type Dimension { name: Text, labels: Labels, field: Field, cell_counts: List<Int
 // Integers that are addressed by one label in each dimension. Only those that aren't zero are
 // stored.
 pub type Table { dimensions: List<Dimension>, cells: Store }
-
-// A figure that isn't zero. Its labels are borrowed from the table.
-pub data Entry { labels: List<Str>, value: Int }
 
 // Returns an empty table. With no dimensions, it holds a single figure.
 pub fn Table.new(dimensions: [Str]) -> Table fails Problem {
@@ -61,29 +58,6 @@ pub fn Table.rename(edit self, name: Str, new_name: Str) fails Problem {
   }
 
   @dimensions[at].name = new_name
-}
-
-// Calls `visit` with the labels and value of each figure that isn't zero, in no particular order.
-// It stops at the first call that fails.
-pub fn Table.each<E>(self, visit: fn([Str], Int) fails E) fails E {
-  var labels = List.filled(@dimensions.size, ""[..])
-  snapshot = @cells.snapshot()
-  pieces.each_cell(snapshot.scattered_pieces(), (key, value) => {
-    for at, dimension in @dimensions { labels[at] = dimension.label_in(key) }
-    visit(labels, value)
-  })
-}
-
-// Returns the figures that aren't zero, sorted by their labels. `each` is faster.
-pub fn Table.entries(self) -> List<Entry> {
-  var entries = List<Entry>()
-  snapshot = @cells.snapshot()
-  pieces.each_cell(snapshot.pieces(), (key, value) => {
-    entries.push(Entry { labels: @dimensions.map(dimension => dimension.label_in(key)), value })
-  })
-
-  entries.sort_with((a, b) => a.labels < b.labels)
-  entries
 }
 
 fn Table.find_dimension(self, name: Str) -> Int? {

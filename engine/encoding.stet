@@ -26,6 +26,13 @@ pub fn fitting(keys: u64, magnitudes: u64) -> Encoding {
   Encoding { key_mask: (u64(1) << key_bits) - 1, value_shift: key_bits, extra: 0 }
 }
 
+pub simd fn fitting_all(keys: [u64], values: [Int]) -> Encoding {
+  var all_keys: u64 = 0, magnitudes: u64 = 0
+  for key in keys { all_keys |= key }
+  for value in values { magnitudes |= magnitude(value) }
+  fitting(all_keys, magnitudes)
+}
+
 // Returns the bits of a value that differ from its sign.
 pub inline fn magnitude(value: Int) -> u64 { u64.wrap(value ^ (value >> 63)) }
 

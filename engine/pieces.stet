@@ -8,13 +8,46 @@ pub const batch_size = 512
 
 const block_words = 64
 
-// Some slots, which may be vacant.
-pub data Piece { words: [u64], encoding: Encoding }
+// Work is shared among lanes, which run in parallel. How many there are depends only on the amount
+// of work, so a step's record of its memory is the same on every machine.
+const max_lanes = 16
+const min_work_per_lane = 1 << 15
+
+// Some slots, which may be vacant unless it says that it's full.
+pub data Piece { words: [u64], encoding: Encoding, is_full: Bool = false }
+
+pub fn word_count(pieces: [Piece]) -> Int { pieces.sum(piece => Int(piece.words.size)) }
+
+pub fn lanes_for(work: Int) -> Int { (work / min_work_per_lane).clamp(1, max_lanes) }
+
+// Cuts the pieces into at most this many shares of about equal size, and at least one.
+pub fn share_out(pieces: [Piece], count: Int) -> List<List<Piece>> {
+  // A share has an even number of words, so that no wide cell is cut in two.
+  share_size = word_count(pieces).ceil_div(count).round_up(2)
+  var shares = [List<Piece>()].list(), room = share_size
+  for piece in pieces {
+    var rest = piece.words
+    while not rest.is_empty() {
+      if room <= 0 {
+        shares.push([])
+        room = share_size
+      }
+
+      words = rest.first_items(room.round_up(2))
+      shares[shares.size - 1].push(Piece { ..piece, words })
+      rest = rest[words.size..]
+      room -= words.size
+    }
+  }
+
+  shares
+}
 
 // Calls `visit` with the keys and values of the cells, in order, at most `batch_size` at a time.
 pub inline fn each_batch<E>(pieces: [Piece], visit: fn(edit [u64], edit [Int]) fails E) fails E {
   var keys = [u64(0); batch_size], values = [0; batch_size], count = 0
-  for piece in pieces {
+  for at, piece in pieces {
+    if pieces.get(at + 2) is some(later) { later.prefetch() }
     var start = 0
     while start < piece.words.size {
       (start, count) = piece.extract(start, edit keys, edit values, count)
@@ -37,6 +70,13 @@ simd fn Piece.extract(
   first_count: Int,
 ) -> (Int, Int) {
   var start = first_word, count = first_count
+  if @is_full {
+    words = @words[start..].first_items((batch_size - count) << @encoding.extra)
+    end = count + (words.size >> @encoding.extra)
+    decode(words, @encoding, edit keys[count..end], edit values[count..end])
+    return (start + words.size, end)
+  }
+
   while start < @words.size and count <= batch_size - block_words {
     block = @words[start..].first_items(block_words)
 
@@ -55,6 +95,23 @@ simd fn Piece.extract(
   }
 
   (start, count)
+}
+
+inline fn decode(words: [u64], slot: Encoding, edit keys: [u64], edit values: [Int]) {
+  require values.size == keys.size, words.size == keys.size << slot.extra
+
+  if slot.extra == 0 {
+    for at, word in words { (keys[at], values[at]) = (slot.key(word), slot.value(word)) }
+  } else {
+    for at in 0..keys.size {
+      (keys[at], values[at]) = (words[2 * at], Int.wrap(words[2 * at + 1]))
+    }
+  }
+}
+
+// Starts loading a short piece, or the beginning of a long one.
+inline fn Piece.prefetch(self) {
+  for at in 0..min(@words.size, 2 * block_words) by 8 { @words.prefetch(at) }
 }
 
 inline fn bits_where(block: [u64], test: fn(u64) -> Bool) -> u64 {

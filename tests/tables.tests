@@ -1,4 +1,5 @@
 import sparsetable { Entry, LabelCount, Problem, Table }
+import ./helpers { scattered }
 
 test "amounts for one cell add up, and other cells are zero" {
   var output = Table.new(["industry", "year"])
@@ -96,4 +97,23 @@ test "a problem says what went wrong" {
     == "the figure at (steel, 2025) doesn't fit in 64 bits"
   expect "{Problem.wrong_label_count(LabelCount { expected: 1, given: 2 })}"
     == "expected 1 label, but got 2"
+}
+
+fn expect_sorted_like_its_cells(table: Table) {
+  var cells = List<(List<Text>, Int)>()
+  table.each((labels, value) => cells.push((labels.map(label => "{label}"), value)))
+  expect table.entries().map(entry => (entry.labels.map(label => "{label}"), entry.value))
+    == cells.sorted()
+}
+
+test "entries are sorted by their labels, byte for byte" (cells: List<(Text, FewLabels, i32)>) {
+  var table = Table.new(["name", "one", "number"])
+  for (name, number, amount) in cells { table.add([name, "same", "{number}"], amount) }
+  expect_sorted_like_its_cells(table)
+}
+
+test "entries are sorted when there are several groups of them, and keys of all 64 bits" {
+  set_time_limit(120s)
+  names = List.filled_by(8, n => "d{n}")
+  expect_sorted_like_its_cells(scattered(names.map(name => (name[..], 256)), 9000, seed: 1))
 }
