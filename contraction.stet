@@ -20,7 +20,7 @@ pub data Step {
   index_bytes: Int,
   result_bytes: Int,
   // The most that was held during the step: the earlier results that were still needed, the index,
-  // and the result as it grew.
+  // the sums as they grew, and the result.
   peak_bytes: Int,
 }
 
@@ -63,7 +63,7 @@ pub fn contract_in_order(tables: [read Table], keep: [Str], order: [Join]) -> An
 }
 
 // What a step has made. `fields` has the field of each axis.
-type Partial { sums: Sums, axes: List<Int>, fields: List<Field> }
+type Partial { figures: Figures, seed: u64, axes: List<Int>, fields: List<Field> }
 
 // An operand as a step reads it, with a column for each axis.
 type Operand { axes: List<Int>, side: Side }
@@ -72,8 +72,11 @@ fn run(tables: [read Table], matching: Matching, steps: [schedule.Step]) -> Answ
   layouts = matching.layouts(steps)
 
   // To sum a table on its own is to join it with the number 1.
-  var one = [CellMap.new(0)]
-  one[0].set(0, 1)
+  var one = Figures.new()
+  one.add(0, Block.new(1, 0, 1, (edit words, slot) => slot.write(edit words, 0, Cell {
+    key: 0,
+    value: 1,
+  })))
 
   snapshots = tables.map(table => table.cells.snapshot())
   var partials = Map<Int, Partial>(), record = List<Step>(), held_bytes = 0
@@ -82,34 +85,39 @@ fn run(tables: [read Table], matching: Matching, steps: [schedule.Step]) -> Answ
     right = if step.right is some(number) {
       operand(number, tables, snapshots, matching, partials)
     } else {
-      Operand { axes: [], side: Side.of(one, []) }
+      Operand { axes: [], side: Side.of(one, 0, []) }
     }
 
     joined = join_operands(left, right, matching, step.shape, layouts[at])
     done = Step {
       planned: matching.describe(step),
-      cells: joined.sums.size(),
+      cells: joined.figures.size(),
       products: joined.products,
       index_bytes: joined.index_bytes,
-      result_bytes: joined.sums.bytes(),
-      peak_bytes: held_bytes + joined.index_bytes + joined.sums.peak_bytes(),
+      result_bytes: joined.figures.bytes(),
+      peak_bytes: held_bytes + joined.peak_bytes,
     }
 
     held_bytes += done.result_bytes
     for number in done.planned.operands {
-      if partials.swap_remove(number) is some(used) { held_bytes -= used.sums.bytes() }
+      if partials.swap_remove(number) is some(used) { held_bytes -= used.figures.bytes() }
     }
 
     record.push(done)
     partials.put(step.result, Partial {
-      sums: take joined.sums,
+      figures: take joined.figures,
+      seed: joined.seed,
       axes: step.shape.axes(),
       fields: layouts[at],
     })
   }
 
   last = partials.swap_remove(steps[steps.size - 1].result) else panic("the last step made this")
-  table = last.into_table(matching)
+  (table, table_peak_bytes) = last.into_table(matching)
+  edit last_step = record[record.size - 1]
+  last_step.result_bytes = table.bytes()
+  last_step.peak_bytes = max(last_step.peak_bytes, table_peak_bytes)
+
   memory = Memory {
     input_bytes: tables.sum(input => input.bytes()),
     peak_bytes: record.map(step => step.peak_bytes).max() else panic("there's always a step"),
@@ -148,7 +156,7 @@ fn operand(
 ) -> Operand {
   if partials.get(number) is some(partial) {
     columns = partial.fields.map(source => Column { source })
-    return Operand { axes: partial.axes, side: Side.of(partial.sums.digits, columns) }
+    return Operand { axes: partial.axes, side: Side.of(partial.figures, partial.seed, columns) }
   }
 
   table = tables[number]
@@ -185,27 +193,51 @@ fn Operand.route(edit self, join_axes: [Int], join_fields: [Field], axes: [Int],
   }
 }
 
-fn Partial.into_table(take self, matching: Matching) -> Table fails Problem {
+// Also returns the most bytes that were held while the table was made.
+fn Partial.into_table(take self, matching: Matching) -> (Table, Int) fails Problem {
   var dimensions = matching.keep.map(axis => Dimension {
     name: matching.labels.key_at(axis),
     labels: Labels.of(matching.labels.value_at(axis)),
-    cell_counts: List.filled(matching.labels.value_at(axis).size, 0),
     field: @fields[@axes.find(axis) else panic("a kept axis is never summed away")],
   })
 
   // Of several cells that overflow, the first by its labels is reported, so that the order of
   // loading or joining makes no difference.
   var first: List<Str>? = none
-  @sums.each_overflow(key => {
+  @figures.each_overflow(key => {
     labels = dimensions.map(dimension => dimension.label_in(key))
     if first is not some(earlier) or labels < earlier { first = labels }
   })
 
   if first is some(labels) { fail :overflow(owned(labels)) }
-  cells = (take @sums).into_ints()
-  pieces.each_cell([cells.slots()], (key, _) => {
-    for edit dimension in dimensions { dimension.cell_counts[dimension.field.unpack(key)] += 1 }
+  cells = (take @figures).into_ints()
+  count_all(edit dimensions, blocks.pieces_of(cells))
+  map = CellMap.of(cells)
+  peak_bytes = map.peak_bytes
+  (Table { dimensions, cells: Store.of(map) }, peak_bytes)
+}
+
+// Sets each label's count of cells.
+fn count_all(edit dimensions: [Dimension], cells: [Piece]) {
+  // Each lane has counts of its own, which only pays if there are far more cells than labels.
+  words = pieces.word_count(cells)
+  label_count = dimensions.sum(dimension => Int(dimension.labels.count()))
+  lanes = min(pieces.lanes_for(words), words / (8 * label_count + 1) + 1)
+  counted = parallel.map(pieces.share_out(cells, lanes), lane => {
+    var counts = dimensions.map(dimension => List.filled(dimension.labels.count(), 0))
+    pieces.each_batch(lane, (edit keys, edit _) => {
+      for at, dimension in dimensions { count_keys(edit counts[at], dimension.field, keys) }
+    })
+
+    counts
   })
 
-  Table { dimensions, cells: Store.of(cells) }
+  for at, edit dimension in dimensions {
+    dimension.cell_counts =
+      List.filled_by(dimension.labels.count(), label => counted.sum(lane => lane[at][label]))
+  }
+}
+
+fn count_keys(edit counts: [Int], field: Field, keys: [u64]) {
+  for key in keys { counts[field.unpack(key)] += 1 }
 }

@@ -5,6 +5,7 @@ pub module
 part tables, reading, matching, contraction
 
 import parallel
+import ./engine/blocks { Block, Figures }
 import ./engine/cell_map { CellMap }
 import ./engine/encoding { Cell }
 import ./engine/grouping
@@ -16,7 +17,6 @@ import ./engine/planner
 import ./engine/rows { Column }
 import ./engine/schedule { Axis, Held, Network, Shape }
 import ./engine/store { Change, Snapshot, Store }
-import ./engine/sums { Sums }
 
 pub type Problem =
   // A name was given twice, for a table's dimensions or for those to keep.

@@ -129,14 +129,15 @@ fn Table.register(edit self, labels: [Str]) -> u64 fails Problem {
 
 fn Table.repack(edit self, fields: [Field]) {
   @cells.settle(can_wait: false, changes => count_changes(edit @dimensions, changes))
-  var repacked = CellMap.new(0, room_for: @cells.size())
   snapshot = @cells.snapshot()
-  pieces.each_cell(snapshot.scattered_pieces(), (old_key, value) => {
+  repacked = Block.of(snapshot.pieces(), old_key => {
     var key: u64 = 0
     for at, dimension in @dimensions { key |= fields[at].pack(dimension.field.unpack(old_key)) }
-    repacked.set(key, value)
+    key
   })
 
-  @cells = Store.of(repacked)
+  // The old slots are freed before the new ones are made.
+  @cells = Store.of(CellMap.new(0))
+  @cells = Store.of(CellMap.of([repacked]))
   for at, edit dimension in @dimensions { dimension.field = fields[at] }
 }

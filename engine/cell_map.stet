@@ -6,7 +6,9 @@
 
 import parallel
 import splitmix
+import ./blocks { Block }
 import ./encoding { Cell, Encoding, magnitude, word_bytes }
+import ./grouping
 import ./pieces { Piece, batch_size }
 
 // A probe starts at the beginning of a cache line, and tests all of its slots at once.
@@ -47,6 +49,49 @@ pub fn CellMap.new(
     seed,
     peak_bytes: word_count * word_bytes,
   }
+}
+
+// Returns a map of cells whose keys are all different. Its peak counts them too.
+pub fn CellMap.of(take cells: List<Block>) -> CellMap {
+  var keys: u64 = 0, magnitudes: u64 = 0
+  for block in cells {
+    keys |= block.keys
+    magnitudes |= block.magnitudes
+  }
+
+  size = cells.sum(block => block.size())
+  given_bytes = cells.sum(block => block.bytes())
+  slot = encoding.fitting(keys, magnitudes)
+  word_count = words_for(size, slot)
+  parts = part_count(word_count)
+  var map = CellMap { words: [], encoding: slot, size, magnitudes, seed: 0, peak_bytes: 0 }
+  if parts == 1 {
+    map.fill(word_count, _ => blocks.pieces_of(cells))
+    map.peak_bytes = given_bytes + map.bytes()
+    return map
+  }
+
+  part_bits = (word_count / parts).trailing_zeros()
+  grouped = grouping.group(
+    blocks.pieces_of(cells),
+    size,
+    parts,
+    (edit batch, edit _, edit groups) => {
+      find_parts(batch, word_count, part_bits, edit groups)
+      batch.size
+    },
+  )
+
+  _ = take cells  // They're freed before the slots are made.
+  map.fill(word_count, number => grouped.pieces(number))
+  map.peak_bytes = grouped.bytes + max(given_bytes, map.bytes())
+  map
+}
+
+simd fn find_parts(keys: [u64], word_count: Int, part_bits: Int, edit parts: [u16]) {
+  require parts.size == keys.size, 0 <= part_bits < 64
+
+  for at, key in keys { parts[at] = u16(home_of(key, 0, word_count) >> part_bits) }
 }
 
 // Returns the fewest words that can hold this many cells.
@@ -190,17 +235,22 @@ simd fn CellMap.reencode_for(edit self, cell: Cell) -> Int {
 fn CellMap.rebuild(edit self, new_encoding: Encoding) {
   word_count = words_for(@size, new_encoding)
   @peak_bytes = max(@peak_bytes, @bytes() + word_count * word_bytes)
-  old_words = replace(edit @words, List.filled(word_count, u64(0)))
+  old_words = @words.take()
   old_encoding = replace(edit @encoding, new_encoding)
   share = old_words.size / part_count(word_count)
-  @fill(number => [Piece { words: old_words.chunk(number, share), encoding: old_encoding }])
+  @fill(word_count, number => [
+    Piece { words: old_words.chunk(number, share), encoding: old_encoding },
+  ])
 }
 
-fn part_count(word_count: Int) -> Int { max(word_count / part_words, 1) }
+fn part_count(word_count: Int) -> Int {
+  (word_count / part_words).clamp(1, 1 << grouping.max_group_bits)
+}
 
-// Fills vacant slots with cells whose keys are all different, a part at a time and in parallel.
+// Makes new slots for cells whose keys are all different, and fills them in parts, in parallel.
 // `cells_for` gives the cells for one part. It's fastest if their homes are in that part.
-inline fn CellMap.fill(edit self, cells_for: pure fn(Int) -> List<Piece>) {
+inline fn CellMap.fill(edit self, word_count: Int, cells_for: pure fn(Int) -> List<Piece>) {
+  @words = List.filled(word_count, u64(0))
   parts = part_count(@words.size)
   bounds = List.filled_by(parts + 1, number => number * (@words.size / parts))
   placing = Placing { seed: @seed, word_count: @words.size, encoding: @encoding }

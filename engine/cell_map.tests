@@ -83,6 +83,18 @@ test "a map of several parts loses no cell as it grows, widens and shrinks" {
   for key in 1..count { expect map.get(u64(key)) == key + 1 }
 }
 
+test "a map that's made all at once has every cell, in the fewest slots" {
+  count = each(0, 100, part_words)
+  var given = CellMap.new(1), spare_bits = each(40, 0)
+  for key in 0..count { given.set(u64(key) * 3, Int.max_value() >> spare_bits) }
+  map = CellMap.of([Block.of([given.slots()], key => key)])
+  expect map.size == count and map.slots_in_use() == count and map.bytes() == given.bytes()
+  expect map.magnitudes == given.magnitudes
+  for key in 0..count {
+    expect map.get(u64(key) * 3) == Int.max_value() >> spare_bits
+  }
+}
+
 test words_for {
   0, encoding.wide      => 8
   3, encoding.wide      => 8

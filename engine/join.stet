@@ -1,6 +1,7 @@
 // A hash join that multiplies the cells that match, and adds up the products by their output keys.
 
 import splitmix
+import ./blocks { Figures }
 import ./cell_map { CellMap }
 import ./encoding { Cell }
 import ./pieces { Piece, batch_size }
@@ -12,16 +13,18 @@ const cell_bytes = 16
 // One side of a join. Its values are in the form that Sums uses, with cells for each digit.
 pub data Side { digits: List<List<Piece>>, size: Int, seed: u64, columns: List<Column> }
 
-pub fn Side.of(digits: [CellMap], take columns: List<Column>) -> Side {
+pub fn Side.of(figures: Figures, seed: u64, take columns: List<Column>) -> Side {
   Side {
-    digits: digits.map(digit => [digit.slots()].list()),
-    size: digits.sum(digit => Int(digit.size)),
-    seed: digits[0].seed,
+    digits: figures.digits.map(digit => blocks.pieces_of(digit)),
+    size: figures.size(),
+    seed,
     columns,
   }
 }
 
-pub data Joined { sums: Sums, products: Int, index_bytes: Int }
+// `peak_bytes` is the most that the join held, including its index and its result. `seed` is that
+// of the order that the figures are in.
+pub data Joined { figures: Figures, seed: u64, products: Int, index_bytes: Int, peak_bytes: Int }
 
 // A dimension that's on both sides and in the output can have an output field on either or both.
 //
@@ -35,7 +38,8 @@ pub fn join(left: Side, right: Side, estimated_cells: F64 = 0.0) -> Joined {
 fn probe(scanned: Side, indexed: Side, room: Size) -> Joined {
   // The index and the sums are filled from both sides' slots, so they need seeds that neither has.
   var seeds = scanned.seed +% splitmix.mix(indexed.seed)
-  var sums = Sums.new(splitmix.next(edit seeds), room), products = 0, index_bytes = 0
+  seed = splitmix.next(edit seeds)
+  var sums = Sums.new(seed, room), products = 0, index_bytes = 0
   for indexed_place, indexed_digit in indexed.digits {
     index = Index.new(indexed_digit, indexed.columns, splitmix.next(edit seeds))
     index_bytes = max(index_bytes, index.bytes())
@@ -46,8 +50,10 @@ fn probe(scanned: Side, indexed: Side, room: Size) -> Joined {
     }
   }
 
-  sums.trim()
-  Joined { sums, products, index_bytes }
+  var figures = Figures.new()
+  sums.copy_to(edit figures)
+  peak_bytes = index_bytes + sums.peak_bytes() + figures.bytes()
+  Joined { figures, seed, products, index_bytes, peak_bytes }
 }
 
 // Rows that are grouped by their join keys. `groups` has each row's output key and value, with a

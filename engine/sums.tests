@@ -3,15 +3,21 @@ import big { Integer }
 const most = Int.max_value()
 const least = Int.min_value()
 
-fn Sums.exact(self, key: u64) -> Integer {
+fn Sums.figures(self) -> Figures {
+  var figures = Figures.new()
+  @copy_to(edit figures)
+  figures
+}
+
+fn exact(figures: Figures, key: u64) -> Integer {
   var total = Integer.from_int(0)
-  for digit in reverse @digits { total = total.shl(64).add_int(digit.get(key)) }
+  for digit in reverse figures.digits { total = total.shl(64).add_int(CellMap.of(digit).get(key)) }
   total
 }
 
-fn Sums.overflows(self) -> Set<u64> {
+fn overflows(figures: Figures) -> Set<u64> {
   var keys = Set<u64>()
-  @each_overflow(key => { _ = keys.add(key) })
+  figures.each_overflow(key => { _ = keys.add(key) })
   keys
 }
 
@@ -26,13 +32,13 @@ test "sums agree with big integers" (additions: List<Addition>) {
     model[each.key] = model[each.key].add(product)
   }
 
-  sums.trim()
+  figures = sums.figures()
   for key, total in model {
-    expect sums.exact(u64(key)) == total
-    expect sums.overflows().has(u64(key)) == (total.to_int() is none)
+    expect exact(figures, u64(key)) == total
+    expect overflows(figures).has(u64(key)) == (total.to_int() is none)
   }
 
-  expect (sums.digits.size == 1) == sums.overflows().is_empty()
+  expect (figures.digits.size == 1) == overflows(figures).is_empty()
 }
 
 test "a sum can pass 128 bits and come back" {
@@ -41,8 +47,7 @@ test "a sum can pass 128 bits and come back" {
   expect sums.digits.size == 3
   sums.add_all(0, List.filled(9, Term { key: 7, left: least, right: most }))
   sums.add_all(0, List.filled(10, Term { key: 7, left: least, right: 1 }))
-  sums.trim()
-  expect sums.into_ints().get(7) == least
+  expect CellMap.of(sums.figures().into_ints()).get(7) == least
 }
 
 test "sums that cancel leave no slots behind" {
@@ -51,6 +56,5 @@ test "sums that cancel leave no slots behind" {
     sums.add_all(0, List.filled_by(100, key => Term { key: u64(key), left: most, right: 4 * sign }))
   }
 
-  sums.trim()
-  expect sums.into_ints().bytes() == CellMap.new(0).bytes()
+  expect sums.figures().bytes() == 0 and sums.figures().into_ints().is_empty()
 }

@@ -1,0 +1,82 @@
+// Cells that are only read in order, such as a step's result, stored with no vacant slots.
+
+import ./encoding { Cell, Encoding, word_bytes }
+import ./pieces { Piece }
+
+// `keys` and `magnitudes` have every bit that's set in any of the cells' keys and magnitudes.
+pub type Block {
+  words: List<u64>,
+  encoding: Encoding,
+  pub readonly keys: u64,
+  pub readonly magnitudes: u64,
+}
+
+// `write` has to put `size` cells in the words, none of them zero.
+pub inline fn Block.new(
+  size: Int,
+  keys: u64,
+  magnitudes: u64,
+  write: fn(edit [u64], Encoding),
+) -> Block {
+  slot = encoding.fitting(keys, magnitudes)
+  var words = List.filled(size * slot.step(), u64(0))
+  write(edit words, slot)
+  Block { words, encoding: slot, keys, magnitudes }
+}
+
+// Copies cells. `rekey` may give them other keys, and is called twice for each.
+pub inline fn Block.of(cells: [Piece], rekey: fn(u64) -> u64) -> Block {
+  var size = 0, keys: u64 = 0, magnitudes: u64 = 0
+  pieces.each_cell(cells, (key, value) => {
+    size += 1
+    keys |= rekey(key)
+    magnitudes |= encoding.magnitude(value)
+  })
+
+  Block.new(size, keys, magnitudes, (edit words, slot) => {
+    var at = 0
+    pieces.each_cell(cells, (key, value) => {
+      slot.write(edit words, at, Cell { key: rekey(key), value })
+      at += slot.step()
+    })
+  })
+}
+
+pub fn Block.size(self) -> Int { @words.size >> @encoding.extra }
+
+pub fn Block.bytes(self) -> Int { @words.size * word_bytes }
+
+pub fn pieces_of(blocks: [Block]) -> List<Piece> {
+  blocks.map(block => Piece { words: block.words, encoding: block.encoding, is_full: true })
+}
+
+// Exact figures, in the form that Sums uses: signed digits in base 2^64, with blocks for each
+// place. A key has at most one cell in each place, and the last place is empty only if it's the
+// first.
+pub type Figures { pub readonly digits: List<List<Block>> = [[]] } where digits.size >= 1
+
+pub fn Figures.new() -> Figures { Figures {} }
+
+// The block's keys have to be new to its place.
+pub fn Figures.add(edit self, place: Size, take block: Block) {
+  if block.size() == 0 { return }
+  while @digits.size <= place { @digits.push([]) }
+  @digits[place].push(block)
+}
+
+// Returns the number of slots, of which a figure that doesn't fit in an Int may take several.
+pub fn Figures.size(self) -> Int { @digits.sum(digit => digit.sum(block => block.size())) }
+
+pub fn Figures.bytes(self) -> Int { @digits.sum(digit => digit.sum(block => block.bytes())) }
+
+// Calls `visit` at least once for each key whose figure doesn't fit in an Int.
+pub fn Figures.each_overflow(self, visit: fn(u64)) {
+  for digit in @digits[1..] { pieces.each_cell(pieces_of(digit), (key, _) => visit(key)) }
+}
+
+pub fn Figures.into_ints(take self) -> List<Block> {
+  require @digits.size == 1
+
+  var digits = take @digits
+  digits.remove(0)
+}
