@@ -51,7 +51,7 @@ pub fn contract(tables: [read Table], keep: [Str]) -> Answer fails Problem {
 pub fn plan(tables: [read Table], keep: [Str]) -> List<PlannedStep> fails Problem {
   matching = Matching.new(tables, keep)
   steps = matching.cheapest_steps()
-  _ = matching.layouts(steps)
+  matching.check_widths(steps)
   steps.map(step => matching.describe(step))
 }
 
@@ -62,14 +62,11 @@ pub fn contract_in_order(tables: [read Table], keep: [Str], order: [Join]) -> An
   run(tables, matching, matching.network.steps(order))
 }
 
-// What a step has made. `fields` has the field of each axis.
-type Partial { figures: Figures, seed: u64, axes: List<Int>, fields: List<Field> }
-
-// An operand as a step reads it, with a column for each axis.
-type Operand { axes: List<Int>, side: Side }
+// What a step has made.
+type Partial { figures: Figures, columns: List<Column> }
 
 fn run(tables: [read Table], matching: Matching, steps: [schedule.Step]) -> Answer fails Problem {
-  layouts = matching.layouts(steps)
+  matching.check_widths(steps)
 
   // To sum a table on its own is to join it with the number 1.
   var one = Figures.new()
@@ -85,10 +82,10 @@ fn run(tables: [read Table], matching: Matching, steps: [schedule.Step]) -> Answ
     right = if step.right is some(number) {
       operand(number, tables, snapshots, matching, partials)
     } else {
-      Operand { axes: [], side: Side.of(one, 0, []) }
+      Side.of(one, [])
     }
 
-    joined = join_operands(left, right, matching, step.shape, layouts[at])
+    joined = join.join(left, right, step.shape.axes(), seed: u64(at), step.shape.cells)
     done = Step {
       planned: matching.describe(step),
       cells: joined.figures.size(),
@@ -106,9 +103,7 @@ fn run(tables: [read Table], matching: Matching, steps: [schedule.Step]) -> Answ
     record.push(done)
     partials.put(step.result, Partial {
       figures: take joined.figures,
-      seed: joined.seed,
-      axes: step.shape.axes(),
-      fields: layouts[at],
+      columns: take joined.columns,
     })
   }
 
@@ -127,12 +122,11 @@ fn run(tables: [read Table], matching: Matching, steps: [schedule.Step]) -> Answ
   Answer { table, memory, steps: record }
 }
 
-// Returns the fields of each step's result, so that an order that's too wide is refused before any
-// join is made.
-fn Matching.layouts(self, steps: [schedule.Step]) -> List<List<Field>> fails Problem {
+// Refuses an order that's too wide, before any join is made.
+fn Matching.check_widths(self, steps: [schedule.Step]) fails Problem {
   // If the answer itself is too wide, no other order would help, so that's the one to report.
-  _ = @fields(@keep)
-  steps.map(step => @fields(step.shape.axes()))
+  @check_width(@keep)
+  for step in steps { @check_width(step.shape.axes()) }
 }
 
 fn Matching.cheapest_steps(self) -> List<schedule.Step> {
@@ -153,44 +147,22 @@ fn operand(
   snapshots: [Snapshot],
   matching: Matching,
   partials: Map<Int, Partial>,
-) -> Operand {
-  if partials.get(number) is some(partial) {
-    columns = partial.fields.map(source => Column { source })
-    return Operand { axes: partial.axes, side: Side.of(partial.figures, partial.seed, columns) }
-  }
+) -> Side {
+  if partials.get(number) is some(partial) { return Side.of(partial.figures, partial.columns) }
 
   table = tables[number]
   columns = List.filled_by(table.dimensions.size, at => {
-    Column { source: table.dimensions[at].field, translation: matching.translations[number][at] }
+    axis = matching.network.tables[number].held[at].axis
+    Column {
+      axis,
+      label_count: matching.network.axes[axis].label_count,
+      field: table.dimensions[at].field,
+      translation: matching.translations[number][at],
+    }
   })
 
-  Operand {
-    axes: matching.network.tables[number].axes(),
-    side: Side { digits: [snapshots[number].pieces()], size: table.size(), seed: 0, columns },
-  }
-}
-
-// Joins on every axis that both operands have, and packs the result's axes into `fields`.
-fn join_operands(
-  take left: Operand,
-  take right: Operand,
-  matching: Matching,
-  shape: Shape,
-  fields: [Field],
-) -> Joined fails Problem {
-  axes = shape.axes()
-  common = left.axes.filter(axis => right.axes.has(axis))
-  join_fields = matching.fields(common)
-  left.route(common, join_fields, axes, fields)
-  right.route(common, join_fields, axes, fields)
-  join.join(left.side, right.side, shape.cells)
-}
-
-fn Operand.route(edit self, join_axes: [Int], join_fields: [Field], axes: [Int], fields: [Field]) {
-  for at, axis in @axes {
-    @side.columns[at].join = join_axes.find(axis).map(found => join_fields[found])
-    @side.columns[at].output = axes.find(axis).map(found => fields[found])
-  }
+  size = matching.most_cells[number]
+  Side { digits: [snapshots[number].pieces()], columns, size, store: table.cells }
 }
 
 // Also returns the most bytes that were held while the table was made.
@@ -198,7 +170,8 @@ fn Partial.into_table(take self, matching: Matching) -> (Table, Int) fails Probl
   var dimensions = matching.keep.map(axis => Dimension {
     name: matching.labels.key_at(axis),
     labels: Labels.of(matching.labels.value_at(axis)),
-    field: @fields[@axes.find(axis) else panic("a kept axis is never summed away")],
+    field: (@columns.first_where(column => column.axis == axis)
+      else panic("a kept axis is never summed away")).field,
   })
 
   // Of several cells that overflow, the first by its labels is reported, so that the order of

@@ -8,6 +8,8 @@ type Matching {
   keep: List<Int>,
   // For each table and each of its dimensions, the shared coordinate of each of its own.
   translations: List<List<List<Int>>>,
+  // For each table, a limit on how many of its cells have labels that are all matched.
+  most_cells: List<Int>,
   network: Network,
 }
 
@@ -37,19 +39,29 @@ fn Matching.new(tables: [read Table], keep: [Str]) -> Matching fails Problem {
 
   for axis in kept { axes[axis].uses += 1 }
 
-  var shapes = List<Shape>()
+  var shapes = List<Shape>(), most_cells = List<Int>()
   for number, table in tables {
-    var shape = Shape { held: [], cells: F64(table.size()) }
+    size = table.size()
+    var shape = Shape { held: [], cells: F64(size) }, most = Int(size)
     for at, dimension in table.dimensions {
       axis = labels.position(dimension.name) else panic("every dimension was given an axis")
       shape.held.push(Held { axis, uses: 1 })
-      shape.cells *= matched_share(counts[number][at], translations[number][at])
+      matched = matched_cells(counts[number][at], translations[number][at])
+      shape.cells *= if matched == 0 { 0.0 } else { F64(matched) / F64(size) }
+      most = min(most, matched)
     }
 
     shapes.push(shape)
+    most_cells.push(most)
   }
 
-  Matching { labels, keep: kept, translations, network: Network { axes, tables: shapes } }
+  Matching {
+    labels,
+    keep: kept,
+    translations,
+    most_cells,
+    network: Network { axes, tables: shapes },
+  }
 }
 
 // Returns one axis's labels, and fills in its translations.
@@ -86,18 +98,18 @@ fn match_labels(
   common
 }
 
-// Returns the share of a table's cells whose label in one dimension is matched.
-fn matched_share(cells_per_label: [Int], translation: [Int]) -> F64 {
+// Returns how many of a table's cells have a matched label in one dimension.
+fn matched_cells(cells_per_label: [Int], translation: [Int]) -> Int {
   var matched = 0
   for at, count in cells_per_label {
     if translation[at] != rows.unmatched { matched += count }
   }
 
-  if matched == 0 { 0.0 } else { F64(matched) / F64(cells_per_label.sum()) }
+  matched
 }
 
 fn Matching.names(self, axes: [Int]) -> List<Text> { axes.map(axis => "{@labels.key_at(axis)}") }
 
-fn Matching.fields(self, axes: [Int]) -> List<Field> fails Problem {
-  packing.tight_fields(@network.label_counts(axes)) else fail :too_wide(@names(axes))
+fn Matching.check_width(self, axes: [Int]) fails Problem {
+  if packing.tight_fields(@network.label_counts(axes)) is none { fail :too_wide(@names(axes)) }
 }

@@ -9,7 +9,7 @@ import ./engine/blocks { Block, Figures }
 import ./engine/cell_map { CellMap }
 import ./engine/encoding { Cell }
 import ./engine/grouping
-import ./engine/join { Joined, Side }
+import ./engine/join { Side }
 import ./engine/labels { Labels }
 import ./engine/packing { Field }
 import ./engine/pieces { Piece }

@@ -108,14 +108,23 @@ pub fn CellMap.bytes(self) -> Int { @words.size * word_bytes }
 // Returns zero for a key that isn't stored.
 pub simd fn CellMap.get(self, key: u64) -> Int { @value_at(@position(key)) }
 
-// A loop that looks up each item's key calls this on each pass, to start loading the slots of later
-// items. Keeping a fixed distance ahead is faster than prefetching a whole batch at once.
-pub inline fn CellMap.prefetch_ahead<T: Any>(self, items: [T], at: Int, key_of: fn(T) -> u64) {
+pub simd fn CellMap.get_all(self, keys: [u64], edit values: [Int]) {
+  require values.size == keys.size
+
+  for at, key in keys {
+    @prefetch_ahead(keys, at)
+    values[at] = @value_at(@position(key))
+  }
+}
+
+// A loop that looks up each key calls this on each pass, to start loading the slots of later ones.
+// Keeping a fixed distance ahead is faster than prefetching a whole batch at once.
+pub inline fn CellMap.prefetch_ahead(self, keys: [u64], at: Int) {
   if at == 0 {
-    for item in items.first_items(lookahead) { @prefetch(key_of(item)) }
+    for key in keys.first_items(lookahead) { @prefetch(key) }
   }
 
-  if items.get(at + lookahead) is some(later) { @prefetch(key_of(later)) }
+  if keys.get(at + lookahead) is some(later) { @prefetch(later) }
 }
 
 // Storing a zero removes the cell.
@@ -137,15 +146,6 @@ pub inline fn CellMap.update(edit self, key: u64, change: fn(Int) -> Int) {
   @encoding.write(edit @words, at, cell)
   @size += Int(before == 0)
   if is_crowded(@size << @encoding.extra, @words.size) { @rebuild(@encoding) }
-}
-
-// Replaces each stored value with another that isn't zero.
-pub fn CellMap.replace_values(edit self, change: fn(Int) -> Int) {
-  require @encoding == encoding.wide
-
-  for at in 1..@words.size by 2 {
-    if @words[at] != 0 { @words[at] = u64.wrap(change(Int.wrap(@words[at]))) }
-  }
 }
 
 // Gives back all the slots that the cells don't need.

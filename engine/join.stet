@@ -2,122 +2,103 @@
 
 import splitmix
 import ./blocks { Figures }
-import ./cell_map { CellMap }
-import ./encoding { Cell }
-import ./pieces { Piece, batch_size }
-import ./rows { Column, Row, each_batch }
-import ./sums { Sums, Term }
-
-const cell_bytes = 16
+import ./index { Index, Reader }
+import ./pieces { Piece }
+import ./rows { Column, has_axis }
+import ./store { Store }
+import ./sums { Sums }
 
 // One side of a join. Its values are in the form that Sums uses, with cells for each digit.
-pub data Side { digits: List<List<Piece>>, size: Int, seed: u64, columns: List<Column> }
+pub data Side {
+  digits: List<List<Piece>>,
+  columns: List<Column>,
+  // At most this many of its cells have labels that are all matched.
+  size: Int,
+  // The map that the cells are in, if they're a table's.
+  store: read Store? = none,
+}
 
-pub fn Side.of(figures: Figures, seed: u64, take columns: List<Column>) -> Side {
+pub fn Side.of(figures: Figures, take columns: List<Column>) -> Side {
   Side {
     digits: figures.digits.map(digit => blocks.pieces_of(digit)),
-    size: figures.size(),
-    seed,
     columns,
+    size: figures.size(),
   }
 }
 
-// `peak_bytes` is the most that the join held, including its index and its result. `seed` is that
-// of the order that the figures are in.
-pub data Joined { figures: Figures, seed: u64, products: Int, index_bytes: Int, peak_bytes: Int }
+// `peak_bytes` is the most that the join held, including its index and its result.
+pub data Joined {
+  figures: Figures,
+  columns: List<Column>,
+  products: Int,
+  index_bytes: Int,
+  peak_bytes: Int,
+}
 
-// A dimension that's on both sides and in the output can have an output field on either or both.
+// Joins on every axis that both sides have, and sums away those that aren't in `axes`. `seed` has
+// to differ from those of the joins that made the sides.
 //
 // Making room for the estimated cells at the start saves growing. An estimate can be far too high,
 // so it's only believed up to the number of cells that go in.
-pub fn join(left: Side, right: Side, estimated_cells: F64 = 0.0) -> Joined {
+pub fn join(left: Side, right: Side, axes: [Int], seed: u64, estimated_cells: F64 = 0.0) -> Joined {
+  from constants
+
   room = estimated_cells.to_int_clamped(0, left.size + right.size)
-  if left.size < right.size { probe(right, left, room) } else { probe(left, right, room) }
+  if left.size < right.size {
+    probe(right, left, axes, seed, room)
+  } else {
+    probe(left, right, axes, seed, room)
+  }
 }
 
-fn probe(scanned: Side, indexed: Side, room: Size) -> Joined {
-  // The index and the sums are filled from both sides' slots, so they need seeds that neither has.
-  var seeds = scanned.seed +% splitmix.mix(indexed.seed)
-  seed = splitmix.next(edit seeds)
-  var sums = Sums.new(seed, room), products = 0, index_bytes = 0
-  for indexed_place, indexed_digit in indexed.digits {
-    index = Index.new(indexed_digit, indexed.columns, splitmix.next(edit seeds))
-    index_bytes = max(index_bytes, index.bytes())
-    for scanned_place, scanned_digit in scanned.digits {
-      each_batch(scanned_digit, scanned.columns, batch => {
-        products += index.multiply(batch, indexed_place + scanned_place, edit sums)
+fn probe(scanned: Side, indexed: Side, axes: [Int], seed: u64, room: Size) -> Joined {
+  from constants
+
+  added = indexed.columns.filter(column => not has_axis(scanned.columns, column.axis))
+  output = rows.laid_out((added + scanned.columns).filter(column => axes.has(column.axis)))
+  var seeds = splitmix.mix(seed)
+  (indexes, join_columns) = indexed.indexes(scanned, output, splitmix.next(edit seeds))
+  reader = Reader.new(scanned.columns, join_columns, output)
+
+  var sums = Sums.new(splitmix.next(edit seeds), room), products = 0
+  for indexed_place, index in indexes {
+    for scanned_place, cells in scanned.digits {
+      products += index.each_match(cells, reader, (keys, lefts, rights) => {
+        sums.add_all(indexed_place + scanned_place, keys, lefts, rights)
       })
     }
   }
 
   var figures = Figures.new()
   sums.copy_to(edit figures)
+  index_bytes = indexes.sum(index => index.bytes())
   peak_bytes = index_bytes + sums.peak_bytes() + figures.bytes()
-  Joined { figures, seed, products, index_bytes, peak_bytes }
+  Joined { figures, columns: output, products, index_bytes, peak_bytes }
 }
 
-// Rows that are grouped by their join keys. `groups` has each row's output key and value, with a
-// zero value before and after each group, and `starts` has the position of each group's first row.
-// A key that isn't in `starts` reads as position 0, which is an empty group.
-type Index { starts: CellMap, groups: List<Cell> }
+// Returns an index for each digit, and the layout of their join keys.
+fn Side.indexes(self, scanned: Side, output: [Column], seed: u64) -> (List<Index>, List<Column>) {
+  from self
 
-simd fn Index.new(cells: [Piece], columns: [Column], seed: u64) -> Index {
-  // This is a counting sort. `starts` holds each group's size, then its end, and then its start.
-  var starts = CellMap.new(seed, 0, encoding.wide)
-  each_batch(cells, columns, batch => {
-    for at, row in batch {
-      starts.prefetch_ahead(batch, at, later => later.join_key)
-      starts.update(row.join_key, size => size + 1)
-    }
-  })
+  common = rows.laid_out(@columns.filter(column => has_axis(scanned.columns, column.axis)))
+  key_bits = rows.key_bits(common)
+  is_direct = index.is_direct(key_bits, @size)
+  has_only_keys = common.size == @columns.size
 
-  var end = 0
-  starts.replace_values(size => {
-    end += 1 + size
-    end
-  })
-
-  var groups = List.filled(end + 1, Cell { key: 0, value: 0 })
-  each_batch(cells, columns, batch => {
-    for at, row in batch {
-      starts.prefetch_ahead(batch, at, later => later.join_key)
-      starts.update(row.join_key, start => {
-        groups[start - 1] = Cell { key: row.output_key, value: row.value }
-        start - 1
-      })
-    }
-  })
-
-  Index { starts, groups }
-}
-
-// This is also its peak, since `groups` outweighs any slots that `starts` has outgrown.
-fn Index.bytes(self) -> Int { @starts.bytes() + @groups.size * cell_bytes }
-
-// Adds the product of each row with each of its matches to the sums, and returns how many there
-// were.
-fn Index.multiply(self, batch: [Row], place: Size, edit sums: Sums) -> Int {
-  var starts = [0; batch_size]
-  for at, row in batch {
-    @starts.prefetch_ahead(batch, at, later => later.join_key)
-    starts[at] = @starts.get(row.join_key)
-    @groups.prefetch(starts[at])
+  // If most of a table's cells are unmatched, an index of the rest is worth making.
+  if has_only_keys and not is_direct and @store is some(cells) and 2 * @size >= cells.size() {
+    return ([:stored(cells)], @columns)
   }
 
-  var terms = [Term { key: 0, left: 0, right: 0 }; batch_size], pending = 0, products = 0
-  for at, row in batch {
-    for other in @groups[starts[at]..] {
-      if other.value == 0 { break }
-      terms[pending] = Term { key: row.output_key | other.key, left: row.value, right: other.value }
-      pending += 1
-      if pending == batch_size {
-        sums.add_all(place, terms)
-        products += pending
-        pending = 0
-      }
+  added = output.filter(column => not has_axis(common, column.axis))
+  reader = Reader.new(@columns, common, added)
+  indexes = @digits.map(cells => {
+    if has_only_keys and is_direct {
+      Index.of_factors(cells, reader, key_bits)
+    } else {
+      Index.of_groups(cells, reader, key_bits, if is_direct { none } else { seed })
     }
-  }
+  })
 
-  sums.add_all(place, terms[..pending])
-  products + pending
+  (indexes, common)
 }

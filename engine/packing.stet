@@ -74,6 +74,8 @@ pub inline fn Field.pack(self, coordinate: Int) -> u64 {
 
 pub inline fn Field.unpack(self, key: u64) -> Int { Int((key >> @shift) & ((u64(1) << @bits) - 1)) }
 
+pub fn Field.mask(self) -> u64 { ((u64(1) << @bits) - 1) << @shift }
+
 pub spec fn Field.is_apart_from(self, other: Field) -> Bool {
   @shift + @bits <= other.shift or other.shift + other.bits <= @shift
 }

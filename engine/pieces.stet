@@ -45,12 +45,21 @@ pub fn share_out(pieces: [Piece], count: Int) -> List<List<Piece>> {
 
 // Calls `visit` with the keys and values of the cells, in order, at most `batch_size` at a time.
 pub inline fn each_batch<E>(pieces: [Piece], visit: fn(edit [u64], edit [Int]) fails E) fails E {
+  each_picked(pieces, Pick {}, visit)
+}
+
+// Picks the cells whose keys have these bits under this mask.
+pub data Pick { mask: u64 = 0, bits: u64 = 0 }
+
+// Like each_batch, for the cells that are picked.
+pub inline fn each_picked<E>(pieces: [Piece], pick: Pick, visit: fn(edit [u64], edit [Int]) fails E)
+    fails E {
   var keys = [u64(0); batch_size], values = [0; batch_size], count = 0
   for at, piece in pieces {
     if pieces.get(at + 2) is some(later) { later.prefetch() }
     var start = 0
     while start < piece.words.size {
-      (start, count) = piece.extract(start, edit keys, edit values, count)
+      (start, count) = piece.extract(pick, start, edit keys, edit values, count)
       if count > batch_size - block_words {
         visit(edit keys[..count], edit values[..count])
         count = 0
@@ -64,25 +73,32 @@ pub inline fn each_batch<E>(pieces: [Piece], visit: fn(edit [u64], edit [Int]) f
 // Adds cells to a batch until it's nearly full. Returns the next word to read, and the new count.
 simd fn Piece.extract(
   self,
+  pick: Pick,
   first_word: Int,
   edit keys: [u64; batch_size],
   edit values: [Int; batch_size],
   first_count: Int,
 ) -> (Int, Int) {
   var start = first_word, count = first_count
-  if @is_full {
+  if @is_full and pick.mask == 0 {
     words = @words[start..].first_items((batch_size - count) << @encoding.extra)
     end = count + (words.size >> @encoding.extra)
     decode(words, @encoding, edit keys[count..end], edit values[count..end])
     return (start + words.size, end)
   }
 
+  // A narrow word has its value where the top of a field may be.
+  mask = @encoding.key(pick.mask)
   while start < @words.size and count <= batch_size - block_words {
     block = @words[start..].first_items(block_words)
 
     // A branch on whether each slot is vacant would be mispredicted half the time.
     var in_use = bits_where(block, word => word != 0)
     if @encoding.extra == 1 { in_use = (in_use >> 1) & 0x5555_5555_5555_5555 }
+    if pick.mask != 0 {
+      in_use &= bits_where(block, word => (word & mask) == pick.bits)
+    }
+
     while in_use != 0 {
       cell = @encoding.read(block, in_use.trailing_zeros())
       keys[count] = cell.key

@@ -43,6 +43,17 @@ pub simd fn Store.get(self, key: u64) -> Int {
   @map.get(key) + waiting
 }
 
+pub simd fn Store.get_all(self, keys: [u64], edit values: [Int]) {
+  require values.size == keys.size
+
+  @map.get_all(keys, edit values)
+  for cell in @waiting {
+    for at, key in keys {
+      values[at] += if key == cell.key { cell.value } else { 0 }
+    }
+  }
+}
+
 // Returns false, and changes nothing, if the total doesn't fit. `report` is told of each change
 // when it's made in the map, which may be during a later call.
 pub inline fn Store.add(edit self, key: u64, amount: Int, report: fn([Change])) -> Bool {

@@ -11,9 +11,6 @@ import ./encoding
 
 const base: i128 = 0x1_0000_0000_0000_0000
 
-// A product that belongs to a key's sum.
-pub data Term { key: u64, left: Int, right: Int }
-
 pub type Sums { digits: List<CellMap> } where digits.size >= 1
 
 pub fn Sums.new(seed: u64, room_for: Size = 0) -> Sums {
@@ -23,22 +20,25 @@ pub fn Sums.new(seed: u64, room_for: Size = 0) -> Sums {
 // With several digits, this supposes that all of them peaked together.
 pub fn Sums.peak_bytes(self) -> Int { @digits.sum(digit => digit.peak_bytes) }
 
-// Adds each term's product, times 2^(64 * place). Taking terms in batches lets their cache misses
-// overlap.
-pub simd fn Sums.add_all(edit self, place: Size, terms: [Term]) {
+// Adds each product to its key's sum, times 2^(64 * place). Taking them in batches lets their cache
+// misses overlap.
+pub simd fn Sums.add_all(edit self, place: Size, keys: [u64], lefts: [Int], rights: [Int]) {
+  require lefts.size == keys.size, rights.size == keys.size
+
   @reach(place)
   edit digit = @digits[place]
   var carries = List<(u64, Int)>()
-  for at, term in terms {
-    digit.prefetch_ahead(terms, at, later => later.key)
+  for at, key in keys {
+    digit.prefetch_ahead(keys, at)
+    if rights[at] == 0 { continue }
     var carry = 0
-    digit.update(term.key, before => {
-      (low, high) = multiply_add(term.left, term.right, before)
+    digit.update(key, before => {
+      (low, high) = multiply_add(lefts[at], rights[at], before)
       carry = high
       low
     })
 
-    if carry != 0 { carries.push((term.key, carry)) }
+    if carry != 0 { carries.push((key, carry)) }
   }
 
   for (key, carry) in carries { @carry(place + 1, key, carry) }

@@ -27,7 +27,7 @@ data Addition { place: Few, key: Few, left: Int, right: Int }
 test "sums agree with big integers" (additions: List<Addition>) {
   var sums = Sums.new(0), model = List.filled(3, Integer.from_int(0))
   for each in additions {
-    sums.add_all(each.place, [Term { key: each.key, left: each.left, right: each.right }])
+    sums.add_all(each.place, [each.key], [each.left], [each.right])
     product = Integer.from_int(each.left).mul_int(each.right).shl(64 * Int(each.place))
     model[each.key] = model[each.key].add(product)
   }
@@ -43,17 +43,18 @@ test "sums agree with big integers" (additions: List<Addition>) {
 
 test "a sum can pass 128 bits and come back" {
   var sums = Sums.new(0)
-  sums.add_all(0, List.filled(9, Term { key: 7, left: least, right: least }))
+  for _ in 0..9 { sums.add_all(0, [7], [least], [least]) }
   expect sums.digits.size == 3
-  sums.add_all(0, List.filled(9, Term { key: 7, left: least, right: most }))
-  sums.add_all(0, List.filled(10, Term { key: 7, left: least, right: 1 }))
+  for _ in 0..9 { sums.add_all(0, [7], [least], [most]) }
+  for _ in 0..10 { sums.add_all(0, [7], [least], [1]) }
   expect CellMap.of(sums.figures().into_ints()).get(7) == least
 }
 
 test "sums that cancel leave no slots behind" {
   var sums = Sums.new(0)
   for sign in [1, -1] {
-    sums.add_all(0, List.filled_by(100, key => Term { key: u64(key), left: most, right: 4 * sign }))
+    keys = List.filled_by(100, key => u64(key))
+    sums.add_all(0, keys, List.filled(100, most), List.filled(100, 4 * sign))
   }
 
   expect sums.figures().bytes() == 0 and sums.figures().into_ints().is_empty()

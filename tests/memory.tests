@@ -16,17 +16,17 @@ test "the record agrees with a count by hand" {
   order = [Join { left: 0, right: 1 }, Join { left: 4, right: 2 }, Join { left: 5, right: 3 }]
   answer = contract_in_order([ten, ones("b", 5), ten, ones("b", 5)], [], order)
 
-  // The index has 4 slots, and one group of 5 rows between 2 markers. The 50 sums grow from 32
+  // The index has one group of 5 rows, and its start and end. The 50 sums grow from 32
   // slots to 64 and then 128, and the result has a word for each.
-  expect answer.steps[0].index_bytes == (4 + 7) * slot
+  expect answer.steps[0].index_bytes == 5 * slot + 2 * word
   expect answer.steps[0].result_bytes == 50 * word
-  expect answer.steps[0].peak_bytes == (11 + 64 + 128) * slot + 50 * word
+  expect answer.steps[0].peak_bytes == (5 + 64 + 128) * slot + (2 + 50) * word
 
-  // Those are held while 10 groups of one row are indexed, and 8 slots are made for the 5 sums.
-  expect answer.steps[1].peak_bytes == ((16 + 21) + 8) * slot + (50 + 5) * word
+  // Those are held while 10 factors are indexed by 4 bits, and 8 slots are made for the 5 sums.
+  expect answer.steps[1].peak_bytes == 8 * slot + (50 + 16 + 5) * word
 
   // By now the 50 products have been freed.
-  expect answer.steps[2].peak_bytes == ((8 + 11) + 4) * slot + (5 + 1) * word
+  expect answer.steps[2].peak_bytes == 4 * slot + (5 + 8 + 1) * word
   expect answer.memory == Memory {
     input_bytes: (16 + 8 + 16 + 8) * word,
     peak_bytes: answer.steps[0].peak_bytes,
