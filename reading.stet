@@ -26,6 +26,7 @@ pub fn Table.entries(self) -> List<Entry> {
   snapshot = @cells.snapshot()
   grouped = grouping.group(
     snapshot.pieces(),
+    pieces.Pick {},
     size,
     1 << group_bits,
     (edit keys, edit _values, edit groups) => {

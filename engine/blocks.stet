@@ -51,18 +51,25 @@ pub fn pieces_of(blocks: [Block]) -> List<Piece> {
 }
 
 // Exact figures, in the form that Sums uses: signed digits in base 2^64, with blocks for each
-// place. A key has at most one cell in each place, and the last place is empty only if it's the
-// first.
+// place. The last place is empty only if it's the first.
 pub type Figures { pub readonly digits: List<List<Block>> = [[]] } where digits.size >= 1
 
 pub fn Figures.new() -> Figures { Figures {} }
 
-// The block's keys have to be new to its place.
 pub fn Figures.add(edit self, place: Size, take block: Block) {
   if block.size() == 0 { return }
   while @digits.size <= place { @digits.push([]) }
   @digits[place].push(block)
 }
+
+pub fn Figures.append(edit self, take more: Figures) {
+  for place, digit in take more.digits {
+    for block in take digit { @add(place, block) }
+  }
+}
+
+// Returns the cells of each place.
+pub fn Figures.pieces(self) -> List<List<Piece>> { @digits.map(digit => pieces_of(digit)) }
 
 // Returns the number of slots, of which a figure that doesn't fit in an Int may take several.
 pub fn Figures.size(self) -> Int { @digits.sum(digit => digit.sum(block => block.size())) }

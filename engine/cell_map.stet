@@ -74,6 +74,7 @@ pub fn CellMap.of(take cells: List<Block>) -> CellMap {
   part_bits = (word_count / parts).trailing_zeros()
   grouped = grouping.group(
     blocks.pieces_of(cells),
+    pieces.Pick {},
     size,
     parts,
     (edit batch, edit _, edit groups) => {

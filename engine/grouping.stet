@@ -3,7 +3,7 @@
 
 import parallel
 import ./encoding { Cell, Encoding, word_bytes }
-import ./pieces { Piece, batch_size }
+import ./pieces { Pick, Piece, batch_size }
 
 pub const max_group_bits = 9
 
@@ -17,11 +17,12 @@ type Run { words: List<u64>, encoding: Encoding, starts: List<Int> }
 // `bytes` counts all that was allocated to make it.
 pub type Grouped { runs: List<Run>, pub readonly sizes: List<Int>, pub readonly bytes: Int }
 
-// `prepare` is given each batch's keys and values, and fills in their groups. It may change cells,
-// or drop some by moving the others to the front, and returns how many are left. `expected` is
-// roughly how many that will be in all.
+// `prepare` is given the keys and values of each batch that's picked, and fills in their groups. It
+// may change cells, or drop some by moving the others to the front, and returns how many are left.
+// `expected` is roughly how many that will be in all.
 pub inline fn group(
   cells: [Piece],
+  pick: Pick,
   expected: Int,
   group_count: Int,
   prepare: pure fn(edit [u64], edit [Int], edit [u16]) -> Int,
@@ -32,7 +33,7 @@ pub inline fn group(
   room = min(expected / lanes.size + batch_size, run_cells)
   runs = parallel.map(lanes, lane => {
     var buffer = Buffer.new(room), groups = [u16(0); batch_size], made = List<Run>()
-    pieces.each_batch(lane, (edit keys, edit values) => {
+    pieces.each_picked(lane, pick, (edit keys, edit values) => {
       count = prepare(edit keys, edit values, edit groups[..keys.size])
       if buffer.size + count > room { made.push(buffer.sort(group_count)) }
       buffer.extend(keys[..count], values[..count], groups[..count])

@@ -12,6 +12,7 @@ fn expect_grouped_by_remainder(cells: [Cell], expected: Int) {
   words = wide_words(cells)
   grouped = group(
     [Piece { words, encoding: encoding.wide }],
+    Pick {},
     expected,
     5,
     (edit keys, edit _values, edit groups) => {

@@ -6,7 +6,7 @@ import ./index { Index, Reader }
 import ./pieces { Piece }
 import ./rows { Column, has_axis }
 import ./store { Store }
-import ./sums { Sums }
+import ./summing { Scan, Summed }
 
 // One side of a join. Its values are in the form that Sums uses, with cells for each digit.
 pub data Side {
@@ -19,11 +19,7 @@ pub data Side {
 }
 
 pub fn Side.of(figures: Figures, take columns: List<Column>) -> Side {
-  Side {
-    digits: figures.digits.map(digit => blocks.pieces_of(digit)),
-    columns,
-    size: figures.size(),
-  }
+  Side { digits: figures.pieces(), columns, size: figures.size() }
 }
 
 // `peak_bytes` is the most that the join held, including its index and its result.
@@ -58,21 +54,20 @@ fn probe(scanned: Side, indexed: Side, axes: [Int], seed: u64, room: Size) -> Jo
   output = rows.laid_out((added + scanned.columns).filter(column => axes.has(column.axis)))
   var seeds = splitmix.mix(seed)
   (indexes, join_columns) = indexed.indexes(scanned, output, splitmix.next(edit seeds))
-  reader = Reader.new(scanned.columns, join_columns, output)
-
-  var sums = Sums.new(splitmix.next(edit seeds), room), products = 0
-  for indexed_place, index in indexes {
-    for scanned_place, cells in scanned.digits {
-      products += index.each_match(cells, reader, (keys, lefts, rights) => {
-        sums.add_all(indexed_place + scanned_place, keys, lefts, rights)
-      })
-    }
+  scan = Scan {
+    digits: scanned.digits,
+    columns: scanned.columns,
+    size: scanned.size,
+    indexes,
+    join: join_columns,
+    output,
+    seed: splitmix.next(edit seeds),
+    room,
   }
 
-  var figures = Figures.new()
-  sums.copy_to(edit figures)
+  Summed { figures, products, scratch_bytes } = scan.sum()
   index_bytes = indexes.sum(index => index.bytes())
-  peak_bytes = index_bytes + sums.peak_bytes() + figures.bytes()
+  peak_bytes = index_bytes + scratch_bytes + figures.bytes()
   Joined { figures, columns: output, products, index_bytes, peak_bytes }
 }
 

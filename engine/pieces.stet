@@ -6,7 +6,8 @@ import ./encoding { Encoding }
 // A batch is small enough to stay in the fastest cache, and large enough for its misses to overlap.
 pub const batch_size = 512
 
-const block_words = 64
+// Slots are tested this many words at a time, with a bit for each.
+pub const block_words = 64
 
 // Work is shared among lanes, which run in parallel. How many there are depends only on the amount
 // of work, so a step's record of its memory is the same on every machine.
@@ -130,7 +131,7 @@ inline fn Piece.prefetch(self) {
   for at in 0..min(@words.size, 2 * block_words) by 8 { @words.prefetch(at) }
 }
 
-inline fn bits_where(block: [u64], test: fn(u64) -> Bool) -> u64 {
+pub inline fn bits_where<T: Plain>(block: [T], test: fn(T) -> Bool) -> u64 {
   require block.size <= block_words
 
   if block.size == block_words { return masks.bitmask_x64(at => test(block[at])) }

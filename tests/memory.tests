@@ -16,17 +16,17 @@ test "the record agrees with a count by hand" {
   order = [Join { left: 0, right: 1 }, Join { left: 4, right: 2 }, Join { left: 5, right: 3 }]
   answer = contract_in_order([ten, ones("b", 5), ten, ones("b", 5)], [], order)
 
-  // The index has one group of 5 rows, and its start and end. The 50 sums grow from 32
-  // slots to 64 and then 128, and the result has a word for each.
+  // The index has one group of 5 rows, and its start and end. The output keys have 7 bits, so there
+  // are 128 dense sums, and the result has a word for each of the 50 that are used.
   expect answer.steps[0].index_bytes == 5 * slot + 2 * word
   expect answer.steps[0].result_bytes == 50 * word
-  expect answer.steps[0].peak_bytes == (5 + 64 + 128) * slot + (2 + 50) * word
+  expect answer.steps[0].peak_bytes == 5 * slot + (2 + 128 + 50) * word
 
-  // Those are held while 10 factors are indexed by 4 bits, and 8 slots are made for the 5 sums.
-  expect answer.steps[1].peak_bytes == 8 * slot + (50 + 16 + 5) * word
+  // Those are held while 10 factors are indexed by 4 bits, and 8 dense sums give 5 figures.
+  expect answer.steps[1].peak_bytes == (50 + 16 + 8 + 5) * word
 
   // By now the 50 products have been freed.
-  expect answer.steps[2].peak_bytes == 4 * slot + (5 + 8 + 1) * word
+  expect answer.steps[2].peak_bytes == (5 + 8 + 1 + 1) * word
   expect answer.memory == Memory {
     input_bytes: (16 + 8 + 16 + 8) * word,
     peak_bytes: answer.steps[0].peak_bytes,
@@ -39,8 +39,11 @@ test "carries count toward the peak, even if they cancel" {
   small = table_of("side", ["in 1", "out -1"])
   huge = table_of("side", ["in {most}", "out {most}"])
   factors = table_of("side", ["in 8", "out -8"])
-  expect contract([huge, factors], []).memory.peak_bytes
-    == contract([huge, small], []).memory.peak_bytes + 4 * slot
+
+  // There are two factors and one dense sum. If that overflows, there's a map for each digit too.
+  expect contract([huge, small], []).steps[0].index_bytes == 2 * word
+  expect contract([huge, small], []).memory.peak_bytes == Table.new([]).bytes()
+  expect contract([huge, factors], []).memory.peak_bytes == (2 + 1) * word + 2 * 4 * slot
 }
 
 // Maps grow by doubling, so all that a join ever allocates is less than twice its peak. The inputs

@@ -1,0 +1,64 @@
+import big { Integer }
+import ./encoding { Cell }
+import ./packing { Field }
+
+const fan_out = 64
+const row_count = 1100
+
+// Row n has n * spread on its one axis, which goes into the output above the 6 bits of the index's
+// one group. So the work is enough for two lanes.
+data Case { spread: Int, label_count: Size, value: Int }
+
+fn Case.row(self, n: Int) -> Cell {
+  Cell {
+    key: u64(n * @spread % @label_count),
+    value: if n < row_count / 2 { @value } else { 1 - @value },
+  }
+}
+
+fn Case.summed(self) -> Summed {
+  words = List.filled_by(row_count, n => @row(n)).flat_map(cell => [cell.key, u64.wrap(cell.value)])
+  columns = [Column { axis: 0, label_count: @label_count, field: Field { shift: 0, bits: 40 } }]
+  others = [Column { axis: 1, label_count: fan_out, field: Field { shift: 0, bits: 6 } }]
+  other_words = List.filled_by(2 * fan_out, at => u64(at / 2 + at % 2))
+  output = rows.laid_out(others[..] + columns)
+  cells = [Piece { words: other_words, encoding: encoding.wide }]
+  indexes = [Index.of_groups(cells, Reader.new(others, [], output), 0, none)]
+  digits = [[Piece { words, encoding: encoding.wide }].list()].list()
+  Scan { digits, columns, size: row_count, indexes, join: [], output, seed: 1, room: 100 }.sum()
+}
+
+test "lanes give the exact sums, separately or in groups, dense or hashed" {
+  set_time_limit(120s)
+  (spread, label_count) = each((1, 2), (1, 550), (999_983, 1 << 30))
+  case = Case { spread, label_count, value: each(2, 1 << 62) }
+  var totals = Map<u64, Integer>()
+  for n in 0..row_count {
+    edit total = totals.get_or_insert(case.row(n).key, Integer.from_int(0))
+    total = total.add_int(case.row(n).value)
+  }
+
+  summed = case.summed()
+  var found = Map<u64, Integer>()
+  for place, cells in summed.figures.pieces() {
+    var keys = Set<u64>()
+    pieces.each_cell(cells, (key, value) => {
+      expect keys.add(key)
+      edit figure = found.get_or_insert(key, Integer.from_int(0))
+      figure = figure.add(Integer.from_int(value).shl(64 * place))
+    })
+  }
+
+  expect summed.products == row_count * fan_out and found.size == totals.size * fan_out
+  for key, figure in found { expect figure == totals[key >> 6].mul_int(Int(key & 63) + 1) }
+}
+
+test "the largest groups go first, and no more lanes are used than were asked for" (
+  sizes: List<u16>,
+  lanes: u8,
+) {
+  shares = share_groups(sizes.map(size => Int(size)), Int(lanes) + 1)
+  order = shares.flatten()
+  expect shares.size <= Int(lanes) + 1 and order.is_sorted_by(number => -Int(sizes[number]))
+  expect order.sorted() == List.filled_by(sizes.size, at => at).filter(at => sizes[at] > 0)
+}
