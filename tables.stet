@@ -43,7 +43,7 @@ pub fn Table.add(edit self, labels: [Str], amount: Int) fails Problem {
   @check_label_count(labels)
   if amount == 0 { return }
   key = @key_of(labels) else @register(labels)
-  if not @cells.add(key, amount, changes => count_changes(edit @dimensions, changes)) {
+  if not @cells.add(key, amount, (keys, growths) => count_cells(edit @dimensions, keys, growths)) {
     fail :overflow(owned(labels))
   }
 }
@@ -82,21 +82,24 @@ inline fn Table.key_of(self, labels: [Str]) -> u64? {
 
 fn Dimension.label_in(self, key: u64) -> Str { @labels.texts[@field.unpack(key)] }
 
-inline fn count_changes(edit dimensions: [Dimension], changes: [Change]) {
-  for edit dimension in dimensions {
-    count_labels(edit dimension.cell_counts, dimension.field, changes)
-  }
-}
+inline fn count_cells(edit dimensions: [Dimension], keys: [u64], growths: [Int]) {
+  require growths.size == keys.size
 
-inline fn count_labels(edit cell_counts: [Int], field: Field, changes: [Change]) {
-  for change in changes { cell_counts[field.unpack(change.key)] += change.growth() }
+  for edit dimension in dimensions {
+    field = dimension.field
+    edit counts = dimension.cell_counts[..]
+    for at, key in keys { counts[field.unpack(key)] += growths[at] }
+  }
 }
 
 fn Table.cells_per_label(self) -> List<List<Int>> {
   queued = @cells.changes()
   @dimensions.map(dimension => {
     var counts = copy dimension.cell_counts
-    count_labels(edit counts, dimension.field, queued)
+    for change in queued {
+      counts[dimension.field.unpack(change.key)] += change.growth()
+    }
+
     counts
   })
 }
@@ -128,7 +131,7 @@ fn Table.register(edit self, labels: [Str]) -> u64 fails Problem {
 }
 
 fn Table.repack(edit self, fields: [Field]) {
-  @cells.settle(can_wait: false, changes => count_changes(edit @dimensions, changes))
+  @cells.settle((keys, growths) => count_cells(edit @dimensions, keys, growths))
   snapshot = @cells.snapshot()
   repacked = Block.of(snapshot.pieces(), old_key => {
     var key: u64 = 0

@@ -1,8 +1,8 @@
 // Times a full run of a country's accounts: loading them, the usual contractions, and reading every
 // answer back. The arguments are the number of runs, and the figures in each large table.
 //
-// The times go to standard error. Standard output has a digest of the answers, which is the same
-// for every correct version of the package.
+// The best times go to standard error. Standard output has a digest of the answers, which is the
+// same for every correct version of the package.
 
 import io
 import random
@@ -193,12 +193,17 @@ fn Report.run(edit self, accounts: Accounts) {
 fn main() {
   runs = Env.args().get(0)?.to_int() else 5
   accounts = random_accounts(Env.args().get(1)?.to_int() else 5_000_000)
-  var report = Report {}
-  start = Clock.monotonic()
-  for _ in 0..runs { report.run(accounts) }
-  report.times["a whole run"] = Clock.monotonic() - start
-  for job, time in report.times {
-    ms = time.float_seconds() * 1000.0 / F64(runs)
+  var report = Report {}, best = Map<Text, Duration>()
+  for _ in 0..runs {
+    start = Clock.monotonic()
+    report.run(accounts)
+    report.times["a whole run"] = Clock.monotonic() - start
+    for job, time in report.times { best[job] = min(time, best.get(job) else time) }
+    report.times.clear()
+  }
+
+  for job, time in best {
+    ms = time.float_seconds() * 1000.0
     io.print_error("{job.pad_end(24)}{ms.to_fixed(1).pad_start(8)} ms")
   }
 

@@ -7,7 +7,7 @@
 import parallel
 import splitmix
 import ./blocks { Block }
-import ./encoding { Cell, Encoding, magnitude, word_bytes }
+import ./encoding { Cell, Encoding, Extra, magnitude, word_bytes }
 import ./grouping
 import ./pieces { Piece, batch_size }
 
@@ -131,6 +131,58 @@ pub inline fn CellMap.prefetch_ahead(self, keys: [u64], at: Int) {
 // Storing a zero removes the cell.
 pub simd fn CellMap.set(edit self, key: u64, value: Int) { @update(key, _ => value) }
 
+// Returns 1 for a cell that's filled, -1 for one that's emptied, and otherwise 0.
+pub inline fn growth(before: Int, after: Int) -> Int { Int(after != 0) - Int(before != 0) }
+
+// Adds to a key's value, and returns the growth. The total has to fit.
+pub simd fn CellMap.add(edit self, key: u64, amount: Int) -> Int {
+  size_before = @size
+  @update(key, before => before + amount)
+  @size - size_before
+}
+
+// Does `add` for each key in turn.
+pub simd fn CellMap.add_all(edit self, keys: [u64], amounts: [Int], edit growths: [Int]) {
+  require amounts.size == keys.size, growths.size == keys.size
+
+  var done = 0
+  if @encoding.extra == 0 and not is_crowded(@size + keys.size, @words.size) {
+    done = @add_in_place(keys, amounts, edit growths)
+  }
+
+  for at in done..keys.size { growths[at] = @add(keys[at], amounts[at]) }
+}
+
+// This is add_all for a narrow map with room to spare. It stops at a cell that cancels or doesn't
+// fit, and returns how many it did.
+inline fn CellMap.add_in_place(edit self, keys: [u64], amounts: [Int], edit growths: [Int]) -> Int {
+  require amounts.size == keys.size, growths.size == keys.size
+
+  (slot, seed) = (@encoding, @seed)
+  edit words = @words[..]
+  var done = 0, added = 0, magnitudes = @magnitudes
+  while done < keys.size {
+    key = keys[done]
+    at = position_in(words, slot.key_mask, 0, key, home_of(key, seed, words.size))
+    before = words[at]
+    cell = Cell { key, value: slot.value(before) + amounts[done] }
+    if cell.value == 0 or not slot.can_hold(cell) { break }
+    words[at] = slot.narrow_word(key, cell.value)
+    magnitudes |= magnitude(cell.value)
+    growths[done] = Int(before == 0)
+    added += Int(before == 0)
+    done += 1
+  }
+
+  @size += added
+  @magnitudes = magnitudes
+  done
+}
+
+pub fn CellMap.prefetch_all(self, keys: [u64]) {
+  for key in keys { @prefetch(key) }
+}
+
 // Replaces a key's value, which is zero if it isn't stored, with what `change` makes of it. It's
 // only fast in a `simd fn`.
 pub inline fn CellMap.update(edit self, key: u64, change: fn(Int) -> Int) {
@@ -164,7 +216,7 @@ pub fn CellMap.slots(self) -> Piece { Piece { words: @words, encoding: @encoding
 // Returns where a key is stored, or would be.
 pub simd fn CellMap.position_of(self, key: u64) -> Int { @position(key) }
 
-pub inline fn CellMap.prefetch(self, key: u64) { @words.prefetch(@home(key)) }
+inline fn CellMap.prefetch(self, key: u64) { @words.prefetch(@home(key)) }
 
 inline fn CellMap.value_at(self, at: Int) -> Int { @encoding.value(@words[at + @encoding.extra]) }
 
@@ -177,22 +229,26 @@ inline fn home_of(key: u64, seed: u64, word_count: Int) -> Int {
 
 // Returns the slot that holds the key, or else the vacant one where it belongs.
 inline fn CellMap.position(self, key: u64) -> Int {
-  first_words: u32 = if @encoding.extra == 0 { 0xff } else { 0x55 }
-  var start = @home(key)
+  position_in(@words, @encoding.key_mask, @encoding.extra, key, @home(key))
+}
+
+inline fn position_in(words: [u64], key_mask: u64, extra: Extra, key: u64, home: Int) -> Int {
+  first_words: u32 = if extra == 0 { 0xff } else { 0x55 }
+  var start = home
   loop {
-    line = @words[start..start + line_words]
+    line = words[start..start + line_words]
     var equal: u32 = 0, zero: u32 = 0
     for k in 0..line_words {
-      equal |= if @encoding.key(line[k]) == key { u32(1) << k } else { 0 }
+      equal |= if (line[k] & key_mask) == key { u32(1) << k } else { 0 }
     }
 
     for k in 0..line_words {
       zero |= if line[k] == 0 { u32(1) << k } else { 0 }
     }
 
-    stops = (equal | (zero >> @encoding.extra)) & first_words
+    stops = (equal | (zero >> extra)) & first_words
     if stops != 0 { return start + stops.trailing_zeros() }
-    start = (start + line_words) & (@words.size - 1)
+    start = (start + line_words) & (words.size - 1)
   }
 }
 

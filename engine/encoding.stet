@@ -6,7 +6,7 @@ pub data Cell { key: u64, value: Int }
 pub const word_bytes = 8
 
 type Shift = Int where 0 <= it < 64
-type Extra = Int where 0 <= it <= 1
+pub type Extra = Int where 0 <= it <= 1
 
 // `extra` is the number of words after the first, so both kinds can be read with no branch.
 pub type Encoding {

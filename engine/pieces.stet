@@ -134,7 +134,20 @@ inline fn Piece.prefetch(self) {
 pub inline fn bits_where<T: Plain>(block: [T], test: fn(T) -> Bool) -> u64 {
   require block.size <= block_words
 
-  if block.size == block_words { return masks.bitmask_x64(at => test(block[at])) }
+  if block.size == block_words {
+    var all: u64 = 0
+    for line in 0..8 {
+      var eight: u32 = 0
+      for k in 0..8 {
+        eight |= if test(block[8 * line + k]) { u32(1) << k } else { 0 }
+      }
+
+      all |= u64(eight) <<% (8 * line)
+    }
+
+    return all
+  }
+
   var bits: u64 = 0
   for at, word in block { bits |= u64(test(word)) << at }
   bits

@@ -3,13 +3,16 @@
 // Adding to a large map would wait for memory every time. So an amount waits in the queue while its
 // slot is fetched. Every call here that reads takes the queue into account.
 
+import masks
 import splitmix
 import ./cell_map { CellMap }
-import ./encoding { Cell, magnitude }
+import ./encoding { magnitude }
 import ./pieces { Piece }
 
-const max_waiting = 32
-const settled_together = 16
+// When the queue is full, the newer half's slots are fetched and the older half goes into the map.
+// Fetching many slots together lets the processor look up their pages together too.
+const max_waiting = 64
+const half = max_waiting / 2
 
 // A smaller map is in the cache anyway.
 const min_cells_for_waiting = 4096
@@ -19,80 +22,104 @@ const max_magnitude_for_waiting: u64 = 1 << 56
 
 const run_words = 128
 
-pub type Store { map: CellMap, waiting: List<Cell> = [] }
+type Waiting = Int where 0 <= it <= max_waiting
+
+// The queue is the first `waiting` of `keys` and `amounts`.
+pub type Store {
+  map: CellMap,
+  keys: [u64; max_waiting] = [0; max_waiting],
+  amounts: [Int; max_waiting] = [0; max_waiting],
+  waiting: Waiting = 0,
+}
 
 // What the queue will do to one cell.
 pub data Change { key: u64, before: Int, after: Int }
 
-// Returns 1 for a cell that's filled, -1 for one that's emptied, and otherwise 0.
-pub inline fn Change.growth(self) -> Int { Int(@after != 0) - Int(@before != 0) }
+pub fn Change.growth(self) -> Int { cell_map.growth(@before, @after) }
 
 pub fn Store.of(take map: CellMap) -> Store { Store { map } }
 
-pub fn Store.size(self) -> Size { @map.size + @changes().sum(change => change.growth()) }
+pub fn Store.size(self) -> Size {
+  if @waiting == 0 { @map.size } else { @map.size + @changes().sum(change => change.growth()) }
+}
 
 pub fn Store.bytes(self) -> Int { @map.bytes() }
 
 pub simd fn Store.get(self, key: u64) -> Int {
   // The queue is searched first, since that doesn't have to wait for memory.
-  var waiting = 0
-  for cell in @waiting {
-    waiting += if cell.key == key { cell.value } else { 0 }
+  var queued = 0
+  for at in 0..@waiting {
+    queued += if @keys[at] == key { @amounts[at] } else { 0 }
   }
 
-  @map.get(key) + waiting
+  @map.get(key) + queued
 }
 
 pub simd fn Store.get_all(self, keys: [u64], edit values: [Int]) {
   require values.size == keys.size
 
   @map.get_all(keys, edit values)
-  for cell in @waiting {
+  for place in 0..@waiting {
+    (queued_key, amount) = (@keys[place], @amounts[place])
     for at, key in keys {
-      values[at] += if key == cell.key { cell.value } else { 0 }
+      values[at] += if key == queued_key { amount } else { 0 }
     }
   }
 }
 
-// Returns false, and changes nothing, if the total doesn't fit. `report` is told of each change
-// when it's made in the map, which may be during a later call.
-pub inline fn Store.add(edit self, key: u64, amount: Int, report: fn([Change])) -> Bool {
+// Returns false, and changes nothing, if the total doesn't fit. `report` is given the keys that
+// have gone into the map, which may be during a later call, and the growth that each made.
+pub inline fn Store.add(edit self, key: u64, amount: Int, report: fn([u64], [Int])) -> Bool {
   is_safe = (@map.magnitudes | magnitude(amount)) < max_magnitude_for_waiting
   if not is_safe and @get(key).checked_add(amount) is none { return false }
 
-  @map.prefetch(key)
-  @waiting.push(Cell { key, value: amount })
-  can_wait = is_safe and @map.size >= min_cells_for_waiting
-  if not can_wait or @waiting.size == max_waiting { @settle(can_wait, report) }
+  (@keys[@waiting], @amounts[@waiting]) = (key, amount)
+  @waiting += 1
+  if not is_safe or @map.size < min_cells_for_waiting {
+    @settle(report)
+  } else if @waiting == max_waiting {
+    @settle_half(report)
+  }
+
   true
 }
 
-// Moves the oldest amounts into the map, or all of them if none can wait.
-pub simd fn Store.settle(edit self, can_wait: Bool, report: fn([Change])) {
-  var changes = [Change { key: 0, before: 0, after: 0 }; max_waiting]
-  count = if can_wait { settled_together } else { @waiting.size }
-  for at, cell in @waiting[..count] {
-    @map.update(cell.key, before => {
-      changes[at] = Change { key: cell.key, before, after: before + cell.value }
-      before + cell.value
-    })
+// Empties the queue.
+pub fn Store.settle(edit self, report: fn([u64], [Int])) {
+  for at in 0..replace(edit @waiting, 0) {
+    report(@keys[at..=at], [@map.add(@keys[at], @amounts[at])])
   }
 
-  @waiting.remove_range(0, count)
   @map.shrink_if_sparse()
-  report(changes[..count])
+}
+
+fn Store.settle_half(edit self, report: fn([u64], [Int])) {
+  var growths = [0; half]
+  @map.prefetch_all(@keys[half..])
+  @map.add_all(@keys[..half], @amounts[..half], edit growths)
+  @map.shrink_if_sparse()
+  report(@keys[..half], growths)
+  for at in 0..half {
+    (@keys[at], @amounts[at]) = (@keys[half + at], @amounts[half + at])
+  }
+
+  @waiting = half
 }
 
 // Returns the changes that haven't been reported yet, one for each key.
-pub fn Store.changes(self) -> List<Change> {
-  var changes = List<Change>()
-  for cell in @waiting {
-    if edit changes.first_where(change => change.key == cell.key) is some(earlier) {
-      earlier.after += cell.value
-    } else {
-      before = @map.get(cell.key)
-      changes.push(Change { key: cell.key, before, after: before + cell.value })
+pub simd fn Store.changes(self) -> List<Change> {
+  var befores = [0; max_waiting], changes = List<Change>()
+  @map.get_all(@keys[..@waiting], edit befores[..@waiting])
+  changes.reserve(@waiting)
+  for at, key in @keys[..@waiting] {
+    var same = pieces.bits_where(@keys, other => other == key), after = befores[at]
+    if same.trailing_zeros() < at { continue }
+    while same.trailing_zeros() < @waiting {
+      after += @amounts[same.trailing_zeros()]
+      same = masks.clear_first_set_bit(same)
     }
+
+    changes.push(Change { key, before: befores[at], after })
   }
 
   changes

@@ -23,7 +23,7 @@ fn low_cells(all: [Piece]) -> Map<u64, Int> {
 test "a store agrees with a Map, whatever is waiting" (additions: List<Addition>, is_small: Bool) {
   var store = copy large, model = low_cells([large.map.slots()]), reported = 0
   others = store.size() - model.size
-  for addition in additions + additions {
+  for addition in additions.repeat(4) {
     key = u64(addition.key)
     before = model.get(key) else 0
     amount = if addition.cancels {
@@ -32,7 +32,7 @@ test "a store agrees with a Map, whatever is waiting" (additions: List<Addition>
       addition.amount >> if is_small { max(addition.shift, 8) } else { addition.shift }
     }
 
-    is_added = store.add(key, amount, changes => { reported += changes.sum(c => c.growth()) })
+    is_added = store.add(key, amount, (_, growths) => { reported += growths.sum() })
     expect is_added == (before.checked_add(amount) is not none)
     if is_added { model[key] = before + amount }
     model.retain((_, value) => value != 0)
@@ -48,9 +48,9 @@ test "a full queue of the largest amounts that may wait can't overflow" {
   var store = copy large
   amount = each(Int(max_magnitude_for_waiting) - 1, -Int(max_magnitude_for_waiting))
   var added = 0
-  while store.add(0, amount, _ => {}) {
+  while store.add(0, amount, (_, _) => {}) {
     added += 1
-    if added == max_waiting - 1 { expect store.waiting.size == added }
+    if added == max_waiting - 1 { expect store.waiting == added }
   }
 
   expect added == 128 and store.get(0) == 128 * amount
