@@ -72,6 +72,19 @@ inline fn Table.check_label_count(self, labels: [Str]) fails Problem {
 
 // Returns none if any of the labels is new.
 inline fn Table.key_of(self, labels: [Str]) -> u64? {
+  require labels.size == @dimensions.size
+
+  var key: u64 = 0
+  for at, dimension in @dimensions {
+    number = dimension.labels.find_short(labels[at]) else return @key_of_any(labels)
+    key |= dimension.field.pack(number)
+  }
+
+  key
+}
+
+// Like key_of, for labels of any length.
+fn Table.key_of_any(self, labels: [Str]) -> u64? {
   var key: u64 = 0
   for at, dimension in @dimensions {
     key |= dimension.field.pack(try dimension.labels.find(labels[at]))

@@ -5,7 +5,6 @@
 // value can share one, and otherwise two. Positions are counted in words.
 
 import parallel
-import splitmix
 import ./blocks { Block }
 import ./encoding { Cell, Encoding, Extra, magnitude, word_bytes }
 import ./grouping
@@ -180,7 +179,13 @@ inline fn CellMap.add_in_place(edit self, keys: [u64], amounts: [Int], edit grow
 }
 
 pub fn CellMap.prefetch_all(self, keys: [u64]) {
-  for key in keys { @prefetch(key) }
+  // In a fuller map, a probe often runs on into the next line.
+  further = if 2 * @size * @encoding.step() > @words.size { line_words } else { 0 }
+  for key in keys {
+    start = @home(key)
+    @words.prefetch(start)
+    @words.prefetch(start + further)
+  }
 }
 
 // Replaces a key's value, which is zero if it isn't stored, with what `change` makes of it. It's
@@ -224,7 +229,9 @@ inline fn CellMap.home(self, key: u64) -> Int { home_of(key, @seed, @words.size)
 
 // The high bits of the hash choose the line, so that resizing reads and writes in order.
 inline fn home_of(key: u64, seed: u64, word_count: Int) -> Int {
-  Int((splitmix.mix(key +% seed) >> 1) >> word_count.leading_zeros()) & -line_words
+  spread = (key +% seed) *% 0x9e37_79b9_7f4a_7c15
+  hash = (spread ^ (spread >> 32)) *% 0xbf58_476d_1ce4_e5b9
+  Int((hash >> 1) >> word_count.leading_zeros()) & -line_words
 }
 
 // Returns the slot that holds the key, or else the vacant one where it belongs.

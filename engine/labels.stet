@@ -6,80 +6,107 @@
 import splitmix
 
 const max_short_size = 20
-const vacant = -1
 
 // Two short labels have the same stamp only if they're equal. A longer one's stamp is a digest.
 data Stamp { first: u64, second: u64, third: u64 }
 
+data Slot { stamp: Stamp, number: Int }
+
+// No label has this stamp, since the low half of `third` is at most 21.
+const vacant = Slot { stamp: Stamp { first: 0, second: 0, third: u64.max_value() }, number: -1 }
+
 pub type Labels {
   pub readonly texts: List<Text> = [],
-  stamps: List<Stamp> = [],
 
-  // A hash table of the labels' numbers, with linear probing. Its size is a power of two.
-  index: List<Int> = [vacant],
+  // A hash table with linear probing. Its size is a power of two.
+  slots: List<Slot> = [vacant],
 }
 
 pub fn Labels.new() -> Labels { Labels {} }
 
-// The labels have to be different.
+// The labels have to be different. No more are expected, so few slots are left vacant.
 pub fn Labels.of(texts: [Str]) -> Labels {
-  var labels = Labels { index: List.filled(index_size(texts.size), vacant) }
-  for text in texts { labels.push(text) }
+  var labels = Labels {
+    texts: texts.map(text => "{text}"),
+    slots: List.filled(fewest_slots(texts.size), vacant),
+  }
+
+  for number, text in texts { labels.enter(Slot { stamp: stamp_of(text), number }) }
   labels
 }
 
 pub fn Labels.count(self) -> Size { @texts.size }
 
 // Returns a label's number.
-pub inline fn Labels.find(self, label: Str) -> Int? {
-  stamp = stamp_of(label)
+pub fn Labels.find(self, label: Str) -> Int? {
+  @search(stamp_of(label), number => label.size <= max_short_size or @texts[number] == label)
+}
+
+// Like `find`, with no call to slow a loop down, but returns none for any label that isn't short.
+pub inline fn Labels.find_short(self, label: Str) -> Int? {
+  if label.size > max_short_size { return none }
+  @search(short_stamp(label), _ => true)
+}
+
+inline fn Labels.search(self, stamp: Stamp, is_it: fn(Int) -> Bool) -> Int? {
   var at = @home(stamp)
   loop {
-    number = @index[at]
-    other = try @stamps.get(number)
+    Slot { stamp: other, number } = @slots[at]
     difference =
       (stamp.first ^ other.first) | (stamp.second ^ other.second) | (stamp.third ^ other.third)
-    if difference == 0 and (label.size <= max_short_size or @texts[number] == label) {
-      return number
-    }
-
-    at = (at + 1) & (@index.size - 1)
+    if difference == 0 and is_it(number) { return number }
+    if number == vacant.number { return none }
+    at = (at + 1) & (@slots.size - 1)
   }
 }
 
 // Gives the next number to a label, which has to be new.
 pub fn Labels.push(edit self, label: Str) {
   @texts.push(label)
-  @stamps.push(stamp_of(label))
-  needed = index_size(@texts.size)
-  if needed > @index.size {
-    @index = List.filled(needed, vacant)
-    for number in 0..@stamps.size - 1 { @enter(number) }
+  needed = slots_for(@texts.size)
+  if needed > @slots.size {
+    for slot in replace(edit @slots, List.filled(needed, vacant)) {
+      if slot.number != vacant.number { @enter(slot) }
+    }
   }
 
-  @enter(@stamps.size - 1)
+  @enter(Slot { stamp: stamp_of(label), number: @texts.size - 1 })
 }
 
-fn Labels.enter(edit self, number: Int) {
-  var at = @home(@stamps[number])
-  while @index[at] != vacant { at = (at + 1) & (@index.size - 1) }
-  @index[at] = number
+fn Labels.enter(edit self, slot: Slot) {
+  var at = @home(slot.stamp)
+  while @slots[at].number != vacant.number { at = (at + 1) & (@slots.size - 1) }
+  @slots[at] = slot
 }
 
-// While the index fits in a cache it's kept nearly empty, so that the first probe seldom misses.
-fn index_size(label_count: Size) -> Int {
-  1 << max(min(8 * label_count, 1 << 15), 2 * label_count).bit_width()
+// While the slots fit in a cache they're kept mostly vacant, so that the first probe seldom misses.
+fn slots_for(label_count: Size) -> Int {
+  max(1 << min(16 * label_count, 1 << 13).bit_width(), fewest_slots(label_count))
 }
+
+fn fewest_slots(label_count: Size) -> Int { 1 << (label_count + label_count / 3).bit_width() }
 
 inline fn Labels.home(self, stamp: Stamp) -> Int {
   hash = stamp.first *% 0x9e37_79b9_7f4a_7c15
     +% stamp.second *% 0xbf58_476d_1ce4_e5b9
     +% stamp.third *% 0x94d0_49bb_1331_11eb
-  Int(hash.mul_high(u64(@index.size)))
+  Int(hash.mul_high(u64(@slots.size)))
 }
 
-inline fn stamp_of(bytes: [u8]) -> Stamp {
-  if not 4 <= bytes.size <= max_short_size { return unusual_stamp(bytes) }
+fn stamp_of(bytes: [u8]) -> Stamp {
+  if bytes.size <= max_short_size { return short_stamp(bytes) }
+
+  var digest: u64 = 0
+  for at in 0..bytes.size - 8 by 8 { digest = splitmix.mix(digest ^ bytes.load_le64(at)) }
+  Stamp { first: digest, second: bytes.load_le64(bytes.size - 8), third: max_short_size + 1 }
+}
+
+inline fn short_stamp(bytes: [u8]) -> Stamp {
+  require bytes.size <= max_short_size
+
+  if bytes.size < 4 {
+    return Stamp { first: bytes.load_le64_padded(), second: 0, third: u64(bytes.size) }
+  }
 
   // Five evenly spaced reads of four bytes overlap, and leave no byte out.
   last = bytes.size - 4
@@ -91,13 +118,3 @@ inline fn stamp_of(bytes: [u8]) -> Stamp {
 }
 
 inline fn pair(low: u32, high: u32) -> u64 { u64(low) | (u64(high) << 32) }
-
-fn unusual_stamp(bytes: [u8]) -> Stamp {
-  var digest = bytes.load_le64_padded()
-  if bytes.size > max_short_size {
-    for at in 8..bytes.size - 8 by 8 { digest = splitmix.mix(digest) ^ bytes.load_le64(at) }
-    digest = splitmix.mix(digest) ^ bytes.load_le64(bytes.size - 8)
-  }
-
-  Stamp { first: digest, second: 0, third: u64(min(bytes.size, max_short_size + 1)) }
-}

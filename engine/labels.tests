@@ -5,8 +5,12 @@ fn expect_numbered_like_a_set(texts: [Text]) {
     if model.add(text) { labels.push(text) }
   }
 
+  if each(false, true) { labels = Labels.of(model.keys().map(text => text[..])) }
   expect labels.texts == model.keys()
-  for text in texts { expect labels.find(text) == model.position(text) }
+  for text in texts {
+    expect labels.find(text) == model.position(text)
+    expect labels.find_short(text) == if text.size <= 20 { model.position(text) } else { none }
+  }
 }
 
 test "labels are numbered as a Set would number them" (texts: List<Text>) {
@@ -34,6 +38,8 @@ test "long labels with the same stamp are told apart" {
   expect labels.find("manufacture of basic metals") is none
 }
 
-test "the index always has a vacant slot, which ends a search" (count: u32) {
-  expect index_size(count) > count and index_size(count).is_power_of_two()
+test "there's always a vacant slot, which ends a search" (count: u32) {
+  for slots in [slots_for(count), fewest_slots(count)] {
+    expect slots > count and slots.is_power_of_two()
+  }
 }

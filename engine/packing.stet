@@ -69,7 +69,7 @@ pub fn Field.can_hold(self, coordinate: Int) -> Bool { 0 <= coordinate < 1 << @b
 pub inline fn Field.pack(self, coordinate: Int) -> u64 {
   require @can_hold(coordinate)
 
-  u64(coordinate) << @shift
+  u64(coordinate) <<% @shift
 }
 
 pub inline fn Field.unpack(self, key: u64) -> Int { Int((key >> @shift) & ((u64(1) << @bits) - 1)) }

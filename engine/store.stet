@@ -9,9 +9,9 @@ import ./cell_map { CellMap }
 import ./encoding { magnitude }
 import ./pieces { Piece }
 
-// When the queue is full, the newer half's slots are fetched and the older half goes into the map.
+// When the queue is full, the older half goes into the map and the newer half's slots are fetched.
 // Fetching many slots together lets the processor look up their pages together too.
-const max_waiting = 64
+const max_waiting = 32
 const half = max_waiting / 2
 
 // A smaller map is in the cache anyway.
@@ -95,9 +95,9 @@ pub fn Store.settle(edit self, report: fn([u64], [Int])) {
 
 fn Store.settle_half(edit self, report: fn([u64], [Int])) {
   var growths = [0; half]
-  @map.prefetch_all(@keys[half..])
   @map.add_all(@keys[..half], @amounts[..half], edit growths)
   @map.shrink_if_sparse()
+  @map.prefetch_all(@keys[half..])
   report(@keys[..half], growths)
   for at in 0..half {
     (@keys[at], @amounts[at]) = (@keys[half + at], @amounts[half + at])
