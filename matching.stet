@@ -78,24 +78,31 @@ fn match_labels(
   from tables
 
   largest = holders.max_by(holder => tables[holder.table].bytes()) else panic("it has a holder")
-  var common = List<Str>(), coordinates = List<Int>()
-  for label in tables[largest.table].dimensions[largest.dimension].labels.texts {
-    coordinates.clear()
-    for holder in holders {
-      own = tables[holder.table].dimensions[holder.dimension].labels.find(label) else break
-      if cells_per_label[holder.table][holder.dimension][own] == 0 { break }
-      coordinates.push(own)
-    }
+  texts = tables[largest.table].dimensions[largest.dimension].labels.texts
 
-    if coordinates.size < holders.size { continue }
-    for at, holder in holders {
-      translations[holder.table][holder.dimension][coordinates[at]] = common.size
-    }
+  // For each holder, its own coordinate for each of those texts.
+  coordinates = holders.map(holder => {
+    if holder == largest { return List.filled_by(texts.size, at => some(at)) }
+    tables[holder.table].dimensions[holder.dimension].labels.find_all(texts)
+  })
 
-    common.push(label)
+  var is_matched = List.filled(texts.size, true)
+  for number, holder in holders {
+    counts = cells_per_label[holder.table][holder.dimension]
+    for at, own in coordinates[number] {
+      if own is not some(found) or counts[found] == 0 { is_matched[at] = false }
+    }
   }
 
-  common
+  matched = List.filled_by(texts.size, at => at).filter(at => is_matched[at])
+  for number, holder in holders {
+    edit translation = translations[holder.table][holder.dimension]
+    for shared, at in matched {
+      translation[coordinates[number][at] else panic("a matched label was found")] = shared
+    }
+  }
+
+  matched.map(at => texts[at][..])
 }
 
 // Returns how many of a table's cells have a matched label in one dimension.

@@ -40,7 +40,7 @@ pub fn Table.entries(self) -> List<Entry> {
 
   var bounds = [0].list()
   for count in grouped.sizes { bounds.push(bounds[bounds.size - 1] + count) }
-  var entries = List.filled(size, Entry { labels: [], value: 0 })
+  var entries = parallel.filled_by(size, _ => Entry { labels: [], value: 0 })
   parallel.parts(edit entries, bounds, (number, edit part) => {
     for at, cell in sorted_cells(grouped.pieces(number), part.size) {
       labels = rankings.map(ranking => ranking.labels[ranking.field.unpack(cell.key)])

@@ -16,7 +16,7 @@ const line_words = 1 << line_bits
 
 // A large map is filled in parts that fit in one core's cache.
 const part_words = 1 << 15
-const lookahead = 16
+const lookahead = 48
 
 pub type CellMap {
   // The number of words is a power of two, and at most three quarters of them are in use.
@@ -108,12 +108,30 @@ pub fn CellMap.bytes(self) -> Int { @words.size * word_bytes }
 // Returns zero for a key that isn't stored.
 pub simd fn CellMap.get(self, key: u64) -> Int { @value_at(@position(key)) }
 
+// Looks up at most `batch_size` keys. Each round reads one line for each key that's left, so a
+// probe that runs on doesn't have to wait for its next line.
 pub simd fn CellMap.get_all(self, keys: [u64], edit values: [Int]) {
-  require values.size == keys.size
+  require values.size == keys.size, keys.size <= batch_size
 
-  for at, key in keys {
-    @prefetch_ahead(keys, at)
-    values[at] = @value_at(@position(key))
+  (words, slot) = (@words[..], @encoding)
+  var starts = [0; batch_size], pending = [u16(0); batch_size], count = Int(keys.size)
+  for at, key in keys { (starts[at], pending[at]) = (@home(key), u16(at)) }
+  while count > 0 {
+    for start in starts[..min(count, lookahead)] { words.prefetch(start) }
+    var left = 0
+    for turn in 0..count {
+      if turn + lookahead < count { words.prefetch(starts[turn + lookahead]) }
+      (start, at) = (starts[turn], pending[turn])
+      line = words[start..start + line_words]
+      stops = stops_in(line, slot.key_mask, slot.extra, keys[at])
+
+      // With no stop, this reads the line's last word, and a later round replaces it.
+      values[at] = slot.value(line[min(stops.trailing_zeros() + slot.extra, line_words - 1)])
+      (starts[left], pending[left]) = ((start + line_words) & (words.size - 1), at)
+      left += Int(stops == 0)
+    }
+
+    count = left
   }
 }
 
@@ -240,23 +258,28 @@ inline fn CellMap.position(self, key: u64) -> Int {
 }
 
 inline fn position_in(words: [u64], key_mask: u64, extra: Extra, key: u64, home: Int) -> Int {
-  first_words: u32 = if extra == 0 { 0xff } else { 0x55 }
   var start = home
   loop {
-    line = words[start..start + line_words]
-    var equal: u32 = 0, zero: u32 = 0
-    for k in 0..line_words {
-      equal |= if (line[k] & key_mask) == key { u32(1) << k } else { 0 }
-    }
-
-    for k in 0..line_words {
-      zero |= if line[k] == 0 { u32(1) << k } else { 0 }
-    }
-
-    stops = (equal | (zero >> extra)) & first_words
+    stops = stops_in(words[start..start + line_words], key_mask, extra, key)
     if stops != 0 { return start + stops.trailing_zeros() }
     start = (start + line_words) & (words.size - 1)
   }
+}
+
+// Returns a bit for the first word of each slot in a line that has the key or is vacant.
+inline fn stops_in(line: [u64], key_mask: u64, extra: Extra, key: u64) -> u32 {
+  require line.size == line_words
+
+  var equal: u32 = 0, zero: u32 = 0
+  for k in 0..line_words {
+    equal |= if (line[k] & key_mask) == key { u32(1) << k } else { 0 }
+  }
+
+  for k in 0..line_words {
+    zero |= if line[k] == 0 { u32(1) << k } else { 0 }
+  }
+
+  (equal | (zero >> extra)) & if extra == 0 { 0xff } else { 0x55 }
 }
 
 fn CellMap.vacate(edit self, position: Int) {

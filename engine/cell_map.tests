@@ -35,6 +35,10 @@ test "removing a cell from a full map never hides another" (seed: u64) {
   for key in 0..48 { map.set(u64(key), key + 1) }
   expect map.words.size == 64 * map.encoding.step()
   for removed in 0..48 {
+    var found = [0; 60]
+    map.get_all(List.filled_by(60, key => u64(key)), edit found)
+    for key, value in found { expect value == map.get(u64(key)) }
+
     map.set(u64(removed), 0)
     for key in 0..48 {
       expect map.get(u64(key)) == if key > removed { key + 1 } else { 0 }

@@ -6,6 +6,7 @@
 import splitmix
 
 const max_short_size = 20
+const lookahead = 24
 
 // Two short labels have the same stamp only if they're equal. A longer one's stamp is a digest.
 data Stamp { first: u64, second: u64, third: u64 }
@@ -38,8 +39,19 @@ pub fn Labels.of(texts: [Str]) -> Labels {
 pub fn Labels.count(self) -> Size { @texts.size }
 
 // Returns a label's number.
-pub fn Labels.find(self, label: Str) -> Int? {
-  @search(stamp_of(label), number => label.size <= max_short_size or @texts[number] == label)
+pub fn Labels.find(self, label: Str) -> Int? { @find_stamped(label, stamp_of(label)) }
+
+// Like `find` for each text, and faster when the slots aren't in a cache.
+pub fn Labels.find_all(self, texts: [Text]) -> List<Int?> {
+  stamps = texts.map(text => stamp_of(text))
+  List.filled_by(texts.size, at => {
+    if stamps.get(at + lookahead) is some(later) { @slots.prefetch(@home(later)) }
+    @find_stamped(texts[at], stamps[at])
+  })
+}
+
+inline fn Labels.find_stamped(self, label: Str, stamp: Stamp) -> Int? {
+  @search(stamp, number => label.size <= max_short_size or @texts[number] == label)
 }
 
 // Like `find`, with no call to slow a loop down, but returns none for any label that isn't short.

@@ -7,6 +7,7 @@ fn expect_numbered_like_a_set(texts: [Text]) {
 
   if each(false, true) { labels = Labels.of(model.keys().map(text => text[..])) }
   expect labels.texts == model.keys()
+  expect labels.find_all(texts + ["other"]) == (texts + ["other"]).map(text => model.position(text))
   for text in texts {
     expect labels.find(text) == model.position(text)
     expect labels.find_short(text) == if text.size <= 20 { model.position(text) } else { none }

@@ -3,7 +3,6 @@
 // Adding to a large map would wait for memory every time. So an amount waits in the queue while its
 // slot is fetched. Every call here that reads takes the queue into account.
 
-import masks
 import splitmix
 import ./cell_map { CellMap }
 import ./encoding { magnitude }
@@ -108,18 +107,24 @@ fn Store.settle_half(edit self, report: fn([u64], [Int])) {
 
 // Returns the changes that haven't been reported yet, one for each key.
 pub simd fn Store.changes(self) -> List<Change> {
-  var befores = [0; max_waiting], changes = List<Change>()
-  @map.get_all(@keys[..@waiting], edit befores[..@waiting])
+  var changes = List<Change>()
   changes.reserve(@waiting)
   for at, key in @keys[..@waiting] {
-    var same = pieces.bits_where(@keys, other => other == key), after = befores[at]
-    if same.trailing_zeros() < at { continue }
-    while same.trailing_zeros() < @waiting {
-      after += @amounts[same.trailing_zeros()]
-      same = masks.clear_first_set_bit(same)
+    var same: u32 = 0
+    for k in 0..max_waiting {
+      same |= if @keys[k] == key { u32(1) << k } else { 0 }
     }
 
-    changes.push(Change { key, before: befores[at], after })
+    if same.trailing_zeros() < at { continue }
+
+    before = @map.get(key)
+    var after = before
+    while same.trailing_zeros() < @waiting {
+      after += @amounts[same.trailing_zeros()]
+      same &= same - 1
+    }
+
+    changes.push(Change { key, before, after })
   }
 
   changes
