@@ -8,7 +8,7 @@ import ./pieces { Pick, Piece, batch_size }
 pub const max_group_bits = 9
 
 // Cells are sorted this many at a time, which keeps the sort within a core's cache.
-const run_cells = 1 << 15
+const run_cells = 1 << 14
 const buffer_bytes_per_cell = 18
 
 // Cells in the order of their groups. `starts` has each group's first word, and then the end.

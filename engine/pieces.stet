@@ -92,6 +92,7 @@ simd fn Piece.extract(
   mask = @encoding.key(pick.mask)
   while start < @words.size and count <= batch_size - block_words {
     block = @words[start..].first_items(block_words)
+    for line in 0..8 { @words.prefetch(start + 4 * block_words + 8 * line) }
 
     // A branch on whether each slot is vacant would be mispredicted half the time.
     var in_use = bits_where(block, word => word != 0)

@@ -60,6 +60,7 @@ pub simd fn Store.get_all(self, keys: [u64], edit values: [Int]) {
   @map.get_all(keys, edit values)
   for place in 0..@waiting {
     (queued_key, amount) = (@keys[place], @amounts[place])
+    if keys.count(key => key == queued_key) == 0 { continue }
     for at, key in keys {
       values[at] += if key == queued_key { amount } else { 0 }
     }

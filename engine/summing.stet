@@ -15,7 +15,7 @@ import ./rows { Column, Filter, Rekeying }
 import ./sums { Sums }
 
 // Dense sums for a range of this many bits stay in a core's cache, or else nearly do.
-const best_range_bits = 15
+const best_range_bits = 14
 const max_range_bits = 18
 
 // Dense sums are used if each product comes to at most this many that are held, and read back.
