@@ -18,40 +18,30 @@ pub fn Table.each<E>(self, visit: fn([Str], Int) fails E) fails E {
 
 // Returns the figures that aren't zero, sorted by their labels. `each` is faster.
 pub fn Table.entries(self) -> List<Entry> {
-  // Each cell gets a key that sorts as its labels do, and is grouped by that key's top bits.
   rankings = @rankings()
-  size = @size()
-  key_bits = rankings.sum(ranking => Int(ranking.field.bits))
-  group_bits = min(min((size / min_sorted_group).bit_width(), grouping.max_group_bits), key_bits)
-  snapshot = @cells.snapshot()
-  grouped = grouping.group(
-    snapshot.pieces(),
-    pieces.Pick {},
-    size,
-    1 << group_bits,
-    (edit keys, edit _values, edit groups) => {
-      var ranked = [u64(0); pieces.batch_size]
-      for ranking in rankings { ranking.add_ranks(keys, edit ranked[..keys.size]) }
-      keys.copy_from(ranked[..keys.size])
-      grouping.by_top_bits(keys, key_bits, group_bits, edit groups)
-      keys.size
-    },
-  )
-
-  var bounds = [0].list()
-  for count in grouped.sizes { bounds.push(bounds[bounds.size - 1] + count) }
-  var entries = parallel.filled_by(size, _ => Entry { labels: [], value: 0 })
-  parallel.parts(edit entries, bounds, (number, edit part) => {
-    for at, cell in sorted_cells(grouped.pieces(number), part.size) {
+  sorted = @sorted_blocks(rankings)
+  var starts = [0].list()
+  for block in sorted { starts.push(starts[starts.size - 1] + block.size()) }
+  var entries = List.filled(starts[sorted.size], Entry { labels: [], value: 0 })
+  parallel.parts(edit entries, starts, (number, edit part) => {
+    for at, edit entry in part {
+      cell = sorted[number].cell(at)
       labels = rankings.map(ranking => ranking.labels[ranking.field.unpack(cell.key)])
-      part[at] = Entry { labels, value: cell.value }
+      entry = Entry { labels, value: cell.value }
     }
   })
 
   entries
 }
 
-const min_sorted_group = 4096
+// Gives each cell a key that sorts as its labels do, and returns the cells in that order.
+fn Table.sorted_blocks(self, rankings: [Ranking]) -> List<Block> {
+  snapshot = @cells.snapshot()
+  key_bits = rankings.sum(ranking => Int(ranking.field.bits))
+  sorting.sorted(snapshot.pieces(), @size(), key_bits, (keys, edit ranked) => {
+    for ranking in rankings { ranking.add_ranks(keys, edit ranked) }
+  })
+}
 
 // A dimension's labels that are in use, in order. `ranks` has the position of each there, packed
 // into `field`, for each coordinate in `source`.
@@ -84,14 +74,4 @@ fn Ranking.add_ranks(self, keys: [u64], edit ranked: [u64]) {
   require ranked.size == keys.size
 
   for at, key in keys { ranked[at] |= @ranks[@source.unpack(key)] }
-}
-
-fn sorted_cells(group: [Piece], size: Int) -> List<Cell> {
-  var cells = List<Cell>()
-  cells.reserve_exact(size)
-  pieces.each_cell(group, (key, value) => cells.push(Cell { key, value }))
-
-  // Flipping the top bit makes a key sort as an Int the way that it does as a u64.
-  cells.sort_by_int(cell => Int.wrap(cell.key) ^ Int.min_value())
-  cells
 }

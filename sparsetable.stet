@@ -8,7 +8,6 @@ import parallel
 import ./engine/blocks { Block, Figures }
 import ./engine/cell_map { CellMap }
 import ./engine/encoding { Cell }
-import ./engine/grouping
 import ./engine/join { Side }
 import ./engine/labels { Labels }
 import ./engine/packing { Field }
@@ -16,6 +15,7 @@ import ./engine/pieces { Piece }
 import ./engine/planner
 import ./engine/rows { Column }
 import ./engine/schedule { Axis, Held, Network, Shape }
+import ./engine/sorting
 import ./engine/store { Change, Snapshot, Store }
 
 pub type Problem =

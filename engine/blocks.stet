@@ -44,6 +44,8 @@ pub inline fn Block.of(cells: [Piece], rekey: fn(u64) -> u64) -> Block {
 
 pub fn Block.size(self) -> Int { @words.size >> @encoding.extra }
 
+pub inline fn Block.cell(self, at: Int) -> Cell { @encoding.read(@words, at << @encoding.extra) }
+
 pub fn Block.bytes(self) -> Int { @words.size * word_bytes }
 
 pub fn pieces_of(blocks: [Block]) -> List<Piece> {

@@ -34,6 +34,13 @@ pub fn DenseSums.add_all(
   true
 }
 
+pub fn DenseSums.set_all(edit self, first_key: u64, keys: [u64], values: [Int]) {
+  require values.size == keys.size
+
+  edit sums = @sums[..]
+  for at, key in keys { sums[Int.wrap(key ^ first_key)] = values[at] }
+}
+
 pub fn DenseSums.clear(edit self) { @sums.fill(0) }
 
 // Returns the sums that aren't zero, and clears them.
