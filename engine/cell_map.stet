@@ -106,7 +106,10 @@ fn is_crowded(used: Int, words: Int) -> Bool { used * 4 > words * 3 }
 pub fn CellMap.bytes(self) -> Int { @words.size * word_bytes }
 
 // Returns zero for a key that isn't stored.
-pub simd fn CellMap.get(self, key: u64) -> Int { @value_at(@position(key)) }
+pub simd fn CellMap.get(self, key: u64) -> Int { @value_of(key) }
+
+// This is `get` for a caller that's a `simd fn`.
+pub inline fn CellMap.value_of(self, key: u64) -> Int { @value_at(@position(key)) }
 
 // Looks up at most `batch_size` keys. Each round reads one line for each key that's left, so a
 // probe that runs on doesn't have to wait for its next line.

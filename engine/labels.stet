@@ -93,6 +93,7 @@ fn Labels.enter(edit self, slot: Slot) {
 
 // While the slots fit in a cache they're kept mostly vacant, so that the first probe seldom misses.
 fn slots_for(label_count: Size) -> Int {
+  if label_count <= 4 { return 16 }  // A tiny table isn't worth growing for.
   max(1 << min(16 * label_count, 1 << 13).bit_width(), fewest_slots(label_count))
 }
 

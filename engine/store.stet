@@ -38,8 +38,10 @@ pub fn Change.growth(self) -> Int { cell_map.growth(@before, @after) }
 
 pub fn Store.of(take map: CellMap) -> Store { Store { map } }
 
-pub fn Store.size(self) -> Size {
-  if @waiting == 0 { @map.size } else { @map.size + @changes().sum(change => change.growth()) }
+pub simd fn Store.size(self) -> Size {
+  var size = Int(@map.size)
+  @each_change(change => { size += change.growth() })
+  size
 }
 
 pub fn Store.bytes(self) -> Int { @map.bytes() }
@@ -51,7 +53,7 @@ pub simd fn Store.get(self, key: u64) -> Int {
     queued += if @keys[at] == key { @amounts[at] } else { 0 }
   }
 
-  @map.get(key) + queued
+  @map.value_of(key) + queued
 }
 
 pub simd fn Store.get_all(self, keys: [u64], edit values: [Int]) {
@@ -109,8 +111,13 @@ fn Store.settle_half(edit self, report: fn([u64], [Int])) {
 // Returns the changes that haven't been reported yet, one for each key.
 pub simd fn Store.changes(self) -> List<Change> {
   var changes = List<Change>()
-  changes.reserve(@waiting)
+  @each_change(change => changes.push(change))
+  changes
+}
+
+inline fn Store.each_change(self, visit: fn(Change)) {
   for at, key in @keys[..@waiting] {
+    // This has a bit for each place in the queue with the same key. The first one speaks for all.
     var same: u32 = 0
     for k in 0..max_waiting {
       same |= if @keys[k] == key { u32(1) << k } else { 0 }
@@ -118,17 +125,15 @@ pub simd fn Store.changes(self) -> List<Change> {
 
     if same.trailing_zeros() < at { continue }
 
-    before = @map.get(key)
+    before = @map.value_of(key)
     var after = before
     while same.trailing_zeros() < @waiting {
       after += @amounts[same.trailing_zeros()]
       same &= same - 1
     }
 
-    changes.push(Change { key, before, after })
+    visit(Change { key, before, after })
   }
-
-  changes
 }
 
 // The cells as they'll be once the queue is empty: those in the map apart from the stale ones,
