@@ -38,19 +38,23 @@ pub fn Table.get(self, labels: [Str]) -> Int fails Problem {
 
 // Adds an amount to a cell. New labels need no introduction.
 pub fn Table.add(edit self, labels: [Str], amount: Int) fails Problem {
-  tested claim if fails { identical(self, old self) }
+  claim if fails { identical(self, old self) }
 
   @check_label_count(labels)
   if amount == 0 { return }
-  key = @key_of(labels) else @register(labels)
-  if not @cells.add(key, amount, (keys, growths) => count_cells(edit @dimensions, keys, growths)) {
-    fail :overflow(owned(labels))
+  key = if @key_of(labels) is some(known) {
+    if not @cells.can_add(known, amount) { fail :overflow(owned(labels)) }
+    known
+  } else {
+    @register(labels)
   }
+
+  @cells.add(key, amount, (keys, growths) => count_cells(edit @dimensions, keys, growths))
 }
 
 // Gives a dimension another name, which decides what it's matched with in other tables.
 pub fn Table.rename(edit self, name: Str, new_name: Str) fails Problem {
-  tested claim if fails { identical(self, old self) }
+  claim if fails { identical(self, old self) }
 
   at = @find_dimension(name) else fail :unknown_dimension(name)
   if new_name != name and @find_dimension(new_name) is not none {
@@ -119,7 +123,7 @@ fn Table.cells_per_label(self) -> List<List<Int>> {
 
 // Gives a coordinate to each label that's new, and returns the key of their cell.
 fn Table.register(edit self, labels: [Str]) -> u64 fails Problem {
-  tested claim if fails { identical(self, old self) }
+  claim if fails { identical(self, old self) }
 
   var counts = List<Size>(), outgrown: Int? = none
   for at, dimension in @dimensions {

@@ -69,21 +69,26 @@ pub simd fn Store.get_all(self, keys: [u64], edit values: [Int]) {
   }
 }
 
-// Returns false, and changes nothing, if the total doesn't fit. `report` is given the keys that
-// have gone into the map, which may be during a later call, and the growth that each made.
-pub inline fn Store.add(edit self, key: u64, amount: Int, report: fn([u64], [Int])) -> Bool {
-  is_safe = (@map.magnitudes | magnitude(amount)) < max_magnitude_for_waiting
-  if not is_safe and @get(key).checked_add(amount) is none { return false }
+// Whether the key's total would fit in an Int.
+pub inline fn Store.can_add(self, key: u64, amount: Int) -> Bool {
+  @is_safe(amount) or @get(key).checked_add(amount) is not none
+}
 
+// Whether the amount would fit whatever it was added to, so that it can wait.
+inline fn Store.is_safe(self, amount: Int) -> Bool {
+  (@map.magnitudes | magnitude(amount)) < max_magnitude_for_waiting
+}
+
+// The total has to fit. `report` is given the keys that have gone into the map, which may be during
+// a later call, and the growth that each made.
+pub inline fn Store.add(edit self, key: u64, amount: Int, report: fn([u64], [Int])) {
   (@keys[@waiting], @amounts[@waiting]) = (key, amount)
   @waiting += 1
-  if not is_safe or @map.size < min_cells_for_waiting {
+  if not @is_safe(amount) or @map.size < min_cells_for_waiting {
     @settle(report)
   } else if @waiting == max_waiting {
     @settle_half(report)
   }
-
-  true
 }
 
 // Empties the queue.

@@ -32,9 +32,13 @@ test "a store agrees with a Map, whatever is waiting" (additions: List<Addition>
       addition.amount >> if is_small { max(addition.shift, 8) } else { addition.shift }
     }
 
-    is_added = store.add(key, amount, (_, growths) => { reported += growths.sum() })
+    is_added = store.can_add(key, amount)
     expect is_added == (before.checked_add(amount) is not none)
-    if is_added { model[key] = before + amount }
+    if is_added {
+      store.add(key, amount, (_, growths) => { reported += growths.sum() })
+      model[key] = before + amount
+    }
+
     model.retain((_, value) => value != 0)
     expect store.get(key) == (model.get(key) else 0) and store.size() == others + model.size
   }
@@ -48,7 +52,8 @@ test "a full queue of the largest amounts that may wait can't overflow" {
   var store = copy large
   amount = each(Int(max_magnitude_for_waiting) - 1, -Int(max_magnitude_for_waiting))
   var added = 0
-  while store.add(0, amount, (_, _) => {}) {
+  while store.can_add(0, amount) {
+    store.add(0, amount, (_, _) => {})
     added += 1
     if added == max_waiting - 1 { expect store.waiting == added }
   }

@@ -65,28 +65,27 @@ pub fn Scan.sum(self) -> Summed {
     (work >> (key_bits + 3)).clamp(1, lanes)
   }
 
-  if separate_lanes >= min(lanes, 1 << group_bits) {
-    @sum_separately(separate_lanes, work)
-  } else {
-    @sum_in_groups(group_bits, work)
-  }
+  if separate_lanes < min(lanes, 1 << group_bits) { return @sum_in_groups(group_bits, work) }
+  all = @sum_separately(separate_lanes, work)
+  if separate_lanes == 1 { all } else { @add_together(all) }
 }
 
+// With several lanes, a key may have figures from each.
 fn Scan.sum_separately(self, lanes: Int, work: Int) -> Summed {
   reader = Reader.new(@columns, @join, @output)
   key_bits = rows.key_bits(@output)
   is_dense = @is_dense(key_bits, held: lanes, ranges: lanes, work)
   shares = @digits.map(cells => pieces.share_out(cells, lanes))
-  all = combined(parallel.filled_by(lanes, number => {
+  combined(parallel.filled_by(lanes, number => {
     var lane = Lane.new(if is_dense { key_bits } else { none })
     digits = shares.map(each => copy each.get(number) else List<Piece>())
     lane.add_up(self, reader, digits, first_key: 0, room: @room)
     lane.finish()
   }))
+}
 
-  if lanes == 1 { return all }
-
-  // To add the lanes' sums together is to join them with the number 1.
+// To add the lanes' sums together is to join them with the number 1.
+fn Scan.add_together(self, all: Summed) -> Summed {
   size = all.figures.size()
   one = [Index.factors([1])]
   together = Scan {
