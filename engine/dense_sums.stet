@@ -27,7 +27,7 @@ pub fn DenseSums.add_all(
 
   edit sums = @sums[..]
   for at, key in keys {
-    edit sum = sums[Int.wrap(key ^ first_key)]
+    edit sum = sums[Int(key ^ first_key)]
     sum = sum.checked_add(lefts[at].checked_mul(rights[at]) else return false) else return false
   }
 
@@ -38,18 +38,16 @@ pub fn DenseSums.set_all(edit self, first_key: u64, keys: [u64], values: [Int]) 
   require values.size == keys.size
 
   edit sums = @sums[..]
-  for at, key in keys { sums[Int.wrap(key ^ first_key)] = values[at] }
+  for at, key in keys { sums[Int(key ^ first_key)] = values[at] }
 }
 
 pub fn DenseSums.clear(edit self) { @sums.fill(0) }
 
 // Returns the sums that aren't zero, and clears them.
 pub simd fn DenseSums.drain(edit self, first_key: u64) -> Block {
-  var size = 0, magnitudes: u64 = 0
-  for sum in @sums {
-    size = size +% Int(sum != 0)
-    magnitudes |= encoding.magnitude(sum)
-  }
+  size = @sums.count(sum => sum != 0)
+  var magnitudes: u64 = 0
+  for sum in @sums { magnitudes |= encoding.magnitude(sum) }
 
   Block.new(size, first_key | u64(@sums.size - 1), magnitudes, (edit words, slot) => {
     var next = 0

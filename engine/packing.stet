@@ -69,6 +69,9 @@ pub fn Field.can_hold(self, coordinate: Int) -> Bool { 0 <= coordinate < 1 << @b
 pub inline fn Field.pack(self, coordinate: Int) -> u64 {
   require @can_hold(coordinate)
 
+  // The shift loses no bit. It's left unchecked so that a loop of these can be vectorized.
+  claim (result >> @shift) == coordinate
+
   u64(coordinate) <<% @shift
 }
 

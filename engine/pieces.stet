@@ -143,7 +143,7 @@ pub inline fn bits_where<T: Plain>(block: [T], test: fn(T) -> Bool) -> u64 {
         eight |= if test(block[8 * line + k]) { u32(1) << k } else { 0 }
       }
 
-      all |= u64(eight) <<% (8 * line)
+      all |= u64(eight) << (8 * line)
     }
 
     return all
