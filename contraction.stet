@@ -20,13 +20,14 @@ pub data Step {
   index_bytes: Int,
   result_bytes: Int,
   // The most that was held during the step: the earlier results that were still needed, the index,
-  // the sums as they grew, and the result.
+  // any regrouped cells, the sums of every lane, and the result.
   peak_bytes: Int,
 }
 
-// The memory of hash slots and join indexes. Labels and small buffers aren't counted.
+// The memory of hash slots, join indexes and the cells and sums that a step works with.
+// Labels and small buffers aren't counted.
 pub data Memory {
-  // What the given tables take, counting one each time that it's given. They're never copied.
+  // What the given tables take, counting one each time that it's given.
   input_bytes: Int,
   // The most that was held at once on top of the inputs, including the answer.
   peak_bytes: Int,
@@ -69,12 +70,7 @@ fn run(tables: [read Table], matching: Matching, steps: [schedule.Step]) -> Answ
   matching.check_widths(steps)
 
   // To sum a table on its own is to join it with the number 1.
-  var one = Figures.new()
-  one.add(0, Block.new(1, 0, 1, (edit words, slot) => slot.write(edit words, 0, Cell {
-    key: 0,
-    value: 1,
-  })))
-
+  one = Side { digits: [[Piece { words: [0, 1], encoding: encoding.wide }]], columns: [], size: 1 }
   snapshots = tables.map(table => table.cells.snapshot())
   var partials = Map<Int, Partial>(), record = List<Step>(), held_bytes = 0
   for at, step in steps {
@@ -82,7 +78,7 @@ fn run(tables: [read Table], matching: Matching, steps: [schedule.Step]) -> Answ
     right = if step.right is some(number) {
       operand(number, tables, snapshots, matching, partials)
     } else {
-      Side.of(one, [])
+      one
     }
 
     joined = join.join(left, right, step.shape.axes(), seed: u64(at), step.shape.cells)

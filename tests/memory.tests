@@ -46,8 +46,8 @@ test "carries count toward the peak, even if they cancel" {
   expect contract([huge, factors], []).memory.peak_bytes == (2 + 1) * word + 2 * 4 * slot
 }
 
-// Maps grow by doubling, so all that a join ever allocates is less than twice its peak. The inputs
-// are larger than that, so copying one would show too.
+// Little that a join allocates is freed before its peak, so all of it comes to less than twice the
+// peak. The inputs are larger than that, so copying one would show too.
 test "the peak is close to what the heap was asked for" {
   set_time_limit(120s)
   left = scattered([("i", 40), ("j", 40), ("k", 40)], 35_000, seed: 1)
@@ -56,4 +56,14 @@ test "the peak is close to what the heap was asked for" {
   allocated =
     sim.bytes_allocated(() => { peak = contract([left, right], ["i", "l"]).memory.peak_bytes })
   expect peak <= allocated < 2 * peak < left.bytes()
+}
+
+test "cells that are regrouped for several lanes count toward the peak" {
+  set_time_limit(120s)
+  left = scattered([("i", 100), ("j", 60), ("k", 60)], 20_000, seed: 1)
+  right = scattered([("j", 60), ("k", 60), ("l", 4)], 40_000, seed: 2)
+  var memory = Memory { input_bytes: 0, peak_bytes: 0, result_bytes: 0 }
+  allocated =
+    sim.bytes_allocated(() => { memory = contract([left, right], ["i", "j", "l"]).memory })
+  expect memory.peak_bytes <= allocated < 2 * memory.peak_bytes
 }
