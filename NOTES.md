@@ -4,7 +4,8 @@
 - **How wide are packed coordinates?** SPEC.md doesn't say. They are one 64-bit word here, in which a dimension of n labels takes log2(n) bits, rounded up. A table or a join that needs more is refused as `too_wide`.
 - **How large are the integers, and what counts as overflow?** A cell holds a signed 64-bit integer. SPEC.md would let an order fail when a figure along the way is too large. Here those figures are kept exactly, so only a cell of the answer can overflow, and it does so in every order.
 - **What if a label is in one table and not in another?** It is taken to be empty in the other, so it adds nothing to the answer. That isn't an error.
-- **What does "memory used" cover?** The hash slots and join indexes, which grow with the number of cells. Labels and a few kilobytes of fixed buffers aren't counted.
+- **What does "memory used" cover?** What grows with the number of cells: hash slots, join indexes, and a step's regrouped cells, sums and result. Work that's split for several cores is counted as if all of it ran at once, so the record is the same on every machine. Labels, and some tens of kilobytes of buffers for each core, aren't counted.
+- **Is a key that's its own hash still a hash join?** It's taken to be. Every table is a flat hash map, but inside a step, an index or sums whose keys are dense are addressed by the key itself.
 
 ## Rules that must always hold
 1. Every figure in an answer is exactly the sum of the products that belong to it.
@@ -21,4 +22,6 @@
 - Labels and dimension names are compared byte for byte, and sorted that way, so "10" comes before "9".
 - If several cells of an answer overflow, the one that's reported is the first by its labels.
 - `add` checks each running total, so loading can overflow even if a later amount would have brought the cell back.
+- In a table of 4,096 figures or more, up to 32 additions may be queued. Every call sees their effect, except that `bytes()` only grows or shrinks once they've reached the slots.
+- A table's slots double to 16 bytes once its largest figure and its coordinates need more than 64 bits together, and stay so if that figure later cancels.
 - With up to ten tables, `contract` fails with `too_wide` only if every order would. With more, it may miss an order that fits, which `contract_in_order` can still be given.

@@ -43,9 +43,11 @@ demo/main.stet is a longer example. Build it with `stet build demo/main.stet -o 
 | `plan(tables, keep)` | Returns those steps and their estimated sizes, without joining. Nothing caps memory, so look here first if an answer may be huge. |
 | `contract_in_order(tables, keep, order)` | Uses your own list of `Join { left, right }`. The tables are numbered from 0, and each join's result takes the next number. |
 
-Tables are borrowed, never copied. If yours are in a List, pass `tables.map(table => table)`.
+Tables are borrowed. If yours are in a List, pass `tables.map(table => table)`.
 
-An answer has the new `table`, the `memory` (`input_bytes`, `peak_bytes` and `result_bytes`), and the `steps`, each with its estimated and real cells, its multiplications and its bytes. The bytes are those of hash slots and join indexes. Labels aren't counted.
+An answer has the new `table`, the `memory` (`input_bytes`, `peak_bytes` and `result_bytes`), and the `steps`, each with its estimated and real cells, its multiplications and its bytes. The bytes are those of hash slots, join indexes, and the cells and sums that a step works with. Labels aren't counted.
+
+Large contractions, `entries` and the growth of a large table use all the cores, which `STET_CORES` can limit. Answers and memory records are the same on any number.
 
 A call that's refused fails with a `Problem`:
 
@@ -57,34 +59,48 @@ A call that's refused fails with a `Problem`:
 
 ## How it works
 
-- **Storage.** A table is one open-addressed array of 16-byte slots, each a packed key and a value. Zero marks a vacant slot (engine/cell_map.stet, engine/packing.stet).
+- **Storage.** A table is one open-addressed array of slots, each a packed key and a value. A slot takes 8 bytes while every key and value can share 64 bits, and otherwise 16. Zero marks a vacant slot (engine/cell_map.stet, engine/encoding.stet, engine/packing.stet).
+- **Loading.** Labels are looked up by a stamp of fixed size. In a large table, up to 32 amounts wait in a queue while their slots are fetched, and every read allows for them (engine/labels.stet, engine/store.stet).
 - **Matching.** Each dimension gets the labels that have a figure in every table with that dimension. Cells are translated to those as they're read (matching.stet, engine/rows.stet).
 - **Order.** Sizes are estimated as if cells were spread evenly, so on very uneven data your own order may be faster. Up to ten tables, every subset is searched. With more, the cheapest next join is taken each time (engine/schedule.stet, engine/planner.stet).
-- **Joins.** The smaller side is indexed by hash, and the larger is scanned. What passes 64 bits is carried into a second map, which is empty again if the sum comes back (engine/join.stet, engine/sums.stet).
+- **Joins.** The smaller side is indexed by hash, and the larger is scanned. Where keys are dense, a key is its own hash, and a table whose coordinates are all join keys is probed in its own map (engine/join.stet, engine/index.stet).
+- **Sums.** If a result has many keys, the scanned cells are first copied into groups by those keys, so that each group is summed on one core and in its cache. What passes 64 bits is carried into a second map, which is empty again if the sum comes back (engine/summing.stet, engine/dense_sums.stet, engine/sums.stet).
 
 The hash isn't keyed, so cells that were crafted to collide can make it slow.
 
 ## Speed
 
-bench/main.stet times random accounts beside a plain version that uses the standard Map. With 5 million cells in the largest table, on one core of a shared server:
+bench/accounts.stet times a full run of a country's accounts, with a supply table and a use table of 5 million figures each, which take 67 MB apiece. Build it with `stet build bench/accounts.stet -o tmp/accounts`. On a shared server:
 
-| Job | Products | Cells in the answer | This package | Plain Map |
-|-|-:|-:|-:|-:|
-| Load the table by its labels | | | 1.4 s | |
-| Value it at prices | 3 million | 2 million | 0.2 s | 0.6 s |
-| Flows between industries | 24 million | 7 million | 1.4 s | 3.2 s |
+| Job | Four cores | One core |
+|-|-:|-:|
+| Load both tables, cell by cell | 400 ms | 460 ms |
+| Total both by year | 7 ms | 27 ms |
+| Value both at prices | 31 ms | 96 ms |
+| Roll both up to sector, country and year | 33 ms | 98 ms |
+| Flows from maker to industry, by year | 46 ms | 150 ms |
+| Those 2.9 million flows as sorted entries | 60 ms | 110 ms |
+| The flows of each of 25 single years | 85 ms | 190 ms |
+| Supply times use | 17 ms | 65 ms |
+| Read the other answers with `each` | 36 ms | 35 ms |
+| The whole run | 0.73 s | 1.24 s |
+
+The process peaks at about 600 MB, of which 120 are the benchmark's own figures and 230 the sorted entries. `each` reads a table in far less.
+
+bench/main.stet compares joins with a plain Map, and bench/unusual.stet times other kinds of work. A tiny contraction takes about 5 µs, with its loading and reading. `size` takes about 0.1 µs on a large table that's being loaded, since it looks up what's queued.
 
 ## What's proved, and what's only tested
 
 Proved:
 - An `add` or a `rename` that's refused leaves the table as it was.
-- One multiplication and addition is exact for all 64-bit numbers, and has a carry exactly when its result doesn't fit.
+- In the hashed sums, one multiplication and addition is exact for all 64-bit numbers, and has a carry exactly when its result doesn't fit. The dense sums, which do most of the work, check each operation as it's made and hand over to the hashed ones if it overflows. That's only tested.
 - A dimension's labels are counted in the fewest bits that can number them. Laying out such widths gives fields that never overlap, and is refused exactly when they add up to more than 64 bits.
-- A coordinate that's packed into an unused field reads back the same, and changes no other field.
+- A coordinate that's packed into an unused field loses no bit, reads back the same, and changes no other field.
 
 Only tested:
-- That whole answers are exact, whatever the order of loading and joining, and overflow exactly when a figure doesn't fit. Random tables are compared with a plain version that uses big integers: in every join order for up to four tables, and in the planner's order for twelve.
-- The hash map, and that figures which cancel take no slot.
+- That whole answers are exact, whatever the order of loading and joining, and overflow exactly when a figure doesn't fit. Random tables are compared with a plain version that uses big integers: in every join order for up to four tables, and in the planner's order for twelve. A second plain version checks up to three tables of up to 100,000 cells, which reach the queue and the parallel code.
+- The hash map, its one-word slots and its queue, and that figures which cancel take no slot.
+- Looking up labels, and the order of `entries`.
 - The estimates, and that the chosen order does the least work on the sample cases.
 - The memory record, against a count by hand and against the bytes that were allocated.
 
