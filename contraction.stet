@@ -69,8 +69,6 @@ type Partial { figures: Figures, columns: List<Column> }
 fn run(tables: [read Table], matching: Matching, steps: [schedule.Step]) -> Answer fails Problem {
   matching.check_widths(steps)
 
-  // To sum a table on its own is to join it with the number 1.
-  one = Side { digits: [[Piece { words: [0, 1], encoding: encoding.wide }]], columns: [], size: 1 }
   snapshots = tables.map(table => table.cells.snapshot())
   var partials = Map<Int, Partial>(), record = List<Step>(), held_bytes = 0
   for at, step in steps {
@@ -78,7 +76,7 @@ fn run(tables: [read Table], matching: Matching, steps: [schedule.Step]) -> Answ
     right = if step.right is some(number) {
       operand(number, tables, snapshots, matching, partials)
     } else {
-      one
+      Side.one()
     }
 
     joined = join.join(left, right, step.shape.axes(), seed: u64(at), step.shape.cells)

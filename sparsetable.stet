@@ -7,7 +7,6 @@ part tables, reading, matching, contraction
 import parallel
 import ./engine/blocks { Block, Figures }
 import ./engine/cell_map { CellMap }
-import ./engine/encoding { Cell }
 import ./engine/join { Side }
 import ./engine/labels { Labels }
 import ./engine/packing { Field }

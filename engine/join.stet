@@ -7,6 +7,7 @@ import ./pieces { Piece }
 import ./rows { Column, has_axis }
 import ./store { Store }
 import ./summing { Scan, Summed }
+import ./encoding
 
 // One side of a join. Its values are in the form that Sums uses, with cells for each digit.
 pub data Side {
@@ -20,6 +21,13 @@ pub data Side {
 
 pub fn Side.of(figures: Figures, take columns: List<Column>) -> Side {
   Side { digits: figures.pieces(), columns, size: figures.size() }
+}
+
+const one_words: [u64; 2] = [0, 1]
+
+// To sum a table on its own is to join it with the number 1.
+pub fn Side.one() -> Side {
+  Side { digits: [[Piece { words: one_words, encoding: encoding.wide }]], columns: [], size: 1 }
 }
 
 // `peak_bytes` is the most that the join held, including its index and its result.
