@@ -30,6 +30,34 @@ test "it agrees with a Map that drops its zeros" (seed: u64, steps: List<Step>) 
   expect visited == model
 }
 
+type Bits = Int where 0 <= it < 64
+data Addition { key: FewKeys, key_shift: Bits, amount: i8, amount_shift: Bits }
+
+// Totals outgrow the amounts that make them, and keys of every length take bits from the values.
+test "batches of additions agree with a Map as the encoding changes" (
+  batches: List<List<Addition>>,
+) {
+  var map = CellMap.new(0, 100), model = Map<u64, Int>()
+  for batch in batches {
+    additions = batch.repeat(8)
+    keys = additions.map(each => u64(each.key) << (each.key_shift / 2))
+    amounts = additions.map(each => Int(each.amount) << (each.amount_shift / 2))
+    var growths = List.filled(keys.size, 0)
+    map.add_all(keys, amounts, edit growths)
+    for at, key in keys {
+      size_before = model.size
+      model.get_or_insert(key, 0) += amounts[at]
+      model.retain((_, value) => value != 0)
+      expect growths[at] == model.size - size_before
+    }
+
+    expect map.size == model.size and map.slots_in_use() == model.size
+    for key, value in model {
+      expect map.get(key) == value and magnitude(value) <= map.magnitudes
+    }
+  }
+}
+
 test "removing a cell from a full map never hides another" (seed: u64) {
   var map = CellMap.new(seed, 0, each(encoding.smallest, encoding.wide))
   for key in 0..48 { map.set(u64(key), key + 1) }

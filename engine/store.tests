@@ -43,6 +43,10 @@ test "a store agrees with a Map, whatever is waiting" (additions: List<Addition>
     expect store.get(key) == (model.get(key) else 0) and store.size() == others + model.size
   }
 
+  var found = [0; 40]
+  store.get_all(List.filled_by(40, key => u64(key)), edit found)
+  for key, value in found { expect value == (model.get(u64(key)) else 0) }
+
   expect store.map.size == large.size() + reported
   snapshot = store.snapshot()
   expect low_cells(snapshot.pieces()) == model and low_cells(snapshot.scattered_pieces()) == model
