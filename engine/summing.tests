@@ -6,13 +6,15 @@ const fan_out = 64
 const row_count = 1100
 
 // Row n has n * spread on its one axis, which goes into the output above the 6 bits of the index's
-// one group. So the work is enough for two lanes.
-data Case { spread: Int, label_count: Size, value: Int }
+// one group. So the work is enough for two lanes. One row in `period` has the value, or in the
+// second half nearly cancels it.
+data Case { spread: Int, label_count: Size, value: Int, period: Int = 1 }
 
 fn Case.row(self, n: Int) -> Cell {
+  value = if n % @period == 0 { @value } else { 3 }
   Cell {
     key: u64(n * @spread % @label_count),
-    value: if n < row_count / 2 { @value } else { 1 - @value },
+    value: if n < row_count / 2 { value } else { 1 - value },
   }
 }
 
@@ -28,10 +30,7 @@ fn Case.summed(self) -> Summed {
   Scan { digits, columns, size: row_count, indexes, join: [], output, seed: 1, room: 100 }.sum()
 }
 
-test "lanes give the exact sums, separately or in groups, dense or hashed" {
-  set_time_limit(120s)
-  (spread, label_count) = each((1, 2), (1, 550), (999_983, 1 << 30))
-  case = Case { spread, label_count, value: each(2, 1 << 62) }
+fn expect_exact_sums(case: Case) {
   var totals = Map<u64, Integer>()
   for n in 0..row_count {
     edit total = totals.get_or_insert(case.row(n).key, Integer.from_int(0))
@@ -51,6 +50,17 @@ test "lanes give the exact sums, separately or in groups, dense or hashed" {
 
   expect summed.products == row_count * fan_out and found.size == totals.size * fan_out
   for key, figure in found { expect figure == totals[key >> 6].mul_int(Int(key & 63) + 1) }
+}
+
+test "lanes give the exact sums, separately or in groups, dense or hashed" {
+  set_time_limit(120s)
+  (spread, label_count) = each((1, 2), (1, 550), (999_983, 1 << 30))
+  expect_exact_sums(Case { spread, label_count, value: each(2, 1 << 62) })
+}
+
+test "a group whose dense sums overflow leaves nothing in them for the lane's next group" {
+  set_time_limit(120s)
+  expect_exact_sums(Case { spread: 1, label_count: 550, value: 1 << 62, period: 110 })
 }
 
 test "the largest groups go first, and no more lanes are used than were asked for" (

@@ -47,7 +47,21 @@ fn many_tables() {
   check(moved.size() == 7 and moved.get(["0", "{1000 % 7}"]) == 1, "a long chain")
 }
 
+// Two products in the middle of a dense range are too large for an Int, and cancel.
+fn huge_products() {
+  var ones = Table.new(["i", "j", "k"]), fours = Table.new(["k"])
+  for n in 0..512 * 256 * 2 { ones.add(["{n / 512}", "{n / 2 % 256}", "{n % 2}"], 1) }
+  for k, amount in [1 << 62, -(1 << 62)] {
+    ones.add(["7", "7", "{k}"], amount)
+    fours.add(["{k}"], 4)
+  }
+
+  entries = contract([ones, fours], ["i", "j"]).table.entries()
+  check(entries.size == 512 * 256 and entries.all(entry => entry.value == 8), "huge products")
+}
+
 fn main() {
   many_cells()
+  huge_products()
   many_tables()
 }
