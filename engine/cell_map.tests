@@ -1,3 +1,5 @@
+import sim
+
 type FewKeys = u8 where it < 24
 type Step = set(FewKeys, Int) | remove(FewKeys) | shrink
 
@@ -125,6 +127,35 @@ test "a map that's made all at once has every cell, in the fewest slots" {
   for key in 0..count {
     expect map.get(u64(key) * 3) == Int.max_value() >> spare_bits
   }
+}
+
+test "a map's peak has both its old slots and its new ones, as it grows, widens and shrinks" {
+  var map = CellMap.new(0)
+  expect map.peak_bytes == map.bytes()
+  for key in 0..1000 { map.set(u64(key), 1) }
+  expect map.peak_bytes == (1024 + 2048) * 8
+  map.set(0, Int.max_value())
+  expect map.peak_bytes == (2048 + 4096) * 8
+  for key in 0..1000 { map.set(u64(key), 0) }
+  map.shrink_to_fit()
+  expect map.peak_bytes == (2048 + 4096) * 8 and map.bytes() == 8 * 8
+}
+
+test "the peak of a map that's made all at once has its slots and a copy of the cells" {
+  count = each(1000, 4 * part_words)
+  given = Block.new(count, u64(count), 1, (edit words, slot) => {
+    for key in 0..count {
+      slot.write(edit words, key, Cell { key: u64(key), value: 1 })
+    }
+  })
+
+  var cells = [given].list(), map = CellMap.new(0)
+  allocated = sim.bytes_allocated(() => { map = CellMap.of(cells.take()) })
+  expect map.peak_bytes >= map.bytes() + count * 8
+
+  // For several parts, the cells are regrouped, and the given ones are freed before the peak.
+  counted = map.peak_bytes - if part_count(map.words.size) == 1 { count * 8 } else { 0 }
+  expect counted <= allocated < counted + counted / 32
 }
 
 test words_for {

@@ -1,3 +1,5 @@
+import sim
+
 fn wide_words(cells: [Cell]) -> List<u64> {
   cells.flat_map(cell => [cell.key, u64.wrap(cell.value)])
 }
@@ -39,4 +41,23 @@ test "many cells are grouped in several lanes and runs, however many were expect
 
   expect pieces.lanes_for(2 * cells.size) > 1
   expect_grouped_by_remainder(cells, each(0, cells.size))
+}
+
+test "its bytes are all that it asked the heap for, apart from its lists of runs" {
+  words = wide_words(List.filled_by(100_000, n => Cell { key: u64(n), value: n + 1 }))
+  var bytes = 0
+  allocated = sim.bytes_allocated(() => {
+    bytes = group(
+      [Piece { words, encoding: encoding.wide }],
+      Pick {},
+      100_000,
+      512,
+      (edit keys, edit _values, edit groups) => {
+        for at, key in keys { groups[at] = u16(key % 512) }
+        keys.size
+      },
+    ).bytes
+  })
+
+  expect bytes <= allocated < bytes + 16_000
 }

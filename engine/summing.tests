@@ -63,6 +63,36 @@ test "a group whose dense sums overflow leaves nothing in them for the lane's ne
   expect_exact_sums(Case { spread: 1, label_count: 550, value: 1 << 62, period: 110 })
 }
 
+// Two lanes each have sums for all 128 keys, and a third set of sums adds their figures together.
+test "separate lanes count their own sums and figures, and the sums that add those together" {
+  dense = 128 * 8
+  expect Case { spread: 1, label_count: 2, value: 2 }.summed().scratch_bytes
+    == 3 * dense + 2 * 128 * 8
+}
+
+// Each set of hashed sums starts with room for 100 keys, which takes 512 words.
+test "a lane that overflows counts its hashed sums as well as its dense ones" {
+  case = Case { spread: 1, label_count: 2, value: 1 << 62 }
+
+  // Every sum has a carry, and the map of those peaks as it doubles to 512 words.
+  hashed = (512 + 256 + 512) * 8
+  scratch_bytes = case.summed().scratch_bytes
+  expect scratch_bytes >= 2 * 128 * 8 + 3 * hashed + 2 * 128 * 8
+}
+
+test "lanes that take whole groups count the grouped cells, and each lane's largest sums" {
+  // There's a buffer for the rows and a batch more, and then a word for each row.
+  rows_bytes = (row_count + batch_size) * 18 + row_count * 8
+
+  // There are 64 groups with a start each and an end, and two lanes with 1,024 dense sums each.
+  dense = Case { spread: 1, label_count: 550, value: 2 }
+  expect dense.summed().scratch_bytes == rows_bytes + (65 + 2 * 1024) * 8
+
+  // Of 512 groups, those in use have 4 rows, whose 256 sums peak as they double to 1,024 words.
+  hashed = Case { spread: 1 << 19, label_count: 1 << 30, value: 2 }
+  expect hashed.summed().scratch_bytes == rows_bytes + (513 + 2 * (512 + 1024)) * 8
+}
+
 test "the largest groups go first, and no more lanes are used than were asked for" (
   sizes: List<u16>,
   lanes: u8,

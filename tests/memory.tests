@@ -67,3 +67,21 @@ test "cells that are regrouped for several lanes count toward the peak" {
     sim.bytes_allocated(() => { memory = contract([left, right], ["i", "j", "l"]).memory })
   expect memory.peak_bytes <= allocated < 2 * memory.peak_bytes
 }
+
+test "the peak of a large answer has its slots, and the cells that they were filled from" {
+  set_time_limit(120s)
+  answer = contract([ones("a", 300), ones("b", each(30, 300))], ["a", "b"])
+  expect answer.memory.result_bytes == answer.table.bytes()
+  expect answer.steps[0].result_bytes == answer.table.bytes()
+  expect answer.memory.peak_bytes >= answer.table.bytes() + answer.table.size() * word
+}
+
+test "an index of sparse join keys counts its hash table" {
+  left = scattered([("i", 200), ("j", 200), ("k", 5)], 2000, seed: 1)
+  right = scattered([("i", 200), ("j", 200), ("l", 5)], 3000, seed: 2)
+  step = contract([left, right], ["k", "l"]).steps[0]
+
+  // Nearly every cell has a key of its own, so the table doubles from 2,048 slots to 4,096.
+  expect step.index_bytes >= (2048 + 4096) * word + left.size() * slot
+  expect step.peak_bytes > step.index_bytes
+}
