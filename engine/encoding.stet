@@ -14,6 +14,11 @@ pub type Encoding {
   pub readonly value_shift: Shift,
   pub readonly extra: Extra,
 }
+  claim if @extra == 0 {
+    @key_mask == (u64(1) << @value_shift) - 1
+  } else {
+    @key_mask == u64.max_value() and @value_shift == 0
+  }
 
 pub const smallest = fitting(0, 0)
 pub const wide = Encoding { key_mask: u64.max_value(), value_shift: 0, extra: 1 }
@@ -21,12 +26,20 @@ pub const wide = Encoding { key_mask: u64.max_value(), value_shift: 0, extra: 1 
 // Returns the smallest encoding for some cells, given the `|` of their keys and of their
 // magnitudes.
 pub fn fitting(keys: u64, magnitudes: u64) -> Encoding {
+  claim every cell: Cell {
+    if cell.key <= keys and magnitude(cell.value) <= magnitudes { result.can_hold(cell) }
+  }
+
   key_bits = keys.bit_width()
   if key_bits + magnitudes.bit_width() >= 64 { return wide }
   Encoding { key_mask: (u64(1) << key_bits) - 1, value_shift: key_bits, extra: 0 }
 }
 
 pub simd fn fitting_all(keys: [u64], values: [Int]) -> Encoding {
+  claim every key in keys {
+    every value in values { result.can_hold(Cell { key, value }) }
+  }
+
   var all_keys: u64 = 0, magnitudes: u64 = 0
   for key in keys { all_keys |= key }
   for value in values { magnitudes |= magnitude(value) }
@@ -34,7 +47,11 @@ pub simd fn fitting_all(keys: [u64], values: [Int]) -> Encoding {
 }
 
 // Returns the bits of a value that differ from its sign.
-pub inline fn magnitude(value: Int) -> u64 { u64.wrap(value ^ (value >> 63)) }
+pub inline fn magnitude(value: Int) -> u64 {
+  claim result == if value < 0 { -1 - value } else { value }
+
+  u64.wrap(value ^ (value >> 63))
+}
 
 pub inline fn Encoding.step(self) -> Int { 1 + @extra }
 
@@ -52,11 +69,20 @@ pub inline fn Encoding.read(self, words: [u64], at: Int) -> Cell {
 
 // A narrow encoding's word for a cell that it can hold.
 pub inline fn Encoding.narrow_word(self, key: u64, value: Int) -> u64 {
+  claim if @extra == 0 and @can_hold(Cell { key, value }) {
+    @key(result) == key and @value(result) == value
+  }
+
   (u64.wrap(value) <<% @value_shift) | key
 }
 
 // The encoding has to be able to hold the cell.
 pub inline fn Encoding.write(self, edit words: [u64], at: Int, cell: Cell) {
+  claim if @can_hold(cell) { @read(words, at) == cell }
+  claim every other in 0..words.size {
+    at <= other <= at + @extra or words[other] == (old words)[other]
+  }
+
   if @extra == 0 {
     words[at] = @narrow_word(cell.key, cell.value)
   } else {
