@@ -64,6 +64,9 @@ pub inline fn Encoding.key(self, first_word: u64) -> u64 { first_word & @key_mas
 pub inline fn Encoding.value(self, last_word: u64) -> Int { Int.wrap(last_word) >> @value_shift }
 
 pub inline fn Encoding.read(self, words: [u64], at: Int) -> Cell {
+  claim @can_hold(result)
+  claim if @is_slot(words.size, at) { result == @cells(words)[@slot_at(at)] }
+
   Cell { key: @key(words[at]), value: @value(words[at + @extra]) }
 }
 
@@ -83,10 +86,55 @@ pub inline fn Encoding.write(self, edit words: [u64], at: Int, cell: Cell) {
     at <= other <= at + @extra or words[other] == (old words)[other]
   }
 
+  claim if @can_hold(cell) and @is_slot(words.size, at) {
+    @cells(words) == @cells(old words).with_item_at(@slot_at(at), cell)
+  }
+
   if @extra == 0 {
     words[at] = @narrow_word(cell.key, cell.value)
   } else {
     words[at] = cell.key
     words[at + 1] = u64.wrap(cell.value)
   }
+}
+
+// What each of the slots holds, whether or not it's vacant.
+pub spec fn Encoding.cells(self, words: [u64]) -> [Cell] {
+  opaque
+
+  claim result.size == @slot_at(words.size)
+  claim every slot in 0..result.size { result[slot] == @cell_in(words, slot) }
+
+  range_list(0, @slot_at(words.size)).map(slot => @cell_in(words, slot))
+}
+
+pub spec fn Encoding.cell_in(self, words: [u64], slot: Int) -> Cell {
+  require 0 <= slot < @slot_at(words.size)
+
+  if @extra == 0 {
+    @narrow_cell(words[slot])
+  } else {
+    Cell { key: words[2 * slot], value: Int.wrap(words[2 * slot + 1]) }
+  }
+}
+
+pub spec fn Encoding.narrow_cell(self, word: u64) -> Cell {
+  opaque
+
+  claim result.key == @key(word) and result.value == @value(word)
+  claim if @extra == 0 {
+    @can_hold(result) and (word == 0) == (result.key == 0 and result.value == 0)
+  }
+
+  Cell { key: @key(word), value: @value(word) }
+}
+
+// The number of the slot that has this word.
+pub spec fn Encoding.slot_at(self, at: Int) -> Int {
+  if @extra == 0 { at } else { at / 2 }
+}
+
+// Whether a slot starts at this word.
+pub spec fn Encoding.is_slot(self, word_count: Int, at: Int) -> Bool {
+  0 <= at and at + @extra < word_count and (@extra == 0 or at % 2 == 0)
 }
