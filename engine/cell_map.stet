@@ -223,20 +223,67 @@ pub inline fn CellMap.value_of(self, key: u64) -> Int {
 pub simd fn CellMap.get_all(self, keys: [u64], edit values: [Int]) {
   require values.size == keys.size, keys.size <= batch_size
 
+  claim if @were_fills_right {
+    every at, key in keys { values[at] == @figure(key) }
+  }
+
   (words, slot) = (@words[..], @encoding)
   var starts = [0; batch_size], pending = [u16(0); batch_size], count = Int(keys.size)
-  for at, key in keys { (starts[at], pending[at]) = (@home(key), u16(at)) }
+  for at, key in keys {
+    invariant every n in 0..at { pending[n] == n }
+    invariant if @were_fills_right {
+      every n in 0..at { @has_probed(keys, pending[n], starts[n]) }
+    }
+
+    proof if @were_fills_right {
+      unfold @has_probed(keys, at, home_of(key, @seed, @words.size))
+    }
+
+    (starts[at], pending[at]) = (@home(key), u16(at))
+  }
+
   while count > 0 {
+    invariant 0 <= count <= keys.size
+    invariant if @were_fills_right {
+      every n in 0..count { @has_probed(keys, pending[n], starts[n]) }
+    }
+
+    invariant if @were_fills_right {
+      every k in 0..keys.size {
+        values[k] == @figure(keys[k]) or any n in 0..count { pending[n] == k }
+      }
+    }
+
     for start in starts[..min(count, lookahead)] { words.prefetch(start) }
     var left = 0
     for turn in 0..count {
+      invariant 0 <= left <= turn
+      invariant if @were_fills_right {
+        every n in 0..count { left <= n < turn or @has_probed(keys, pending[n], starts[n]) }
+      }
+
+      invariant if @were_fills_right {
+        every k in 0..keys.size {
+          values[k] == @figure(keys[k])
+            or any n in 0..count { not left <= n < turn and pending[n] == k }
+        }
+      }
+
       if turn + lookahead < count { words.prefetch(starts[turn + lookahead]) }
       (start, at) = (starts[turn], pending[turn])
       line = words[start..start + line_words]
       stops = stops_in(line, slot.key_mask, slot.extra, keys[at])
+      proof if @were_fills_right {
+        if stops == 0 {
+          probe_runs_on(self, keys, at, start)
+        } else {
+          probe_stops(self, keys, at, start, stops.trailing_zeros())
+        }
+      }
 
       // With no stop, this reads the line's last word, and a later round replaces it.
       values[at] = slot.value(line[min(stops.trailing_zeros() + slot.extra, line_words - 1)])
+      prove if @were_fills_right and stops != 0 { values[at] == @figure(keys[at]) }
       (starts[left], pending[left]) = ((start + line_words) & (words.size - 1), at)
       left += Int(stops == 0)
     }

@@ -443,3 +443,69 @@ proof fn same_homes(before: Probing, after: Probing, cells: [Cell]) {
   unfold before.is_sound(cells)
   unfold after.is_sound(cells)
 }
+
+// Whether the probe for one of the keys has found nothing before the line at `start`.
+spec fn CellMap.has_probed(self, keys: [u64], at: Int, start: Int) -> Bool {
+  opaque
+
+  claim if result {
+    0 <= at < keys.size and 0 <= start <= @words.size - line_words
+  }
+
+  0 <= at < keys.size
+    and is_word_count(@words.size)
+    and 0 <= start < @words.size
+    and start % line_words == 0
+    and has_no_stop(
+      @words,
+      @encoding.key_mask,
+      @encoding.extra,
+      keys[at],
+      home_of(keys[at], @seed, @words.size),
+      start,
+    )
+}
+
+spec fn CellMap.is_stop_in_line(self, key: u64, start: Int, word: Int) -> Bool {
+  require 0 <= start <= @words.size - line_words
+
+  is_stop(@words[start..start + line_words], @encoding.key_mask, @encoding.extra, key, word)
+}
+
+proof fn probe_runs_on(map: CellMap, keys: [u64], at: Int, start: Int) {
+  require map.has_probed(keys, at, start)
+  require every word in 0..line_words { not map.is_stop_in_line(keys[at], start, word) }
+
+  spec next = (start + line_words) & (map.words.size - 1)
+
+  claim map.has_probed(keys, at, next)
+
+  unfold map.has_probed(keys, at, start)
+  mask_wraps(map.words.size, start + line_words)
+  prove every word in start..start + line_words {
+    not is_stop(map.words, map.encoding.key_mask, map.encoding.extra, keys[at], word)
+  } by {
+    prove not map.is_stop_in_line(keys[at], start, word - start)
+  }
+
+  unfold map.has_probed(keys, at, next)
+}
+
+proof fn probe_stops(map: CellMap, keys: [u64], at: Int, start: Int, stop: Int) {
+  require map.were_fills_right,
+    map.has_probed(keys, at, start),
+    map.is_stop_in_line(keys[at], start, stop)
+  require every word in 0..stop { not map.is_stop_in_line(keys[at], start, word) }
+
+  claim stop + map.encoding.extra < line_words
+  claim map.encoding.value(map.words[start + stop + map.encoding.extra]) == map.figure(keys[at])
+
+  unfold map.has_probed(keys, at, start)
+  prove every word in start..start + stop {
+    not is_stop(map.words, map.encoding.key_mask, map.encoding.extra, keys[at], word)
+  } by {
+    prove not map.is_stop_in_line(keys[at], start, word - start)
+  }
+
+  first_stop_is_place(map.words, map.encoding, map.seed, keys[at], start + stop)
+}
