@@ -40,6 +40,18 @@ pub fn Table.get(self, labels: [Str]) -> Int fails Problem {
 pub fn Table.add(edit self, labels: [Str], amount: Int) fails Problem {
   claim if fails { identical(self, old self) }
 
+  // If the labels are known, it's refused just when the total doesn't fit, and changes one figure.
+  claim if labels.size == (old @dimensions).size
+      and amount != 0
+      and (old self).key_of(labels) is some(key)
+      and @cells.were_fills_right() {
+    if store.is_int((old @cells).figure(key) + amount) {
+      succeeds and @cells.is_with_added(old @cells, key, amount)
+    } else {
+      fails :overflow(_)
+    }
+  }
+
   @check_label_count(labels)
   if amount == 0 { return }
   key = if @key_of(labels) is some(known) {

@@ -4,7 +4,7 @@
 // slot is fetched. Every call here that reads takes the queue into account.
 
 import splitmix
-import ./cell_map { CellMap }
+import ./cell_map { CellMap, total_for }
 import ./encoding { magnitude }
 import ./pieces { Piece }
 
@@ -30,6 +30,84 @@ pub type Store {
   amounts: [Int; max_waiting] = [0; max_waiting],
   waiting: Waiting = 0,
 }
+  claim every at in 0..@waiting { is_within(@amounts[at], 1) }
+  // An amount only joins the queue while all figures are small, but half a queue may settle later.
+  claim if @map.were_fills_right and @waiting > 0 {
+    every key: u64 { is_within(@map.figure(key), 1 + half) }
+  }
+
+// Whether a number is no larger than this many amounts that may wait.
+spec fn is_within(number: Int, amounts: Int) -> Bool {
+  -amounts * max_magnitude_for_waiting <= number <= amounts * max_magnitude_for_waiting
+}
+
+pub spec fn is_int(number: Int) -> Bool { Int.min_value() <= number <= Int.max_value() }
+
+// The condition of the map's proofs.
+pub spec fn Store.were_fills_right(self) -> Bool { @map.were_fills_right }
+
+// A key's figure, with all that's queued for it.
+pub spec fn Store.figure(self, key: u64) -> Int { @figure_after(key, @waiting) }
+
+// What the map will hold for a key once this many of the queued amounts have reached it.
+pub spec fn Store.figure_after(self, key: u64, count: Int) -> Int {
+  require 0 <= count <= max_waiting
+
+  @map.figure(key) + total_for(key, @keys, @amounts, count)
+}
+
+pub spec fn Store.is_with_added(self, earlier: Store, key: u64, amount: Int) -> Bool {
+  earlier.were_fills_right() and every each: u64 {
+    @figure(each) == earlier.figure(each) + if each == key { amount } else { 0 }
+  }
+}
+
+spec fn Store.has_figures_of(self, earlier: Store) -> Bool {
+  earlier.were_fills_right() and every key: u64 { @figure(key) == earlier.figure(key) }
+}
+
+// No running total overflows as the queue reaches the map, when it would be too late to refuse.
+pub proof fn queued_amounts_fit(store: Store, key: u64, count: Int) {
+  require store.were_fills_right(), 1 <= count <= store.waiting
+
+  claim is_int(store.figure_after(key, count))
+
+  total_is_small(key, store.keys, store.amounts, count)
+}
+
+proof fn total_is_small(key: u64, keys: [u64], amounts: [Int], count: Int) {
+  require 0 <= count <= keys.size, count <= amounts.size
+  require every at in 0..count { is_within(amounts[at], 1) }
+
+  claim is_within(total_for(key, keys, amounts, count), count)
+}
+
+// Two runs of the same amounts add the same to every key.
+proof fn totals_match(
+  keys: [u64],
+  amounts: [Int],
+  start: Int,
+  other_keys: [u64],
+  other_amounts: [Int],
+  count: Int,
+) {
+  require 0 <= start, 0 <= count, start + count <= keys.size, start + count <= amounts.size
+  require count <= other_keys.size, count <= other_amounts.size
+  require every at in 0..count {
+    other_keys[at] == keys[start + at] and other_amounts[at] == amounts[start + at]
+  }
+
+  decreases count
+
+  claim every key: u64 {
+    total_for(key, keys, amounts, start + count)
+      == total_for(key, keys, amounts, start) + total_for(key, other_keys, other_amounts, count)
+  }
+
+  if count > 0 {
+    totals_match(keys, amounts, start, other_keys, other_amounts, count - 1)
+  }
+}
 
 // What the queue will do to one cell.
 pub data Change { key: u64, before: Int, after: Int }
@@ -47,9 +125,13 @@ pub simd fn Store.size(self) -> Size {
 pub fn Store.bytes(self) -> Int { @map.bytes() }
 
 pub simd fn Store.get(self, key: u64) -> Int {
+  claim if @were_fills_right() { result == @figure(key) }
+
   // The queue is searched first, since that doesn't have to wait for memory.
   var queued = 0
   for at in 0..@waiting {
+    invariant queued == total_for(key, @keys, @amounts, at)
+
     queued += if @keys[at] == key { @amounts[at] } else { 0 }
   }
 
@@ -59,11 +141,25 @@ pub simd fn Store.get(self, key: u64) -> Int {
 pub simd fn Store.get_all(self, keys: [u64], edit values: [Int]) {
   require values.size == keys.size
 
+  claim if @were_fills_right() {
+    every at, key in keys { values[at] == @figure(key) }
+  }
+
   @map.get_all(keys, edit values)
   for place in 0..@waiting {
+    invariant if @were_fills_right() {
+      every at, key in keys { values[at] == @figure_after(key, place) }
+    }
+
     (queued_key, amount) = (@keys[place], @amounts[place])
     if keys.count(key => key == queued_key) == 0 { continue }
     for at, key in keys {
+      invariant if @were_fills_right() {
+        every n in 0..keys.size {
+          values[n] == @figure_after(keys[n], if n < at { place + 1 } else { place })
+        }
+      }
+
       values[at] += if key == queued_key { amount } else { 0 }
     }
   }
@@ -71,45 +167,85 @@ pub simd fn Store.get_all(self, keys: [u64], edit values: [Int]) {
 
 // Whether the key's total would fit in an Int.
 pub inline fn Store.can_add(self, key: u64, amount: Int) -> Bool {
+  claim if @were_fills_right() { result == is_int(@figure(key) + amount) }
+
+  proof total_is_small(key, @keys, @amounts, @waiting)
   @is_safe(amount) or @get(key).checked_add(amount) is not none
 }
 
 // Whether the amount would fit whatever it was added to, so that it can wait.
 inline fn Store.is_safe(self, amount: Int) -> Bool {
+  claim if result { is_within(amount, 1) }
+  claim if result and @were_fills_right() {
+    every key: u64 { is_within(@map.figure(key), 1) }
+  }
+
   (@map.magnitudes | magnitude(amount)) < max_magnitude_for_waiting
 }
 
 // The total has to fit. `report` is given the keys that have gone into the map, which may be during
 // a later call, and the growth that each made.
 pub inline fn Store.add(edit self, key: u64, amount: Int, report: fn([u64], [Int])) {
-  (@keys[@waiting], @amounts[@waiting]) = (key, amount)
-  @waiting += 1
+  claim if @were_fills_right() { @is_with_added(old self, key, amount) }
+
   if not @is_safe(amount) or @map.size < min_cells_for_waiting {
-    @settle(report)
-  } else if @waiting == max_waiting {
-    @settle_half(report)
+    return @add_now(key, amount, report)
   }
+
+  (@keys[@waiting], @amounts[@waiting]) = (key, amount)
+  proof totals_match(old @keys, old @amounts, 0, @keys, @amounts, @waiting)
+  @waiting += 1
+  if @waiting == max_waiting { @settle_half(report) }
 }
 
-// Empties the queue.
-pub fn Store.settle(edit self, report: fn([u64], [Int])) {
-  for at in 0..replace(edit @waiting, 0) {
-    report(@keys[at..=at], [@map.add(@keys[at], @amounts[at])])
-  }
+fn Store.add_now(edit self, key: u64, amount: Int, report: fn([u64], [Int])) {
+  claim if @were_fills_right() { @is_with_added(old self, key, amount) }
 
+  @settle(report)
+  report([key], [@map.add(key, amount)])
   @map.shrink_if_sparse()
 }
 
+// Empties the queue.
+pub inline fn Store.settle(edit self, report: fn([u64], [Int])) {
+  claim @waiting == 0
+  claim if @were_fills_right() { @has_figures_of(old self) }
+
+  for at in 0..replace(edit @waiting, 0) {
+    invariant if @were_fills_right() { @map.is_with_added(old @map, @keys, @amounts, at) }
+
+    report(@keys[at..=at], [@map.add(@keys[at], @amounts[at])])
+  }
+}
+
 fn Store.settle_half(edit self, report: fn([u64], [Int])) {
+  proved require @waiting == max_waiting
+  proved require if @were_fills_right() {
+    every key: u64 { is_within(@map.figure(key), 1) }
+  }
+
+  claim if @were_fills_right() { @has_figures_of(old self) }
+
   var growths = [0; half]
+  proof totals_match(@keys, @amounts, 0, @keys[..half], @amounts[..half], half)
+  prove every key: u64 { is_within(total_for(key, @keys, @amounts, half), half) } by {
+    total_is_small(key, @keys, @amounts, half)
+  }
+
   @map.add_all(@keys[..half], @amounts[..half], edit growths)
   @map.shrink_if_sparse()
   @map.prefetch_all(@keys[half..])
   report(@keys[..half], growths)
   for at in 0..half {
+    invariant every n in 0..max_waiting {
+      source = if n < at { half + n } else { n }
+      @keys[n] == (old @keys)[source] and @amounts[n] == (old @amounts)[source]
+    }
+
     (@keys[at], @amounts[at]) = (@keys[half + at], @amounts[half + at])
   }
 
+  proof totals_match(old @keys, old @amounts, half, @keys, @amounts, half)
   @waiting = half
 }
 
