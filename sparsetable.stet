@@ -7,6 +7,7 @@ part tables, reading, matching, contraction
 import parallel
 import ./engine/blocks { Block, Figures }
 import ./engine/cell_map { CellMap }
+import ./engine/encoding { is_int }
 import ./engine/join { Side }
 import ./engine/labels { Labels }
 import ./engine/packing { Field }

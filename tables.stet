@@ -45,7 +45,7 @@ pub fn Table.add(edit self, labels: [Str], amount: Int) fails Problem {
       and amount != 0
       and (old self).key_of(labels) is some(key)
       and @cells.were_fills_right() {
-    if store.is_int((old @cells).figure(key) + amount) {
+    if is_int((old @cells).figure(key) + amount) {
       succeeds and @cells.is_with_added(old @cells, key, amount)
     } else {
       fails :overflow(_)

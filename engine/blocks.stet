@@ -42,6 +42,8 @@ pub inline fn Block.of(cells: [Piece], rekey: fn(u64) -> u64) -> Block {
   })
 }
 
+pub spec fn Block.cells(self) -> [Cell] { @encoding.cells(@words) }
+
 pub fn Block.size(self) -> Int { @words.size >> @encoding.extra }
 
 pub inline fn Block.cell(self, at: Int) -> Cell { @encoding.read(@words, at << @encoding.extra) }

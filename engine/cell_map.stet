@@ -8,7 +8,7 @@ part probing
 
 import parallel
 import ./blocks { Block }
-import ./encoding { Cell, Encoding, Extra, magnitude, word_bytes }
+import ./encoding { Cell, Encoding, Extra, figure_in, magnitude, word_bytes }
 import ./grouping
 import ./pieces { Piece, batch_size }
 

@@ -138,3 +138,10 @@ pub spec fn Encoding.slot_at(self, at: Int) -> Int {
 pub spec fn Encoding.is_slot(self, word_count: Int, at: Int) -> Bool {
   0 <= at and at + @extra < word_count and (@extra == 0 or at % 2 == 0)
 }
+
+// The sum of a key's values in all of the slots, wherever they are.
+pub spec fn figure_in(cells: [Cell], key: u64) -> Int {
+  cells.sum(cell => if cell.key == key { cell.value } else { 0 })
+}
+
+pub spec fn is_int(number: Int) -> Bool { Int.min_value() <= number <= Int.max_value() }

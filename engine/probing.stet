@@ -5,11 +5,6 @@ part of cell_map
 
 const vacant = Cell { key: 0, value: 0 }
 
-// The sum of a key's values in all of the slots, wherever they are.
-spec fn figure_in(cells: [Cell], key: u64) -> Int {
-  cells.sum(cell => if cell.key == key { cell.value } else { 0 })
-}
-
 spec fn slots_in_use(cells: [Cell]) -> Int { cells.count(cell => cell.value != 0) }
 
 // Whether a probe passes this slot on its way from `start` to `end`, which may wrap around.

@@ -5,7 +5,7 @@
 
 import splitmix
 import ./cell_map { CellMap, total_for }
-import ./encoding { magnitude }
+import ./encoding { is_int, magnitude }
 import ./pieces { Piece }
 
 // When the queue is full, the older half goes into the map and the newer half's slots are fetched.
@@ -40,8 +40,6 @@ pub type Store {
 spec fn is_within(number: Int, amounts: Int) -> Bool {
   -amounts * max_magnitude_for_waiting <= number <= amounts * max_magnitude_for_waiting
 }
-
-pub spec fn is_int(number: Int) -> Bool { Int.min_value() <= number <= Int.max_value() }
 
 // The condition of the map's proofs.
 pub spec fn Store.were_fills_right(self) -> Bool { @map.were_fills_right }

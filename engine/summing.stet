@@ -194,6 +194,8 @@ fn combined(take lanes: List<Summed>) -> Summed {
 
 // `summed.scratch_bytes` is the peak of the hashed sums, of which it holds one at a time.
 type Lane { dense: DenseSums?, summed: Summed = Summed {} }
+  // One range leaves nothing behind for the next, even if it overflowed.
+  claim if @dense is some(dense) { dense.is_clear() }
 
 fn Lane.new(dense_bits: Int?) -> Lane {
   Lane { dense: dense_bits.map(bits => DenseSums.new(bits)) }
