@@ -504,3 +504,13 @@ proof fn probe_stops(map: CellMap, keys: [u64], at: Int, start: Int, stop: Int) 
 
   first_stop_is_place(map.words, map.encoding, map.seed, keys[at], start + stop)
 }
+
+pub proof fn figure_is_int(map: CellMap, key: u64) {
+  require map.were_fills_right
+
+  claim encoding.is_int(map.figure(key))
+
+  cells = map.cells()
+  unfold map.probing().is_sound(cells)
+  if cells.find_where(cell => cell.key == key and cell.value != 0) is some(slot) { figure_of_stored(cells, slot) } else { figure_of_missing(cells, key) }
+}

@@ -7,13 +7,51 @@
 
 import ./blocks { Block, Figures }
 import ./cell_map { CellMap }
-import ./encoding
+import ./dense_sums { products_for }
+import ./encoding { is_int }
 
 const base: i128 = 0x1_0000_0000_0000_0000
 
 pub type Sums { digits: List<CellMap> } where digits.size >= 1
 
+// The condition of the maps' proofs.
+spec fn Sums.were_fills_right(self) -> Bool {
+  every digit in @digits { digit.were_fills_right }
+}
+
+// A key's whole sum.
+spec fn Sums.figure(self, key: u64) -> Int { figure_from(@digits, key, 0) }
+
+spec fn figure_from(digits: [CellMap], key: u64, place: Int) -> Int {
+  require 0 <= place
+  decreases digits.size - place
+
+  if place >= digits.size { return 0 }
+  digits[place].figure(key) + base * figure_from(digits, key, place + 1)
+}
+
+// What a digit of 1 is worth in this place.
+spec fn weight(place: Int) -> Int {
+  if place <= 0 { 1 } else { base * weight(place - 1) }
+}
+
+// A sum has a digit above its lowest exactly when it doesn't fit in an Int.
+pub proof fn higher_digits_mean_overflow(sums: Sums, key: u64) {
+  require sums.were_fills_right()
+
+  claim is_int(sums.figure(key))
+    == every place in 1..sums.digits.size { sums.digits[place].figure(key) == 0 }
+
+  prove every digit in sums.digits { is_int(digit.figure(key)) } by {
+    cell_map.figure_is_int(digit, key)
+  }
+
+  only_zeros_make_zero(sums.digits, key, 1)
+}
+
 pub fn Sums.new(seed: u64, room_for: Size = 0) -> Sums {
+  claim result.were_fills_right() and every key: u64 { result.figure(key) == 0 }
+
   Sums { digits: [CellMap.new(seed, room_for, encoding.wide)] }
 }
 
@@ -25,10 +63,26 @@ pub fn Sums.peak_bytes(self) -> Int { @digits.sum(digit => digit.peak_bytes) }
 pub simd fn Sums.add_all(edit self, place: Size, keys: [u64], lefts: [Int], rights: [Int]) {
   require lefts.size == keys.size, rights.size == keys.size
 
+  claim if @were_fills_right() {
+    (old self).were_fills_right() and every key: u64 {
+      @figure(key)
+        == (old self).figure(key)
+          + products_for(key, keys, lefts, rights, keys.size) * weight(place)
+    }
+  }
+
   @reach(place)
+  spec reached = @digits
   edit digit = @digits[place]
   var carries = List<(u64, Int)>()
   for at, key in keys {
+    invariant if digit.were_fills_right {
+      reached[place].were_fills_right and every each: u64 {
+        digit.figure(each) + base * carried(each, carries)
+          == reached[place].figure(each) + products_for(each, keys, lefts, rights, at)
+      }
+    }
+
     digit.prefetch_ahead(keys, at)
     if rights[at] == 0 { continue }
     var carry = 0
@@ -41,7 +95,17 @@ pub simd fn Sums.add_all(edit self, place: Size, keys: [u64], lefts: [Int], righ
     if carry != 0 { carries.push((key, carry)) }
   }
 
-  for (key, carry) in carries { @carry(place + 1, key, carry) }
+  proof digit_changes(reached, @digits, place, 0)
+  spec uncarried = self
+  for at, (key, carry) in carries {
+    invariant if @were_fills_right() {
+      uncarried.were_fills_right() and every each: u64 {
+        @figure(each) == uncarried.figure(each) + carried(each, carries[..at]) * weight(place + 1)
+      }
+    }
+
+    @carry(place + 1, key, carry)
+  }
 }
 
 // Adds the sums that aren't zero to figures that have none of their keys.
@@ -50,18 +114,46 @@ pub fn Sums.copy_to(self, edit figures: Figures) {
 }
 
 fn Sums.carry(edit self, first_place: Size, key: u64, amount: Int) {
+  claim if @were_fills_right() {
+    (old self).were_fills_right() and every each: u64 {
+      @figure(each)
+        == (old self).figure(each) + if each == key { amount * weight(first_place) } else { 0 }
+    }
+  }
+
   var place = first_place, carry = amount
   while carry != 0 {
+    invariant if @were_fills_right() {
+      (old self).were_fills_right() and every each: u64 {
+        @figure(each)
+          == (old self).figure(each)
+            + if each == key { amount * weight(first_place) - carry * weight(place) } else { 0 }
+      }
+    }
+
     @reach(place)
+    spec reached = @digits
     (low, high) = multiply_add(carry, 1, @digits[place].get(key))
     @digits[place].set(key, low)
+    proof digit_changes(reached, @digits, place, 0)
+    prove weight(place + 1) == base * weight(place)
     carry = high
     place += 1
   }
 }
 
 fn Sums.reach(edit self, place: Size) {
-  while @digits.size <= place { @digits.push(CellMap.new(@digits[0].seed, 0, encoding.wide)) }
+  claim place < @digits.size and @were_fills_right() == (old self).were_fills_right()
+  claim every key: u64 { @figure(key) == (old self).figure(key) }
+
+  while @digits.size <= place {
+    invariant @were_fills_right() == (old self).were_fills_right()
+    invariant every key: u64 { @figure(key) == (old self).figure(key) }
+
+    spec shorter = @digits
+    @digits.push(CellMap.new(@digits[0].seed, 0, encoding.wide))
+    proof empty_digit_adds_nothing(shorter, @digits, 0)
+  }
 }
 
 // Returns the low and high digits of left * right + addend.
@@ -73,4 +165,49 @@ inline fn multiply_add(left: Int, right: Int, addend: Int) -> (Int, Int) {
   exact = i128(left) * right + addend
   high = (exact + base / 2) >> 64
   (Int(exact - high * base), Int(high))
+}
+
+spec fn carried(key: u64, carries: [(u64, Int)]) -> Int {
+  carries.sum(carry => if carry.0 == key { carry.1 } else { 0 })
+}
+
+proof fn only_zeros_make_zero(digits: [CellMap], key: u64, start: Int) {
+  require 0 <= start, every digit in digits { is_int(digit.figure(key)) }
+  decreases digits.size - start
+
+  claim (figure_from(digits, key, start) == 0)
+    == every place in start..digits.size { digits[place].figure(key) == 0 }
+
+  if start < digits.size { only_zeros_make_zero(digits, key, start + 1) }
+}
+
+proof fn empty_digit_adds_nothing(before: [CellMap], after: [CellMap], start: Int) {
+  require 0 <= start, after.size == before.size + 1
+  require every place in 0..before.size { identical(after[place], before[place]) }
+  require every key: u64 { after[before.size].figure(key) == 0 }
+  decreases after.size - start
+
+  claim every key: u64 {
+    figure_from(after, key, start) == figure_from(before, key, start)
+  }
+
+  if start < after.size { empty_digit_adds_nothing(before, after, start + 1) }
+}
+
+proof fn digit_changes(before: [CellMap], after: [CellMap], changed: Int, start: Int) {
+  require 0 <= start, 0 <= changed < before.size, after.size == before.size
+  require every place in 0..before.size {
+    place == changed or identical(after[place], before[place])
+  }
+
+  decreases before.size - start
+
+  claim every key: u64 {
+    growth = after[changed].figure(key) - before[changed].figure(key)
+    figure_from(after, key, start)
+      == figure_from(before, key, start)
+        + if start <= changed { growth * weight(changed - start) } else { 0 }
+  }
+
+  if start < before.size { digit_changes(before, after, changed, start + 1) }
 }
