@@ -130,4 +130,32 @@ inline fn short_stamp(bytes: [u8]) -> Stamp {
   }
 }
 
-inline fn pair(low: u32, high: u32) -> u64 { u64(low) | (u64(high) << 32) }
+inline fn pair(low: u32, high: u32) -> u64 {
+  claim result == low + high * (1 << 32)
+
+  u64(low) | (u64(high) << 32)
+}
+
+// A short label is never compared byte by byte, so no other label may have its stamp.
+pub proof fn short_stamps_differ(short: [u8], other: [u8]) {
+  require short.size <= max_short_size, stamp_of(short) == stamp_of(other)
+
+  claim short == other
+
+  prove other.size == short.size
+
+  last = short.size - 4
+  if short.size >= 4 {
+    same_four_bytes(short, other, 0)
+    same_four_bytes(short, other, last >> 2)
+    same_four_bytes(short, other, last >> 1)
+    same_four_bytes(short, other, (3 * last) >> 2)
+    same_four_bytes(short, other, last)
+  }
+}
+
+proof fn same_four_bytes(a: [u8], b: [u8], at: Int) {
+  require 0 <= at, at + 4 <= a.size, a.size == b.size, a.load_le32(at) == b.load_le32(at)
+
+  claim every n in at..at + 4 { a[n] == b[n] }
+}

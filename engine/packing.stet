@@ -47,14 +47,26 @@ pub fn lay_out(widths: [FieldBits]) -> List<Field>? {
   fields
 }
 
+// Whether each dimension has a field of its own, which can number all of its labels.
+spec fn is_layout_for(fields: [Field], label_counts: [Size]) -> Bool {
+  fields.size == label_counts.size and every i in 0..fields.size {
+    label_counts[i] <= 1 << fields[i].bits
+      and every j in 0..i { fields[i].is_apart_from(fields[j]) }
+  }
+}
+
 // Returns the narrowest fields for dimensions with this many labels, or none if they don't fit.
 pub fn tight_fields(label_counts: [Size]) -> List<Field>? {
+  claim if result is some(fields) { is_layout_for(fields, label_counts) }
+
   lay_out(label_counts.map(count => bits_for(count)))
 }
 
 // Like tight_fields, but one dimension goes above the others and gets the spare bits. Keys stay as
 // short as they can be, and the dimension that's growing seldom needs another layout.
 pub fn open_fields(label_counts: [Size], growing: Int) -> List<Field>? {
+  claim if result is some(fields) { is_layout_for(fields, label_counts) }
+
   var widths = label_counts.map(count => bits_for(count))
   needed = widths.remove(growing)
   widths.push(FieldBits((key_bits - widths.sum()).clamp(needed, max_field_bits)))

@@ -512,5 +512,9 @@ pub proof fn figure_is_int(map: CellMap, key: u64) {
 
   cells = map.cells()
   unfold map.probing().is_sound(cells)
-  if cells.find_where(cell => cell.key == key and cell.value != 0) is some(slot) { figure_of_stored(cells, slot) } else { figure_of_missing(cells, key) }
+  if cells.find_where(cell => cell.key == key and cell.value != 0) is some(slot) {
+    figure_of_stored(cells, slot)
+  } else {
+    figure_of_missing(cells, key)
+  }
 }
