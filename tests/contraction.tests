@@ -96,3 +96,10 @@ test "a label whose figures have all canceled isn't matched, in a table or in an
     expect step.planned.estimated_cells == 1.0
   }
 }
+
+test "a label of an answer is still matched after one of its figures cancels" {
+  sales = table_of("region year", ["north 2025 1", "north 2026 2", "south 2025 4"])
+  var totals = contract_in_order([sales], ["region", "year"], []).table
+  totals.add(["north", "2025"], -1)
+  expect lines_of(contract_in_order([totals], ["region"], []).table) == ["north 2", "south 4"]
+}

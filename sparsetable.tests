@@ -1,0 +1,61 @@
+// Each label's count of cells decides whether it's matched, so a wrong one can lose figures.
+
+fn expect_counted(table: Table) {
+  var counts = table.dimensions.map(dimension => List.filled(dimension.labels.count(), 0))
+  table.each((labels, _) => {
+    for at, label in labels {
+      counts[at][table.dimensions[at].labels.find(label) else panic("it's the table's own")] += 1
+    }
+  })
+
+  expect table.cells_per_label() == counts
+}
+
+// Has enough figures for additions to be queued, and no spare bit for another column.
+fn square(side: Int = 64) -> Table {
+  var table = Table.new(["row", "column"])
+  for n in 0..side * (side + 1) { table.add(["{n / side}", "{n % side}"], 1) }
+  table
+}
+
+// Labels from 64 up are new columns, the first of which makes the table repack its keys.
+type Label = Int where 60 <= it < 68
+type Edit = add(Label, Label, i8) | cancel(Label, Label) | add_huge(Label, Label)
+
+test "a large table's figures and counts agree with a Map, whatever is queued" (edits: List<Edit>) {
+  set_time_limit(120s)
+  var table = square(), model = Map<(Text, Text), Int>()
+  table.each((labels, value) => { model[("{labels[0]}", "{labels[1]}")] = value })
+  for change in edits.repeat(3) {
+    (row, column, amount) = match change {
+      :add(row, column, amount) => (row, column, Int(amount))
+      :cancel(row, column) => (row, column, -(model.get(("{row}", "{column}")) else 0))
+      :add_huge(row, column) => (row, column, 1 << 52)
+    }
+
+    table.add(["{row}", "{column}"], amount)
+    model.get_or_insert(("{row}", "{column}"), 0) += amount
+  }
+
+  model.retain((_, value) => value != 0)
+  entries = table.entries().map(entry => (("{entry.labels[0]}", "{entry.labels[1]}"), entry.value))
+  expect entries == model.map((labels, value) => (copy labels, value)).sorted()
+  expect table.size() == model.size
+  expect_counted(table)
+}
+
+test "what's queued when a table repacks its keys is counted" {
+  var table = square()
+  table.add(["new row", "0"], 1)
+  table.add(["0", "0"], -1)
+  expect table.cells.changes().size > 2
+  table.add(["0", "new column"], 1)
+  expect table.cells.changes().size == 1
+  expect_counted(table)
+}
+
+test "an answer's labels are counted, by one lane or by several" {
+  set_time_limit(120s)
+  table = square(each(5, 260))
+  expect_counted(contract([table], ["column", "row"]).table)
+}
