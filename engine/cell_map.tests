@@ -129,6 +129,73 @@ test "a map that's made all at once has every cell, in the fewest slots" {
   }
 }
 
+// This is what the proofs take for granted after a fill. Each cell is found, and no other slot has
+// anything in it.
+fn CellMap.expect_sound(self, cells: [Cell]) {
+  expect @words.size.is_power_of_two() and 4 * @size * @encoding.step() <= 3 * @words.size
+  expect @size == cells.size and @slots_in_use() == cells.size
+  for cell in cells {
+    expect @get(cell.key) == cell.value and magnitude(cell.value) <= @magnitudes
+  }
+}
+
+fn block_of(cells: [Cell]) -> Block {
+  words = cells.flat_map(cell => [cell.key, u64.wrap(cell.value)])
+  Block.of([Piece { words, encoding: encoding.wide }], key => key)
+}
+
+test "a map that's made from blocks of different encodings is sound" (
+  drawn: List<(u64, Bits, Int, Bits)>,
+  block_size: FewKeys,
+) {
+  cells = Map
+    .of(drawn, ((key, key_shift, value, shift)) => (key >> key_shift, (value >> shift) | 1))
+    .map((key, value) => Cell { key, value })
+
+  CellMap.of(cells.chunks(block_size + 1).map(chunk => block_of(chunk))).expect_sound(cells)
+}
+
+test "cells that run off the end of a part, or of the map, are found after each kind of fill" {
+  set_time_limit(120s)
+  word_count = 2 * part_words
+  var cells = List.filled_by(part_words * 3 / 4, n => Cell { key: u64(n), value: n + 1 })
+
+  // Forty more keys have their homes in the last line of each part.
+  for end in [part_words, word_count] {
+    var key = u64(end) << 8
+    for _ in 0..40 {
+      while home_of(key, 0, word_count) != end - line_words { key += 1 }
+      cells.push(Cell { key, value: -1 })
+      key += 1
+    }
+  }
+
+  var grown = CellMap.new(0)
+  for cell in cells.reversed() { grown.set(cell.key, cell.value) }
+  for made in [grown, CellMap.of([block_of(cells[..100]), block_of(cells[100..])])] {
+    var map = copy made
+    expect map.words.size == word_count
+    map.expect_sound(cells)
+
+    huge = Cell { key: u64.max_value(), value: Int.min_value() }
+    map.set(huge.key, huge.value)
+    map.expect_sound(cells + [huge])
+
+    for cell in cells[..cells.size - 80] { map.set(cell.key, 0) }
+    map.shrink_to_fit()
+    map.expect_sound(cells[cells.size - 80..] + [huge])
+  }
+}
+
+test "a batch never fills more than three quarters of the slots" {
+  cells = List.filled_by(each(40..60), n => Cell { key: u64(100 - n), value: 1 })
+  var map = CellMap.new(0), growths = List.filled(16, 0)
+  for cell in cells[16..] { map.set(cell.key, 1) }
+  map.set(127, 1)
+  map.add_all(cells[..16].map(cell => cell.key), List.filled(16, 1), edit growths)
+  map.expect_sound(cells + [Cell { key: 127, value: 1 }])
+}
+
 test "a map's peak has both its old slots and its new ones, as it grows, widens and shrinks" {
   var map = CellMap.new(0)
   expect map.peak_bytes == map.bytes()

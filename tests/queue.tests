@@ -65,3 +65,12 @@ test "an overflow is refused at the addition that causes it, however much is que
   expect table.add(["0", "0"], amount) fails :overflow(["0", "0"])
   expect table.get(["0", "0"]) == total
 }
+
+test "a large table gives slots back as its figures cancel, while additions are still queued" {
+  set_time_limit(120s)
+  var table = Table.new(["account"])
+  for n in 0..50_000 { table.add(["{n}"], 1) }
+  expect table.bytes() == 131_072 * 8
+  for n in 10_000..50_000 { table.add(["{n}"], -1) }
+  expect table.size() == 10_000 and table.bytes() == 32_768 * 8
+}
