@@ -24,4 +24,5 @@
 - `add` checks each running total, so loading can overflow even if a later amount would have brought the cell back.
 - In a table of 4,096 figures or more, up to 32 additions may be queued. Every call sees their effect, except that `bytes()` only grows or shrinks once they've reached the slots.
 - A table's slots double to 16 bytes once its largest figure and its coordinates need more than 64 bits together, and may stay so if that figure later cancels.
+- The estimate for a set of tables can depend on the order that joins them. The search keeps the estimate of each set's cheapest order, so the estimates of another whole order may add up to less than those of the one that's chosen.
 - With up to ten tables, `contract` fails with `too_wide` only if every order would. With more, it may miss an order that fits, which `contract_in_order` can still be given.
