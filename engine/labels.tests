@@ -39,6 +39,13 @@ test "long labels with the same stamp are told apart" {
   expect labels.find("manufacture of basic metals") is none
 }
 
+// If they weren't, labels with the same ending would all be searched one after another.
+test "long labels that differ in any one byte have different stamps" {
+  size = each(21..=40)
+  stamps = List.filled_by(size, at => stamp_of("{"a".repeat(at)}b{"a".repeat(size - at - 1)}"))
+  expect Set.of(stamps.map(stamp => (stamp.first, stamp.second))).size == size
+}
+
 test "there's always a vacant slot, which ends a search" (count: u32) {
   for slots in [slots_for(count), fewest_slots(count)] {
     expect slots > count and slots.is_power_of_two()

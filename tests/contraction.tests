@@ -73,6 +73,15 @@ test "each step is recorded" {
   expect steps.map(step => (step.products, step.cells)) == [(3, 2), (2, 1)]
 }
 
+test "a step counts all of its products, however many batches and lanes they take" {
+  set_time_limit(120s)
+  made = scattered([("industry", 300), ("product", 300)], each(2000, 90_000), seed: 1)
+  prices = scattered([("product", 300)], 9000, seed: 2)
+  expect prices.size() == 300
+  expect contract_in_order([made, prices], ["industry"], one_join).steps[0].products == made.size()
+  expect contract_in_order([made], [], []).steps[0].products == made.size()
+}
+
 test "on evenly spread cells, estimates are close, even if half the labels are unmatched" {
   supply = scattered([("industry", 100), ("product", 200), ("year", 3)], 2000, seed: 1)
   demand = scattered([("product", 100), ("region", 50)], 500, seed: 2)

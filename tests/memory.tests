@@ -76,12 +76,18 @@ test "the peak of a large answer has its slots, and the cells that they were fil
   expect answer.memory.peak_bytes >= answer.table.bytes() + answer.table.size() * word
 }
 
-test "an index of sparse join keys counts its hash table" {
-  left = scattered([("i", 200), ("j", 200), ("k", 5)], 2000, seed: 1)
-  right = scattered([("i", 200), ("j", 200), ("l", 5)], 3000, seed: 2)
-  step = contract([left, right], ["k", "l"]).steps[0]
+test "the smaller side is indexed, and sparse join keys count their hash table" {
+  small = scattered([("i", 200), ("j", 200), ("k", 5)], 2000, seed: 1)
+  large = scattered([("i", 200), ("j", 200), ("l", 5)], 3000, seed: 2)
+  step = contract_in_order(
+    [small, large],
+    ["k", "l"],
+    [each(Join { left: 0, right: 1 }, Join { left: 1, right: 0 })],
+  ).steps[0]
 
-  // Nearly every cell has a key of its own, so the table doubles from 2,048 slots to 4,096.
-  expect step.index_bytes >= (2048 + 4096) * word + left.size() * slot
+  // Nearly every cell has a key of its own, so the table doubles from 2,048 slots to 4,096. Each
+  // key has a start, and there are two more.
+  key_count = contract([small], ["i", "j"]).table.size()
+  expect step.index_bytes == (2048 + 4096 + key_count + 2) * word + small.size() * slot
   expect step.peak_bytes > step.index_bytes
 }

@@ -98,3 +98,12 @@ test "a long chain is followed link by link, however it's listed" {
   expect lines_of(answer.table) == ["before 1548008755920", "now 2504730781961"]
   expect answer.steps.all(step => step.planned.dimensions.size == 1)
 }
+
+test "if the answer itself is too wide, that's what is reported" {
+  names = ten_names("a") + ten_names("b")
+  keep = names[..17].reversed()
+  expect plan(
+    [diagonal(names[..10]), diagonal(names[10..])],
+    keep.map(name => name[..]),
+  ) fails :too_wide(keep)
+}

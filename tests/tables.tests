@@ -65,6 +65,16 @@ test "coordinates can fill all 64 bits, and one more label is refused" {
   expect wide.get(List.filled(16, "15")) == 17
 }
 
+test "a label counts toward the 64 bits after it cancels, but not if only 0 was added to it" {
+  names = List.filled_by(64, n => "d{n}")
+  var wide = Table.new(names.map(name => name[..]))
+  wide.add(List.filled(64, "first"), 1)
+  wide.add(List.filled(64, "nothing"), 0)
+  wide.add(List.filled(64, "canceled"), 1)
+  wide.add(List.filled(64, "canceled"), -1)
+  expect wide.add(List.filled(64, "third"), 1) fails :too_wide(names)
+}
+
 type FewLabels = u8 where it < 12
 data Change { first: FewLabels, last: FewLabels, amount: Int }
 
@@ -97,6 +107,9 @@ test "a problem says what went wrong" {
     == "the figure at (steel, 2025) doesn't fit in 64 bits"
   expect "{Problem.wrong_label_count(LabelCount { expected: 1, given: 2 })}"
     == "expected 1 label, but got 2"
+  expect "{Problem.repeated_dimension("year")}" == "the dimension year is named twice"
+  expect "{Problem.unknown_dimension("year")}" == "there is no dimension named year"
+  expect "{Problem.too_wide(["a", "b"])}" == "the coordinates of (a, b) don't fit in 64 bits"
 }
 
 fn expect_sorted_like_its_cells(table: Table) {
