@@ -68,6 +68,29 @@ fn random_table(sizes: [Int], max_cells: Int, edit rng: random.Rng) -> (Table, P
   (table, plain)
 }
 
+// Has most of another table's cells, with its dimensions and labels in another order. Random tables
+// seldom share many sparse keys, so they'd say little of one that's probed in its own map. The last
+// few additions cancel cells, and in a large table they're still queued.
+fn similar_table(other: Plain, edit rng: random.Rng) -> (Table, Plain) {
+  var plain = Plain { dimensions: other.dimensions, cells: Map() }, cells = other.cells.keys()
+  rng.shuffle(edit plain.dimensions)
+  rng.shuffle(edit cells)
+  var table = Table.new(borrowed(names_of(plain.dimensions)))
+  for cell in cells.last_items(cells.size - cells.size / 10) {
+    (own, amount) = (other.select(cell, plain.dimensions), rng.between(1, 9))
+    table.add(borrowed(labels_of(own)), amount)
+    plain.cells[own] = Integer.from_int(amount)
+  }
+
+  for _ in 0..min(rng.below(12), plain.cells.size / 2) {
+    cell = copy plain.cells.key_at(rng.below(plain.cells.size))
+    amount = plain.cells.swap_remove(cell)?.to_int() else panic("it's a small figure")
+    table.add(borrowed(labels_of(cell)), -amount)
+  }
+
+  (table, plain)
+}
+
 fn Plain.select(self, cell: [Int], dimensions: [Int]) -> List<Int> {
   dimensions.map(dimension => cell[@dimensions.find(dimension) else panic("it has that dimension")])
 }
@@ -148,7 +171,12 @@ pub fn compare(seed: u64, max_cells: Int) -> Kind {
   var rng = random.new(seed), tables = List<Table>(), plain = List<Plain>()
   sizes = List.filled_by(dimension_count, _ => label_counts[rng.below(label_counts.size)])
   for _ in 0..rng.between(1, 3) {
-    (table, model) = random_table(sizes, max_cells, edit rng)
+    (table, model) = if plain.last() is some(last) and rng.chance(0.25) {
+      similar_table(last, edit rng)
+    } else {
+      random_table(sizes, max_cells, edit rng)
+    }
+
     if outcome_of(table, seed) != plain_contract([model], model.dimensions, Int.max_value()) {
       fail Mismatch { seed, what: "a table as it was loaded" }
     }
