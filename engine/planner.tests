@@ -2,6 +2,8 @@ import random
 import ./schedule { Axis, Held }
 import /tests/helpers { every_order }
 
+type Filling = full | partly | few_cells
+
 // Each of eight axes takes up to 32 bits, so that some joins just fit in a key and some don't.
 fn random_network(seed: u64, table_count: Int) -> Network {
   var rng = random.new(seed)
@@ -10,17 +12,21 @@ fn random_network(seed: u64, table_count: Int) -> Network {
     uses: Int(rng.chance(0.2)),
   })
 
-  are_full = rng.chance(0.5)
+  // In tables with few cells, a join that's too wide may look cheap.
+  filling = Filling.all[rng.below(Filling.all.size)]
   tables = List.filled_by(table_count, _ => {
     chosen = Set.of(List.filled_by(rng.between(2, 4), _ => rng.below(axes.size))).keys()
     bits = chosen.sum(axis => width_of(axes[axis]))
     kept = if bits > 64 { chosen.first_items(2) } else { chosen[..] }
     for axis in kept { axes[axis].uses += 1 }
-    density = if are_full { 1.0 } else { 0.01 + 0.99 * rng.float() }
-    Shape {
-      held: kept.map(axis => Held { axis, uses: 1 }),
-      cells: F64(kept.sum(axis => width_of(axes[axis]))).exp2() * density,
+    space = F64(kept.sum(axis => width_of(axes[axis]))).exp2()
+    cells = match filling {
+      :full => space
+      :partly => space * (0.01 + 0.99 * rng.float())
+      :few_cells => min(space, F64(rng.between(1, 4)))
     }
+
+    Shape { held: kept.map(axis => Held { axis, uses: 1 }), cells }
   })
 
   Network { axes, tables }
