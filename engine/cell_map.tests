@@ -210,13 +210,8 @@ test "a map's peak has both its old slots and its new ones, as it grows, widens 
 
 test "the peak of a map that's made all at once has its slots and a copy of the cells" {
   count = each(1000, 4 * part_words)
-  given = Block.new(count, u64(count), 1, (edit words, slot) => {
-    for key in 0..count {
-      slot.write(edit words, key, Cell { key: u64(key), value: 1 })
-    }
-  })
-
-  var cells = [given].list(), map = CellMap.new(0)
+  given = List.filled_by(count, key => Cell { key: u64(key), value: 1 })
+  var cells = [block_of(given[..10]), block_of(given[10..])].list(), map = CellMap.new(0)
   allocated = sim.bytes_allocated(() => { map = CellMap.of(cells.take()) })
   expect map.peak_bytes >= map.bytes() + count * 8
 

@@ -18,7 +18,8 @@ fn Case.row(self, n: Int) -> Cell {
   }
 }
 
-fn Case.summed(self) -> Summed {
+// The rows are given once for each of the places.
+fn Case.summed(self, places: [Int] = [0]) -> Summed {
   words = List.filled_by(row_count, n => @row(n)).flat_map(cell => [cell.key, u64.wrap(cell.value)])
   columns = [Column { axis: 0, label_count: @label_count, field: Field { shift: 0, bits: 40 } }]
   others = [Column { axis: 1, label_count: fan_out, field: Field { shift: 0, bits: 6 } }]
@@ -26,18 +27,32 @@ fn Case.summed(self) -> Summed {
   output = rows.laid_out(others[..] + columns)
   cells = [Piece { words: other_words, encoding: encoding.wide }]
   indexes = [Index.of_groups(cells, Reader.new(others, [], output), 0, none)]
-  digits = [[Piece { words, encoding: encoding.wide }].list()].list()
-  Scan { digits, columns, size: row_count, indexes, join: [], output, seed: 1, room: 100 }.sum()
+  digits = List.filled_by(places[places.size - 1] + 1, place => {
+    if places.has(place) { [Piece { words, encoding: encoding.wide }].list() } else { [] }
+  })
+
+  Scan {
+    digits,
+    columns,
+    size: row_count * places.size,
+    indexes,
+    join: [],
+    output,
+    seed: 1,
+    room: 100,
+  }.sum()
 }
 
-fn expect_exact_sums(case: Case) {
+fn expect_exact_sums(case: Case, places: [Int] = [0]) {
   var totals = Map<u64, Integer>()
   for n in 0..row_count {
     edit total = totals.get_or_insert(case.row(n).key, Integer.from_int(0))
-    total = total.add_int(case.row(n).value)
+    for place in places {
+      total = total.add(Integer.from_int(case.row(n).value).shl(64 * place))
+    }
   }
 
-  summed = case.summed()
+  summed = case.summed(places)
   var found = Map<u64, Integer>()
   for place, cells in summed.figures.pieces() {
     var keys = Set<u64>()
@@ -48,7 +63,8 @@ fn expect_exact_sums(case: Case) {
     })
   }
 
-  expect summed.products == row_count * fan_out and found.size == totals.size * fan_out
+  expect summed.products == places.size * row_count * fan_out
+    and found.size == totals.size * fan_out
   for key, figure in found { expect figure == totals[key >> 6].mul_int(Int(key & 63) + 1) }
 }
 
@@ -61,6 +77,12 @@ test "lanes give the exact sums, separately or in groups, dense or hashed" {
 test "a group whose dense sums overflow leaves nothing in them for the lane's next group" {
   set_time_limit(120s)
   expect_exact_sums(Case { spread: 1, label_count: 550, value: 1 << 62, period: 110 })
+}
+
+test "rows with several digits, or only a higher one, are summed exactly" {
+  set_time_limit(120s)
+  case = Case { spread: 1, label_count: each(2, 550), value: 1 << 62 }
+  expect_exact_sums(case, each([1].list(), [0, 2].list()))
 }
 
 // Two lanes each have sums for all 128 keys, and a third set of sums adds their figures together.
@@ -91,6 +113,17 @@ test "lanes that take whole groups count the grouped cells, and each lane's larg
   // Of 512 groups, those in use have 4 rows, whose 256 sums peak as they double to 1,024 words.
   hashed = Case { spread: 1 << 19, label_count: 1 << 30, value: 2 }
   expect hashed.summed().scratch_bytes == rows_bytes + (513 + 2 * (512 + 1024)) * 8
+
+  // Here only the first lane's first groups have 4 rows. The others have 3, and need half as much.
+  uneven = Case { ..hashed, spread: 5 << 17 }
+  expect uneven.summed().scratch_bytes == rows_bytes + (513 + 512 + 1024 + 256 + 512) * 8
+}
+
+test "the grouped cells of every digit are counted" {
+  case = Case { spread: 1 << 19, label_count: 1 << 30, value: 2 }
+  grouped = (row_count + batch_size) * 18 + (row_count + 513) * 8
+  sums = (512 + 1024) * 8
+  expect case.summed([1]).scratch_bytes >= grouped + (row_count + batch_size) * 18 + 2 * sums
 }
 
 test "the largest groups go first, and no more lanes are used than were asked for" (

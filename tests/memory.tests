@@ -91,3 +91,30 @@ test "the smaller side is indexed, and sparse join keys count their hash table" 
   expect step.index_bytes == (2048 + 4096 + key_count + 2) * word + small.size() * slot
   expect step.peak_bytes > step.index_bytes
 }
+
+test "a result that's too large for an Int counts every digit, as it's held and as an index" {
+  most = Int.max_value()
+  huge = table_of("side", ["in {most}", "out {most}"])
+  signs = table_of("side n", ["in 1 1", "out 1 -1", "in 2 1", "out 2 -1", "in 3 1", "out 3 -1"])
+  order = [Join { left: 0, right: 1 }, Join { left: 3, right: 2 }]
+  [squares, total] =
+    contract_in_order([huge, huge, signs], ["n"], order).steps else panic("two joins")
+
+  // Each square has a low digit of 1, which fits in a word with its key, and a high digit of 62
+  // bits.
+  expect squares.cells == 4 and squares.result_bytes == 4 * word
+
+  // Each digit has an index of two factors, and sums with room for three figures.
+  expect total.index_bytes == 2 * 2 * word
+  expect total.peak_bytes == squares.result_bytes + total.index_bytes + 2 * 4 * slot
+}
+
+test "a result whose cells take two words is held at that size" {
+  large = table_of("a b", ["x 1 {1 << 62}", "y 1 {-(1 << 62)}", "z 1 5"])
+  [summed, total] =
+    contract([large, table_of("a", ["x 1", "y 1", "z 1"])], []).steps else panic("two steps")
+  expect summed.cells == 3 and summed.result_bytes == 3 * slot
+
+  // There are also four factors, one dense sum and one figure.
+  expect total.peak_bytes == 3 * slot + (4 + 1 + 1) * word
+}
