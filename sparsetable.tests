@@ -59,3 +59,19 @@ test "an answer's labels are counted, by one lane or by several" {
   table = square(each(5, 260))
   expect_counted(contract([table], ["column", "row"]).table)
 }
+
+// Cells that arrive in the order of their slots would pile up in another table, in quadratic time.
+test "`each` spreads its first visits over all of the slots" {
+  table = square()
+  var in_order = Set<u64>(), positions = List<Int>()
+  snapshot = table.cells.snapshot()
+  pieces.each_cell(snapshot.pieces(), (key, _) => { _ = in_order.add(key) })
+  table.each(
+    (labels, _) => positions.push(
+      in_order.position(table.key_of(labels) else 0) else panic("it's a cell")
+    )
+  )
+  for quarter in 0..4 {
+    expect positions[..positions.size / 4].any(at => 4 * at / positions.size == quarter)
+  }
+}

@@ -82,6 +82,19 @@ test "a step counts all of its products, however many batches and lanes they tak
   expect contract_in_order([made], [], []).steps[0].products == made.size()
 }
 
+// The result has enough keys and products for the scanned cells to be grouped first.
+test "unmatched cells are left out of the groups, whether one label is picked or several" {
+  set_time_limit(120s)
+  var made = Table.new(["industry", "product", "year"])
+  var weights = Table.new(["product", "year", "use"])
+  for n in 0..6000 { made.add(["{n / 6}", "{n % 3}", "{n % 2}"], 1 + n % 6) }
+  for n in 0..80 { weights.add(["{n % 2}", "1", "{n / 2}"], 1) }
+
+  // Products 0 and 1 of year 1 are each industry's fourth and second cells.
+  entries = contract_in_order([made, weights], ["industry", "use"], one_join).table.entries()
+  expect entries.size == 1000 * 40 and entries.all(entry => entry.value == 4 + 2)
+}
+
 test "on evenly spread cells, estimates are close, even if half the labels are unmatched" {
   supply = scattered([("industry", 100), ("product", 200), ("year", 3)], 2000, seed: 1)
   demand = scattered([("product", 100), ("region", 50)], 500, seed: 2)
