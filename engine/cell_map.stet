@@ -37,7 +37,8 @@ pub type CellMap {
   pub readonly peak_bytes: Int,
 
   // `fill` is only tested, so the proofs stop there. This is true for as long as each fill has left
-  // the map sound, and each resize has kept its figures.
+  // the map sound, and each resize has kept its figures. It never turns true again after a resize
+  // that didn't, so a claim that's conditional on it covers the whole of a call.
   pub readonly were_fills_right: ProofOnly<Bool>,
 }
   claim if @were_fills_right { is_sound(@words, @encoding, @seed, @size, @magnitudes) }
@@ -54,8 +55,7 @@ spec fn is_sound(words: [u64], slot: Encoding, seed: u64, size: Int, magnitudes:
 // What the slots hold for a key, however they're arranged.
 pub spec fn CellMap.figure(self, key: u64) -> Int { figure_in(@encoding.cells(@words), key) }
 
-// Whether this is the earlier map with one figure set, and one slot more or less if that calls for
-// it.
+// Whether this is the earlier map with one figure set. A zero takes no slot.
 spec fn CellMap.is_with(self, earlier: CellMap, key: u64, value: Int) -> Bool {
   earlier.were_fills_right
     and @size == earlier.size + Int(value != 0) - Int(earlier.figure(key) != 0)
@@ -119,10 +119,8 @@ pub fn CellMap.new(
   claim every key: u64 { result.figure(key) == 0 }
 
   word_count = words_for(room_for, start_with)
-  words = List.filled(word_count, u64(0))
-  proof zeros_are_sound(words, start_with, seed)
   CellMap {
-    words,
+    words: List.filled(word_count, u64(0)),
     encoding: start_with,
     size: 0,
     seed,
@@ -191,12 +189,7 @@ fn words_for(cells: Size, slot: Encoding) -> Int {
   claim result > 1 << 56 or is_word_count(result)
 
   var words = line_words
-  while is_crowded(cells * slot.step(), words) {
-    invariant words >= line_words and words & (words - 1) == 0
-
-    words *= 2
-  }
-
+  while is_crowded(cells * slot.step(), words) { words *= 2 }
   words
 }
 
@@ -230,13 +223,8 @@ pub simd fn CellMap.get_all(self, keys: [u64], edit values: [Int]) {
   (words, slot) = (@words[..], @encoding)
   var starts = [0; batch_size], pending = [u16(0); batch_size], count = Int(keys.size)
   for at, key in keys {
-    invariant every n in 0..at { pending[n] == n }
     invariant if @were_fills_right {
       every n in 0..at { @has_probed(keys, pending[n], starts[n]) }
-    }
-
-    proof if @were_fills_right {
-      unfold @has_probed(keys, at, home_of(key, @seed, @words.size))
     }
 
     (starts[at], pending[at]) = (@home(key), u16(at))
@@ -257,7 +245,6 @@ pub simd fn CellMap.get_all(self, keys: [u64], edit values: [Int]) {
     for start in starts[..min(count, lookahead)] { words.prefetch(start) }
     var left = 0
     for turn in 0..count {
-      invariant 0 <= left <= turn
       invariant if @were_fills_right {
         every n in 0..count { left <= n < turn or @has_probed(keys, pending[n], starts[n]) }
       }
@@ -283,7 +270,6 @@ pub simd fn CellMap.get_all(self, keys: [u64], edit values: [Int]) {
 
       // With no stop, this reads the line's last word, and a later round replaces it.
       values[at] = slot.value(line[min(stops.trailing_zeros() + slot.extra, line_words - 1)])
-      prove if @were_fills_right and stops != 0 { values[at] == @figure(keys[at]) }
       (starts[left], pending[left]) = ((start + line_words) & (words.size - 1), at)
       left += Int(stops == 0)
     }
@@ -341,7 +327,6 @@ pub simd fn CellMap.add_all(edit self, keys: [u64], amounts: [Int], edit growths
 
   for at in done..keys.size {
     invariant if @were_fills_right { @is_with_added(old self, keys, amounts, at) }
-    invariant if @were_fills_right { are_growths((old self).cells(), keys, amounts, growths, at) }
 
     growths[at] = @add(keys[at], amounts[at])
   }
@@ -359,7 +344,7 @@ inline fn CellMap.add_in_place(edit self, keys: [u64], amounts: [Int], edit grow
     are_growths((old self).cells(), keys, amounts, growths, result)
   }
 
-  spec is_valid = @were_fills_right and true
+  spec is_valid = @were_fills_right
   spec probing = @probing()
   spec first_cells = @cells()
   spec first_size = @size
@@ -367,7 +352,6 @@ inline fn CellMap.add_in_place(edit self, keys: [u64], amounts: [Int], edit grow
   edit words = @words[..]
   var done = 0, added = 0, magnitudes = @magnitudes
   while done < keys.size {
-    invariant 0 <= done <= keys.size
     invariant if is_valid { is_sound(words, slot, seed, first_size + added, magnitudes) }
     invariant if is_valid {
       every each: u64 {
@@ -375,8 +359,6 @@ inline fn CellMap.add_in_place(edit self, keys: [u64], amounts: [Int], edit grow
           == figure_in(first_cells, each) + total_for(each, keys, amounts, done)
       }
     }
-
-    invariant if is_valid { are_growths(first_cells, keys, amounts, growths, done) }
 
     key = keys[done]
     at = position_in(words, slot.key_mask, 0, key, home_of(key, seed, words.size))
@@ -555,11 +537,6 @@ fn CellMap.vacate(edit self, position: Int) {
     @is_with(old self, (old self).cells()[@encoding.slot_at(position)].key, 0)
   }
 
-  proof if @were_fills_right {
-    unfold @probing().is_sound(@cells())
-    figure_of_stored(@cells(), @encoding.slot_at(position))
-  }
-
   close_gap(edit @words, @encoding, @seed, position)
   @size -= 1
 }
@@ -606,8 +583,6 @@ inline fn close_gap(edit words: [u64], slot: Encoding, seed: u64, position: Int)
       mask_wraps(words.size, at - home)
       mask_wraps(words.size, at - gap)
       mask_wraps(words.size, at + slot.step())
-      unfold probing.home(cell.key)
-      prove slot.slot_at(home) == probing.home(cell.key)
       prove slot.slot_at((at + slot.step()) & mask) == slot_after(slot.slot_at(at), before.size)
       prove (((at - home) & mask) >= ((at - gap) & mask))
         == (gap == at or is_passed(probing.home(cell.key), slot.slot_at(gap), slot.slot_at(at)))

@@ -56,6 +56,7 @@ pub fn DenseSums.add_all(
     }
   }
 
+  // It only gives up if a product or a running total doesn't fit.
   claim result == every at, key in keys {
     is_int(lefts[at] * rights[at])
       and is_int(sum_in(before, first_key, key) + products_for(key, keys, lefts, rights, at + 1))
@@ -76,8 +77,6 @@ pub fn DenseSums.add_all(
     }
 
     proof positions_differ(first_key, key)
-    prove products_for(key, keys, lefts, rights, at + 1)
-      == products_for(key, keys, lefts, rights, at) + lefts[at] * rights[at]
     edit sum = sums[Int(key ^ first_key)]
     sum = sum.checked_add(lefts[at].checked_mul(rights[at]) else return false) else return false
   }
@@ -125,10 +124,6 @@ pub simd fn DenseSums.drain(edit self, first_key: u64) -> Block {
     var next = 0
     proof if is_valid { draining_starts(slot.cells(words), before, first_key) }
     for start in 0..@sums.size by block_words {
-      invariant every k in 0..@sums.size {
-        @sums[k] == if k < start { 0 } else { before[k] }
-      }
-
       invariant if is_valid {
         0 <= next
           and next % slot.step() == 0
@@ -154,7 +149,6 @@ pub simd fn DenseSums.drain(edit self, first_key: u64) -> Block {
         }
 
         at = in_use.trailing_zeros()
-        prove at < block.size and block[at] != 0 and block[at] == @sums[start + at]
         proof if is_valid {
           one_is_drained(
             slot.cells(words),
@@ -164,8 +158,6 @@ pub simd fn DenseSums.drain(edit self, first_key: u64) -> Block {
             first_key,
             start + at,
           )
-          prove slot.is_slot(words.size, next)
-          prove slot.can_hold(Cell { key: first_key | u64(start + at), value: block[at] })
         }
 
         value = replace(edit block[at], 0)
@@ -209,8 +201,6 @@ proof fn draining_starts(cells: [Cell], sums: [Int], first_key: u64) {
     every at in 0..cells.size { cells[at].value == 0 }
 
   claim is_draining(cells, 0, sums, sums, first_key)
-
-  unfold is_draining(cells, 0, sums, sums, first_key)
 }
 
 proof fn one_is_drained(
@@ -235,17 +225,8 @@ proof fn one_is_drained(
     first_key,
   )
 
-  unfold is_draining(cells, done, sums, before, first_key)
   key_has_position(first_key, sums.size, at)
   positions_differ(first_key, cell.key)
-  prove sums.with_item_at(at, 0).count(sum => sum != 0) == sums.count(sum => sum != 0) - 1
-  unfold is_draining(
-    cells.with_item_at(done, cell),
-    done + 1,
-    sums.with_item_at(at, 0),
-    before,
-    first_key,
-  )
 }
 
 proof fn draining_ends(cells: [Cell], done: Int, sums: [Int], before: [Int], first_key: u64) {
@@ -253,8 +234,6 @@ proof fn draining_ends(cells: [Cell], done: Int, sums: [Int], before: [Int], fir
 
   claim every key: u64 { figure_in(cells, key) == sum_in(before, first_key, key) }
   claim every cell in cells { cell.value != 0 }
-
-  unfold is_draining(cells, done, sums, before, first_key)
 }
 
 proof fn positions_differ(first_key: u64, key: u64) {

@@ -145,6 +145,8 @@ pub proof fn short_stamps_differ(short: [u8], other: [u8]) {
   prove other.size == short.size
 
   last = short.size - 4
+
+  // The five reads cover every byte between them.
   if short.size >= 4 {
     same_four_bytes(short, other, 0)
     same_four_bytes(short, other, last >> 2)

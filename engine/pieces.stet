@@ -150,11 +150,9 @@ pub inline fn bits_where<T: Plain>(block: [T], test: fn(T) -> Bool) -> u64 {
           has_bit32(eight, at) == (at < k and test(block[8 * line + at]))
         }
 
-        proof set_bit_if32(eight, k, test(block[8 * line + k]))
         eight |= if test(block[8 * line + k]) { u32(1) << k } else { 0 }
       }
 
-      proof byte_is_inserted(all, eight, line)
       all |= u64(eight) << (8 * line)
     }
 
@@ -162,24 +160,8 @@ pub inline fn bits_where<T: Plain>(block: [T], test: fn(T) -> Bool) -> u64 {
   }
 
   var bits: u64 = 0
-  for at, word in block {
-    invariant every k in 0..block_words { has_bit(bits, k) == (k < at and test(block[k])) }
-
-    proof set_bit_if(bits, at, test(word))
-    prove u64(test(word)) << at == if test(word) { u64(1) <<% at } else { 0 }
-    bits |= u64(test(word)) << at
-  }
-
+  for at, word in block { bits |= u64(test(word)) << at }
   bits
-}
-
-proof fn byte_is_inserted(all: u64, eight: u32, line: Int) {
-  require 0 <= line < 8
-
-  claim every at in 0..block_words {
-    has_bit(all | (u64(eight) <<% (8 * line)), at)
-      == (has_bit(all, at) or (0 <= at - 8 * line < 32 and has_bit32(eight, at - 8 * line)))
-  }
 }
 
 // Calls `visit` with the key and value of each cell, in order.

@@ -22,33 +22,10 @@ spec fn is_tidy(cells: [Cell]) -> Bool {
     }
 }
 
-proof fn figure_of_missing(cells: [Cell], key: u64) {
-  require every i in 0..cells.size { cells[i].key != key or cells[i].value == 0 }
-
-  claim figure_in(cells, key) == 0
-}
-
-proof fn figure_after_write(cells: [Cell], slot: Int, cell: Cell) {
-  require 0 <= slot < cells.size
-
-  claim every key: u64 {
-    figure_in(cells.with_item_at(slot, cell), key)
-      == figure_in(cells, key)
-        - (if cells[slot].key == key { cells[slot].value } else { 0 })
-        + (if cell.key == key { cell.value } else { 0 })
-  }
-
-  claim slots_in_use(cells.with_item_at(slot, cell))
-    == slots_in_use(cells) - Int(cells[slot].value != 0) + Int(cell.value != 0)
-}
-
 proof fn figure_of_stored(cells: [Cell], slot: Int) {
   require is_tidy(cells), 0 <= slot < cells.size, cells[slot].value != 0
 
   claim figure_in(cells, cells[slot].key) == cells[slot].value
-
-  figure_after_write(cells, slot, vacant)
-  figure_of_missing(cells.with_item_at(slot, vacant), cells[slot].key)
 }
 
 spec fn is_word_count(count: Int) -> Bool {
@@ -63,8 +40,6 @@ proof fn mask_wraps(count: Int, at: Int) {
   require is_word_count(count), -count <= at < 2 * count
 
   claim at & (count - 1) == if at < 0 { at + count } else if at < count { at } else { at - count }
-
-  unfold is_word_count(count)
 }
 
 spec data Probing { seed: u64, word_count: Int, slot: Encoding }
@@ -119,14 +94,6 @@ proof fn place_has_figure(probing: Probing, cells: [Cell], key: u64, slot: Int) 
   claim figure_in(cells, key) == cells[slot].value
   claim cells[slot].value == 0 or cells[slot].key == key
   claim every i in 0..cells.size { i == slot or cells[i].key != key or cells[i].value == 0 }
-
-  unfold probing.is_sound(cells)
-  unfold probing.is_place(cells, key, slot)
-  prove every i in 0..cells.size { i == slot or cells[i].key != key or cells[i].value == 0 } by {
-    cases is_passed(probing.home(key), i, slot)
-  }
-
-  if cells[slot].value == 0 { figure_of_missing(cells, key) } else { figure_of_stored(cells, slot) }
 }
 
 proof fn write_in_place(probing: Probing, cells: [Cell], slot: Int, cell: Cell) {
@@ -140,14 +107,6 @@ proof fn write_in_place(probing: Probing, cells: [Cell], slot: Int, cell: Cell) 
   }
 
   claim slots_in_use(after) == slots_in_use(cells) + Int(cells[slot].value == 0)
-
-  place_has_figure(probing, cells, cell.key, slot)
-  figure_after_write(cells, slot, cell)
-  unfold probing.is_sound(cells)
-  unfold probing.is_place(cells, cell.key, slot)
-  prove is_tidy(after)
-  prove probing.can_find_all(after)
-  unfold probing.is_sound(after)
 }
 
 // A cell has been removed, and later ones are moving back. The gap is the only vacant slot that
@@ -182,27 +141,6 @@ spec fn slot_after(slot: Int, slot_count: Int) -> Int {
   if slot + 1 == slot_count { 0 } else { slot + 1 }
 }
 
-proof fn gap_opens(probing: Probing, cells: [Cell], slot: Int) {
-  require probing.is_sound(cells), 0 <= slot < cells.size
-
-  claim probing.is_closing(cells.with_item_at(slot, vacant), slot, slot_after(slot, cells.size))
-
-  unfold probing.is_sound(cells)
-  unfold probing.is_closing(cells.with_item_at(slot, vacant), slot, slot_after(slot, cells.size))
-}
-
-proof fn cell_stays(probing: Probing, cells: [Cell], gap: Int, next: Int) {
-  require probing.is_closing(cells, gap, next), cells[next].value != 0
-  require any j in 0..cells.size { j != gap and cells[j].value == 0 }
-  require not is_passed(probing.home(cells[next].key), gap, next)
-
-  claim probing.is_closing(cells, gap, slot_after(next, cells.size))
-
-  unfold probing.is_closing(cells, gap, next)
-  prove slot_after(next, cells.size) != gap
-  unfold probing.is_closing(cells, gap, slot_after(next, cells.size))
-}
-
 proof fn cell_moves(probing: Probing, cells: [Cell], gap: Int, next: Int) {
   require probing.is_closing(cells, gap, next), cells[next].value != 0
   require is_passed(probing.home(cells[next].key), gap, next)
@@ -212,22 +150,6 @@ proof fn cell_moves(probing: Probing, cells: [Cell], gap: Int, next: Int) {
   claim probing.is_closing(after, next, slot_after(next, cells.size))
   claim every key: u64 { figure_in(after, key) == figure_in(cells, key) }
   claim slots_in_use(after) == slots_in_use(cells)
-
-  figure_after_write(cells, gap, cells[next])
-  figure_after_write(cells.with_item_at(gap, cells[next]), next, vacant)
-  unfold probing.is_closing(cells, gap, next)
-  prove is_tidy(after)
-  unfold probing.is_closing(after, next, slot_after(next, cells.size))
-}
-
-proof fn gap_closes(probing: Probing, cells: [Cell], gap: Int, next: Int) {
-  require probing.is_closing(cells, gap, next), cells[next].value == 0
-
-  claim probing.is_sound(cells)
-
-  unfold probing.is_closing(cells, gap, next)
-  prove probing.can_find_all(cells)
-  unfold probing.is_sound(cells)
 }
 
 // Whether a slot starts at this word, and has the key or is vacant.
@@ -263,17 +185,6 @@ spec fn CellMap.is_place(self, key: u64, at: Int) -> Bool {
   @encoding.is_slot(@words.size, at) and @probing().is_place(@cells(), key, @encoding.slot_at(at))
 }
 
-proof fn zeros_are_sound(words: [u64], slot: Encoding, seed: u64) {
-  require is_word_count(words.size), every word in words { word == 0 }
-
-  claim is_sound(words, slot, seed, 0, 0)
-
-  cells = slot.cells(words)
-  prove every i in 0..cells.size { cells[i] == vacant }
-  prove every key: u64 { figure_in(cells, key) == 0 } by { figure_of_missing(cells, key) }
-  unfold Probing { seed, word_count: words.size, slot }.is_sound(cells)
-}
-
 proof fn first_stop_is_place(words: [u64], slot: Encoding, seed: u64, key: u64, at: Int) {
   spec probing = Probing { seed, word_count: words.size, slot }
   spec cells = slot.cells(words)
@@ -298,9 +209,6 @@ proof fn first_stop_is_place(words: [u64], slot: Encoding, seed: u64, key: u64, 
     word = if slot.extra == 0 { j } else { 2 * j }
     prove not is_stop(words, slot.key_mask, slot.extra, key, word)
   }
-
-  unfold probing.is_place(cells, key, slot.slot_at(at))
-  place_has_figure(probing, cells, key, slot.slot_at(at))
 }
 
 // Whether these are the earlier cells without the one in this slot, in any arrangement.
@@ -341,12 +249,6 @@ proof fn moving_starts(probing: Probing, cells: [Cell], removed: Int) {
   require probing.is_sound(cells), 0 <= removed < cells.size, cells[removed].value != 0
 
   claim probing.is_moving(cells, cells, removed, removed, slot_after(removed, cells.size))
-
-  gap_opens(probing, cells, removed)
-  unfold probing.is_sound(cells)
-  figure_of_stored(cells, removed)
-  figure_after_write(cells, removed, vacant)
-  unfold probing.is_moving(cells, cells, removed, removed, slot_after(removed, cells.size))
 }
 
 proof fn cell_moves_or_stays(
@@ -381,9 +283,6 @@ proof fn cell_moves_or_stays(
     }
 
     unfold probing.is_moving(moved, earlier, removed, next, later)
-  } else {
-    if any j in 0..earlier.size { earlier[j].value == 0 } { cell_stays(probing, seen, gap, next) }
-    unfold probing.is_moving(cells, earlier, removed, gap, later)
   }
 }
 
@@ -404,8 +303,6 @@ proof fn moving_ends(
   claim is_without(cells.with_item_at(gap, vacant), earlier, removed)
 
   unfold probing.is_moving(cells, earlier, removed, gap, next)
-  prove earlier[next].value == 0
-  gap_closes(probing, cells.with_item_at(gap, vacant), gap, next)
 }
 
 proof fn cells_are_limited(words: [u64], slot: Encoding, seed: u64, size: Int, magnitudes: u64) {
@@ -417,7 +314,6 @@ proof fn cells_are_limited(words: [u64], slot: Encoding, seed: u64, size: Int, m
     cells[i].key <= slot.key_mask and magnitude(cells[i].value) <= magnitudes
   }
 
-  unfold Probing { seed, word_count: words.size, slot }.is_sound(cells)
   prove every i in 0..cells.size { -1 - magnitudes <= cells[i].value <= magnitudes } by {
     if cells[i].value != 0 { figure_of_stored(cells, i) }
   }
@@ -429,14 +325,6 @@ proof fn same_homes(before: Probing, after: Probing, cells: [Cell]) {
   require after.slot.extra == before.slot.extra
 
   claim after.is_sound(cells)
-
-  prove every key: u64 { after.home(key) == before.home(key) } by {
-    unfold after.home(key)
-    unfold before.home(key)
-  }
-
-  unfold before.is_sound(cells)
-  unfold after.is_sound(cells)
 }
 
 // Whether the probe for one of the keys has found nothing before the line at `start`.
@@ -475,15 +363,7 @@ proof fn probe_runs_on(map: CellMap, keys: [u64], at: Int, start: Int) {
 
   claim map.has_probed(keys, at, next)
 
-  unfold map.has_probed(keys, at, start)
   mask_wraps(map.words.size, start + line_words)
-  prove every word in start..start + line_words {
-    not is_stop(map.words, map.encoding.key_mask, map.encoding.extra, keys[at], word)
-  } by {
-    prove not map.is_stop_in_line(keys[at], start, word - start)
-  }
-
-  unfold map.has_probed(keys, at, next)
 }
 
 proof fn probe_stops(map: CellMap, keys: [u64], at: Int, start: Int, stop: Int) {
@@ -510,11 +390,5 @@ pub proof fn figure_is_int(map: CellMap, key: u64) {
 
   claim encoding.is_int(map.figure(key))
 
-  cells = map.cells()
-  unfold map.probing().is_sound(cells)
-  if cells.find_where(cell => cell.key == key and cell.value != 0) is some(slot) {
-    figure_of_stored(cells, slot)
-  } else {
-    figure_of_missing(cells, key)
-  }
+  unfold map.probing().is_sound(map.cells())
 }

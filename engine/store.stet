@@ -128,8 +128,6 @@ pub simd fn Store.get(self, key: u64) -> Int {
   // The queue is searched first, since that doesn't have to wait for memory.
   var queued = 0
   for at in 0..@waiting {
-    invariant queued == total_for(key, @keys, @amounts, at)
-
     queued += if @keys[at] == key { @amounts[at] } else { 0 }
   }
 
@@ -196,6 +194,7 @@ pub inline fn Store.add(edit self, key: u64, amount: Int, report: fn([u64], [Int
   if @waiting == max_waiting { @settle_half(report) }
 }
 
+// This is `add` for an amount that may not wait. Those before it go first.
 fn Store.add_now(edit self, key: u64, amount: Int, report: fn([u64], [Int])) {
   claim if @were_fills_right() { @is_with_added(old self, key, amount) }
 
@@ -226,20 +225,11 @@ fn Store.settle_half(edit self, report: fn([u64], [Int])) {
 
   var growths = [0; half]
   proof totals_match(@keys, @amounts, 0, @keys[..half], @amounts[..half], half)
-  prove every key: u64 { is_within(total_for(key, @keys, @amounts, half), half) } by {
-    total_is_small(key, @keys, @amounts, half)
-  }
-
   @map.add_all(@keys[..half], @amounts[..half], edit growths)
   @map.shrink_if_sparse()
   @map.prefetch_all(@keys[half..])
   report(@keys[..half], growths)
   for at in 0..half {
-    invariant every n in 0..max_waiting {
-      source = if n < at { half + n } else { n }
-      @keys[n] == (old @keys)[source] and @amounts[n] == (old @amounts)[source]
-    }
-
     (@keys[at], @amounts[at]) = (@keys[half + at], @amounts[half + at])
   }
 

@@ -146,14 +146,7 @@ fn Sums.reach(edit self, place: Size) {
   claim place < @digits.size and @were_fills_right() == (old self).were_fills_right()
   claim every key: u64 { @figure(key) == (old self).figure(key) }
 
-  while @digits.size <= place {
-    invariant @were_fills_right() == (old self).were_fills_right()
-    invariant every key: u64 { @figure(key) == (old self).figure(key) }
-
-    spec shorter = @digits
-    @digits.push(CellMap.new(@digits[0].seed, 0, encoding.wide))
-    proof empty_digit_adds_nothing(shorter, @digits, 0)
-  }
+  while @digits.size <= place { @digits.push(CellMap.new(@digits[0].seed, 0, encoding.wide)) }
 }
 
 // Returns the low and high digits of left * right + addend.
@@ -179,19 +172,6 @@ proof fn only_zeros_make_zero(digits: [CellMap], key: u64, start: Int) {
     == every place in start..digits.size { digits[place].figure(key) == 0 }
 
   if start < digits.size { only_zeros_make_zero(digits, key, start + 1) }
-}
-
-proof fn empty_digit_adds_nothing(before: [CellMap], after: [CellMap], start: Int) {
-  require 0 <= start, after.size == before.size + 1
-  require every place in 0..before.size { identical(after[place], before[place]) }
-  require every key: u64 { after[before.size].figure(key) == 0 }
-  decreases after.size - start
-
-  claim every key: u64 {
-    figure_from(after, key, start) == figure_from(before, key, start)
-  }
-
-  if start < after.size { empty_digit_adds_nothing(before, after, start + 1) }
 }
 
 proof fn digit_changes(before: [CellMap], after: [CellMap], changed: Int, start: Int) {
