@@ -91,17 +91,29 @@ bench/main.stet compares joins with a plain Map, and bench/unusual.stet times ot
 
 ## What's proved, and what's only tested
 
+The proofs cover how figures are stored under their packed keys, and how products are added up. They don't cover a whole contraction. They're about calls that return, so they don't rule out a panic or an endless search.
+
 Proved:
 - An `add` or a `rename` that's refused leaves the table as it was.
-- In the hashed sums, one multiplication and addition is exact for all 64-bit numbers, and has a carry exactly when its result doesn't fit. The dense sums, which do most of the work, check each operation as it's made and hand over to the hashed ones if it overflows. That's only tested.
-- A dimension's labels are counted in the fewest bits that can number them. Laying out such widths gives fields that never overlap, and is refused exactly when they add up to more than 64 bits.
+- A cell reads back the same from a slot of one word or two, if its encoding can hold it, and the encoding that's chosen for some keys and values can hold them all.
+- The dense sums add a batch of products exactly, and give up just when a product or a running total doesn't fit. Reading out an aligned range gives each sum that isn't zero, under its own key. A lane's dense sums are clear before each range, even after an overflow.
+- A label of up to 20 bytes shares its stamp with no other label.
+- A dimension's labels are counted in the fewest bits that can number them. Laying out such widths gives fields that never overlap and that can number every label. A layout of given widths is refused exactly when they add up to more than 64 bits.
 - A coordinate that's packed into an unused field loses no bit, reads back the same, and changes no other field.
 
-Only tested:
-- That whole answers are exact, whatever the order of loading and joining, and overflow exactly when a figure doesn't fit. Random tables are compared with a plain version that uses big integers: in every join order for up to four tables, and in the planner's order for twelve. A second plain version checks up to three tables of up to 100,000 cells, which reach the queue and the parallel code.
-- The hash map, its one-word slots and its queue, and that figures which cancel take no slot.
-- Looking up labels, and the order of `entries`.
-- The estimates, and that the chosen order does the least work on the sample cases.
-- The memory record, against a count by hand and against the bytes that were allocated.
+Proved, as long as each move into new slots was right. That move is only tested, and happens when a map grows, shrinks, goes to two-word slots, or is made for an answer or a new layout:
+- Looking up a key, alone or in a batch, gives its figure with all that's queued for it.
+- An `add` to a cell whose labels are known is refused exactly when the total doesn't fit. Otherwise it changes that key's figure by the amount, and no other. That holds when the amount is queued, and when one-word slots are split differently to hold it.
+- No running total overflows as queued amounts reach the slots.
+- Once a cancellation reaches the slots, that figure takes none, and every other figure can still be found. No key has two slots.
+- The hashed sums are exact through any number of carries, and a sum has a higher digit exactly when it doesn't fit in 64 bits.
 
-Array indexes, and that each coordinate fits its field, are checked at run time.
+Only tested:
+- That whole answers are exact, whatever the order of loading and joining, and overflow exactly when a figure doesn't fit. That takes in matching, reading and grouping cells, the indexes, the parallel code, and handing the sums their products and collecting their figures. Random tables are compared with a plain version that uses big integers: in every join order for up to four tables, and in the planner's order for twelve. A second plain version checks up to three tables of up to 100,000 cells, which reach the queue and the parallel code.
+- Moving cells into new slots, against the conditions that the proofs rely on.
+- Finding a cell's key from its labels, and an `add` that brings a new label.
+- That `size`, `each`, `entries`, plans and a join's scanned side allow for what's queued, and the order of `entries`.
+- The estimates and the planner. On random networks of up to five tables, its order fits if any does, and is the cheapest of all wherever the estimates don't depend on the order.
+- The memory record. Each of its parts is compared with a count by hand, or with the bytes that were allocated.
+
+Array indexes, arithmetic that isn't meant to wrap, and that each coordinate fits its field, are checked at run time.
