@@ -29,6 +29,13 @@ pub fn lines_of(table: Table) -> List<Text> {
   table.entries().map(entry => "{entry.labels.join(" ")} {entry.value}".trim())
 }
 
+// Returns the order that joins each table to the result of those before it.
+pub fn in_turn(table_count: Int) -> List<Join> {
+  List.filled_by(table_count - 1, n => {
+    Join { left: if n == 0 { 0 } else { table_count + n - 1 }, right: n + 1 }
+  })
+}
+
 // Returns every way to join this many tables, apart from swapping a join's two sides.
 pub fn every_order(table_count: Int) -> List<List<Join>> {
   orders_of(List.filled_by(table_count, n => n), table_count)

@@ -1,6 +1,6 @@
 import sim
 import sparsetable { Join, Memory, Table, contract, contract_in_order }
-import ./helpers { scattered, table_of }
+import ./helpers { in_turn, scattered, table_of }
 
 const word = 8
 const slot = 2 * word
@@ -117,4 +117,17 @@ test "a result whose cells take two words is held at that size" {
 
   // There are also four factors, one dense sum and one figure.
   expect total.peak_bytes == 3 * slot + (4 + 1 + 1) * word
+}
+
+test "a table with many labels costs no more for each small table that it's matched with" {
+  set_time_limit(120s)
+  (firms, few) = (ones("firm", 20_000), ones("firm", 3))
+  [with_one, with_many] = [1, 40].map(count => {
+    tables: List<read Table> = List.filled_by(1 + count, n => if n == 0 { firms } else { few })
+    sim.bytes_allocated(() => {
+      expect contract_in_order(tables, [], in_turn(1 + count)).table.get([]) == 3
+    })
+  }) else panic("there are two counts")
+
+  expect with_many < 2 * with_one
 }
