@@ -131,3 +131,43 @@ test "a table with many labels costs no more for each small table that it's matc
 
   expect with_many < 2 * with_one
 }
+
+type Scale = Int where 0 <= it <= 6
+data Firms { scale: Scale, first: u8, are_canceled: Bool }
+
+fn Firms.label_count(self) -> Int { 1 << (2 * @scale) }
+
+// If they're canceled, only the first label still has a figure.
+fn Firms.table(self) -> Table {
+  var table = Table.new(["firm"])
+  for n in 0..@label_count() {
+    label = "{n + @first % 4}"
+    table.add([label], 1)
+    if @are_canceled and n > 0 { table.add([label], -1) }
+  }
+
+  table
+}
+
+// The record leaves out labels and small buffers, so nothing else would show if they took far more.
+test "what isn't recorded is in proportion to the labels and tables that are given" (
+  drawn: List<Firms>,
+  small_count: u8,
+  is_kept: Bool,
+) {
+  set_time_limit(120s)
+  small = Firms { scale: 1, first: 0, are_canceled: false }
+  all = List.filled(small_count % 32, small) + drawn.first_items(4)
+  if all.is_empty() { return }
+
+  tables = all.map(firms => firms.table())
+  keep: List<Str> = if is_kept { ["firm"] } else { [] }
+  var recorded = 0
+  allocated = sim.bytes_allocated(() => {
+    answer = contract_in_order(tables.map(table => table), keep, in_turn(tables.size))
+    recorded = answer.steps.sum(step => step.peak_bytes)
+  })
+
+  label_count = all.sum(firms => firms.label_count())
+  expect allocated <= 2 * recorded + 256 * label_count + 16_000 * tables.size
+}
