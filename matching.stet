@@ -16,6 +16,12 @@ type Matching {
 // One dimension of one table, by their positions.
 data Holder { table: Int, dimension: Int }
 
+fn Holder.labels_in(self, tables: [read Table]) -> read Labels {
+  from tables
+
+  tables[@table].dimensions[@dimension].labels
+}
+
 fn Matching.new(tables: [read Table], keep: [Str]) -> Matching fails Problem {
   if tables.is_empty() { fail :no_tables }
   check_distinct(keep)
@@ -77,13 +83,14 @@ fn match_labels(
 ) -> List<Str> {
   from tables
 
-  largest = holders.max_by(holder => tables[holder.table].bytes()) else panic("it has a holder")
-  texts = tables[largest.table].dimensions[largest.dimension].labels.texts
+  // A matched label is in every holder, so only those of the one with the fewest are looked up.
+  fewest = holders.min_by(holder => holder.labels_in(tables).count()) else panic("it has a holder")
+  texts = fewest.labels_in(tables).texts
 
   // For each holder, its own coordinate for each of those texts.
   coordinates = holders.map(holder => {
-    if holder == largest { return List.filled_by(texts.size, at => some(at)) }
-    tables[holder.table].dimensions[holder.dimension].labels.find_all(texts)
+    if holder == fewest { return List.filled_by(texts.size, at => some(at)) }
+    holder.labels_in(tables).find_all(texts)
   })
 
   var is_matched = List.filled(texts.size, true)
@@ -94,7 +101,13 @@ fn match_labels(
     }
   }
 
-  matched = List.filled_by(texts.size, at => at).filter(at => is_matched[at])
+  largest =
+    holders.find_max_by(holder => tables[holder.table].bytes()) else panic("it has a holder")
+  var matched = List.filled_by(texts.size, at => at).filter(at => is_matched[at])
+  if holders[largest] != fewest {
+    matched.sort_by_int(at => coordinates[largest][at] else panic("a matched label was found"))
+  }
+
   for number, holder in holders {
     edit translation = translations[holder.table][holder.dimension]
     for shared, at in matched {

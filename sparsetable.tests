@@ -75,3 +75,11 @@ test "`each` spreads its first visits over all of the slots" {
     expect positions[..positions.size / 4].any(at => 4 * at / positions.size == quarter)
   }
 }
+
+test "matched labels are numbered in the largest table's order, though another has fewer" {
+  large = square(5)
+  var small = Table.new(["row"])
+  for label in ["3", "other", "0", "1"] { small.add([label], 1) }
+  tables: List<read Table> = if each(false, true) { [small, large] } else { [large, small] }
+  expect Matching.new(tables, []).labels["row"] == ["0", "1", "3"]
+}
