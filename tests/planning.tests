@@ -1,4 +1,5 @@
 import sparsetable { Answer, Join, Table, contract, contract_in_order, plan }
+import tasks
 import ./helpers { every_order, lines_of, scattered, table_of }
 
 fn work(answer: Answer) -> Int { answer.steps.sum(step => step.products + step.cells) }
@@ -106,4 +107,16 @@ test "if the answer itself is too wide, that's what is reported" {
     [diagonal(names[..10]), diagonal(names[10..])],
     keep.map(name => name[..]),
   ) fails :too_wide(keep)
+}
+
+// The test fails if planning holds more than about this much for each table.
+fn expect_planned_in_little_memory(tables: [Table]) {
+  limits = tasks.Limits { memory: 4000 * tables.size }
+  steps = tasks.isolated(limits, f: () => plan(tables.map(table => table), []))
+  expect steps.count(step => step.operands.size == 2) == tables.size - 1
+}
+
+test "planning a long chain takes little memory" {
+  set_time_limit(120s)
+  expect_planned_in_little_memory(List.filled_by(500, n => table_of("t{n} t{n + 1}", ["a a 1"])))
 }
