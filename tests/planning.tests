@@ -1,3 +1,4 @@
+import random
 import sparsetable { Answer, Join, Table, contract, contract_in_order, plan }
 import tasks
 import ./helpers { every_order, lines_of, scattered, table_of }
@@ -119,4 +120,17 @@ fn expect_planned_in_little_memory(tables: [Table]) {
 test "planning a long chain takes little memory" {
   set_time_limit(120s)
   expect_planned_in_little_memory(List.filled_by(500, n => table_of("t{n} t{n + 1}", ["a a 1"])))
+}
+
+test "planning takes little memory, whichever dimensions the tables share" (
+  seed: u64,
+  name_count: u8,
+) {
+  set_time_limit(120s)
+  var rng = random.new(seed)
+  expect_planned_in_little_memory(List.filled_by(150, _ => {
+    names = Set.of(List.filled_by(rng.below(3), _ => "d{rng.below(Int(name_count) + 1)}")).keys()
+    dimensions = names.map(name => (name[..], if name == "d0" { 9 } else { 1 }))
+    scattered(dimensions, rng.between(1, 9), rng.next())
+  }))
 }
