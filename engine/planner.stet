@@ -78,43 +78,50 @@ fn add_joins(best: [Subplan], set: Int, table_count: Int, edit order: List<Join>
 // A join that could come next. The lowest rank is the best.
 type Candidate { join: Join, rank: (Bool, Bool, F64) }
 
-// Always makes the cheapest join that's available. A join's cost depends only on its two operands,
-// so each pair is estimated once.
+// Always makes the cheapest join that's available. Only each operand's best join with an earlier
+// one is kept. If that partner gets used up, the next best can't be cheaper, so it isn't looked for
+// until the old candidate comes to the top.
 fn join_greedily(network: Network, tables: [Shape]) -> List<Join> {
-  var shapes = List<Shape?>(), candidates = Heap<Candidate>(), order = List<Join>()
-  for shape in tables { offer(network, shape, edit shapes, edit candidates) }
+  var shapes = tables.map(shape => some(shape)), candidates = Heap<Candidate>()
+  var order = List<Join>()
+  for number in 0..shapes.size { offer(network, shapes, number, edit candidates) }
   while order.size < tables.size - 1 {
-    next = candidates.pop(is_better) else panic("every pair of operands has a candidate")
-    left = shapes[next.join.left] else continue
+    next = candidates.pop(is_better) else panic("all operands but the first have a candidate")
     right = shapes[next.join.right] else continue
-    shape = network.joined(left, right)
+    left = shapes[next.join.left] else {
+      offer(network, shapes, next.join.right, edit candidates)
+      continue
+    }
+
+    shapes.push(network.joined(left, right))
     shapes[next.join.left] = none
     shapes[next.join.right] = none
     order.push(next.join)
-    offer(network, shape, edit shapes, edit candidates)
+    offer(network, shapes, shapes.size - 1, edit candidates)
   }
 
   order
 }
 
-// Adds an operand, and a candidate for joining it with each of the others that are left.
-fn offer(
-  network: Network,
-  take shape: Shape,
-  edit shapes: List<Shape?>,
-  edit candidates: Heap<Candidate>,
-) {
-  for number, slot in shapes {
-    other = slot else continue
+// Adds a candidate for an operand's best join with an earlier one, if any is left.
+fn offer(network: Network, shapes: [Shape?], right: Int, edit candidates: Heap<Candidate>) {
+  shape = shapes[right] else panic("it hasn't been used")
+  var best: Candidate? = none
+
+  // A tie goes to the nearest, or else like tables would all want the same partner.
+  for left in reverse 0..right {
+    other = shapes[left] else continue
     joined = network.joined(other, shape)
     cost = network.products(other, shape) + joined.cells
 
     // Joining two small operands with no axis in common looks cheap, but makes later joins wider.
     rank = (not fits(network, joined), not other.meets(shape), cost)
-    candidates.push(Candidate { join: Join { left: number, right: shapes.size }, rank }, is_better)
+    if best is not some(known) or rank < known.rank {
+      best = Candidate { join: Join { left, right }, rank }
+    }
   }
 
-  shapes.push(shape)
+  if best is some(candidate) { candidates.push(candidate, is_better) }
 }
 
 fn is_better(a: Candidate, b: Candidate) -> Bool { a.rank < b.rank }
