@@ -66,7 +66,22 @@ pub fn Table.add(edit self, labels: [Str], amount: Int) fails Problem {
 
 // Gives a dimension another name, which decides what it's matched with in other tables.
 pub fn Table.rename(edit self, name: Str, new_name: Str) fails Problem {
+  spec before = old @dimensions
+
   claim if fails { identical(self, old self) }
+  claim succeeds
+    == (before.any(each => each.name == name)
+      and (new_name == name or not before.any(each => each.name == new_name)))
+
+  // Every figure and label is kept, and so is each name but the one.
+  claim identical(@cells, old @cells) and @dimensions.size == before.size
+  claim every at, dimension in @dimensions {
+    identical(dimension, Dimension { ..before[at], name: dimension.name })
+      and (dimension.name == before[at].name
+        or (before[at].name == name and dimension.name == new_name))
+  }
+
+  claim if succeeds { @dimensions.any(each => each.name == new_name) }
 
   at = @find_dimension(name) else fail :unknown_dimension(name)
   if new_name != name and @find_dimension(new_name) is not none {

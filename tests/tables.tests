@@ -1,5 +1,5 @@
-import sparsetable { Entry, LabelCount, Problem, Table }
-import ./helpers { scattered }
+import sparsetable { Entry, LabelCount, Problem, Table, contract }
+import ./helpers { lines_of, scattered, table_of }
 
 test "amounts for one cell add up, and other cells are zero" {
   var output = Table.new(["industry", "year"])
@@ -52,6 +52,16 @@ test "a table's dimensions have different names" {
   trade.rename("seller", "seller")
   trade.rename("buyer", "region")
   expect trade.dimension_names() == ["seller", "region"]
+}
+
+test "a renamed dimension keeps its figures, and is matched by its new name" {
+  trade = table_of("seller buyer", ["a b 2", "b c 3", "b a 5"])
+  var onward = copy trade
+  onward.rename("buyer", "next buyer")
+  onward.rename("seller", "buyer")
+  expect onward.entries() == trade.entries()
+  expect lines_of(contract([trade, onward], ["seller", "next buyer"]).table)
+    == ["a a 10", "a c 6", "b b 10"]
 }
 
 test "coordinates can fill all 64 bits, and one more label is refused" {
