@@ -32,6 +32,11 @@ pub fn Table.bytes(self) -> Int { @cells.bytes() }
 
 // Returns a figure, which is zero if the cell is empty or a label has never been seen.
 pub fn Table.get(self, labels: [Str]) -> Int fails Problem {
+  claim succeeds == (labels.size == @dimensions.size)
+  claim if succeeds and @cells.were_fills_right() {
+    result == if @key_of(labels) is some(key) { @cells.figure(key) } else { 0 }
+  }
+
   @check_label_count(labels)
   if @key_of(labels) is some(key) { @cells.get(key) } else { 0 }
 }
@@ -39,6 +44,9 @@ pub fn Table.get(self, labels: [Str]) -> Int fails Problem {
 // Adds an amount to a cell. New labels need no introduction.
 pub fn Table.add(edit self, labels: [Str], amount: Int) fails Problem {
   claim if fails { identical(self, old self) }
+  claim if amount == 0 {
+    succeeds == (labels.size == @dimensions.size) and identical(self, old self)
+  }
 
   // If the labels are known, it's refused just when the total doesn't fit, and changes one figure.
   claim if labels.size == (old @dimensions).size
@@ -50,6 +58,13 @@ pub fn Table.add(edit self, labels: [Str], amount: Int) fails Problem {
     } else {
       fails :overflow(_)
     }
+  }
+
+  // Nor does it then change any label's coordinate, which would give its figures to another.
+  claim if labels.size == (old @dimensions).size
+      and amount != 0
+      and (old self).key_of(labels) is not none {
+    differ_only_in_counts(@dimensions, old @dimensions)
   }
 
   @check_label_count(labels)
@@ -126,8 +141,16 @@ fn Table.key_of_any(self, labels: [Str]) -> u64? {
 
 fn Dimension.label_in(self, key: u64) -> Str { @labels.texts[@field.unpack(key)] }
 
+spec fn differ_only_in_counts(dimensions: [Dimension], before: [Dimension]) -> Bool {
+  dimensions.size == before.size and every at, dimension in dimensions {
+    identical(dimension, Dimension { ..before[at], cell_counts: dimension.cell_counts })
+  }
+}
+
 inline fn count_cells(edit dimensions: [Dimension], keys: [u64], growths: [Int]) {
   require growths.size == keys.size
+
+  claim differ_only_in_counts(dimensions, old dimensions)
 
   for edit dimension in dimensions {
     field = dimension.field
