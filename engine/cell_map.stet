@@ -661,6 +661,9 @@ inline fn rewrite(edit words: [u64], before: Encoding, after: Encoding) {
 // Moves the cells into the fewest slots that can hold them. Both lists are in the order of the
 // hashes, so each part of the new one is filled from the same part of the old.
 fn CellMap.rebuild(edit self, new_encoding: Encoding) {
+  // A cell that didn't fit would only make `were_fills_right` false, which no claim objects to.
+  proved require new_encoding == @encoding or new_encoding == encoding.wide
+
   claim @encoding == new_encoding and @magnitudes == old @magnitudes
   claim if @were_fills_right { @has_figures_of(old self) }
 

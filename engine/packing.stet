@@ -55,8 +55,13 @@ spec fn is_layout_for(fields: [Field], label_counts: [Size]) -> Bool {
   }
 }
 
+spec fn is_too_wide(label_counts: [Size]) -> Bool {
+  label_counts.map(count => bits_for(count)).sum() > 64
+}
+
 // Returns the narrowest fields for dimensions with this many labels, or none if they don't fit.
 pub fn tight_fields(label_counts: [Size]) -> List<Field>? {
+  claim (result is none) == is_too_wide(label_counts)
   claim if result is some(fields) { is_layout_for(fields, label_counts) }
 
   lay_out(label_counts.map(count => bits_for(count)))
@@ -65,6 +70,7 @@ pub fn tight_fields(label_counts: [Size]) -> List<Field>? {
 // Like tight_fields, but one dimension goes above the others and gets the spare bits. Keys stay as
 // short as they can be, and the dimension that's growing seldom needs another layout.
 pub fn open_fields(label_counts: [Size], growing: Int) -> List<Field>? {
+  claim (result is none) == is_too_wide(label_counts)
   claim if result is some(fields) { is_layout_for(fields, label_counts) }
 
   var widths = label_counts.map(count => bits_for(count))
