@@ -11,7 +11,7 @@ pub data Mismatch { seed: u64, what: Text }
 pub type Kind = skipped | overflow | figures
 
 // Dimensions and labels are numbers here.
-data Plain { dimensions: List<Int>, cells: Map<List<Int>, Integer> }
+pub data Plain { dimensions: List<Int>, cells: Map<List<Int>, Integer> }
 
 const dimension_count = 5
 const label_counts = [1, 2, 7, 30, 200, 3000]
@@ -19,11 +19,11 @@ const label_counts = [1, 2, 7, 30, 200, 3000]
 // Labels have from 1 to 30 bytes, and sort in another order than their numbers.
 fn label_of(number: Int) -> Text { "{number * 7919 % 10_007}{"x".repeat(number % 26)}" }
 
-fn labels_of(coordinates: [Int]) -> List<Text> { coordinates.map(number => label_of(number)) }
+pub fn labels_of(coordinates: [Int]) -> List<Text> { coordinates.map(number => label_of(number)) }
 
-fn names_of(dimensions: [Int]) -> List<Text> { dimensions.map(dimension => "d{dimension}") }
+pub fn names_of(dimensions: [Int]) -> List<Text> { dimensions.map(dimension => "d{dimension}") }
 
-fn borrowed(texts: [Text]) -> List<Str> { texts.map(text => text[..]) }
+pub fn borrowed(texts: [Text]) -> List<Str> { texts.map(text => text[..]) }
 
 fn some_of(choices: [Int], edit rng: random.Rng) -> List<Int> {
   var chosen = choices.filter(_ => rng.below(5) < 3)
@@ -121,17 +121,21 @@ fn plain_join(take left: Plain, right: Plain, keep: [Int], max_products: Int) ->
 }
 
 // The figures in the order of their labels, or else the first cell that doesn't fit.
-type Outcome = figures(List<(List<Text>, Int)>) | overflow(List<Text>)
+pub type Outcome = figures(List<(List<Text>, Int)>) | overflow(List<Text>)
 
-fn plain_contract(tables: [Plain], keep: [Int], max_products: Int) -> Outcome? {
+pub fn plain_contract(tables: [Plain], keep: [Int], max_products: Int) -> Plain? {
   var answer = Plain { dimensions: [], cells: Map.of_pairs([(List<Int>(), Integer.from_int(1))]) }
   for at, table in tables {
     needed = Set.of(keep + tables[at + 1..].flat_map(later => later.dimensions)).keys()
     answer = try plain_join(answer, table, needed, max_products)
   }
 
+  answer
+}
+
+pub fn Plain.outcome(self) -> Outcome {
   var figures = List<(List<Text>, Int)>()
-  for (labels, value) in answer.cells
+  for (labels, value) in @cells
       .map((cell, value) => (labels_of(cell), value.to_int()))
       .sorted_by(((labels, _)) => copy labels) {
     figures.push((labels, value else return :overflow(labels)))
@@ -141,7 +145,7 @@ fn plain_contract(tables: [Plain], keep: [Int], max_products: Int) -> Outcome? {
 }
 
 // Reads a table in each of the ways that there are.
-fn outcome_of(table: Table, seed: u64) -> Outcome {
+pub fn outcome_of(table: Table, seed: u64) -> Outcome {
   entries = table.entries().map(entry => (entry.labels.map(label => "{label}"), entry.value))
   var visited = List<(List<Text>, Int)>()
   table.each((labels, value) => visited.push((labels.map(label => "{label}"), value)))
@@ -177,7 +181,7 @@ pub fn compare(seed: u64, max_cells: Int) -> Kind {
       random_table(sizes, max_cells, edit rng)
     }
 
-    if outcome_of(table, seed) != plain_contract([model], model.dimensions, Int.max_value()) {
+    if outcome_of(table, seed) != model.outcome() {
       fail Mismatch { seed, what: "a table as it was loaded" }
     }
 
@@ -186,7 +190,7 @@ pub fn compare(seed: u64, max_cells: Int) -> Kind {
   }
 
   keep = some_of(Set.of(plain.flat_map(table => table.dimensions)).keys(), edit rng)
-  expected = plain_contract(plain, keep, 4 * max_cells + 100) else return :skipped
+  expected = (plain_contract(plain, keep, 4 * max_cells + 100) else return :skipped).outcome()
   names = names_of(keep)
   inputs: List<read Table> = tables.map(table => table)
   in_turn = List.filled_by(tables.size - 1, n => {
