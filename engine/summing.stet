@@ -48,7 +48,8 @@ pub data Summed { figures: Figures = Figures.new(), products: Int = 0, scratch_b
 
 pub fn Scan.sum(self) -> Summed {
   // The work is about the number of products.
-  work = @size * (@indexes.map(index => index.fan_out()).max() else 0)
+  work =
+    @size * (@indexes.map(index => index.fan_out()).max() else panic("there is always a digit"))
   if work == 0 { return Summed {} }
 
   words = @digits.sum(cells => pieces.word_count(cells))
