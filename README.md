@@ -40,7 +40,7 @@ demo/main.stet is a longer example. Build it with `stet build demo/main.stet -o 
 | `table.rename(name, new_name)` | Renames a dimension, which changes what it's matched with. |
 | `table.dimension_names()`, `table.size()`, `table.bytes()` | Its dimensions, its number of figures, and the memory of its slots. |
 | `contract(tables, keep)` | Multiplies and sums, in the order that's estimated to be cheapest. |
-| `plan(tables, keep)` | Returns those steps and their estimated sizes, without joining. Nothing caps memory, so look here first if an answer may be huge. |
+| `plan(tables, keep)` | Returns those steps and their estimated sizes, without joining. Nothing caps memory, so look here first if an answer may be huge. But if a few labels have most of the figures, an estimate can be a thousand times too low. |
 | `contract_in_order(tables, keep, order)` | Uses your own list of `Join { left, right }`. The tables are numbered from 0, and each join's result takes the next number. |
 
 Tables are borrowed. If yours are in a List, pass `tables.map(table => table)`.
@@ -62,11 +62,11 @@ A call that's refused fails with a `Problem`:
 - **Storage.** A table is one open-addressed array of slots, each a packed key and a value. A slot takes 8 bytes while every key and value can share 64 bits, and otherwise 16. Zero marks a vacant slot (engine/cell_map.stet, engine/encoding.stet, engine/packing.stet).
 - **Loading.** Labels are looked up by a stamp of fixed size. In a large table, up to 32 amounts wait in a queue while their slots are fetched, and every read allows for them (engine/labels.stet, engine/store.stet).
 - **Matching.** Each dimension gets the labels that have a figure in every table with that dimension. Cells are translated to those as they're read (matching.stet, engine/rows.stet).
-- **Order.** Sizes are estimated as if cells were spread evenly, so on very uneven data your own order may be faster. Up to ten tables, every subset is searched. With more, the cheapest next join is taken each time (engine/schedule.stet, engine/planner.stet).
+- **Order.** Sizes are estimated as if cells were spread evenly, so on uneven data your own order may take far less time and memory. Up to ten tables, every subset is searched. With more, the cheapest next join is taken each time, and planning time grows with the square of their number (engine/schedule.stet, engine/planner.stet).
 - **Joins.** The smaller side is indexed by hash, and the larger is scanned. Where keys are dense, a key is its own hash, and a table whose coordinates are all join keys is probed in its own map (engine/join.stet, engine/index.stet).
 - **Sums.** If a result has many keys, the scanned cells are first copied into groups by those keys, so that each group is summed on one core and in its cache. What passes 64 bits is carried into a second map, which is empty again if the sum comes back (engine/summing.stet, engine/dense_sums.stet, engine/sums.stet).
 
-The hash isn't keyed, so cells that were crafted to collide can make it slow.
+The hashes aren't keyed, so cells or labels that were crafted to collide can make it very slow. A few ordinary patterns of numbered labels also load up to three times slower than others.
 
 ## Speed
 
@@ -94,26 +94,29 @@ bench/main.stet compares joins with a plain Map, and bench/unusual.stet times ot
 The proofs cover how figures are stored under their packed keys, and how products are added up. They don't cover a whole contraction. They're about calls that return, so they don't rule out a panic or an endless search.
 
 Proved:
-- An `add` or a `rename` that's refused leaves the table as it was.
+- An `add` or a `rename` that's refused leaves the table as it was, and so does adding 0.
+- A `rename` is refused exactly when the name is unknown or another dimension has the new one. It keeps every figure and label, and every other name.
+- An `add` to a cell whose labels are known changes no label's coordinate.
 - A cell reads back the same from a slot of one word or two, if its encoding can hold it, and the encoding that's chosen for some keys and values can hold them all.
 - The dense sums add a batch of products exactly, and give up just when a product or a running total doesn't fit. Reading out an aligned range gives each sum that isn't zero, under its own key. A lane's dense sums are clear before each range, even after an overflow.
 - A label of up to 20 bytes shares its stamp with no other label.
-- A dimension's labels are counted in the fewest bits that can number them. Laying out such widths gives fields that never overlap and that can number every label. A layout of given widths is refused exactly when they add up to more than 64 bits.
+- A dimension's labels are counted in the fewest bits that can number them. Laying out such widths gives fields that never overlap and that can number every label. A layout is refused exactly when those widths add up to more than 64 bits.
 - A coordinate that's packed into an unused field loses no bit, reads back the same, and changes no other field.
 
 Proved, as long as each move into new slots was right. That move is only tested, and happens when a map grows, shrinks, goes to two-word slots, or is made for an answer or a new layout:
-- Looking up a key, alone or in a batch, gives its figure with all that's queued for it.
+- Looking up a key, alone or in a batch, gives its figure with all that's queued for it. `get` returns that for the key that it finds, and 0 if it finds none.
 - An `add` to a cell whose labels are known is refused exactly when the total doesn't fit. Otherwise it changes that key's figure by the amount, and no other. That holds when the amount is queued, and when one-word slots are split differently to hold it.
 - No running total overflows as queued amounts reach the slots.
 - Once a cancellation reaches the slots, that figure takes none, and every other figure can still be found. No key has two slots.
 - The hashed sums are exact through any number of carries, and a sum has a higher digit exactly when it doesn't fit in 64 bits.
 
 Only tested:
-- That whole answers are exact, whatever the order of loading and joining, and overflow exactly when a figure doesn't fit. That takes in matching, reading and grouping cells, the indexes, the parallel code, and handing the sums their products and collecting their figures. Random tables are compared with a plain version that uses big integers: in every join order for up to four tables, and in the planner's order for twelve. A second plain version checks up to three tables of up to 100,000 cells, which reach the queue and the parallel code.
+- That whole answers are exact, whatever the order of loading and joining, and overflow exactly when a figure doesn't fit. That takes in matching, reading and grouping cells, the indexes, the parallel code, and handing the sums their products and collecting their figures. Random tables are compared with a plain version that uses big integers: in every join order for up to four tables, and in the planner's order for twelve. A second plain version checks up to three tables of up to 100,000 cells, which reach the queue and the parallel code. It also follows long runs of calls, in which tables of up to forty dimensions are renamed, answers are used again, and keys outgrow their 64 bits.
 - Moving cells into new slots, against the conditions that the proofs rely on.
 - Finding a cell's key from its labels, and an `add` that brings a new label.
+- Each label's count of cells, which decides whether it's matched, and that a table gives back its vacant slots.
 - That `size`, `each`, `entries`, plans and a join's scanned side allow for what's queued, and the order of `entries`.
 - The estimates and the planner. On random networks of up to five tables, its order fits if any does, and is the cheapest of all wherever the estimates don't depend on the order.
-- The memory record. Each of its parts is compared with a count by hand, or with the bytes that were allocated.
+- The memory record. Each of its parts is compared with a count by hand, or with the bytes that were allocated. What it leaves out is tested to stay in proportion to the labels and tables that are given.
 
 Array indexes, arithmetic that isn't meant to wrap, and that each coordinate fits its field, are checked at run time.
