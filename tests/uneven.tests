@@ -1,6 +1,8 @@
 // Plans for tables in which a few labels have most of the figures.
 
-import sparsetable { Answer, Table, contract, plan }
+import random
+import sparsetable { Answer, Table, contract, contract_in_order, plan }
+import ./helpers { every_order, in_turn, table_of }
 
 const count = 5000
 
@@ -95,4 +97,86 @@ test "a label is still heavy after its table has been summed" {
   })
 
   expect 10.0e6 <= estimates(yearly, use_table())[1] <= 100.0e6
+}
+
+// Has up to 150 products, of which a few have far more figures than the rest. Some then cancel.
+fn uneven_table(other_dimension: Str, edit rng: random.Rng) -> Table {
+  var table = Table.new(["product", other_dimension])
+  for _ in 0..rng.below(150) {
+    product = "{rng.below(150)}"
+    for n in 0..60 / (1 + rng.below(60)) + rng.below(6) {
+      table.add([product, "{n}"], if rng.chance(0.8) { 1 } else { -1 })
+    }
+  }
+
+  if rng.chance(0.3) { contract([table], [other_dimension, "product"]).table } else { table }
+}
+
+test "two tables that share one dimension are estimated exactly, among any number of others" (
+  seed: u64,
+  other_count: u8,
+) {
+  set_time_limit(120s)
+  var rng = random.new(seed)
+  var tables = [uneven_table("maker", edit rng), uneven_table("user", edit rng)].list()
+  keep = ["maker", "product", "user"][..]
+  real = F64(contract(tables.map(table => table), keep).table.size())
+  expect plan(tables.map(table => table), keep)[0].estimated_cells.round() == real
+
+  tables.grow_by(other_count % 12, table_of("", ["1"]))
+  answer = contract_in_order(tables.map(table => table), keep, in_turn(tables.size))
+  expect answer.steps[0].planned.estimated_cells.round() == real
+}
+
+const side = 200
+
+// Pairs each label with one other, and maybe each catch-all product with every label. It may have
+// every figure in two years, which then have to be summed.
+fn linking_table(first: Str, second: Str, edit rng: random.Rng) -> Table {
+  years = ["2025", "2026"][..rng.between(1, 2)]
+  var table = Table.new([first, second, "year of {first} by {second}"])
+  for year in years {
+    for n in 0..side { table.add(["{n}", "{n}", year], 1) }
+  }
+
+  if first != "product" { return table }
+  for product in ["other", "rest"] {
+    for n in 0..if rng.chance(0.6) { side } else { 1 } {
+      for year in years { table.add([product, "{n}", year], 1) }
+    }
+  }
+
+  table
+}
+
+fn every_label(dimension: Str) -> Table {
+  var table = table_of(dimension, ["other 1", "rest 1"])
+  for n in 0..side { table.add(["{n}"], 1) }
+  table
+}
+
+fn largest_step(answer: Answer) -> Int {
+  answer.steps.map(step => step.products).max() else panic("there's always a step")
+}
+
+// The extra tables have a 1 for every label, so they needn't make any step larger.
+test "no step is far larger than it has to be, whichever labels are heavy" (
+  seed: u64,
+  extra_count: u8,
+) {
+  set_time_limit(120s)
+  var rng = random.new(seed)
+  names = ["product", "maker", "user"][..]
+  var tables = [(0, 1), (0, 2), (1, 2)].map(((a, b)) => linking_table(names[a], names[b], edit rng))
+  keep = [names[rng.below(3)]]
+  least = every_order(3)
+      .map(order => {
+        largest_step(contract_in_order(tables.map(table => table), keep, order))
+      })
+      .min()
+    else panic("there are three orders")
+
+  for _ in 0..extra_count % 12 { tables.push(every_label(names[rng.below(3)])) }
+  rng.shuffle(edit tables)
+  expect largest_step(contract(tables.map(table => table), keep)) <= 3 * least
 }
