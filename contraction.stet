@@ -79,7 +79,7 @@ fn run(tables: [read Table], matching: Matching, steps: [schedule.Step]) -> Answ
       Side.one()
     }
 
-    joined = join.join(left, right, step.shape.axes(), seed: u64(at), step.shape.cells)
+    joined = join.join(left, right, step.axes, seed: u64(at), step.estimated_cells)
     done = Step {
       planned: matching.describe(step),
       cells: joined.figures.size(),
@@ -120,7 +120,7 @@ fn run(tables: [read Table], matching: Matching, steps: [schedule.Step]) -> Answ
 fn Matching.check_widths(self, steps: [schedule.Step]) fails Problem {
   // If the answer itself is too wide, no other order would help, so that's the one to report.
   @check_width(@keep)
-  for step in steps { @check_width(step.shape.axes()) }
+  for step in steps { @check_width(step.axes) }
 }
 
 fn Matching.cheapest_steps(self) -> List<schedule.Step> {
@@ -130,8 +130,8 @@ fn Matching.cheapest_steps(self) -> List<schedule.Step> {
 fn Matching.describe(self, step: schedule.Step) -> PlannedStep {
   PlannedStep {
     operands: if step.right is some(right) { [step.left, right] } else { [step.left] },
-    dimensions: @names(step.shape.axes()),
-    estimated_cells: step.shape.cells,
+    dimensions: @names(step.axes),
+    estimated_cells: step.estimated_cells,
   }
 }
 

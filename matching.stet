@@ -61,6 +61,21 @@ fn Matching.new(tables: [read Table], keep: [Str]) -> Matching fails Problem {
     most_cells.push(most)
   }
 
+  // No join is made on an axis that only one table has, so that's left as if it were even.
+  for number, edit axis in axes {
+    sharing = holders.value_at(number)
+    if sharing.size == 1 { continue }
+    (bands, spreads) = spread.measure(sharing.map(holder => {
+      own = counts[holder.table][holder.dimension]
+      matched_counts(own, translations[holder.table][holder.dimension], axis.label_count)
+    }))
+
+    axis.bands = bands
+    for at, each in take spreads {
+      shapes[sharing[at].table].held[sharing[at].dimension].spread = each
+    }
+  }
+
   Matching {
     labels,
     keep: kept,
@@ -126,6 +141,16 @@ fn matched_cells(cells_per_label: [Int], translation: [Int]) -> Int {
   }
 
   matched
+}
+
+// Returns a table's number of cells under each of an axis's labels, by their shared coordinates.
+fn matched_counts(cells_per_label: [Int], translation: [Int], label_count: Size) -> List<Int> {
+  var counts = List.filled(label_count, 0)
+  for at, shared in translation {
+    if shared != rows.unmatched { counts[shared] = cells_per_label[at] }
+  }
+
+  counts
 }
 
 fn Matching.names(self, axes: [Int]) -> List<Text> { axes.map(axis => "{@labels.key_at(axis)}") }

@@ -16,6 +16,7 @@ import ./engine/planner
 import ./engine/rows { Column }
 import ./engine/schedule { Axis, Held, Network, Shape }
 import ./engine/sorting
+import ./engine/spread
 import ./engine/store { Change, Snapshot, Store }
 
 pub type Problem =

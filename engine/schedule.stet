@@ -1,16 +1,19 @@
 // Works out the steps of a contraction from its order of joins, and estimates their sizes. The
-// estimates suppose that cells are spread evenly and independently over the labels.
+// estimates allow for how many cells each label has, and suppose that the axes are independent.
 //
 // An axis is a dimension's number in the whole contraction. An operand is a table or a join's
 // result: the tables are numbered from 0, and each result takes the next number.
 
+import arrays
+import ./spread { Bands, Spread }
+
 pub data Join { left: Int, right: Int }
 
 // `uses` counts the tables that have the axis, plus one if the answer keeps it.
-pub data Axis { label_count: Size, uses: Int }
+pub data Axis { label_count: Size, uses: Int, bands: Bands = Bands.even() }
 
 // An axis of an operand. `uses` counts the tables inside the operand that have it.
-pub data Held { axis: Int, uses: Int }
+pub data Held { axis: Int, uses: Int, spread: Spread = Spread.even() }
 
 // `cells` is an estimate.
 pub data Shape { held: List<Held>, cells: F64 }
@@ -18,15 +21,19 @@ pub data Shape { held: List<Held>, cells: F64 }
 pub data Network { axes: List<Axis>, tables: List<Shape> }
 
 // A step with no `right` sums a table on its own, and its result stands in for that table.
-pub data Step { left: Int, right: Int?, result: Int, shape: Shape }
+pub data Step { left: Int, right: Int?, result: Int, axes: List<Int>, estimated_cells: F64 }
+
+fn Step.new(left: Int, right: Int?, result: Int, shape: Shape) -> Step {
+  Step { left, right, result, axes: shape.axes(), estimated_cells: shape.cells }
+}
 
 pub fn Shape.axes(self) -> List<Int> { @held.map(held => held.axis) }
 
-pub fn Shape.meets(self, other: Shape) -> Bool { @held.any(held => other.uses_of(held.axis) > 0) }
+pub fn Shape.meets(self, other: Shape) -> Bool { @held.any(held => other.has(held.axis)) }
 
-fn Shape.uses_of(self, axis: Int) -> Int {
-  @held.first_where(held => held.axis == axis)?.uses else 0
-}
+fn Shape.has(self, axis: Int) -> Bool { @held.any(held => held.axis == axis) }
+
+fn Shape.on(self, axis: Int) -> read Held? { @held.first_where(held => held.axis == axis) }
 
 // Whether the order joins everything into one result, using each operand once and after it's made.
 pub fn is_complete(order: [Join], table_count: Int) -> Bool {
@@ -46,20 +53,22 @@ pub fn is_complete(order: [Join], table_count: Int) -> Bool {
 pub fn Network.steps(self, order: [Join]) -> List<Step> {
   require is_complete(order, @tables.size)
 
-  var shapes = @tables.map(shape => @summed(shape)), steps = List<Step>()
-  if order.is_empty() {
-    return [Step { left: 0, right: none, result: 0, shape: shapes[0] }]
-  }
+  if order.is_empty() { return [Step.new(0, none, 0, @summed(@tables[0]))] }
 
+  // Each shape is dropped once it's used.
+  var shapes = @tables.map(shape => some(@summed(shape))), steps = List<Step>()
   for join in order {
-    for operand in [join.left, join.right] {
-      if operand < @tables.size and shapes[operand].held.size < @tables[operand].held.size {
-        steps.push(Step { left: operand, right: none, result: operand, shape: shapes[operand] })
+    sides = arrays.map([join.left, join.right], operand => {
+      shape = shapes[operand].take() else panic("the order uses each operand once")
+      if operand < @tables.size and shape.held.size < @tables[operand].held.size {
+        steps.push(Step.new(operand, none, operand, shape))
       }
-    }
 
-    shape = @joined(shapes[join.left], shapes[join.right])
-    steps.push(Step { left: join.left, right: join.right, result: shapes.size, shape })
+      shape
+    })
+
+    shape = @joined(sides[0], sides[1])
+    steps.push(Step.new(join.left, join.right, shapes.size, shape))
     shapes.push(shape)
   }
 
@@ -67,29 +76,64 @@ pub fn Network.steps(self, order: [Join]) -> List<Step> {
 }
 
 // Returns a shape without the axes that nothing outside it needs.
-pub fn Network.summed(self, shape: Shape) -> Shape {
-  held = shape.held.filter(each => @is_needed(each))
-  if held.size == shape.held.size { return shape }
+pub fn Network.summed(self, take shape: Shape) -> Shape {
+  if shape.held.all(each => @is_needed(each)) { return shape }
 
-  // A cell of the result is empty only if all the cells that are summed into it are.
   kept = @space(shape, each => @is_needed(each))
   merged = @space(shape, each => not @is_needed(each))
-  density = min(shape.cells / (kept * merged), 1.0)
-  Shape { held, cells: kept * -(merged * (-density).log1p()).expm1() }
+  density = shape.cells / (kept * merged)
+
+  // A heavy label's cells are denser, so more of them merge. The most uneven axis shows that best.
+  var held = List<Held>(), filled = filled_after_merging(density, merged)
+  for each in shape.held {
+    if not @is_needed(each) { continue }
+    (spread, mean) = @axes[each.axis].bands.changed(
+      each.spread,
+      weight => filled_after_merging(weight * density, merged),
+    )
+    held.push(Held { axis: each.axis, uses: each.uses, spread })
+    filled = min(filled, mean)
+  }
+
+  Shape { held, cells: kept * filled }
+}
+
+// A cell of a sum is empty only if all the cells that are merged into it are.
+fn filled_after_merging(density: F64, merged: F64) -> F64 {
+  -(merged * (-min(density, 1.0)).log1p()).expm1()
 }
 
 pub fn Network.joined(self, left: Shape, right: Shape) -> Shape {
-  var held = left.held.map(each => Held { ..each, uses: each.uses + right.uses_of(each.axis) })
+  var held = left.held.map(each => {
+    other = right.on(each.axis) else return each.carried()
+    spread = @axes[each.axis].bands.matched(each.spread, other.spread)
+    Held { axis: each.axis, uses: each.uses + other.uses, spread }
+  })
+
   for each in right.held {
-    if left.uses_of(each.axis) == 0 { held.push(each) }
+    if not left.has(each.axis) { held.push(each.carried()) }
   }
 
   @summed(Shape { held, cells: @products(left, right) })
 }
 
+fn Held.carried(self) -> Held { Held { axis: @axis, uses: @uses, spread: @spread.carried() } }
+
 // Estimates how many pairs of cells match.
 pub fn Network.products(self, left: Shape, right: Shape) -> F64 {
-  left.cells * right.cells / @space(left, each => right.uses_of(each.axis) > 0)
+  var products = left.cells * right.cells / @space(left, each => right.has(each.axis))
+  for each in left.held {
+    other = right.on(each.axis) else continue
+    products *= @axes[each.axis].bands.overlap(each.spread, other.spread)
+  }
+
+  // With heavy labels on several axes, that can be more than is possible.
+  min(products, min(@most_products(left, right), @most_products(right, left)))
+}
+
+// A cell meets at most one cell for each combination of the labels that the other side adds.
+fn Network.most_products(self, shape: Shape, other: Shape) -> F64 {
+  shape.cells * @space(other, each => not shape.has(each.axis))
 }
 
 fn Network.is_needed(self, held: Held) -> Bool { held.uses < @axes[held.axis].uses }

@@ -26,13 +26,13 @@ test "an order has to use each operand once, after it's made" {
 
 test "an axis stays until the last table that has it is joined" {
   steps = network([[0, 1], [1], [1, 2]], keep: [0, 2]).steps(joins([(0, 1), (3, 2)]))
-  expect steps.map(step => step.shape.axes()) == [[0, 1], [0, 2]]
+  expect steps.map(step => step.axes) == [[0, 1], [0, 2]]
   expect steps.map(step => step.result) == [3, 4]
 }
 
 test "an axis that one table has is summed before the join" {
   steps = network([[0, 1], [1, 2]], keep: [2]).steps(joins([(0, 1)]))
-  expect steps.map(step => step.shape.axes()) == [[1], [2]]
+  expect steps.map(step => step.axes) == [[1], [2]]
   expect steps[0].right is none and steps[0].result == 0
 }
 
