@@ -44,8 +44,12 @@ fn cheapest_split(network: Network, best: [Subplan], set: Int) -> Subplan {
   others = set & (set - 1)
   var cheapest = split(network, best, set - others, others), right = (others - 1) & others
   while right != 0 {
-    candidate = split(network, best, set - right, right)
-    if candidate.cost < cheapest.cost { cheapest = candidate }
+    // Working out a result's shape takes longest, so that's skipped if the split has already lost.
+    if cost_without_result(network, best[set - right], best[right]) < cheapest.cost {
+      candidate = split(network, best, set - right, right)
+      if candidate.cost < cheapest.cost { cheapest = candidate }
+    }
+
     right = (right - 1) & others
   }
 
@@ -54,14 +58,18 @@ fn cheapest_split(network: Network, best: [Subplan], set: Int) -> Subplan {
 
 fn split(network: Network, best: [Subplan], left: Int, right: Int) -> Subplan {
   shape = network.joined(best[left].shape, best[right].shape)
-  so_far = best[left].cost + best[right].cost
+  so_far = cost_without_result(network, best[left], best[right])
   cost = if so_far.is_finite() and fits(network, shape) {
-    so_far + network.products(best[left].shape, best[right].shape) + shape.cells
+    so_far + shape.cells
   } else {
     F64.infinity()
   }
 
   Subplan { shape, cost, left }
+}
+
+fn cost_without_result(network: Network, left: Subplan, right: Subplan) -> F64 {
+  left.cost + right.cost + network.products(left.shape, right.shape)
 }
 
 // Adds the joins that make a set, and returns the number of the operand that holds it.
@@ -111,11 +119,14 @@ fn offer(network: Network, shapes: [Shape?], right: Int, edit candidates: Heap<C
   // A tie goes to the nearest, or else like tables would all want the same partner.
   for left in reverse 0..right {
     other = shapes[left] else continue
-    joined = network.joined(other, shape)
-    cost = network.products(other, shape) + joined.cells
 
     // Joining two small operands with no axis in common looks cheap, but makes later joins wider.
-    rank = (not fits(network, joined), not other.meets(shape), cost)
+    are_unrelated = not other.meets(shape)
+    products = network.products(other, shape)
+    if best is some(known) and known.rank <= (false, are_unrelated, products) { continue }
+
+    joined = network.joined(other, shape)
+    rank = (not fits(network, joined), are_unrelated, products + joined.cells)
     if best is not some(known) or rank < known.rank {
       best = Candidate { join: Join { left, right }, rank }
     }
