@@ -1,5 +1,6 @@
 import random
 import ./schedule { Axis, Held }
+import ./spread
 import /tests/helpers { every_order }
 
 type Filling = full | partly | few_cells
@@ -30,6 +31,23 @@ fn random_network(seed: u64, table_count: Int) -> Network {
   })
 
   Network { axes, tables }
+}
+
+// Gives each table weights that differ by up to a billion times, on every axis.
+fn made_uneven(take network: Network, seed: u64) -> Network {
+  var rng = random.new(seed)
+  for number, edit axis in network.axes {
+    (bands, spreads) =
+      spread.measure(network.tables.map(_ => List.filled_by(4, _ => 1 << rng.below(31))))
+    axis.bands = bands
+    for at, edit table in network.tables {
+      if edit table.held.first_where(held => held.axis == number) is some(held) {
+        held.spread = spreads[at]
+      }
+    }
+  }
+
+  network
 }
 
 fn width_of(axis: Axis) -> Int { axis.label_count.trailing_zeros() }
@@ -97,6 +115,10 @@ test "the search finds the cheapest order that fits, if any does" (seed: u64, ta
   _ = expect_cheapest_of_all(random_network(seed, table_count))
 }
 
+test "so it does if the labels are uneven" (seed: u64, table_count: Few) {
+  _ = expect_cheapest_of_all(made_uneven(random_network(seed, table_count), seed))
+}
+
 test "the random networks include those where no order fits, and where only some do" {
   set_time_limit(120s)
   networks = List.filled_by(300, seed => random_network(u64(seed), 4))
@@ -117,7 +139,8 @@ test "ten tables are still searched, which can beat taking the cheapest join eac
 test "with more, each join is the cheapest of those that fit and have an axis in common" (
   seed: u64,
 ) {
-  network = random_network(seed, 11)
+  even = random_network(seed, 11)
+  network = if each(false, true) { made_uneven(even, seed) } else { even }
   order = cheapest_order(network)
   expect schedule.is_complete(order, 11)
 

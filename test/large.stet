@@ -1,7 +1,8 @@
-// Runs a million cells and a thousand tables through the package, with answers that are known in
-// advance.
+// Runs a million cells, a thousand tables and 100,000 labels through the package, with answers that
+// are known in advance.
 
-import sparsetable { Table, contract }
+import random
+import sparsetable { Table, contract, plan }
 
 data Wrong { what: Text }
 
@@ -60,7 +61,36 @@ fn huge_products() {
   check(entries.size == 512 * 256 and entries.all(entry => entry.value == 8), "huge products")
 }
 
+// Gives each firm from 1 to `most` figures.
+fn firms(dimensions: [Str], most: Int, seed: u64) -> Table {
+  var table = Table.new(dimensions), rng = random.new(seed)
+  for n in 0..100_000 {
+    for figure in 0..rng.between(1, most) {
+      table.add(["F{n.zero_pad(7)}"[..], "{figure}"][..dimensions.size], 1)
+    }
+  }
+
+  table
+}
+
+fn check_planned_quickly(tables: [read Table]) {
+  start = Clock.monotonic()
+  steps = plan(tables, [])
+  check(steps.size == 9 and Clock.monotonic() - start < 1s, "the time to plan ten tables")
+}
+
+fn many_labels() {
+  even = firms(["firm"], 1, seed: 0)
+  check(contract(List.filled_by(10, _ => even), []).table.get([]) == 100_000, "ten tables")
+  check_planned_quickly(List.filled_by(10, _ => even))
+
+  // Hardly any two firms have the same counts in all of these.
+  uneven = List.filled_by(10, n => firms(["firm", "d{n / 2}"], 4, u64(n)))
+  check_planned_quickly(uneven.map(table => table))
+}
+
 fn main() {
+  many_labels()
   many_cells()
   huge_products()
   many_tables()

@@ -122,6 +122,15 @@ test "planning a long chain takes little memory" {
   expect_planned_in_little_memory(List.filled_by(500, n => table_of("t{n} t{n + 1}", ["a a 1"])))
 }
 
+// The search keeps a shape for each of 1,023 sets of tables, which can't have every label in it.
+test "planning ten tables takes memory in proportion to their labels, however uneven they are" {
+  set_time_limit(120s)
+  tables = List.filled_by(10, n => scattered([("firm", 3000), ("d{n / 2}", 9)], 15_000, u64(n)))
+  limits = tasks.Limits { memory: 100 * 3000 * tables.size }
+  steps = tasks.isolated(limits, f: () => plan(tables.map(table => table), ["firm"]))
+  expect steps.size == 9
+}
+
 test "planning takes little memory, whichever dimensions the tables share" (
   seed: u64,
   name_count: u8,

@@ -99,6 +99,36 @@ test "a label is still heavy after its table has been summed" {
   expect 10.0e6 <= estimates(yearly, use_table())[1] <= 100.0e6
 }
 
+test "a table that's summed down to one dimension has one cell for each label, however heavy" {
+  steps = plan([supply_table(), use_table()], ["product", "user"])
+  expect steps[0].dimensions == ["product"] and steps[1].estimated_cells <= 10_000.0
+  expect steps[1].estimated_cells > 7000.0  // The real number is 10,000.
+}
+
+test "heavy labels on two shared dimensions aren't estimated to match more cells than there are" {
+  var cross = supply_table()
+  for n in 0..count { cross.add(["others", "p{n}"], 1) }
+  expect plan([cross, cross], ["maker", "product"])[0].estimated_cells == 15_000.0
+}
+
+test "each of many tables may have a heavy label of its own" {
+  // Table n has 40 cells under product n / 2, and one under each of the others.
+  tables = List.filled_by(100, n => {
+    var table = Table.new(["product", "d{n}"])
+    for product in 0..100 { table.add(["{product}", "0"], 1) }
+    for label in 1..40 { table.add(["{n / 2}", "{label}"], 1) }
+    contract([table], ["d{n}", "product"]).table
+  })
+
+  // The pair is first joined to a number, so it's matched by band.
+  one = table_of("", ["1"])
+  first = 2 * each(0, 17, 49)
+  listed: List<read Table> = [one, tables[first], tables[first + 1]] + tables.map(table => table)
+  steps = contract_in_order(listed, [], in_turn(listed.size)).steps
+  expect steps.all(step => step.planned.estimated_cells.is_finite())
+  expect steps[1].planned.estimated_cells.round() == F64(steps[1].cells)
+}
+
 // Has up to 150 products, of which a few have far more figures than the rest. Some then cancel.
 fn uneven_table(other_dimension: Str, edit rng: random.Rng) -> Table {
   var table = Table.new(["product", other_dimension])
