@@ -7,7 +7,8 @@ part tables, reading, matching, contraction
 import parallel
 import ./engine/blocks { Block, Figures }
 import ./engine/cell_map { CellMap }
-import ./engine/encoding { is_int }
+import ./engine/encoding { is_int, word_bytes }
+import ./engine/heap
 import ./engine/join { Side }
 import ./engine/labels { Labels }
 import ./engine/packing { Field }

@@ -6,6 +6,9 @@ part of sparsetable
 // label, so that a contraction can be planned without reading them. It leaves out what's queued.
 type Dimension { name: Text, labels: Labels, field: Field, cell_counts: List<Int> = [] }
 
+// The room that a Dimension takes in a list.
+const dimension_bytes = 120
+
 // Integers that are addressed by one label in each dimension. Only those that aren't zero are
 // stored.
 pub type Table { dimensions: List<Dimension>, cells: Store }
@@ -29,6 +32,17 @@ pub fn Table.size(self) -> Size { @cells.size() }
 
 // Returns the memory that the table's hash slots take, whether they're in use or vacant.
 pub fn Table.bytes(self) -> Int { @cells.bytes() }
+
+// Returns the memory that the table holds for its labels: their texts, and what finds and counts
+// them. That includes labels with no figure left. It may be up to about twice the real amount.
+pub fn Table.label_bytes(self) -> Int {
+  @dimensions.sum(dimension => {
+    dimension_bytes
+      + heap.block(dimension.name.size)
+      + dimension.labels.bytes()
+      + heap.grown_list(dimension.cell_counts.size, word_bytes)
+  })
+}
 
 // Returns a figure, which is zero if the cell is empty or a label has never been seen.
 pub fn Table.get(self, labels: [Str]) -> Int fails Problem {

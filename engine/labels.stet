@@ -4,6 +4,7 @@
 // So a label is hashed and compared by its stamp, which has a fixed size.
 
 import splitmix
+import ./heap
 
 const max_short_size = 20
 const lookahead = 24
@@ -13,6 +14,8 @@ data Stamp { first: u64, second: u64, third: u64 }
 
 data Slot { stamp: Stamp, number: Int }
 
+const slot_bytes = 32
+
 // No label has this stamp, since the low half of `third` is at most 21.
 const vacant = Slot { stamp: Stamp { first: 0, second: 0, third: u64.max_value() }, number: -1 }
 
@@ -21,7 +24,10 @@ pub type Labels {
 
   // A hash table with linear probing. Its size is a power of two.
   slots: List<Slot> = [vacant],
+
+  text_bytes: Int = 0,
 }
+  claim @text_bytes == @texts.sum(text => heap.block(text.size))
 
 pub fn Labels.new() -> Labels { Labels {} }
 
@@ -30,6 +36,7 @@ pub fn Labels.of(texts: [Str]) -> Labels {
   var labels = Labels {
     texts: texts.map(text => "{text}"),
     slots: List.filled(fewest_slots(texts.size), vacant),
+    text_bytes: texts.sum(text => heap.block(text.size)),
   }
 
   for number, text in texts { labels.enter(Slot { stamp: stamp_of(text), number }) }
@@ -37,6 +44,14 @@ pub fn Labels.of(texts: [Str]) -> Labels {
 }
 
 pub fn Labels.count(self) -> Size { @texts.size }
+
+// Returns a cautious count of its memory. That allows for the old slots, which are half as many as
+// the new and are held with them while it grows.
+pub fn Labels.bytes(self) -> Int {
+  @text_bytes
+    + heap.grown_list(@texts.size, heap.handle_bytes)
+    + heap.list(@slots.size + @slots.size / 2, slot_bytes)
+}
 
 // Returns a label's number.
 pub fn Labels.find(self, label: Str) -> Int? { @find_stamped(label, stamp_of(label)) }
@@ -75,6 +90,7 @@ inline fn Labels.search(self, stamp: Stamp, is_it: fn(Int) -> Bool) -> Int? {
 // Gives the next number to a label, which has to be new.
 pub fn Labels.push(edit self, label: Str) {
   @texts.push(label)
+  @text_bytes += heap.block(label.size)
   needed = slots_for(@texts.size)
   if needed > @slots.size {
     for slot in replace(edit @slots, List.filled(needed, vacant)) {

@@ -8,22 +8,24 @@ import tasks
 // The small buffers that the figures may leave out.
 const buffer_bytes = 32_000
 
-fn reported_for_table(table: Table) -> Int { table.bytes() }
-
 fn reported_for_call(memory: Memory) -> Int { memory.peak_bytes }
 
 fn bytes_left() -> Int {
   runtime.read(:memory_left) else panic("the task has a limit")
 }
 
+// The allocator keeps some free pages, which count as used. So the heap grows by at least what a
+// table holds, and gets back at most that when the table is dropped.
 fn expect_table_reported(make: concurrent fn() -> Table fails sparsetable.Problem) {
-  (held, reported) = tasks.isolated(tasks.Limits { memory: 1 << 30 }, f: () => {
+  (least, reported, most) = tasks.isolated(tasks.Limits { memory: 1 << 30 }, f: () => {
     before = bytes_left()
     table = make()
-    (before - bytes_left(), reported_for_table(table))
+    (loaded, slots, labels) = (bytes_left(), table.bytes(), table.label_bytes())
+    _ = take table
+    (bytes_left() - loaded - slots, labels, before - loaded - slots)
   })
 
-  expect held <= reported + buffer_bytes
+  expect least <= reported <= 2 * most + buffer_bytes
 }
 
 // The test fails if the call needs more than it reported.
@@ -46,7 +48,16 @@ test "a table of 100,000 firms holds no more than it reports" {
   expect_table_reported(firms_table)
 }
 
-test "multiplying it by itself holds no more than is recorded" {
+test "labels are counted apart from the slots, and still are once their figures have canceled" {
+  set_time_limit(120s)
+  var firms = firms_table()
+  loaded = firms.label_bytes()
+  expect firms.bytes() == 2_097_152 and 800_000 <= loaded <= 40_000_000
+  for n in 0..100_000 { firms.add([firm(n)], -1) }
+  expect firms.size() == 0 and firms.label_bytes() == loaded
+}
+
+test "multiplying 100,000 firms by themselves holds no more than is recorded" {
   set_time_limit(120s)
   firms = firms_table()
   expect_call_reported([firms, firms], ["firm"])
