@@ -24,8 +24,8 @@ pub data Step {
   peak_bytes: Int,
 }
 
-// The memory of hash slots, join indexes and the cells and sums that a step works with.
-// Labels and small buffers aren't counted.
+// The first three figures are the memory of hash slots, join indexes and the cells and sums that a
+// step works with. Small buffers aren't counted.
 pub data Memory {
   // What the given tables take, counting one each time that it's given.
   input_bytes: Int,
@@ -33,6 +33,9 @@ pub data Memory {
   peak_bytes: Int,
   // What the answer's table takes.
   result_bytes: Int,
+  // The most that was held at once for labels, on top of the inputs: to match them, to plan, and in
+  // the answer. It may be up to about twice the real amount.
+  label_bytes: Int,
 }
 
 pub data Answer { table: Table, memory: Memory, steps: List<Step> }
@@ -45,13 +48,13 @@ pub data Answer { table: Table, memory: Memory, steps: List<Step> }
 // `tables.map(table => table)`.
 pub fn contract(tables: [read Table], keep: [Str]) -> Answer fails Problem {
   matching = Matching.new(tables, keep)
-  run(tables, matching, matching.cheapest_steps())
+  run(tables, matching, planner.cheapest_order(matching.network))
 }
 
 // Returns the steps that `contract` would take, without joining anything.
 pub fn plan(tables: [read Table], keep: [Str]) -> List<PlannedStep> fails Problem {
   matching = Matching.new(tables, keep)
-  steps = matching.cheapest_steps()
+  steps = matching.network.steps(planner.cheapest_order(matching.network).joins)
   matching.check_widths(steps)
   steps.map(step => matching.describe(step))
 }
@@ -60,17 +63,18 @@ pub fn plan(tables: [read Table], keep: [Str]) -> List<PlannedStep> fails Proble
 pub fn contract_in_order(tables: [read Table], keep: [Str], order: [Join]) -> Answer fails Problem {
   matching = Matching.new(tables, keep)
   if not schedule.is_complete(order, tables.size) { fail :bad_order }
-  run(tables, matching, matching.network.steps(order))
+  run(tables, matching, Order { joins: order })
 }
 
 // What a step has made.
 type Partial { figures: Figures, columns: List<Column> }
 
-fn run(tables: [read Table], matching: Matching, steps: [schedule.Step]) -> Answer fails Problem {
+fn run(tables: [read Table], matching: Matching, order: Order) -> Answer fails Problem {
+  steps = matching.network.steps(order.joins)
   matching.check_widths(steps)
 
   snapshots = tables.map(table => table.cells.snapshot())
-  var partials = Map<Int, Partial>(), record = List<Step>(), held_bytes = 0
+  var partials = Map<Int, Partial>(), record = List<Step>(), held_bytes = 0, reading_bytes = 0
   for at, step in steps {
     left = operand(step.left, tables, snapshots, matching, partials)
     right = if step.right is some(number) {
@@ -79,6 +83,9 @@ fn run(tables: [read Table], matching: Matching, steps: [schedule.Step]) -> Answ
       Side.one()
     }
 
+    // The sides are read one after the other.
+    reading_bytes =
+      max(reading_bytes, max(rows.reading_bytes(left.columns), rows.reading_bytes(right.columns)))
     joined = join.join(left, right, step.axes, seed: u64(at), step.estimated_cells)
     done = Step {
       planned: matching.describe(step),
@@ -102,18 +109,44 @@ fn run(tables: [read Table], matching: Matching, steps: [schedule.Step]) -> Answ
   }
 
   last = partials.swap_remove(steps[steps.size - 1].result) else panic("the last step made this")
-  (table, table_peak_bytes) = last.into_table(matching)
+  (table, table_peak_bytes, counting_bytes) = last.into_table(matching)
   edit last_step = record[record.size - 1]
   last_step.result_bytes = table.bytes()
   last_step.peak_bytes = max(last_step.peak_bytes, table_peak_bytes)
 
+  running_bytes = snapshots.sum(snapshot => snapshot.bytes())
+    + record.sum(step => step.own_bytes())
+    + max(reading_bytes, table.label_bytes() + counting_bytes)
   memory = Memory {
     input_bytes: tables.sum(input => input.bytes()),
     peak_bytes: record.map(step => step.peak_bytes).max() else panic("there's always a step"),
     result_bytes: table.bytes(),
+    label_bytes: matching.label_peak(order, running_bytes),
   }
 
   Answer { table, memory, steps: record }
+}
+
+// Allowances for the small records that a call keeps for each table, step and dimension. They're
+// measured, and tests/label_memory.tests compares them with the heap.
+const bytes_per_table = 400
+const bytes_per_step = 400
+const bytes_per_dimension = 200
+
+// Returns the most that a call held for labels. The matching is held throughout, and with it what
+// was needed to make it, then to plan, and then to run the steps.
+fn Matching.label_peak(self, order: Order, running_bytes: Int) -> Int {
+  shapes = @network.tables
+  records = shapes.sum(shape => bytes_per_table + shape.held.size * bytes_per_dimension)
+
+  // Planning has up to two copies of the shapes. A join's shape is no larger than its operands'.
+  planning_bytes = order.search_bytes + 2 * shapes.sum(shape => shape.bytes())
+  records + @bytes() + max(@scratch_bytes, max(planning_bytes, running_bytes))
+}
+
+fn Step.own_bytes(self) -> Int {
+  bytes_per_step
+    + @planned.dimensions.sum(name => heap.handle_bytes + word_bytes + heap.block(name.size))
 }
 
 // Refuses an order that's too wide, before any join is made.
@@ -121,10 +154,6 @@ fn Matching.check_widths(self, steps: [schedule.Step]) fails Problem {
   // If the answer itself is too wide, no other order would help, so that's the one to report.
   @check_width(@keep)
   for step in steps { @check_width(step.axes) }
-}
-
-fn Matching.cheapest_steps(self) -> List<schedule.Step> {
-  @network.steps(planner.cheapest_order(@network))
 }
 
 fn Matching.describe(self, step: schedule.Step) -> PlannedStep {
@@ -159,8 +188,9 @@ fn operand(
   Side { digits: [snapshots[number].pieces()], columns, size, store: table.cells }
 }
 
-// Also returns the most bytes that were held while the table was made.
-fn Partial.into_table(take self, matching: Matching) -> (Table, Int) fails Problem {
+// Also returns the most bytes that were held for cells while the table was made, and those that it
+// took to count them by label.
+fn Partial.into_table(take self, matching: Matching) -> (Table, Int, Int) fails Problem {
   var dimensions = matching.keep.map(axis => Dimension {
     name: matching.labels.key_at(axis),
     labels: Labels.of(matching.labels.value_at(axis)),
@@ -178,14 +208,14 @@ fn Partial.into_table(take self, matching: Matching) -> (Table, Int) fails Probl
 
   if first is some(labels) { fail :overflow(owned(labels)) }
   cells = (take @figures).into_ints()
-  count_all(edit dimensions, blocks.pieces_of(cells))
+  counting_bytes = count_all(edit dimensions, blocks.pieces_of(cells))
   map = CellMap.of(cells)
   peak_bytes = map.peak_bytes
-  (Table { dimensions, cells: Store.of(map) }, peak_bytes)
+  (Table { dimensions, cells: Store.of(map) }, peak_bytes, counting_bytes)
 }
 
-// Sets each label's count of cells.
-fn count_all(edit dimensions: [Dimension], cells: [Piece]) {
+// Sets each label's count of cells, and returns the memory that its lanes took.
+fn count_all(edit dimensions: [Dimension], cells: [Piece]) -> Int {
   // Each lane has counts of its own, which only pays if there are far more cells than labels.
   words = pieces.word_count(cells)
   label_count = dimensions.sum(dimension => Int(dimension.labels.count()))
@@ -203,6 +233,8 @@ fn count_all(edit dimensions: [Dimension], cells: [Piece]) {
     dimension.cell_counts =
       List.filled_by(dimension.labels.count(), label => counted.sum(lane => lane[at][label]))
   }
+
+  bytes_of_lists(counted)
 }
 
 fn count_keys(edit counts: [Int], field: Field, keys: [u64]) {

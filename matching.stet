@@ -11,7 +11,15 @@ type Matching {
   // For each table, a limit on how many of its cells have labels that are all matched.
   most_cells: List<Int>,
   network: Network,
+  // The most memory that it took to make this, on top of its own.
+  scratch_bytes: Int,
 }
+
+// The room that a Str takes in a list, and an optional Int.
+const pair_bytes = 2 * word_bytes
+
+// What `sort_by_int` takes for each item.
+const sorting_bytes = 2 * word_bytes
 
 // One dimension of one table, by their positions.
 data Holder { table: Int, dimension: Int }
@@ -36,9 +44,10 @@ fn Matching.new(tables: [read Table], keep: [Str]) -> Matching fails Problem {
   kept = keep.map(name => holders.position(name) else fail Problem.unknown_dimension(name))
   counts = tables.map(table => table.cells_per_label())
   var translations = counts.map(each => each.map(cells => List.filled(cells.size, rows.unmatched)))
-  var labels = Map<Str, List<Str>>(), axes = List<Axis>()
+  var labels = Map<Str, List<Str>>(), axes = List<Axis>(), axis_bytes = 0
   for name, sharing in holders {
-    common = match_labels(tables, counts, sharing, edit translations)
+    (common, used_bytes) = match_labels(tables, counts, sharing, edit translations)
+    axis_bytes = max(axis_bytes, used_bytes)
     axes.push(Axis { label_count: common.size, uses: sharing.size })
     labels.put(name, common)
   }
@@ -65,11 +74,12 @@ fn Matching.new(tables: [read Table], keep: [Str]) -> Matching fails Problem {
   for number, edit axis in axes {
     sharing = holders.value_at(number)
     if sharing.size == 1 { continue }
-    (bands, spreads) = spread.measure(sharing.map(holder => {
+    Measured { bands, spreads, peak_bytes } = spread.measure(sharing.map(holder => {
       own = counts[holder.table][holder.dimension]
       matched_counts(own, translations[holder.table][holder.dimension], axis.label_count)
     }))
 
+    axis_bytes = max(axis_bytes, peak_bytes)
     axis.bands = bands
     for at, each in take spreads {
       shapes[sharing[at].table].held[sharing[at].dimension].spread = each
@@ -82,10 +92,23 @@ fn Matching.new(tables: [read Table], keep: [Str]) -> Matching fails Problem {
     translations,
     most_cells,
     network: Network { axes, tables: shapes },
+    scratch_bytes: bytes_of_lists(counts) + axis_bytes,
   }
 }
 
-// Returns one axis's labels, and fills in its translations.
+// Returns the memory that it holds for labels.
+fn Matching.bytes(self) -> Int {
+  var bytes = bytes_of_lists(@translations) + @network.bytes()
+  for _, common in @labels { bytes += heap.list(common.size, pair_bytes) }
+  bytes
+}
+
+fn bytes_of_lists(all: [List<List<Int>>]) -> Int {
+  all.sum(lists => lists.sum(list => heap.list(list.size, word_bytes)))
+}
+
+// Returns one axis's labels and the memory that it took to find them, and fills in its
+// translations.
 //
 // A product is zero unless each of its factors has a figure. So an axis only gets the labels that
 // have one in every table with that dimension, and cells with other labels are never read. They're
@@ -95,7 +118,7 @@ fn match_labels(
   cells_per_label: [List<List<Int>>],
   holders: [Holder],
   edit translations: [List<List<Int>>],
-) -> List<Str> {
+) -> (List<Str>, Int) {
   from tables
 
   // A matched label is in every holder, so only those of the one with the fewest are looked up.
@@ -118,7 +141,8 @@ fn match_labels(
 
   largest =
     holders.find_max_by(holder => tables[holder.table].bytes()) else panic("it has a holder")
-  var matched = List.filled_by(texts.size, at => at).filter(at => is_matched[at])
+  var matched = List.filled_by(texts.size, at => at)
+  matched.retain(at => is_matched[at])
   if holders[largest] != fewest {
     matched.sort_by_int(at => coordinates[largest][at] else panic("a matched label was found"))
   }
@@ -130,7 +154,11 @@ fn match_labels(
     }
   }
 
-  matched.map(at => texts[at][..])
+  // Besides the coordinates, there were first the stamps of `find_all`, and then the other lists.
+  finding_bytes = heap.list(texts.size, stamp_bytes)
+  choosing_bytes = heap.list(texts.size, 1 + word_bytes) + heap.list(matched.size, sorting_bytes)
+  used_bytes = holders.size * heap.list(texts.size, pair_bytes) + max(finding_bytes, choosing_bytes)
+  (matched.map(at => texts[at][..]), used_bytes)
 }
 
 // Returns how many of a table's cells have a matched label in one dimension.

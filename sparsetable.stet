@@ -10,14 +10,14 @@ import ./engine/cell_map { CellMap }
 import ./engine/encoding { is_int, word_bytes }
 import ./engine/heap
 import ./engine/join { Side }
-import ./engine/labels { Labels }
+import ./engine/labels { Labels, stamp_bytes }
 import ./engine/packing { Field }
 import ./engine/pieces { Piece }
-import ./engine/planner
+import ./engine/planner { Order }
 import ./engine/rows { Column }
 import ./engine/schedule { Axis, Held, Network, Shape }
 import ./engine/sorting
-import ./engine/spread
+import ./engine/spread { Measured }
 import ./engine/store { Change, Snapshot, Store }
 
 pub type Problem =

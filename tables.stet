@@ -36,9 +36,8 @@ pub fn Table.bytes(self) -> Int { @cells.bytes() }
 // Returns the memory that the table holds for its labels: their texts, and what finds and counts
 // them. That includes labels with no figure left. It may be up to about twice the real amount.
 pub fn Table.label_bytes(self) -> Int {
-  @dimensions.sum(dimension => {
-    dimension_bytes
-      + heap.block(dimension.name.size)
+  heap.list(@dimensions.size, dimension_bytes) + @dimensions.sum(dimension => {
+    heap.block(dimension.name.size)
       + dimension.labels.bytes()
       + heap.grown_list(dimension.cell_counts.size, word_bytes)
   })

@@ -2,7 +2,15 @@
 // other in every table, so estimates can be made a band at a time. The planner tries thousands of
 // joins, and couldn't go through every label for each.
 
+import ./encoding { word_bytes }
+import ./heap
+
 const max_bands_per_table = 16
+
+// The room that each of these records takes in a list.
+const band_bytes = 32
+const tally_bytes = 24
+const run_bytes = 56
 
 // `cells` has the number of cells that each table has under these labels.
 pub data Band { label_count: Int, cells: List<Int> }
@@ -31,6 +39,15 @@ pub fn of(counts: [List<Int>]) -> Banding {
     runs[worst] = heavy
     runs.push(light)
   }
+}
+
+// Returns the most memory that it took to make them, including their own.
+pub fn Banding.peak_bytes(self) -> Int {
+  heap.list(@bands.sum(band => band.label_count), word_bytes)
+    + heap.grown_list(@bands.size, run_bytes + band_bytes)
+    + @bands.sum(
+      band => heap.list(band.cells.size, tally_bytes) + heap.list(band.cells.size, word_bytes)
+    )
 }
 
 // The sum of one table's counts for some labels, and the sum of their squares.

@@ -1,4 +1,5 @@
 import random
+import /tests/helpers { expect_item_bytes }
 
 fn pairs_by_label(counts: [List<Int>], a: Int, b: Int) -> F64 {
   F64(List.filled_by(counts[a].size, label => counts[a][label] * counts[b][label]).sum())
@@ -56,4 +57,10 @@ test "matching band by band comes close to matching label by label" (
       expect 0.7 < pairs_by_band(banding, a, b) / pairs_by_label(counts, a, b) < 1.3
     }
   }
+}
+
+test "the records are counted at their real sizes" {
+  expect_item_bytes(band_bytes, () => Band { label_count: 0, cells: [] })
+  expect_item_bytes(tally_bytes, () => Tally { cells: 0, squares: 0 })
+  expect_item_bytes(run_bytes, () => Run.new(0, 0, [], []))
 }

@@ -14,7 +14,8 @@ data Stamp { first: u64, second: u64, third: u64 }
 
 data Slot { stamp: Stamp, number: Int }
 
-const slot_bytes = 32
+pub const stamp_bytes = 24
+const slot_bytes = stamp_bytes + 8
 
 // No label has this stamp, since the low half of `third` is at most 21.
 const vacant = Slot { stamp: Stamp { first: 0, second: 0, third: u64.max_value() }, number: -1 }
@@ -50,7 +51,7 @@ pub fn Labels.count(self) -> Size { @texts.size }
 pub fn Labels.bytes(self) -> Int {
   @text_bytes
     + heap.grown_list(@texts.size, heap.handle_bytes)
-    + heap.list(@slots.size + @slots.size / 2, slot_bytes)
+    + heap.list(@slots.size + @slots.size.ceil_div(2), slot_bytes)
 }
 
 // Returns a label's number.

@@ -1,3 +1,5 @@
+import /tests/helpers { expect_item_bytes }
+
 fn expect_numbered_like_a_set(texts: [Text]) {
   var labels = Labels.new(), model = Set<Text>()
   for text in texts {
@@ -50,4 +52,9 @@ test "there's always a vacant slot, which ends a search" (count: u32) {
   for slots in [slots_for(count), fewest_slots(count)] {
     expect slots > count and slots.is_power_of_two()
   }
+}
+
+test "slots and stamps are counted at their real sizes" {
+  expect_item_bytes(slot_bytes, () => vacant)
+  expect_item_bytes(stamp_bytes, () => vacant.stamp)
 }

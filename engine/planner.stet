@@ -1,20 +1,24 @@
 // Chooses the order of joins that's estimated to be cheapest. A join costs its multiplications plus
 // the cells of its result. An order whose results all fit in a key is preferred at any cost.
 
+import ./heap
 import ./packing
 import ./schedule { Join, Network, Shape }
 
 // The search tries about 3^n / 2 splits, which for this many tables takes some milliseconds.
 const max_searched_tables = 10
 
-pub fn cheapest_order(network: Network) -> List<Join> {
+// `search_bytes` is the memory that the search took for its sets of tables.
+pub data Order { joins: List<Join>, search_bytes: Int = 0 }
+
+pub fn cheapest_order(network: Network) -> Order {
   require network.tables.size >= 1
 
   tables = network.tables.map(shape => network.summed(shape))
   if tables.size <= max_searched_tables {
     search_subsets(network, tables)
   } else {
-    join_greedily(network, tables)
+    Order { joins: join_greedily(network, tables) }
   }
 }
 
@@ -22,8 +26,12 @@ pub fn cheapest_order(network: Network) -> List<Join> {
 // on one side of the last join.
 type Subplan { shape: Shape, cost: F64, left: Int }
 
-fn search_subsets(network: Network, tables: [Shape]) -> List<Join> {
+// The room that a Subplan takes in a list.
+const subplan_bytes = 48
+
+fn search_subsets(network: Network, tables: [Shape]) -> Order {
   var best = [Subplan { shape: Shape { held: [], cells: 1.0 }, cost: 0.0, left: 0 }].list()
+  best.reserve_exact((1 << tables.size) - 1)
   for set in 1..1 << tables.size {
     best.push(
       if set.is_power_of_two() {
@@ -34,9 +42,10 @@ fn search_subsets(network: Network, tables: [Shape]) -> List<Join> {
     )
   }
 
-  var order = List<Join>()
-  _ = add_joins(best, best.size - 1, tables.size, edit order)
-  order
+  var joins = List<Join>()
+  _ = add_joins(best, best.size - 1, tables.size, edit joins)
+  search_bytes = heap.list(best.size, subplan_bytes) + best.sum(subplan => subplan.shape.bytes())
+  Order { joins, search_bytes }
 }
 
 fn cheapest_split(network: Network, best: [Subplan], set: Int) -> Subplan {

@@ -1,7 +1,7 @@
 import random
 import ./schedule { Axis, Held }
 import ./spread
-import /tests/helpers { every_order }
+import /tests/helpers { every_order, expect_item_bytes }
 
 type Filling = full | partly | few_cells
 
@@ -37,12 +37,11 @@ fn random_network(seed: u64, table_count: Int) -> Network {
 fn made_uneven(take network: Network, seed: u64) -> Network {
   var rng = random.new(seed)
   for number, edit axis in network.axes {
-    (bands, spreads) =
-      spread.measure(network.tables.map(_ => List.filled_by(4, _ => 1 << rng.below(31))))
-    axis.bands = bands
+    measured = spread.measure(network.tables.map(_ => List.filled_by(4, _ => 1 << rng.below(31))))
+    axis.bands = measured.bands
     for at, edit table in network.tables {
       if edit table.held.first_where(held => held.axis == number) is some(held) {
-        held.spread = spreads[at]
+        held.spread = measured.spreads[at]
       }
     }
   }
@@ -99,7 +98,7 @@ fn estimates_agree(network: Network) -> Bool {
 // Returns how many of the orders fit.
 fn expect_cheapest_of_all(network: Network) -> Int {
   costs = every_order(network.tables.size).filter_map(order => cost(network, order))
-  chosen = cheapest_order(network)
+  chosen = cheapest_order(network).joins
   expect schedule.is_complete(chosen, network.tables.size)
   expect (cost(network, chosen) is none) == costs.is_empty()
   if cost(network, chosen) is some(found) and estimates_agree(network) {
@@ -132,7 +131,7 @@ test "ten tables are still searched, which can beat taking the cheapest join eac
   set_time_limit(120s)
   expect List.filled_by(20, seed => random_network(u64(seed), 10)).any(network => {
     greedy = cost(network, join_greedily(network, operands(network, []))) else return false
-    (cost(network, cheapest_order(network)) else panic("an order fits")) < greedy
+    (cost(network, cheapest_order(network).joins) else panic("an order fits")) < greedy
   })
 }
 
@@ -141,7 +140,7 @@ test "with more, each join is the cheapest of those that fit and have an axis in
 ) {
   even = random_network(seed, 11)
   network = if each(false, true) { made_uneven(even, seed) } else { even }
-  order = cheapest_order(network)
+  order = cheapest_order(network).joins
   expect schedule.is_complete(order, 11)
 
   shapes = operands(network, order)
@@ -162,4 +161,12 @@ fn rank(network: Network, left: Shape, right: Shape) -> (Bool, Bool, F64) {
   is_too_wide = width(network, network.joined(left, right)) > 64
   are_unrelated = not left.axes().any(axis => right.axes().has(axis))
   (is_too_wide, are_unrelated, join_cost(network, left, right))
+}
+
+test "a Subplan is counted at its real size" {
+  expect_item_bytes(subplan_bytes, () => Subplan {
+    shape: Shape { held: [], cells: 1.0 },
+    cost: 0.0,
+    left: 0,
+  })
 }

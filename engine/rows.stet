@@ -1,6 +1,8 @@
 // Turns a batch of stored keys into the keys that a join needs, a column at a time. Labels are
 // translated on the way, so a table never has to be put into another layout first.
 
+import ./encoding { word_bytes }
+import ./heap
 import ./packing { Field }
 import ./pieces { Pick }
 
@@ -119,6 +121,16 @@ pub simd fn Rekeying.apply(self, keys: [u64], edit new_keys: [u64]) {
       for at, key in keys { new_keys[at] |= target.pack(source.unpack(key)) }
     }
   }
+}
+
+// Returns the most memory that a join's filter and its two rekeyings take to read these columns.
+pub fn reading_bytes(columns: [Column]) -> Int {
+  columns.sum(column => {
+    stored = column.translation?.size else 0
+    heap.list(stored, 1)
+      + 2 * heap.list(stored, word_bytes)
+      + heap.list(column.label_count, word_bytes)
+  })
 }
 
 // Returns columns for these axes with the narrowest fields, the first in the lowest bits.

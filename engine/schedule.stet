@@ -5,6 +5,7 @@
 // result: the tables are numbered from 0, and each result takes the next number.
 
 import arrays
+import ./heap
 import ./spread { Bands, Spread }
 
 pub data Join { left: Int, right: Int }
@@ -14,6 +15,9 @@ pub data Axis { label_count: Size, uses: Int, bands: Bands = Bands.even() }
 
 // An axis of an operand. `uses` counts the tables inside the operand that have it.
 pub data Held { axis: Int, uses: Int, spread: Spread = Spread.even() }
+
+// The room that a Held takes in a list.
+const held_bytes = 56
 
 // `cells` is an estimate.
 pub data Shape { held: List<Held>, cells: F64 }
@@ -28,6 +32,16 @@ fn Step.new(left: Int, right: Int?, result: Int, shape: Shape) -> Step {
 }
 
 pub fn Shape.axes(self) -> List<Int> { @held.map(held => held.axis) }
+
+// The memory that each copy of it takes.
+pub fn Shape.bytes(self) -> Int {
+  heap.list(@held.size, held_bytes) + @held.sum(held => held.spread.bytes())
+}
+
+pub fn Network.bytes(self) -> Int {
+  @axes.sum(axis => axis.bands.bytes())
+    + @tables.sum(shape => shape.bytes() + shape.held.sum(held => held.spread.shared_bytes()))
+}
 
 pub fn Shape.meets(self, other: Shape) -> Bool { @held.any(held => other.has(held.axis)) }
 
@@ -85,6 +99,7 @@ pub fn Network.summed(self, take shape: Shape) -> Shape {
 
   // A heavy label's cells are denser, so more of them merge. The most uneven axis shows that best.
   var held = List<Held>(), filled = filled_after_merging(density, merged)
+  held.reserve_exact(shape.held.count(each => @is_needed(each)))
   for each in shape.held {
     if not @is_needed(each) { continue }
     (spread, mean) = @axes[each.axis].bands.changed(
@@ -110,6 +125,7 @@ pub fn Network.joined(self, left: Shape, right: Shape) -> Shape {
     Held { axis: each.axis, uses: each.uses + other.uses, spread }
   })
 
+  held.reserve_exact(right.held.count(each => not left.has(each.axis)))
   for each in right.held {
     if not left.has(each.axis) { held.push(each.carried()) }
   }

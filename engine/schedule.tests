@@ -1,3 +1,5 @@
+import /tests/helpers { expect_item_bytes }
+
 fn joins(pairs: [(Int, Int)]) -> List<Join> { pairs.map(((left, right)) => Join { left, right }) }
 
 fn network(tables: [List<Int>], keep: [Int]) -> Network {
@@ -51,4 +53,8 @@ test "estimates follow from how many cells match, and how many of those merge" {
   expect estimate([[0, 1], [0, 1]], keep: [0, 1]) == 1.0
   expect estimate([[0, 1], [1, 2]], keep: [0, 2]) == (100.0 * (1.0 - 0.99.powi(10))).round_to(2)
   expect estimate([[0], [0]], keep: []) == 1.0
+}
+
+test "a Held is counted at its real size" {
+  expect_item_bytes(held_bytes, () => Held { axis: 0, uses: 1 })
 }

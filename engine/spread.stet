@@ -4,6 +4,8 @@
 
 import math
 import ./bands
+import ./encoding { word_bytes }
+import ./heap
 
 // The fraction of an axis's labels that's in each band. There are none if cells are spread evenly.
 pub type Bands { fractions: List<F64> = [] }
@@ -16,10 +18,16 @@ pub fn Bands.even() -> Bands { Bands {} }
 
 pub fn Spread.even() -> Spread { Spread {} }
 
+// `peak_bytes` is the most memory that it took to measure the spreads, including the counts.
+pub data Measured { bands: Bands, spreads: List<Spread>, peak_bytes: Int }
+
 // `counts` has each table's number of cells under each label. None may be zero.
-pub fn measure(take counts: List<List<Int>>) -> (Bands, List<Spread>) {
+pub fn measure(take counts: List<List<Int>>) -> Measured {
   banding = bands.of(counts)
-  if banding.bands.size == 1 { return (Bands.even(), counts.map(_ => Spread.even())) }
+  peak_bytes = banding.peak_bytes() + counts.sum(own => heap.list(own.size, word_bytes))
+  if banding.bands.size == 1 {
+    return Measured { bands: Bands.even(), spreads: counts.map(_ => Spread.even()), peak_bytes }
+  }
 
   label_count = F64(counts[0].size)
   var spreads = List<Spread>()
@@ -35,8 +43,17 @@ pub fn measure(take counts: List<List<Int>>) -> (Bands, List<Spread>) {
     })
   }
 
-  (Bands { fractions: banding.bands.map(band => F64(band.label_count) / label_count) }, spreads)
+  fractions = banding.bands.map(band => F64(band.label_count) / label_count)
+  Measured { bands: Bands { fractions }, spreads, peak_bytes }
 }
+
+pub fn Bands.bytes(self) -> Int { heap.list(@fractions.size, word_bytes) }
+
+// The memory that each copy of it takes.
+pub fn Spread.bytes(self) -> Int { heap.list(@weights.size, word_bytes) }
+
+// The memory that its copies share.
+pub fn Spread.shared_bytes(self) -> Int { heap.list(@by_label?.size else 0, word_bytes) }
 
 // Returns how many pairs of cells match on the axis, as a multiple of how many would if they were
 // spread evenly.

@@ -5,7 +5,8 @@
 
 import splitmix
 import ./cell_map { CellMap, total_for }
-import ./encoding { is_int, magnitude }
+import ./encoding { is_int, magnitude, word_bytes }
+import ./heap
 import ./pieces { Piece }
 
 // When the queue is full, the older half goes into the map and the newer half's slots are fetched.
@@ -277,6 +278,10 @@ pub fn Store.snapshot(self) -> Snapshot {
   }
 
   Snapshot { slots: @map.slots(), stale: stale.sorted(), fresh }
+}
+
+pub fn Snapshot.bytes(self) -> Int {
+  heap.grown_list(@stale.size, word_bytes) + heap.grown_list(@fresh.size, word_bytes)
 }
 
 pub fn Snapshot.pieces(self) -> List<Piece> {

@@ -1,4 +1,5 @@
 import random
+import sim
 import sparsetable { Join, Table }
 
 // Builds a table from lines such as "steel 2025 70", which have the labels and then the amount.
@@ -52,4 +53,10 @@ fn orders_of(operands: [Int], next: Int) -> List<List<Join>> {
   }
 
   orders
+}
+
+// Stet can't give a record's size, so the memory figures have those written out.
+pub fn expect_item_bytes<T>(bytes: Int, make: fn() -> T) {
+  allocated = sim.bytes_allocated(() => { expect List.filled_by(1000, _ => make()).size == 1000 })
+  expect allocated / 1000 == bytes
 }

@@ -31,6 +31,7 @@ test "the record agrees with a count by hand" {
     input_bytes: (16 + 8 + 16 + 8) * word,
     peak_bytes: answer.steps[0].peak_bytes,
     result_bytes: 4 * slot,
+    label_bytes: answer.memory.label_bytes,  // label_memory.tests checks this one.
   }
 }
 
@@ -62,7 +63,7 @@ test "cells that are regrouped for several lanes count toward the peak" {
   set_time_limit(120s)
   left = scattered([("i", 100), ("j", 60), ("k", 60)], 20_000, seed: 1)
   right = scattered([("j", 60), ("k", 60), ("l", 4)], 40_000, seed: 2)
-  var memory = Memory { input_bytes: 0, peak_bytes: 0, result_bytes: 0 }
+  var memory = Memory { input_bytes: 0, peak_bytes: 0, result_bytes: 0, label_bytes: 0 }
   allocated =
     sim.bytes_allocated(() => { memory = contract([left, right], ["i", "j", "l"]).memory })
   expect memory.peak_bytes <= allocated < 2 * memory.peak_bytes
@@ -149,8 +150,8 @@ fn Firms.table(self) -> Table {
   table
 }
 
-// The record leaves out labels and small buffers, so nothing else would show if they took far more.
-test "what isn't recorded is in proportion to the labels and tables that are given" (
+// A step's peak leaves out labels and small buffers, so it wouldn't show if they took far more.
+test "what the steps don't record is in proportion to the labels and tables that are given" (
   drawn: List<Firms>,
   small_count: u8,
   is_kept: Bool,

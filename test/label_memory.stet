@@ -1,0 +1,142 @@
+// Compares the figures for slots and labels with what a built program's heap really holds, on
+// random tables and contractions. The arguments are the first seed and the number of cases.
+
+import random
+import runtime
+import sparsetable { Table, contract }
+import tasks
+
+data Wrong { seed: u64, what: Text }
+
+// What the figures may leave out, which includes the allocator's free pages.
+const buffer_bytes = 64_000
+
+fn bytes_left() -> Int {
+  runtime.read(:memory_left) else panic("the task has a limit")
+}
+
+// Since free pages count as used, the heap grows by at least what a table holds, and gets back at
+// most that when the table is dropped.
+fn check_table(seed: u64) {
+  var rng = random.new(seed)
+  padding = drawn_padding(edit rng)
+  (least, reported, most) = tasks.isolated(tasks.Limits { memory: 1 << 30 }, f: () => {
+    before = bytes_left()
+    table = drawn_table(8000, padding, seed)
+    (loaded, slots, labels) = (bytes_left(), table.bytes(), table.label_bytes())
+    _ = take table
+    (bytes_left() - loaded - slots, labels, before - loaded - slots)
+  })
+
+  if reported < least { fail Wrong { seed, what: "a table's figure is too low" } }
+  if reported > 2 * most + buffer_bytes {
+    fail Wrong { seed, what: "a table's figure is too high" }
+  }
+}
+
+fn fits(tables: [read Table], keep: [Str], memory: Int) -> Bool {
+  _ = tasks.isolated(
+    tasks.Limits { memory },
+    f: () => contract(tables, keep).memory,
+  ) catch tasks.StopReport(_) {
+    return false
+  }
+
+  true
+}
+
+fn check_call(tables: [read Table], keep: [Str], seed: u64) {
+  memory = contract(tables, keep).memory
+  if not fits(tables, keep, memory.peak_bytes + memory.label_bytes + buffer_bytes) {
+    fail Wrong { seed, what: "a record is too low" }
+  }
+
+  // A small limit isn't enforced closely.
+  if memory.label_bytes > 4 * buffer_bytes and fits(tables, keep, memory.label_bytes / 2) {
+    fail Wrong { seed, what: "a record is too high" }
+  }
+}
+
+fn one_of(choices: [Int], edit rng: random.Rng) -> Int { choices[rng.below(choices.size)] }
+
+// Has a run of firms, in either order, of which some or nearly all may have canceled. It may also
+// have an owner for each firm, and an uneven number of kinds. Or it may be an answer that's grown.
+fn drawn_table(most_firms: Int, padding: Str, seed: u64) -> Table {
+  var rng = random.new(seed)
+  dimensions = ["firm"[..]] + ["owner"[..], "kind", "sort"].filter(_ => rng.chance(0.3))
+  count = 1 + rng.below(most_firms) / one_of([1, 1, 1, 100], edit rng)
+  first = one_of([0, 0, 0, count / 2, 10 * most_firms], edit rng)
+  (is_reversed, cancel_rate) = (rng.chance(0.5), [0.0, 0.0, 0.3, 0.999][rng.below(4)])
+  answer_at = one_of([-1, count - 2, count - 1], edit rng)
+  var table = Table.new(dimensions)
+  for n in 0..count {
+    label = "{first + if is_reversed { count - n } else { n }}{padding}"
+    for kind in 0..rng.between(1, 4) {
+      small = "{kind}"
+      labels = dimensions.map(name => if name == "firm" or name == "owner" {
+        label[..]
+      } else {
+        small[..]
+      })
+
+      table.add(labels, 1 - table.get(labels))
+      if rng.chance(cancel_rate) { table.add(labels, -1) }
+    }
+
+    if n == answer_at { table = contract([table], dimensions).table }
+  }
+
+  table
+}
+
+fn drawn_padding(edit rng: random.Rng) -> Text {
+  "x".repeat(one_of([0, 0, 0, 13, 30, 126, 254, 1100], edit rng))
+}
+
+fn check_many_labels(seed: u64) {
+  var rng = random.new(seed)
+  (table_count, padding) = (one_of([1, 2, 2, 3, 6, 10, 11, 40], edit rng), drawn_padding(edit rng))
+  distinct = List.filled_by(rng.between(1, 3), _ => {
+    drawn_table(min(8000, 40_000 / table_count), padding, rng.next())
+  })
+
+  tables: List<read Table> = List.filled_by(table_count, n => distinct[n % distinct.size])
+  names = Set.of(tables.flat_map(table => table.dimension_names())).keys()
+  check_call(tables, names.filter(_ => rng.chance(0.5)), seed)
+}
+
+// Here most of the memory goes on planning, and on the records of tables and steps.
+fn check_many_tables(seed: u64) {
+  var rng = random.new(seed)
+  (table_count, padding) = (one_of([8, 10, 11, 400], edit rng), drawn_padding(edit rng))
+  (label_count, width) = (one_of([1, 3, 30], edit rng), rng.between(0, 3))
+
+  // Neighbors share all but one of their dimensions.
+  tables = List.filled_by(table_count - 1, n => {
+    names = List.filled_by(width, at => "{n + at}{padding}")
+    var table = Table.new(names.map(name => name[..]))
+    for label in 0..label_count {
+      for step in 0..rng.between(1, 3) {
+        labels = List.filled_by(width, at => "{(label + step * at) % label_count}")
+        cell = labels.map(text => text[..])
+        table.add(cell, 1 - table.get(cell))
+      }
+    }
+
+    table
+  })
+
+  // A factor of zero keeps the answer from overflowing.
+  zero = Table.new([])
+  check_call(tables.map(table => table) + [zero], [], seed)
+}
+
+fn main() {
+  first = Env.args().get(0)?.to_int() else 0
+  count = Env.args().get(1)?.to_int() else 300
+  for seed in first..first + count {
+    check_table(u64(seed))
+    check_many_labels(u64(seed))
+    check_many_tables(u64(seed))
+  }
+}
