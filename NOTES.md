@@ -1,8 +1,7 @@
 # Notes
 
 ## Open questions about the spec
-- **Should the estimates allow for uneven data?** They suppose that cells are spread evenly. Take two tables of 10,000 figures that each have half of them under the product "other", and a third that links their other dimensions. Joining the two is estimated at 19,000 cells and chosen, but makes 24 million and takes 1 GB, where another order takes 1.5 MB. The alternative is to estimate from each label's count of cells, which tables already keep. That would change most plans' estimates.
-- **What does "memory used" cover?** What grows with the number of cells: hash slots, join indexes, and a step's regrouped cells, sums and result. Work that's split for several cores is counted as if all of it ran at once, so the record is the same on every machine. Labels, and some tens of kilobytes of buffers for each core, aren't counted. Labels can take far more than the slots: with one figure for each of 100,000 labels, `bytes()` is 2 MB and the table peaks at 18. The alternative is a separate figure for them.
+None.
 
 ## Rules that must always hold
 1. Every figure in an answer is exactly the sum of the products that belong to it.
@@ -11,7 +10,7 @@
 4. A figure that doesn't fit is reported as an overflow, and is never wrapped or rounded.
 5. A figure that cancels to zero takes no slot.
 6. A change that's refused leaves the table as it was.
-7. The memory record never shows less than the slots and indexes that were really held.
+7. The memory record never shows less than the slots and indexes that were really held. The figures for slots and labels together never show less than all that was, apart from small buffers.
 8. With up to ten tables, an order that fits is found if there is one.
 
 ## Other rules
@@ -25,6 +24,9 @@
 - With more than ten tables, `contract` may miss an order that fits, which `contract_in_order` can still be given.
 - The search keeps the cheapest order for each set of tables, and needn't compare whole orders. So another order's estimates may add up to less than those of the one that's chosen.
 - Figures are taken not to be hostile, so the hashes aren't keyed. It's acceptable that some patterns of labels load more slowly.
+- Estimates use each label's count of figures at the time of the call. Queued additions count and canceled figures don't, and an answer is like any other table.
+- Planning's memory is in proportion to the tables and labels that are given.
+- `memory.label_bytes` also has the call's small records for each table, dimension and step, and is never less than its answer's `label_bytes()`.
 - Adding 0 doesn't introduce a label.
 - An answer remembers every label that was matched in a kept dimension, even one whose figures all came to zero.
 - Labels and dimension names are compared byte for byte, and sorted that way, so "10" comes before "9".

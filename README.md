@@ -23,7 +23,7 @@ fn main() {
     Console.print("{entry.labels[0]} {entry.value}")  // milling 34, then mining 500
   }
 
-  Console.print("{answer.memory.peak_bytes} bytes at the peak")
+  Console.print("up to {answer.memory.peak_bytes + answer.memory.label_bytes} bytes at the peak")
 }
 ```
 
@@ -39,13 +39,16 @@ demo/main.stet is a longer example. Build it with `stet build demo/main.stet -o 
 | `table.entries()`, `table.each(visit)` | Give the figures that aren't zero: sorted by their labels, or faster in no order. |
 | `table.rename(name, new_name)` | Renames a dimension, which changes what it's matched with. |
 | `table.dimension_names()`, `table.size()`, `table.bytes()` | Its dimensions, its number of figures, and the memory of its slots. |
+| `table.label_bytes()` | The memory of its labels: their texts, and what finds and counts them. That includes labels with no figure left. |
 | `contract(tables, keep)` | Multiplies and sums, in the order that's estimated to be cheapest. |
-| `plan(tables, keep)` | Returns those steps and their estimated sizes, without joining. Nothing caps memory, so look here first if an answer may be huge. But if a few labels have most of the figures, an estimate can be a thousand times too low. |
+| `plan(tables, keep)` | Returns those steps and their estimated sizes, without joining. Nothing caps memory, so look here first if an answer may be huge. See [Estimates](#estimates) for what can mislead it. |
 | `contract_in_order(tables, keep, order)` | Uses your own list of `Join { left, right }`. The tables are numbered from 0, and each join's result takes the next number. |
 
 Tables are borrowed. If yours are in a List, pass `tables.map(table => table)`.
 
-An answer has the new `table`, the `memory` (`input_bytes`, `peak_bytes` and `result_bytes`), and the `steps`, each with its estimated and real cells, its multiplications and its bytes. The bytes are those of hash slots, join indexes, and the cells and sums that a step works with. Labels aren't counted.
+An answer has the new `table`, the `memory` (`input_bytes`, `peak_bytes`, `result_bytes` and `label_bytes`), and the `steps`, each with its estimated and real cells, its multiplications and its bytes. `label_bytes` is the most that the call held at once for labels, on top of its inputs: to match them, to plan, and in the answer. The other bytes are those of hash slots, join indexes, and the cells and sums that a step works with.
+
+To size a job, add each table's `bytes()` and `label_bytes()` to the call's `peak_bytes` and `label_bytes`. The figures for labels are cautious, and may be up to about twice the real ones. Some tens of kilobytes of buffers for each core aren't counted, and nor is free memory that the allocator keeps. `bytes()` is what a table holds now, and while its slots grow it briefly holds the old ones too.
 
 Large contractions, `entries` and the growth of a large table use all the cores, which `STET_CORES` can limit. Answers and memory records are the same on any number.
 
@@ -57,12 +60,22 @@ A call that's refused fails with a `Problem`:
 | `too_wide(dimensions)` | A table's or a step's coordinates don't fit in 64 bits. A dimension of n labels takes log2(n) bits, rounded up, so 500 industries, 5,000 products, 200 regions and 30 years take 35. |
 | `repeated_dimension`, `unknown_dimension`, `wrong_label_count`, `no_tables`, `bad_order` | The request doesn't make sense. |
 
+## Estimates
+
+Along a shared dimension, the pairs that match are reckoned label by label: one table's figures under a label times the other's. So for two tables that share one dimension, with every dimension kept, the estimate is the real number of cells. A heavy label, such as a catch-all "other", is still taken to be heavy after its table has been summed or joined.
+
+These can still mislead an estimate, and so the order. If `steps` shows that one was far out, `contract_in_order` takes your own.
+- **Dimensions that go together.** They're supposed independent. If two tables share product and region, and each product comes from one region, far more pairs match than is estimated. A join can also make a label heavy unnoticed. If the product "other" has one figure, in the region "rest", then every figure that's joined to "other" ends up under "rest".
+- **Labels that are left out.** If another table lacks some labels, a table's figures are supposed to fall by the same share under every label of its other dimensions.
+- **Sums.** Figures are supposed to merge at random and never to cancel. A dimension that only one table has is taken to be even.
+- **Many different counts.** After a sum or a join, labels are reckoned in bands with about the same counts, at most 16 for each table that has the dimension.
+
 ## How it works
 
 - **Storage.** A table is one open-addressed array of slots, each a packed key and a value. A slot takes 8 bytes while every key and value can share 64 bits, and otherwise 16. Zero marks a vacant slot (engine/cell_map.stet, engine/encoding.stet, engine/packing.stet).
 - **Loading.** Labels are looked up by a stamp of fixed size. In a large table, up to 32 amounts wait in a queue while their slots are fetched, and every read allows for them (engine/labels.stet, engine/store.stet).
 - **Matching.** Each dimension gets the labels that have a figure in every table with that dimension. Cells are translated to those as they're read (matching.stet, engine/rows.stet).
-- **Order.** Sizes are estimated as if cells were spread evenly, so on uneven data your own order may take far less time and memory. Up to ten tables, every subset is searched. With more, the cheapest next join is taken each time, and planning time grows with the square of their number (engine/schedule.stet, engine/planner.stet).
+- **Order.** Sizes are estimated from each label's count of cells (engine/bands.stet, engine/spread.stet). Up to ten tables, every subset is searched. With more, the cheapest next join is taken each time, and planning time grows with the square of their number, times the labels that they share if those are uneven (engine/schedule.stet, engine/planner.stet).
 - **Joins.** The smaller side is indexed by hash, and the larger is scanned. Where keys are dense, a key is its own hash, and a table whose coordinates are all join keys is probed in its own map (engine/join.stet, engine/index.stet).
 - **Sums.** If a result has many keys, the scanned cells are first copied into groups by those keys, so that each group is summed on one core and in its cache. What passes 64 bits is carried into a second map, which is empty again if the sum comes back (engine/summing.stet, engine/dense_sums.stet, engine/sums.stet).
 
@@ -99,6 +112,7 @@ Proved:
 - An `add` to a cell whose labels are known changes no label's coordinate.
 - A cell reads back the same from a slot of one word or two, if its encoding can hold it, and the encoding that's chosen for some keys and values can hold them all.
 - The dense sums add a batch of products exactly, and give up just when a product or a running total doesn't fit. Reading out an aligned range gives each sum that isn't zero, under its own key. A lane's dense sums are clear before each range, even after an overflow.
+- The running total of the labels' texts, which `label_bytes()` uses, is the sum of what's counted for each.
 - A label of up to 20 bytes shares its stamp with no other label.
 - A dimension's labels are counted in the fewest bits that can number them. Laying out such widths gives fields that never overlap and that can number every label. A layout is refused exactly when those widths add up to more than 64 bits.
 - A coordinate that's packed into an unused field loses no bit, reads back the same, and changes no other field.
@@ -116,7 +130,7 @@ Only tested:
 - Finding a cell's key from its labels, and an `add` that brings a new label.
 - Each label's count of cells, which decides whether it's matched, and that a table gives back its vacant slots.
 - That `size`, `each`, `entries`, plans and a join's scanned side allow for what's queued, and the order of `entries`.
-- The estimates and the planner. On random networks of up to five tables, its order fits if any does, and is the cheapest of all wherever the estimates don't depend on the order.
-- The memory record. Each of its parts is compared with a count by hand, or with the bytes that were allocated. What it leaves out is tested to stay in proportion to the labels and tables that are given.
+- The estimates and the planner. On random networks of up to five tables, even or not, its order fits if any does, and is the cheapest of all wherever the estimates don't depend on the order. Random uneven pairs of tables are estimated exactly, and with catch-all labels on one dimension, no step is over three times as large as in the best order.
+- The memory record. Each of its parts is compared with a count by hand, or with the bytes that were allocated. Random contractions have to run under a memory limit of their figures for slots and labels together, plus 64 KB, and not under half of the figure for labels. A table's `label_bytes()` is compared with the heap in the same way.
 
 Array indexes, arithmetic that isn't meant to wrap, and that each coordinate fits its field, are checked at run time.

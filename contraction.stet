@@ -128,7 +128,7 @@ fn run(tables: [read Table], matching: Matching, order: Order) -> Answer fails P
 }
 
 // Allowances for the small records that a call keeps for each table, step and dimension. They're
-// measured, and tests/label_memory.tests compares them with the heap.
+// measured, and test/label_memory.stet compares them with the heap.
 const bytes_per_table = 400
 const bytes_per_step = 400
 const bytes_per_dimension = 200
