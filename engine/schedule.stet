@@ -4,7 +4,6 @@
 // An axis is a dimension's number in the whole contraction. An operand is a table or a join's
 // result: the tables are numbered from 0, and each result takes the next number.
 
-import arrays
 import ./heap
 import ./spread { Bands, Spread }
 
@@ -72,7 +71,7 @@ pub fn Network.steps(self, order: [Join]) -> List<Step> {
   // Each shape is dropped once it's used.
   var shapes = @tables.map(shape => some(@summed(shape))), steps = List<Step>()
   for join in order {
-    sides = arrays.map([join.left, join.right], operand => {
+    sides = [join.left, join.right].map(operand => {
       shape = shapes[operand].take() else panic("the order uses each operand once")
       if operand < @tables.size and shape.held.size < @tables[operand].held.size {
         steps.push(Step.new(operand, none, operand, shape))
