@@ -100,7 +100,7 @@ bench/accounts.stet times a full run of a country's accounts, with a supply tabl
 
 The process peaks at about 600 MB, of which 120 are the benchmark's own figures and 230 the sorted entries. `each` reads a table in far less.
 
-bench/main.stet compares joins with a plain Map, and bench/unusual.stet times other kinds of work. A tiny contraction takes about 5 µs, with its loading and reading. `size` takes about 0.1 µs on a large table that's being loaded, since it looks up what's queued.
+bench/main.stet compares joins with a plain Map, and bench/unusual.stet times other kinds of work. A tiny contraction takes about 5 µs, with its loading and reading. `size` takes about 0.1 µs on a large table that's being loaded, since it looks up what's queued. Planning ten tables that share 100,000 labels takes under 0.1 s. Planning 200 takes about 1 s if those labels are even, and 4 s if they aren't, since every pair of tables is matched label by label.
 
 ## What's proved, and what's only tested
 
