@@ -109,14 +109,14 @@ fn run(tables: [read Table], matching: Matching, order: Order) -> Answer fails P
   }
 
   last = partials.swap_remove(steps[steps.size - 1].result) else panic("the last step made this")
-  (table, table_peak_bytes, counting_bytes) = last.into_table(matching)
+  Built { table, peak_bytes, label_scratch_bytes } = last.into_table(matching)
   edit last_step = record[record.size - 1]
   last_step.result_bytes = table.bytes()
-  last_step.peak_bytes = max(last_step.peak_bytes, table_peak_bytes)
+  last_step.peak_bytes = max(last_step.peak_bytes, peak_bytes)
 
   running_bytes = snapshots.sum(snapshot => snapshot.bytes())
     + record.sum(step => step.own_bytes())
-    + max(reading_bytes, table.label_bytes() + counting_bytes)
+    + max(reading_bytes, table.label_bytes() + label_scratch_bytes)
   memory = Memory {
     input_bytes: tables.sum(input => input.bytes()),
     peak_bytes: record.map(step => step.peak_bytes).max() else panic("there's always a step"),
@@ -172,8 +172,11 @@ fn operand(
   partials: Map<Int, Partial>,
 ) -> Side {
   if partials.get(number) is some(partial) { return Side.of(partial.figures, partial.columns) }
+  table_side(tables[number], snapshots[number], matching, number)
+}
 
-  table = tables[number]
+// `number` is the table's position among those that were matched.
+fn table_side(table: Table, snapshot: Snapshot, matching: Matching, number: Int) -> Side {
   columns = List.filled_by(table.dimensions.size, at => {
     axis = matching.network.tables[number].held[at].axis
     Column {
@@ -185,33 +188,46 @@ fn operand(
   })
 
   size = matching.most_cells[number]
-  Side { digits: [snapshots[number].pieces()], columns, size, store: table.cells }
+  Side { digits: [snapshot.pieces()], columns, size, store: table.cells }
 }
 
-// Also returns the most bytes that were held for cells while the table was made, and those that it
-// took to count them by label.
-fn Partial.into_table(take self, matching: Matching) -> (Table, Int, Int) fails Problem {
-  var dimensions = matching.keep.map(axis => Dimension {
-    name: matching.labels.key_at(axis),
-    labels: Labels.of(matching.labels.value_at(axis)),
-    field: (@columns.first_where(column => column.axis == axis)
+// A new table, the most bytes that were held for cells while it was made, and those that it took
+// for labels besides its own.
+data Built { table: Table, peak_bytes: Int, label_scratch_bytes: Int }
+
+fn Partial.into_table(take self, matching: Matching) -> Built fails Problem {
+  dimensions = matching.kept_dimensions(@columns)
+  if first_by_labels(dimensions, @figures.overflows()) is some(labels) { fail :overflow(labels) }
+  Built.of(dimensions, (take @figures).into_ints())
+}
+
+// Returns the dimensions of an answer whose keys have these columns.
+fn Matching.kept_dimensions(self, columns: [Column]) -> List<Dimension> {
+  @keep.map(axis => Dimension {
+    name: @labels.key_at(axis),
+    labels: Labels.of(@labels.value_at(axis)),
+    field: (columns.first_where(column => column.axis == axis)
       else panic("a kept axis is never summed away")).field,
   })
+}
 
-  // Of several cells that overflow, the first by its labels is reported, so that the order of
-  // loading or joining makes no difference.
+// Of several cells that are at fault, the first by its labels is reported, so that the order of
+// loading or joining makes no difference.
+fn first_by_labels(dimensions: [Dimension], cells: [Piece]) -> List<Text>? {
   var first: List<Str>? = none
-  @figures.each_overflow(key => {
+  pieces.each_cell(cells, (key, _) => {
     labels = dimensions.map(dimension => dimension.label_in(key))
     if first is not some(earlier) or labels < earlier { first = labels }
   })
 
-  if first is some(labels) { fail :overflow(owned(labels)) }
-  cells = (take @figures).into_ints()
-  counting_bytes = count_all(edit dimensions, blocks.pieces_of(cells))
+  first.map(labels => owned(labels))
+}
+
+fn Built.of(take dimensions: List<Dimension>, take cells: List<Block>) -> Built {
+  label_scratch_bytes = count_all(edit dimensions, blocks.pieces_of(cells))
   map = CellMap.of(cells)
   peak_bytes = map.peak_bytes
-  (Table { dimensions, cells: Store.of(map) }, peak_bytes, counting_bytes)
+  Built { table: Table { dimensions, cells: Store.of(map) }, peak_bytes, label_scratch_bytes }
 }
 
 // Sets each label's count of cells, and returns the memory that its lanes took.

@@ -80,10 +80,8 @@ pub fn Figures.size(self) -> Int { @digits.sum(digit => digit.sum(block => block
 
 pub fn Figures.bytes(self) -> Int { @digits.sum(digit => digit.sum(block => block.bytes())) }
 
-// Calls `visit` at least once for each key whose figure doesn't fit in an Int.
-pub fn Figures.each_overflow(self, visit: fn(u64)) {
-  for digit in @digits[1..] { pieces.each_cell(pieces_of(digit), (key, _) => visit(key)) }
-}
+// Returns at least one cell for each key whose figure doesn't fit in an Int.
+pub fn Figures.overflows(self) -> List<Piece> { @digits[1..].flat_map(digit => pieces_of(digit)) }
 
 pub fn Figures.into_ints(take self) -> List<Block> {
   require @digits.size == 1

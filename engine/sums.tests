@@ -1,4 +1,5 @@
 import big { Integer }
+import ./pieces
 
 const most = Int.max_value()
 const least = Int.min_value()
@@ -17,7 +18,7 @@ fn exact(figures: Figures, key: u64) -> Integer {
 
 fn overflows(figures: Figures) -> Set<u64> {
   var keys = Set<u64>()
-  figures.each_overflow(key => { _ = keys.add(key) })
+  pieces.each_cell(figures.overflows(), (key, _) => { _ = keys.add(key) })
   keys
 }
 
