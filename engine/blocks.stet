@@ -42,6 +42,19 @@ pub inline fn Block.of(cells: [Piece], rekey: fn(u64) -> u64) -> Block {
   })
 }
 
+// None of the cells may be zero.
+pub fn Block.of_cells(cells: [Cell]) -> Block {
+  var keys: u64 = 0, magnitudes: u64 = 0
+  for cell in cells {
+    keys |= cell.key
+    magnitudes |= encoding.magnitude(cell.value)
+  }
+
+  Block.new(cells.size, keys, magnitudes, (edit words, slot) => {
+    for at, cell in cells { slot.write(edit words, at * slot.step(), cell) }
+  })
+}
+
 pub spec fn Block.cells(self) -> [Cell] { @encoding.cells(@words) }
 
 pub fn Block.size(self) -> Int { @words.size >> @encoding.extra }
@@ -49,6 +62,8 @@ pub fn Block.size(self) -> Int { @words.size >> @encoding.extra }
 pub inline fn Block.cell(self, at: Int) -> Cell { @encoding.read(@words, at << @encoding.extra) }
 
 pub fn Block.bytes(self) -> Int { @words.size * word_bytes }
+
+pub fn bytes_of(blocks: [Block]) -> Int { blocks.sum(block => block.bytes()) }
 
 pub fn pieces_of(blocks: [Block]) -> List<Piece> {
   blocks.map(block => Piece { words: block.words, encoding: block.encoding, is_full: true })

@@ -4,6 +4,7 @@
 pub data Cell { key: u64, value: Int }
 
 pub const word_bytes = 8
+pub const cell_bytes = 2 * word_bytes
 
 type Shift = Int where 0 <= it < 64
 pub type Extra = Int where 0 <= it <= 1

@@ -41,6 +41,11 @@ pub fn Filter.of(columns: [Column]) -> Filter {
   filter
 }
 
+// Whether all of a cell's labels are matched.
+pub inline fn Filter.passes(self, key: u64) -> Bool {
+  (key & @pick.mask) == @pick.bits and @tests.all(test => test.is_matched[test.field.unpack(key)])
+}
+
 // Moves the picked cells that pass the tests to the front, and returns how many there are.
 pub fn Filter.apply(self, edit keys: [u64], edit values: [Int]) -> Int {
   var count = keys.size
