@@ -177,7 +177,18 @@ fn operand(
 
 // `number` is the table's position among those that were matched.
 fn table_side(table: Table, snapshot: Snapshot, matching: Matching, number: Int) -> Side {
-  columns = List.filled_by(table.dimensions.size, at => {
+  Side {
+    digits: [snapshot.pieces()],
+    columns: table_columns(table, matching, number),
+    size: matching.most_cells[number],
+    store: table.cells,
+  }
+}
+
+fn table_columns(table: Table, matching: Matching, number: Int) -> List<Column> {
+  from matching
+
+  List.filled_by(table.dimensions.size, at => {
     axis = matching.network.tables[number].held[at].axis
     Column {
       axis,
@@ -186,9 +197,6 @@ fn table_side(table: Table, snapshot: Snapshot, matching: Matching, number: Int)
       translation: matching.translations[number][at],
     }
   })
-
-  size = matching.most_cells[number]
-  Side { digits: [snapshot.pieces()], columns, size, store: table.cells }
 }
 
 // A new table, the most bytes that were held for cells while it was made, and those that it took

@@ -2,7 +2,7 @@
 
 pub module
 
-part tables, reading, matching, contraction
+part tables, reading, matching, contraction, dividing
 
 import parallel
 import ./engine/blocks { Block, Figures }
@@ -11,9 +11,11 @@ import ./engine/encoding { is_int, word_bytes }
 import ./engine/heap
 import ./engine/join { Side }
 import ./engine/labels { Labels, stamp_bytes }
+import ./engine/lookup { Lookup, Scanned }
 import ./engine/packing { Field }
 import ./engine/pieces { Piece }
 import ./engine/planner { Order }
+import ./engine/rounding
 import ./engine/rows { Column }
 import ./engine/schedule { Axis, Held, Network, Shape }
 import ./engine/sorting
@@ -23,7 +25,7 @@ import ./engine/store { Change, Snapshot, Store }
 pub type Problem =
   // A name was given twice, for a table's dimensions or for those to keep.
   | repeated_dimension(Text)
-  // No table has a dimension of this name.
+  // No table has a dimension of this name, or not the one that needs it.
   | unknown_dimension(Text)
   // A cell needs one label for each of its table's dimensions.
   | wrong_label_count(LabelCount)
