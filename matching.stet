@@ -96,6 +96,25 @@ fn Matching.new(tables: [read Table], keep: [Str]) -> Matching fails Problem {
   }
 }
 
+// Renumbers an axis's labels in their sorted order. Only one table may have the axis, since a
+// shared one's bands go by the numbers.
+fn Matching.sort_labels(edit self, axis: Int) {
+  edit texts = @labels.value_at(axis)
+  var order = List.filled_by(texts.size, at => at), ranks = List.filled(texts.size, 0)
+  sort_unstable(edit order, (a, b) => texts[a] < texts[b])
+  for rank, shared in order { ranks[shared] = rank }
+  texts = order.map(shared => texts[shared])
+  for number, shape in @network.tables {
+    at = shape.held.find_where(held => held.axis == axis) else continue
+    for edit shared in @translations[number][at] {
+      if shared != rows.unmatched { shared = ranks[shared] }
+    }
+  }
+
+  used_bytes = 2 * heap.list(order.size, word_bytes) + heap.list(order.size, pair_bytes)
+  @scratch_bytes = max(@scratch_bytes, used_bytes)
+}
+
 // Returns the memory that it holds for labels.
 fn Matching.bytes(self) -> Int {
   var bytes = bytes_of_lists(@translations) + @network.bytes()

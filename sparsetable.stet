@@ -2,28 +2,31 @@
 
 pub module
 
-part tables, reading, matching, contraction, dividing
+part tables, reading, matching, contraction, dividing, apportioning
 
 import parallel
+import sorted { sort_unstable }
 import ./engine/blocks { Block, Figures }
 import ./engine/cell_map { CellMap }
 import ./engine/encoding { is_int, word_bytes }
 import ./engine/heap
 import ./engine/join { Side }
 import ./engine/labels { Labels, stamp_bytes }
-import ./engine/lookup { Lookup, Scanned }
+import ./engine/lookup { Lane, Lookup, Scanned }
 import ./engine/packing { Field }
 import ./engine/pieces { Piece }
 import ./engine/planner { Order }
 import ./engine/rounding
 import ./engine/rows { Column }
 import ./engine/schedule { Axis, Held, Network, Shape }
+import ./engine/shares
 import ./engine/sorting
 import ./engine/spread { Measured }
 import ./engine/store { Change, Snapshot, Store }
+import ./engine/weights { Group, Weights }
 
 pub type Problem =
-  // A name was given twice, for a table's dimensions or for those to keep.
+  // A name was given twice, for a table's dimensions or for an answer's.
   | repeated_dimension(Text)
   // No table has a dimension of this name, or not the one that needs it.
   | unknown_dimension(Text)
@@ -37,6 +40,8 @@ pub type Problem =
   | no_tables
   // An order of joins has to use each table and each earlier result exactly once.
   | bad_order
+  // The part of a total with these labels has a weight below zero.
+  | negative_weight(List<Text>)
 
 pub data LabelCount { expected: Int, given: Int }
 
@@ -51,6 +56,7 @@ Problem is Shown {
       :too_wide(names) => "the coordinates of ({names.join(", ")}) don't fit in 64 bits"
       :no_tables => "there are no tables to multiply"
       :bad_order => "the order doesn't join each table and each earlier result exactly once"
+      :negative_weight(labels) => "the weight for ({labels.join(", ")}) is negative"
     }
   }
 }

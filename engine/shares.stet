@@ -1,6 +1,8 @@
 // Splits a total in proportion to weights, by the method of largest remainders.
 
 import sorted
+import ./encoding { word_bytes }
+import ./heap
 
 // Returns a part for each weight. Each gets its share rounded down, and the units that are left go
 // to those with the largest remainders, or in a tie to the earliest. A negative total is split as
@@ -22,6 +24,12 @@ pub fn split(total: Int, weights: [i128]) -> List<Int> {
 
   if left > 0 { hand_out(edit parts, remainders, Int(left), sign) }
   parts
+}
+
+// Returns the most memory that `split` holds for this many weights: the parts, and two lists of
+// remainders.
+pub fn splitting_bytes(count: Int) -> Int {
+  heap.list(count, word_bytes) + 2 * heap.list(count, 2 * word_bytes)
 }
 
 fn hand_out(edit parts: [Int], remainders: [i128], count: Int, unit: Int) {

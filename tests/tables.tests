@@ -120,6 +120,7 @@ test "a problem says what went wrong" {
   expect "{Problem.repeated_dimension("year")}" == "the dimension year is named twice"
   expect "{Problem.unknown_dimension("year")}" == "there is no dimension named year"
   expect "{Problem.too_wide(["a", "b"])}" == "the coordinates of (a, b) don't fit in 64 bits"
+  expect "{Problem.negative_weight(["ore", "west"])}" == "the weight for (ore, west) is negative"
 }
 
 fn expect_sorted_like_its_cells(table: Table) {
