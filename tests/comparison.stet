@@ -25,7 +25,7 @@ pub fn names_of(dimensions: [Int]) -> List<Text> { dimensions.map(dimension => "
 
 pub fn borrowed(texts: [Text]) -> List<Str> { texts.map(text => text[..]) }
 
-fn some_of(choices: [Int], edit rng: random.Rng) -> List<Int> {
+pub fn some_of(choices: [Int], edit rng: random.Rng) -> List<Int> {
   var chosen = choices.filter(_ => rng.below(5) < 3)
   rng.shuffle(edit chosen)
   chosen
@@ -91,7 +91,7 @@ fn similar_table(other: Plain, edit rng: random.Rng) -> (Table, Plain) {
   (table, plain)
 }
 
-fn Plain.select(self, cell: [Int], dimensions: [Int]) -> List<Int> {
+pub fn Plain.select(self, cell: [Int], dimensions: [Int]) -> List<Int> {
   dimensions.map(dimension => cell[@dimensions.find(dimension) else panic("it has that dimension")])
 }
 
