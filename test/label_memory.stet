@@ -1,9 +1,9 @@
 // Compares the figures for slots and labels with what a built program's heap really holds, on
-// random tables and contractions. The arguments are the first seed and the number of cases.
+// random tables and calls. The arguments are the first seed and the number of cases.
 
 import random
 import runtime
-import sparsetable { Table, contract }
+import sparsetable { Memory, Problem, Table, apportion, contract, divide }
 import tasks
 
 data Wrong { seed: u64, what: Text }
@@ -34,27 +34,25 @@ fn check_table(seed: u64) {
   }
 }
 
-fn fits(tables: [read Table], keep: [Str], memory: Int) -> Bool {
-  _ = tasks.isolated(
-    tasks.Limits { memory },
-    f: () => contract(tables, keep).memory,
-  ) catch tasks.StopReport(_) {
-    return false
-  }
-
+fn fits(memory: Int, call: concurrent fn() -> Memory fails Problem) -> Bool {
+  _ = tasks.isolated(tasks.Limits { memory }, f: call) catch tasks.StopReport(_) { return false }
   true
 }
 
-fn check_call(tables: [read Table], keep: [Str], seed: u64) {
-  memory = contract(tables, keep).memory
-  if not fits(tables, keep, memory.peak_bytes + memory.label_bytes + buffer_bytes) {
+fn check_record(seed: u64, call: concurrent fn() -> Memory fails Problem) {
+  memory = call()
+  if not fits(memory.peak_bytes + memory.label_bytes + buffer_bytes, call) {
     fail Wrong { seed, what: "a record is too low" }
   }
 
   // A small limit isn't enforced closely.
-  if memory.label_bytes > 4 * buffer_bytes and fits(tables, keep, memory.label_bytes / 2) {
+  if memory.label_bytes > 4 * buffer_bytes and fits(memory.label_bytes / 2, call) {
     fail Wrong { seed, what: "a record is too high" }
   }
+}
+
+fn check_call(tables: [read Table], keep: [Str], seed: u64) {
+  check_record(seed, () => contract(tables, keep).memory)
 }
 
 fn one_of(choices: [Int], edit rng: random.Rng) -> Int { choices[rng.below(choices.size)] }
@@ -131,6 +129,63 @@ fn check_many_tables(seed: u64) {
   check_call(tables.map(table => table) + [zero], [], seed)
 }
 
+// Returns some of the weights' dimensions that the totals lack.
+fn drawn_over(totals: Table, weights: Table, edit rng: random.Rng) -> List<Str> {
+  from weights
+
+  weights.dimension_names()
+    .filter(name => not totals.dimension_names().has(name) and rng.chance(0.7))
+}
+
+fn check_divisions_with_many_labels(seed: u64) {
+  var rng = random.new(seed)
+  padding = drawn_padding(edit rng)
+  (first, second) = (drawn_table(8000, padding, rng.next()), drawn_table(8000, padding, rng.next()))
+  over = drawn_over(first, second, edit rng)
+  check_record(seed, () => apportion(first, second, over).memory)
+
+  one = grid([], 1, 1 << 40, seed)
+  check_record(seed, () => apportion(one, second, second.dimension_names()).memory)
+
+  divisors = contract([second], ["firm"]).table
+  check_record(seed, () => divide(first, divisors, 100).memory)
+}
+
+// Adds amounts of up to `most` to random cells, of which each dimension has 40 labels or fewer.
+fn grid(dimensions: [Str], count: Int, most: Int, seed: u64) -> Table {
+  var table = Table.new(dimensions), rng = random.new(seed)
+  label_counts = dimensions.map(_ => one_of([2, 20, 40, 40, 40], edit rng))
+  for _ in 0..count {
+    labels = label_counts.map(label_count => "{rng.below(label_count)}")
+    cell = labels.map(label => label[..])
+    table.add(cell, rng.between(1, most) - table.get(cell))
+  }
+
+  table
+}
+
+fn drawn_grid(dimensions: [Str], edit rng: random.Rng) -> Table {
+  count = one_of([100, 5000, 100_000], edit rng)
+  grid(dimensions, count, one_of([1, 1000, Int.max_value()], edit rng), rng.next())
+}
+
+// Here nearly all of the memory goes on cells, so the figure for labels can't make up for any.
+fn check_divisions_with_many_cells(seed: u64) {
+  var rng = random.new(seed)
+  own = ["a"[..], "b", "c", "d"].filter(_ => rng.chance(0.8))
+  totals = drawn_grid(own, edit rng)
+  shared = own.filter(_ => rng.chance(0.7))
+  weights = drawn_grid(shared + ["x"[..], "y", "z", "w"].filter(_ => rng.chance(0.6)), edit rng)
+
+  // Otherwise there could be billions of parts.
+  var over = drawn_over(totals, weights, edit rng)
+  while totals.size() * 40.pow(over.size) > 3_000_000 { _ = over.pop() }
+  check_record(seed, () => apportion(totals, weights, over).memory)
+
+  divisors = drawn_grid(shared, edit rng)
+  check_record(seed, () => divide(totals, divisors, 1).memory)
+}
+
 fn main() {
   first = Env.args().get(0)?.to_int() else 0
   count = Env.args().get(1)?.to_int() else 300
@@ -138,5 +193,7 @@ fn main() {
     check_table(u64(seed))
     check_many_labels(u64(seed))
     check_many_tables(u64(seed))
+    check_divisions_with_many_labels(u64(seed))
+    check_divisions_with_many_cells(u64(seed))
   }
 }
