@@ -1,8 +1,8 @@
-// Runs a million cells, a thousand tables and 100,000 labels through the package, with answers that
-// are known in advance.
+// Runs millions of cells, a thousand tables and 100,000 labels through the package, with answers
+// that are known in advance.
 
 import random
-import sparsetable { Table, contract, plan }
+import sparsetable { Divided, Problem, Table, apportion, contract, divide, plan }
 
 data Wrong { what: Text }
 
@@ -89,7 +89,48 @@ fn many_labels() {
   check_planned_quickly(uneven.map(table => table))
 }
 
+fn within_a_second(what: Str, call: fn() -> Divided fails Problem) -> Table {
+  start = Clock.monotonic()
+  Divided { table, left_out, .. } = call()
+  check(Clock.monotonic() - start < 1s, "the time to {what}")
+  check(left_out.size() == 0, "what's left out")
+  table
+}
+
+fn many_parts() {
+  var totals = Table.new(["industry", "year"]), weights = Table.new(["industry", "region"])
+  for industry in 0..400 {
+    for year in 0..25 { totals.add(["{industry}", "{year}"], 1_000_003) }
+    for region in 1..=200 { weights.add(["{industry}", "r{region}"], region) }
+  }
+
+  parts = within_a_second("apportion", () => apportion(totals, weights, ["region"]))
+  shares = within_a_second("divide", () => divide(parts, totals, 10_000))
+  check(parts.size() == 2_000_000, "the number of parts")
+  check(contract([parts], ["industry", "year"]).table.entries() == totals.entries(), "their sums")
+  regions = ["r1"[..], "r2", "r100", "r200"]
+  totals.each((labels, _) => {
+    cells = regions.map(region => labels + [region])
+    check(cells.map(cell => parts.get(cell)) == [50, 99, 4975, 9950], "parts")
+    check(cells.map(cell => shares.get(cell)) == [0, 1, 50, 99], "shares")
+  })
+}
+
+// Of 10 billion combinations of labels, each firm has one total and two weights.
+fn sparse_parts() {
+  var totals = Table.new(["firm"]), weights = Table.new(["site", "firm"])
+  for n in 0..100_000 {
+    totals.add(["{n}"], 3)
+    for site in n..n + 2 { weights.add([site.zero_pad(6), "{n}"], 1) }
+  }
+
+  parts = within_a_second("apportion sparsely", () => apportion(totals, weights, ["site"]))
+  check(parts.size() == 200_000 and parts.get(["99", "000099"]) == 2, "sparse parts")
+}
+
 fn main() {
+  many_parts()
+  sparse_parts()
   many_labels()
   many_cells()
   huge_products()
