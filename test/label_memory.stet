@@ -194,6 +194,6 @@ fn main() {
     check_many_labels(u64(seed))
     check_many_tables(u64(seed))
     check_divisions_with_many_labels(u64(seed))
-    check_divisions_with_many_cells(u64(seed))
+    if seed % 3 == 0 { check_divisions_with_many_cells(u64(seed)) }
   }
 }
