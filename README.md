@@ -1,6 +1,6 @@
 # sparsetable
 
-A Stet package that multiplies and sums mostly empty tables of integers along named dimensions, such as industry, product, region and year. Give it some tables and the dimensions to keep. It matches their labels, multiplies the figures, sums away the rest, and returns a new table with a record of the memory that it used.
+A Stet package that multiplies and sums mostly empty tables of integers along named dimensions, such as industry, product, region and year. Give it some tables and the dimensions to keep. It matches their labels, multiplies the figures, sums away the rest, and returns a new table with a record of the memory that it used. It also splits totals into parts that add up, and divides one table by another.
 
 Add it to a program with `stet add PATH/TO/THIS/FOLDER accounts/sparsetable`, and then:
 
@@ -43,22 +43,43 @@ demo/main.stet is a longer example. Build it with `stet build demo/main.stet -o 
 | `contract(tables, keep)` | Multiplies and sums, in the order that's estimated to be cheapest. |
 | `plan(tables, keep)` | Returns those steps and their estimated sizes, without joining. Nothing caps memory, so look here first if an answer may be huge. See [Estimates](#estimates) for what can mislead it. |
 | `contract_in_order(tables, keep, order)` | Uses your own list of `Join { left, right }`. The tables are numbered from 0, and each join's result takes the next number. |
+| `apportion(totals, weights, over)` | Splits each total over the listed dimensions, in proportion to its weights. See [Apportioning and dividing](#apportioning-and-dividing). |
+| `divide(figures, divisors, scale)` | Multiplies each figure by the scale, divides it by its divisor, and rounds once. |
 
 Tables are borrowed. If yours are in a List, pass `tables.map(table => table)`.
 
-An answer has the new `table`, the `memory` (`input_bytes`, `peak_bytes`, `result_bytes` and `label_bytes`), and the `steps`, each with its estimated and real cells, its multiplications and its bytes. `label_bytes` is the most that the call held at once for labels, on top of its inputs: to match them, to plan, and in the answer. The other bytes are those of hash slots, join indexes, and the cells and sums that a step works with.
+A contraction's answer has the new `table`, the `memory` (`input_bytes`, `peak_bytes`, `result_bytes` and `label_bytes`), and the `steps`, each with its estimated and real cells, its multiplications and its bytes. `label_bytes` is the most that the call held at once for labels, on top of its inputs: to match them, to plan, and in the answer. The other bytes are those of hash slots, join indexes, and the cells and sums that a step works with.
 
 To size a job, add each table's `bytes()` and `label_bytes()` to the call's `peak_bytes` and `label_bytes`. The figures for labels are cautious, and may be up to about twice the real ones. Some tens of kilobytes of buffers for each core aren't counted, and nor is free memory that the allocator keeps. `bytes()` is what a table holds now, and while its slots grow it briefly holds the old ones too.
 
-Large contractions, `entries` and the growth of a large table use all the cores, which `STET_CORES` can limit. Answers and memory records are the same on any number.
+Large contractions, `apportion`, `divide`, `entries` and the growth of a large table use all the cores, which `STET_CORES` can limit. Answers and memory records are the same on any number.
 
 A call that's refused fails with a `Problem`:
 
 | Problem | When |
 |-|-|
-| `overflow(labels)` | A cell doesn't fit in a signed 64-bit integer. In a contraction, figures along the way may be any size, so only the answer can overflow. |
+| `overflow(labels)` | A cell doesn't fit in a signed 64-bit integer. In a contraction or a division, figures along the way may be any size, so only the answer can overflow. |
 | `too_wide(dimensions)` | A table's or a step's coordinates don't fit in 64 bits. A dimension of n labels takes log2(n) bits, rounded up, so 500 industries, 5,000 products, 200 regions and 30 years take 35. |
+| `negative_weight(labels)` | A total has a weight below zero. The labels are those of the first such part. |
 | `repeated_dimension`, `unknown_dimension`, `wrong_label_count`, `no_tables`, `bad_order` | The request doesn't make sense. |
+
+## Apportioning and dividing
+
+```stet
+// wages is by industry, and jobs by region and industry.
+regional = apportion(wages, jobs, over: ["region"])
+percentages = divide(regional.table, wages, scale: 100)
+for entry in regional.left_out.entries() { Console.print("no jobs in {entry.labels[0]}") }
+```
+
+Both return a `Divided`, with the answer as `table`, a table of what was `left_out`, and the `memory`, whose `result_bytes` counts both tables. What's left out keeps its dimensions, labels and figures, so look there for a misspelled label, or try it again with other weights. Products and sums along the way are exact, and a result of zero takes no slot.
+
+**`apportion`** answers with the totals' dimensions and then those in `over`, which the weights must have and the totals mustn't. The list may be empty.
+- A total's weights are those that match it in the dimensions that both tables have. The weights' other dimensions are summed away first, unless they're in `over`, and a weight that comes to zero is no weight.
+- Each part gets its exact share, rounded down. The units that are left go one each to the parts with the largest remainders, and a tie goes to the first by its labels. A negative total is split as the positive one would be, with every sign reversed. So the parts add up to their total, and never overflow.
+- A total with no weights is left out. If one has a negative weight, the call is refused. A negative weight that no total meets does no harm.
+
+**`divide`** answers with the figures' dimensions, which must include all of the divisors'. It rounds to the nearest integer, and a half goes away from zero. A figure whose divisor is empty is left out.
 
 ## Estimates
 
@@ -78,6 +99,7 @@ These can still mislead an estimate, and so the order. If `steps` shows that one
 - **Order.** Sizes are estimated from each label's count of cells (engine/bands.stet, engine/spread.stet). Up to ten tables, every subset is searched. With more, the cheapest next join is taken each time, and planning time grows with the square of their number, times the labels that they share if those are uneven (engine/schedule.stet, engine/planner.stet).
 - **Joins.** The smaller side is indexed by hash, and the larger is scanned. Where keys are dense, a key is its own hash, and a table whose coordinates are all join keys is probed in its own map (engine/join.stet, engine/index.stet).
 - **Sums.** If a result has many keys, the scanned cells are first copied into groups by those keys, so that each group is summed on one core and in its cache. What passes 64 bits is carried into a second map, which is empty again if the sum comes back (engine/summing.stet, engine/dense_sums.stet, engine/sums.stet).
+- **Apportioning and dividing.** Each figure is looked up in the divisors' own map, and each total in a map of the weights' groups, which are summed by a join and then sorted by their labels. The figures or totals are shared among the cores, so one total is split on one core (engine/lookup.stet, engine/weights.stet, engine/shares.stet, engine/rounding.stet).
 
 The hashes aren't keyed, so cells or labels that were crafted to collide can make it very slow. A few ordinary patterns of numbered labels also load up to three times slower than others.
 
@@ -100,11 +122,13 @@ bench/accounts.stet times a full run of a country's accounts, with a supply tabl
 
 The process peaks at about 600 MB, of which 120 are the benchmark's own figures and 230 the sorted entries. `each` reads a table in far less.
 
+bench/dividing.stet times the other two calls. Splitting 10,000 totals 200 ways takes about 50 ms on four cores and 130 on one, and dividing those 2 million parts by their totals about 40 and 110. With 2 million weights, apportioning takes up to 0.5 s on four cores and 1.1 s on one.
+
 bench/main.stet compares joins with a plain Map, and bench/unusual.stet times other kinds of work. A tiny contraction takes about 5 µs, with its loading and reading. `size` takes about 0.1 µs on a large table that's being loaded, since it looks up what's queued. Planning ten tables that share 100,000 labels takes under 0.1 s. Planning 200 takes about 1 s if those labels are even, and 4 s if they aren't, since every pair of tables is matched label by label.
 
 ## What's proved, and what's only tested
 
-The proofs cover how figures are stored under their packed keys, and how products are added up. They don't cover a whole contraction. They're about calls that return, so they don't rule out a panic or an endless search.
+The proofs cover how figures are stored under their packed keys, how products are added up, and how one total is split or one figure divided. They don't cover a whole contraction, `apportion` or `divide`. They're about calls that return, so they don't rule out a panic or an endless search.
 
 Proved:
 - An `add` or a `rename` that's refused leaves the table as it was, and so does adding 0.
@@ -116,6 +140,8 @@ Proved:
 - A label of up to 20 bytes shares its stamp with no other label.
 - A dimension's labels are counted in the fewest bits that can number them. Laying out such widths gives fields that never overlap and that can number every label. A layout is refused exactly when those widths add up to more than 64 bits.
 - A coordinate that's packed into an unused field loses no bit, reads back the same, and changes no other field.
+- Given one figure, its divisor and a scale, the quotient is the nearest integer, with a half going away from zero. It's refused exactly when that doesn't fit.
+- Given one total and a list of positive weights, the parts add up to the total, and each is less than one unit from its exact share. Those that are rounded away from zero have the largest remainders, and in a tie come earliest in the list. The search for the remainder at which the spare units run out isn't proved, and its answer is checked on every call.
 
 Proved, as long as each move into new slots was right. That move is only tested, and happens when a map grows, shrinks, goes to two-word slots, or is made for an answer or a new layout:
 - Looking up a key, alone or in a batch, gives its figure with all that's queued for it. `get` returns that for the key that it finds, and 0 if it finds none.
@@ -126,11 +152,12 @@ Proved, as long as each move into new slots was right. That move is only tested,
 
 Only tested:
 - That whole answers are exact, whatever the order of loading and joining, and overflow exactly when a figure doesn't fit. That takes in matching, reading and grouping cells, the indexes, the parallel code, and handing the sums their products and collecting their figures. Random tables are compared with a plain version that uses big integers: in every join order for up to four tables, and in the planner's order for twelve. A second plain version checks up to three tables of up to 100,000 cells, which reach the queue and the parallel code. It also follows long runs of calls, in which tables of up to forty dimensions are renamed, answers are used again, and keys outgrow their 64 bits.
+- The rest of `apportion` and `divide`: finding each divisor, summing each total's weights and putting them in the order of their labels, what's left out or refused, and collecting the results. Random tables of up to 60,000 cells are compared with plain versions that use big integers.
 - Moving cells into new slots, against the conditions that the proofs rely on.
 - Finding a cell's key from its labels, and an `add` that brings a new label.
 - Each label's count of cells, which decides whether it's matched, and that a table gives back its vacant slots.
 - That `size`, `each`, `entries`, plans and a join's scanned side allow for what's queued, and the order of `entries`.
 - The estimates and the planner. On random networks of up to five tables, even or not, its order fits if any does, and is the cheapest of all wherever the estimates don't depend on the order. Random uneven pairs of tables are estimated exactly, and with catch-all labels on one dimension, no step is over three times as large as in the best order.
-- The memory record. Each of its parts is compared with a count by hand, or with the bytes that were allocated. Random contractions have to run under a memory limit of their figures for slots and labels together, plus 64 KB, and not under half of the figure for labels. A table's `label_bytes()` is compared with the heap in the same way.
+- The memory record. Each part of a contraction's is compared with a count by hand, or with the bytes that were allocated. Random contractions, apportionments and divisions have to run under a memory limit of their figures for slots and labels together, plus 64 KB, and not under half of the figure for labels. A table's `label_bytes()` is compared with the heap in the same way.
 
 Array indexes, arithmetic that isn't meant to wrap, and that each coordinate fits its field, are checked at run time.

@@ -1,4 +1,4 @@
-import sparsetable { Table, apportion, contract }
+import sparsetable { Table, apportion, contract, divide }
 import ./helpers { lines_of, table_of }
 
 const most = Int.max_value()
@@ -154,4 +154,10 @@ test "an answer may take all 64 bits of a key, and no more" {
   expect apportion(totals, weights, over) fails :too_wide([
     "t0", "w0", "w1", "w2", "w3", "w4", "w5", "w6", "w7",
   ])
+}
+
+test "parts can be divided by their totals, as in the README" {
+  regional = apportion(wages(), jobs(), over: ["region"])
+  percentages = divide(regional.table, wages(), scale: 100)
+  expect percentages.table.entries().map(entry => entry.value) == [34, 33, 33, 14, 57, 29]
 }
