@@ -14,6 +14,8 @@ None.
 8. With up to ten tables, an order that fits is found if there is one.
 9. Every total that's apportioned is either left out whole, or its parts add up to it exactly, and each is less than one unit from its exact share.
 10. The figures of `apportion` and `divide` don't depend on the order in which labels or cells were loaded, the order of the weights' or divisors' dimensions, or the number of cores.
+11. After an `add_table` that succeeds, each figure is exactly what it was, plus the factor times the other table's.
+12. A table that `add_table` has changed works in every call like one that was loaded cell by cell.
 
 ## Other rules
 - A key has 64 bits, of which a dimension of n labels takes log2(n), rounded up. A table or a join that needs more is refused as `too_wide`.
@@ -30,12 +32,13 @@ None.
 - Planning's memory is in proportion to the tables and labels that are given.
 - `memory.label_bytes` also has the call's small records for each table, dimension and step, and is never less than its answer's `label_bytes()`.
 - Adding 0 doesn't introduce a label.
+- `add_table` looks for an unknown dimension first, then for labels that are too wide, and then for an overflow. The last two go by the changed table's order of dimensions.
 - An answer remembers every label that was matched in a kept dimension, even one whose figures all came to zero. That goes for `apportion` and `divide` too, and it's those labels that can make an answer `too_wide`.
 - A table of what was left out has only the labels of its own figures.
 - `apportion` looks for a repeated dimension first, then an unknown one, then an answer that's too wide, and then a negative weight. So a listed dimension that the totals have and the weights lack is repeated.
 - A negative weight is refused even if its part would round to zero, or its total's weights add up to zero.
 - A figure whose divisor is empty is left out even at a scale of zero.
 - Labels and dimension names are compared byte for byte, and sorted that way, so "10" comes before "9".
-- If several cells of an answer overflow, the one that's reported is the first by its labels.
+- If several cells of an answer or an `add_table` overflow, the one that's reported is the first by its labels.
 - In a table of 4,096 figures or more, up to 32 additions may be queued. Every call sees their effect, except that `bytes()` only grows or shrinks once they've reached the slots.
 - A table's slots double to 16 bytes once its largest figure and its coordinates need more than 64 bits together, and may stay so if that figure later cancels.
