@@ -3,8 +3,9 @@
 
 import runtime
 import sim
-import sparsetable { Table, contract }
+import sparsetable { Table, apportion, contract }
 import tasks
+import ./helpers { table_of }
 
 // The small buffers that the figures may leave out.
 const buffer_bytes = 32_000
@@ -76,4 +77,34 @@ test "an empty table or answer holds no more than it reports for its dimensions"
   dimensions = names.map(name => name[..])
   expect_table_reported(() => Table.new(dimensions))
   expect_table_reported(() => contract([Table.new(dimensions)], dimensions).table)
+}
+
+// Has a weight of 1 for each of 1,000 industries in each of 200 regions.
+fn even_weights() -> Table {
+  var weights = Table.new(["industry", "region"])
+  for n in 0..200_000 { weights.add(["{n / 200}", "{n % 200}"], 1) }
+  weights
+}
+
+// Returns the number of parts. The test fails if the call needs more than it recorded, plus 64 KB.
+fn parts_within_record(totals: Table, weights: Table, over: [Str]) -> Int {
+  memory = apportion(totals, weights, over).memory
+  enough = tasks.Limits { memory: memory.peak_bytes + memory.label_bytes + 64_000 }
+  tasks.isolated(enough, f: () => apportion(totals, weights, over).table.size())
+}
+
+// At the peak, the summed weights and the room for splitting each take megabytes, so a record that
+// left out either would be too low.
+test "splitting one total 200,000 ways holds no more than is recorded" {
+  set_time_limit(120s)
+  total = table_of("", ["300000"])
+  expect parts_within_record(total, even_weights(), ["industry", "region"]) == 200_000
+}
+
+// Here the peak comes earlier, while the weights are being summed and grouped.
+test "summing 200,000 weights for a few totals holds no more than is recorded" {
+  set_time_limit(120s)
+  var totals = Table.new(["industry", "region"])
+  for n in 0..1000 { totals.add(["{n}", "{n % 200}"], 7) }
+  expect parts_within_record(totals, even_weights(), []) == 1000
 }
