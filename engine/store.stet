@@ -204,6 +204,28 @@ fn Store.add_now(edit self, key: u64, amount: Int, report: fn([u64], [Int])) {
   @map.shrink_if_sparse()
 }
 
+// Like `can_add`, for an amount that may not fit in an Int itself.
+pub inline fn Store.can_add_i128(self, key: u64, amount: i128) -> Bool {
+  claim if @were_fills_right() { result == is_int(@figure(key) + amount) }
+
+  if Int.of(amount) is some(small) { return @can_add(key, small) }
+  Int.of(amount + @get(key)) is not none
+}
+
+// Like `add`, for an amount that may not fit in an Int itself. The total has to.
+pub inline fn Store.add_i128(edit self, key: u64, amount: i128, report: fn([u64], [Int])) {
+  claim if @were_fills_right() { @is_with_added(old self, key, amount) }
+
+  if Int.of(amount) is some(small) { return @add(key, small, report) }
+
+  @settle(report)
+  before = @map.get(key)
+  after = Int(amount + before)
+  @map.set(key, after)
+  report([key], [cell_map.growth(before, after)])
+  @map.shrink_if_sparse()
+}
+
 // Empties the queue.
 pub inline fn Store.settle(edit self, report: fn([u64], [Int])) {
   claim @waiting == 0

@@ -64,3 +64,20 @@ test "a full queue of the largest amounts that may wait can't overflow" {
 
   expect added == 128 and store.get(0) == 128 * amount
 }
+
+const extremes = [Int.min_value(), Int.min_value() + 1, -1, 0, 1, Int.max_value()]
+
+test "an amount of any size takes a figure to any total that fits, after what's queued" {
+  (before, after) = (extremes[each(0..extremes.size)], extremes[each(0..extremes.size)])
+  var store = copy large, reported = 0
+  for (key, amount) in [(u64(1), i128(5)), (u64(0), i128(before)), (u64(0), i128(after) - before)] {
+    expect store.can_add_i128(key, amount)
+    store.add_i128(key, amount, (_, growths) => { reported += growths.sum() })
+  }
+
+  expect store.get(0) == after and store.get(1) == 5
+  expect store.size() == large.size() + 1 + Int(after != 0)
+  expect store.map.size == large.size() + reported
+  expect not store.can_add_i128(0, i128(Int.max_value()) - after + 1)
+  expect not store.can_add_i128(0, i128(Int.min_value()) - after - 1)
+}
