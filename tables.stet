@@ -188,26 +188,35 @@ fn Table.cells_per_label(self) -> List<List<Int>> {
 fn Table.register(edit self, labels: [Str]) -> u64 fails Problem {
   claim if fails { identical(self, old self) }
 
-  var counts = List<Size>(), outgrown: Int? = none
-  for at, dimension in @dimensions {
-    count = dimension.labels.count() + Int(dimension.labels.find(labels[at]) is none)
-    counts.push(count)
-    if not dimension.field.can_hold(count - 1) { outgrown = at }
-  }
+  counts = List.filled_by(@dimensions.size, at => {
+    known = @dimensions[at].labels
+    Size(known.count() + Int(known.find(labels[at]) is none))
+  })
 
-  if outgrown is some(at) {
-    fields = packing.open_fields(counts, at) else fail :too_wide(owned(@dimension_names()))
-    @repack(fields)
-  }
-
+  if @wider_fields(counts) is some(fields) { @repack(fields) }
   for at, edit dimension in @dimensions {
-    if dimension.labels.find(labels[at]) is none {
-      dimension.labels.push(labels[at])
-      dimension.cell_counts.push(0)
-    }
+    if dimension.labels.find(labels[at]) is none { dimension.push_label(labels[at]) }
   }
 
   @key_of(labels) else panic("every label was just added")
+}
+
+// Returns a layout for this many labels in each dimension, or none if the table's own has room.
+fn Table.wider_fields(self, label_counts: [Size]) -> List<Field>? fails Problem {
+  var outgrown: Int? = none
+  for at, dimension in @dimensions {
+    if not dimension.field.can_hold(label_counts[at] - 1) { outgrown = at }
+  }
+
+  fields =
+    packing.open_fields(label_counts, try outgrown) else fail :too_wide(owned(@dimension_names()))
+  fields
+}
+
+// The label has to be new, and the field has to have room for it.
+fn Dimension.push_label(edit self, label: Str) {
+  @labels.push(label)
+  @cell_counts.push(0)
 }
 
 fn Table.repack(edit self, fields: [Field]) {
