@@ -2,7 +2,7 @@
 
 pub module
 
-part tables, reading, matching, contraction, dividing, apportioning
+part tables, reading, adding, matching, contraction, dividing, apportioning
 
 import parallel
 import sorted { sort_unstable }
@@ -24,6 +24,7 @@ import ./engine/sorting
 import ./engine/spread { Measured }
 import ./engine/store { Change, Snapshot, Store }
 import ./engine/weights { Group, Weights }
+import ./engine/writer { Writer }
 
 pub type Problem =
   // A name was given twice, for a table's dimensions or for an answer's.
