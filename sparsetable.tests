@@ -54,6 +54,40 @@ test "what's queued when a table repacks its keys is counted" {
   expect_counted(table)
 }
 
+type Factor = Int where -3 <= it <= 3
+
+fn apply(edits: [Edit], edit table: Table) {
+  for change in edits {
+    match change {
+      :add(row, column, amount) => table.add(["{row}", "{column}"], amount)
+      :cancel(row, column) => table.add(["{row}", "{column}"], -table.get(["{row}", "{column}"]))
+      :add_huge(row, column) => table.add(["{row}", "{column}"], 1 << 52)
+    }
+  }
+}
+
+test "adding a table is like adding its figures one by one, whatever either has queued" (
+  own_edits: List<Edit>,
+  other_edits: List<Edit>,
+  factor: Factor,
+  is_other_large: Bool,
+) {
+  set_time_limit(120s)
+  var table = square(), other = square(if is_other_large { 65 } else { 0 })
+  other.rename("row", "spare")
+  other.rename("column", "row")
+  other.rename("spare", "column")
+  apply(own_edits, edit table)
+  apply(other_edits, edit other)
+
+  var by_hand = copy table
+  other.each((labels, value) => by_hand.add(labels.reversed(), factor * value))
+  table.add_table(other, factor)
+  expect table.entries() == by_hand.entries() and table.size() == by_hand.size()
+  expect table.label_bytes() == by_hand.label_bytes()
+  expect_counted(table)
+}
+
 test "an answer's labels are counted, by one lane or by several" {
   set_time_limit(120s)
   table = square(each(5, 260))

@@ -1,6 +1,7 @@
-// Compares a long run of calls with the plain version. Tables are loaded, canceled, renamed and
-// contracted, and each answer is then used like any other table. There may be forty dimensions, so
-// keys reach all 64 bits, and the plain version says just when they'd need more.
+// Compares a long run of calls with the plain version. Tables are loaded, canceled, renamed,
+// contracted and added into each other, and each answer is then used like any other table. There
+// may be forty dimensions, so keys reach all 64 bits, and the plain version says just when they'd
+// need more.
 
 import big { Integer }
 import random
@@ -8,7 +9,14 @@ import sparsetable { Problem, Table, contract }
 import ./comparison { Mismatch, Plain, borrowed, labels_of, names_of, outcome_of, plain_contract }
 
 // What a session has come across.
-pub type Event = figures | overflow | too_wide_answer | too_wide_add
+pub type Event =
+  | figures
+  | overflow
+  | too_wide_answer
+  | too_wide_add
+  | table_added
+  | table_overflows
+  | table_too_wide
 
 // `known` has each dimension's labels that count toward the 64 bits.
 data Model { plain: Plain, known: List<Set<Int>> }
@@ -35,13 +43,18 @@ pub fn run(seed: u64, max_cells: Int) -> Set<Event> {
   )
   var session = Session { seed, rng, max_cells, dimensions, points }
   for _ in 0..10 {
-    if session.tables.size < 2 or session.rng.chance(0.1) { session.start_table() }
+    if session.tables.size < 2 or session.rng.chance(0.1) {
+      session.start_table(session.some_of(dimensions))
+    }
+
     number = session.rng.below(session.tables.size)
     match session.rng.below(5) {
       0 | 1 => session.load(number)
       2 => session.rename(number)
       else => session.contract_some()
     }
+
+    if session.rng.chance(0.3) { session.add_table(session.rng.below(session.tables.size)) }
   }
 
   session.events
@@ -64,8 +77,7 @@ fn Session.some_of(edit self, choices: [Int]) -> List<Int> {
   @rng.sample(choices, Size(@rng.between(0, choices.size)))
 }
 
-fn Session.start_table(edit self) {
-  dimensions = @some_of(copy @dimensions)
+fn Session.start_table(edit self, take dimensions: List<Int>) {
   @tables.push(Table.new(borrowed(names_of(dimensions))))
   @models.push(Model {
     plain: Plain { dimensions, cells: Map() },
@@ -123,6 +135,54 @@ fn Model.add(edit self, cell: List<Int>, amount: Int) -> Problem? {
   for at, label in cell { _ = @known[at].add(label) }
   @plain.cells[cell] = Integer.from_int(total)
   if total == 0 { _ = @plain.cells.swap_remove(cell) }
+  none
+}
+
+// The other table is one that has the same dimensions, which may be this one, or else a new one.
+fn Session.add_table(edit self, number: Int) {
+  var dimensions = @models[number].plain.dimensions
+  if @rng.chance(0.5) {
+    @rng.shuffle(edit dimensions)
+    @start_table(dimensions)
+  }
+
+  alike = List
+    .filled_by(@models.size, n => n)
+    .filter(n => @models[n].plain.dimensions.sorted() == dimensions.sorted())
+  other = alike[if @rng.chance(0.7) { alike.size - 1 } else { @rng.below(alike.size) }]
+  factor = [0, 1, 1, -1, -1, 2, -3, 1 << 33, Int.max_value(), Int.min_value()][@rng.below(10)]
+
+  label_bytes = @tables[number].label_bytes()
+  var refusal: Problem? = none
+  @tables[number].add_table(@tables[other], factor) catch problem { refusal = problem }
+  expected = @models[number].add_table(@models[other].plain, factor)
+  @check(refusal == expected, "whether a table is refused")
+  @check(refusal is none or @tables[number].label_bytes() == label_bytes, "a refusal's labels")
+  @check_table(number)
+  _ = @events.add(match refusal {
+    none => :table_added
+    some(:too_wide(_)) => :table_too_wide
+    some(_) => :table_overflows
+  })
+}
+
+fn Model.add_table(edit self, other: Plain, factor: Int) -> Problem? {
+  if factor == 0 { return none }
+  var after = copy self
+  for other_cell, value in other.cells {
+    cell = other.select(other_cell, @plain.dimensions)
+    for at, label in cell { _ = after.known[at].add(label) }
+    edit figure = after.plain.cells.get_or_insert(cell, Integer.from_int(0))
+    figure = figure.add(value.mul_int(factor))
+  }
+
+  after.plain.cells.retain((_, figure) => not figure.is_zero())
+  if is_too_wide(after.known.map(labels => Int(labels.size))) {
+    return :too_wide(names_of(@plain.dimensions))
+  }
+
+  if after.plain.outcome() is :overflow(labels) { return :overflow(labels) }
+  self = after
   none
 }
 
