@@ -128,7 +128,66 @@ fn sparse_parts() {
   check(parts.size() == 200_000 and parts.get(["99", "000099"]) == 2, "sparse parts")
 }
 
+fn check_quick(what: Str, work: fn() fails Problem) {
+  start = Clock.monotonic()
+  work()
+  check(Clock.monotonic() - start < 1s, "the time to {what}")
+}
+
+fn many_revisions() {
+  var table = Table.new(["industry", "year", "region"])
+  var other = Table.new(["region", "year", "industry"])
+  for n in 0..2_000_000 {
+    (industry, year, region) = ("{n / 5000}", "{n / 200 % 25}", "r{n % 200 + 1}")
+    table.add([industry, year, region], 3)
+    other.add([region, year, industry], if n % 200 < 100 { 1 } else { 2 })
+  }
+
+  check_quick("add a large table", () => table.add_table(other, -3))
+  check(table.size() == 1_000_000, "the figures that are left")
+  table.each((_, value) => check(value == -3, "a figure that's left"))
+
+  check_quick("add 10,000 small tables", () => {
+    for n in 0..10_000 {
+      var revision = Table.new(["region", "year", "industry"])
+      revision.add(["r1", "{n % 25}", "{n / 25}"], 5)
+      table.add_table(revision, 1)
+    }
+  })
+
+  check(table.size() == 1_010_000, "the figures after revisions")
+  check(contract([table], []).table.get([]) == 50_000 - 3_000_000, "their sum")
+}
+
+// A small table's time mustn't go with the large one's labels, even if it brings new ones.
+fn revisions_with_many_labels() {
+  var table = firms(["firm", "site"], 4, seed: 0)
+  size = table.size()
+  check_quick("add 10,000 small tables with new labels", () => {
+    for n in 0..10_000 {
+      var revision = Table.new(["site", "firm"])
+      revision.add(["new {n}", "new {n}"], 1)
+      table.add_table(revision, 1)
+    }
+  })
+
+  check(table.size() == size + 10_000, "the figures with new labels")
+}
+
+// With the same keys in both, taking cells in their slots' order would be quadratic.
+fn tables_with_the_same_keys() {
+  sales = trade(1)
+  var table = copy sales
+  check_quick("cancel a table", () => table.add_table(sales, -1))
+  check(table.size() == 0 and table.bytes() == Table.new([]).bytes(), "a canceled table")
+  check_quick("refill a table", () => table.add_table(sales, 2))
+  check(contract([table, sales], []).table.get([]) == 2_000_000, "a refilled table")
+}
+
 fn main() {
+  many_revisions()
+  revisions_with_many_labels()
+  tables_with_the_same_keys()
   many_parts()
   sparse_parts()
   many_labels()
