@@ -8,6 +8,12 @@ part of sparsetable
 //
 // On average, the time goes with the other table's figures and labels, and not with this one's.
 pub fn Table.add_table(edit self, other: Table, factor: Int) fails Problem {
+  spec are_alike = (old self).has_dimensions_of(other) and other.has_dimensions_of(old self)
+
+  claim if fails { identical(self, old self) }
+  claim (fails :unknown_dimension(_)) == not are_alike
+  claim if factor == 0 { succeeds == are_alike and identical(self, old self) }
+
   other.check_has(@dimension_names())
   @check_has(other.dimension_names())
   if factor == 0 or other.size() == 0 { return }
@@ -30,6 +36,10 @@ pub fn Table.add_table(edit self, other: Table, factor: Int) fails Problem {
       count_cells(edit @dimensions, keys, growths)
     })
   })
+}
+
+spec fn Table.has_dimensions_of(self, other: Table) -> Bool {
+  every wanted in other.dimensions { @dimensions.any(own => own.name == wanted.name) }
 }
 
 // Where one of the changed table's dimensions gets its labels from.
