@@ -1,6 +1,6 @@
 # sparsetable
 
-A Stet package that multiplies and sums mostly empty tables of integers along named dimensions, such as industry, product, region and year. Give it some tables and the dimensions to keep. It matches their labels, multiplies the figures, sums away the rest, and returns a new table with a record of the memory that it used. It also splits totals into parts that add up, and divides one table by another.
+A Stet package that multiplies and sums mostly empty tables of integers along named dimensions, such as industry, product, region and year. Give it some tables and the dimensions to keep. It matches their labels, multiplies the figures, sums away the rest, and returns a new table with a record of the memory that it used. It also adds one table into another, splits totals into parts that add up, and divides one table by another.
 
 Add it to a program with `stet add PATH/TO/THIS/FOLDER accounts/sparsetable`, and then:
 
@@ -35,6 +35,7 @@ demo/main.stet is a longer example. Build it with `stet build demo/main.stet -o 
 |-|-|
 | `Table.new(dimensions)` | Makes an empty table. With no dimensions, it holds one figure. |
 | `table.add(labels, amount)` | Adds to a cell. A cell that reaches zero gives up its slot. |
+| `table.add_table(other, factor)` | Adds each of another table's figures, times the factor, in place. See [Adding one table into another](#adding-one-table-into-another). |
 | `table.get(labels)` | Returns a figure, or 0 for an empty cell. |
 | `table.entries()`, `table.each(visit)` | Give the figures that aren't zero: sorted by their labels, or faster in no order. |
 | `table.rename(name, new_name)` | Renames a dimension, which changes what it's matched with. |
@@ -58,10 +59,23 @@ A call that's refused fails with a `Problem`:
 
 | Problem | When |
 |-|-|
-| `overflow(labels)` | A cell doesn't fit in a signed 64-bit integer. In a contraction or a division, figures along the way may be any size, so only the answer can overflow. |
+| `overflow(labels)` | A cell doesn't fit in a signed 64-bit integer. In a contraction, a division or an `add_table`, figures along the way may be any size, so only a final one can overflow. |
 | `too_wide(dimensions)` | A table's or a step's coordinates don't fit in 64 bits. A dimension of n labels takes log2(n) bits, rounded up, so 500 industries, 5,000 products, 200 regions and 30 years take 35. |
 | `negative_weight(labels)` | A total has a weight below zero. The labels are those of the first such part. |
 | `repeated_dimension`, `unknown_dimension`, `wrong_label_count`, `no_tables`, `bad_order` | The request doesn't make sense. |
+
+## Adding one table into another
+
+```stet
+// supply is by product and year, and use by year and product.
+var balance = copy supply
+balance.add_table(use, factor: -1)
+```
+
+Each of the other table's figures is multiplied by the factor, and added to the cell with the same labels. The other table is only borrowed, and there's no memory record. A call that's refused changes nothing.
+- The two must have the same dimensions, in any order, even at a factor of zero. Otherwise `unknown_dimension` names the first of the changed table's that the other lacks, or else the first of the other's that the changed one lacks.
+- New labels come in with their figures, or are refused as `too_wide`. A label that has no figure in the other table doesn't come in, and none does at a factor of zero.
+- On average, the time goes with the other table's figures and labels, so a small batch into a large table is quick. As with `add`, a call now and then has to move all of the changed table's cells, such as when its slots grow or its keys need more bits.
 
 ## Apportioning and dividing
 
@@ -95,6 +109,7 @@ These can still mislead an estimate, and so the order. If `steps` shows that one
 
 - **Storage.** A table is one open-addressed array of slots, each a packed key and a value. A slot takes 8 bytes while every key and value can share 64 bits, and otherwise 16. Zero marks a vacant slot (engine/cell_map.stet, engine/encoding.stet, engine/packing.stet).
 - **Loading.** Labels are looked up by a stamp of fixed size. In a large table, up to 32 amounts wait in a queue while their slots are fetched, and every read allows for them (engine/labels.stet, engine/store.stet).
+- **Adding a table.** The other table's labels are looked up once each, and its cells are read twice on one core: to check that every new figure fits, and then to add them through the same queue (adding.stet).
 - **Matching.** Each dimension gets the labels that have a figure in every table with that dimension. Cells are translated to those as they're read (matching.stet, engine/rows.stet).
 - **Order.** Sizes are estimated from each label's count of cells (engine/bands.stet, engine/spread.stet). Up to ten tables, every subset is searched. With more, the cheapest next join is taken each time, and planning time grows with the square of their number, times the labels that they share if those are uneven (engine/schedule.stet, engine/planner.stet).
 - **Joins.** The smaller side is indexed by hash, and the larger is scanned. Where keys are dense, a key is its own hash, and a table whose coordinates are all join keys is probed in its own map (engine/join.stet, engine/index.stet).
@@ -122,16 +137,19 @@ bench/accounts.stet times a full run of a country's accounts, with a supply tabl
 
 The process peaks at about 600 MB, of which 120 are the benchmark's own figures and 230 the sorted entries. `each` reads a table in far less.
 
-bench/dividing.stet times the other two calls. Splitting 10,000 totals 200 ways takes about 50 ms on four cores and 130 on one, and dividing those 2 million parts by their totals about 40 and 110. With 2 million weights, apportioning takes up to 0.5 s on four cores and 1.1 s on one.
+bench/adding.stet times `add_table`. Adding 2 million figures to as many takes about 80 ms, or 0.4 s if their products don't fit in 64 bits. Making a table of one figure and adding it to those takes about 1 µs.
+
+bench/dividing.stet times `apportion` and `divide`. Splitting 10,000 totals 200 ways takes about 50 ms on four cores and 130 on one, and dividing those 2 million parts by their totals about 40 and 110. With 2 million weights, apportioning takes up to 0.5 s on four cores and 1.1 s on one.
 
 bench/main.stet compares joins with a plain Map, and bench/unusual.stet times other kinds of work. A tiny contraction takes about 5 µs, with its loading and reading. `size` takes about 0.1 µs on a large table that's being loaded, since it looks up what's queued. Planning ten tables that share 100,000 labels takes under 0.1 s. Planning 200 takes about 1 s if those labels are even, and 4 s if they aren't, since every pair of tables is matched label by label.
 
 ## What's proved, and what's only tested
 
-The proofs cover how figures are stored under their packed keys, how products are added up, and how one total is split or one figure divided. They don't cover a whole contraction, `apportion` or `divide`. They're about calls that return, so they don't rule out a panic or an endless search.
+The proofs cover how figures are stored under their packed keys, how products are added up, and how one total is split or one figure divided. They don't cover the figures of a whole contraction, `add_table`, `apportion` or `divide`. They're about calls that return, so they don't rule out a panic or an endless search.
 
 Proved:
 - An `add` or a `rename` that's refused leaves the table as it was, and so does adding 0.
+- An `add_table` that's refused leaves the table as it was, and so does one at a factor of zero. It's refused as unknown exactly when the two tables' dimensions differ, and at a factor of zero for no other reason.
 - A `rename` is refused exactly when the name is unknown or another dimension has the new one. It keeps every figure and label, and every other name.
 - An `add` to a cell whose labels are known changes no label's coordinate.
 - A cell reads back the same from a slot of one word or two, if its encoding can hold it, and the encoding that's chosen for some keys and values can hold them all.
@@ -146,18 +164,20 @@ Proved:
 Proved, as long as each move into new slots was right. That move is only tested, and happens when a map grows, shrinks, goes to two-word slots, or is made for an answer or a new layout:
 - Looking up a key, alone or in a batch, gives its figure with all that's queued for it. `get` returns that for the key that it finds, and 0 if it finds none.
 - An `add` to a cell whose labels are known is refused exactly when the total doesn't fit. Otherwise it changes that key's figure by the amount, and no other. That holds when the amount is queued, and when one-word slots are split differently to hold it.
+- Given one key and one product of `add_table`'s, even one that doesn't fit in 64 bits, the check passes exactly when the new figure fits. Adding the product changes that key's figure by just that much, and no other.
 - No running total overflows as queued amounts reach the slots.
 - Once a cancellation reaches the slots, that figure takes none, and every other figure can still be found. No key has two slots.
 - The hashed sums are exact through any number of carries, and a sum has a higher digit exactly when it doesn't fit in 64 bits.
 
 Only tested:
-- That whole answers are exact, whatever the order of loading and joining, and overflow exactly when a figure doesn't fit. That takes in matching, reading and grouping cells, the indexes, the parallel code, and handing the sums their products and collecting their figures. Random tables are compared with a plain version that uses big integers: in every join order for up to four tables, and in the planner's order for twelve. A second plain version checks up to three tables of up to 100,000 cells, which reach the queue and the parallel code. It also follows long runs of calls, in which tables of up to forty dimensions are renamed, answers are used again, and keys outgrow their 64 bits.
+- That whole answers are exact, whatever the order of loading and joining, and overflow exactly when a figure doesn't fit. That takes in matching, reading and grouping cells, the indexes, the parallel code, and handing the sums their products and collecting their figures. Random tables are compared with a plain version that uses big integers: in every join order for up to four tables, and in the planner's order for twelve. A second plain version checks up to three tables of up to 100,000 cells, which reach the queue and the parallel code. It also follows long runs of calls, in which tables of up to forty dimensions are renamed and added into each other, answers are used again, and keys outgrow their 64 bits.
+- The rest of `add_table`: reading each of the other table's cells once, finding its key and its product, which labels come in or are too wide, and which dimension or cell a refusal names. It's compared with a plain version in those long runs of calls, and with adding the same figures cell by cell.
 - The rest of `apportion` and `divide`: finding each divisor, summing each total's weights and putting them in the order of their labels, what's left out or refused, and collecting the results. Random tables of up to 60,000 cells are compared with plain versions that use big integers.
 - Moving cells into new slots, against the conditions that the proofs rely on.
 - Finding a cell's key from its labels, and an `add` that brings a new label.
 - Each label's count of cells, which decides whether it's matched, and that a table gives back its vacant slots.
 - That `size`, `each`, `entries`, plans and a join's scanned side allow for what's queued, and the order of `entries`.
 - The estimates and the planner. On random networks of up to five tables, even or not, its order fits if any does, and is the cheapest of all wherever the estimates don't depend on the order. Random uneven pairs of tables are estimated exactly, and with catch-all labels on one dimension, no step is over three times as large as in the best order.
-- The memory record. Each part of a contraction's is compared with a count by hand, or with the bytes that were allocated. Random contractions, apportionments and divisions have to run under a memory limit of their figures for slots and labels together, plus 64 KB, and not under half of the figure for labels. A table's `label_bytes()` is compared with the heap in the same way.
+- The memory record. Each part of a contraction's is compared with a count by hand, or with the bytes that were allocated. Random contractions, apportionments and divisions have to run under a memory limit of their figures for slots and labels together, plus 64 KB, and not under half of the figure for labels. Two fixed apportionments with 200,000 weights have to run under that limit too. Their peaks are set by the summed weights and the room for splitting a total, and by summing the weights. A table's `label_bytes()` is compared with the heap in the same way.
 
 Array indexes, arithmetic that isn't meant to wrap, and that each coordinate fits its field, are checked at run time.
