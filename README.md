@@ -145,39 +145,46 @@ bench/main.stet compares joins with a plain Map, and bench/unusual.stet times ot
 
 ## What's proved, and what's only tested
 
-The proofs cover how figures are stored under their packed keys, how products are added up, and how one total is split or one figure divided. They don't cover the figures of a whole contraction, `add_table`, `apportion` or `divide`. They're about calls that return, so they don't rule out a panic or an endless search.
+The proofs cover single steps, such as storing one figure, adding up products, splitting one total or dividing one figure. **The figures of a whole contraction, `add_table`, `apportion` or `divide` are only tested.** The proofs are about calls that return, so they don't rule out a panic or an endless search.
 
-Proved:
-- An `add` or a `rename` that's refused leaves the table as it was, and so does adding 0.
-- An `add_table` that's refused leaves the table as it was, and so does one at a factor of zero. It's refused as unknown exactly when the two tables' dimensions differ, and at a factor of zero for no other reason.
-- A `rename` is refused exactly when the name is unknown or another dimension has the new one. It keeps every figure and label, and every other name.
-- An `add` to a cell whose labels are known changes no label's coordinate.
-- A cell reads back the same from a slot of one word or two, if its encoding can hold it, and the encoding that's chosen for some keys and values can hold them all.
-- The dense sums add a batch of products exactly, and give up just when a product or a running total doesn't fit. Reading out an aligned range gives each sum that isn't zero, under its own key. A lane's dense sums are clear before each range, even after an overflow.
-- The running total of the labels' texts, which `label_bytes()` uses, is the sum of what's counted for each.
-- A label of up to 20 bytes shares its stamp with no other label.
-- A dimension's labels are counted in the fewest bits that can number them. Laying out such widths gives fields that never overlap and that can number every label. A layout is refused exactly when those widths add up to more than 64 bits.
-- A coordinate that's packed into an unused field loses no bit, reads back the same, and changes no other field.
-- Given one figure, its divisor and a scale, the quotient is the nearest integer, with a half going away from zero. It's refused exactly when that doesn't fit.
-- Given one total and a list of positive weights, the parts add up to the total, and each is less than one unit from its exact share. Those that are rounded away from zero have the largest remainders, and in a tie come earliest in the list. The search for the remainder at which the spare units run out isn't proved, and its answer is checked on every call.
+### Proved
 
-Proved, as long as each move into new slots was right. That move is only tested, and happens when a map grows, shrinks, goes to two-word slots, or is made for an answer or a new layout:
-- Looking up a key, alone or in a batch, gives its figure with all that's queued for it. `get` returns that for the key that it finds, and 0 if it finds none.
-- An `add` to a cell whose labels are known is refused exactly when the total doesn't fit. Otherwise it changes that key's figure by the amount, and no other. That holds when the amount is queued, and when one-word slots are split differently to hold it.
-- Given one key and one product of `add_table`'s, even one that doesn't fit in 64 bits, the check passes exactly when the new figure fits. Adding the product changes that key's figure by just that much, and no other.
-- No running total overflows as queued amounts reach the slots.
-- Once a cancellation reaches the slots, that figure takes none, and every other figure can still be found. No key has two slots.
-- The hashed sums are exact through any number of carries, and a sum has a higher digit exactly when it doesn't fit in 64 bits.
+Changing a table:
+- An `add`, `add_table` or `rename` that's refused leaves the table as it was. So does adding 0, or adding a table at a factor of zero.
+- `add_table` is refused as unknown exactly when the two tables' dimensions differ. At a factor of zero, it's refused for no other reason.
+- `rename` is refused exactly when the name is unknown or another dimension has the new one. It keeps every figure and label, and every other name.
 
-Only tested:
-- That whole answers are exact, whatever the order of loading and joining, and overflow exactly when a figure doesn't fit. That takes in matching, reading and grouping cells, the indexes, the parallel code, and handing the sums their products and collecting their figures. Random tables are compared with a plain version that uses big integers: in every join order for up to four tables, and in the planner's order for twelve. A second plain version checks up to three tables of up to 100,000 cells, which reach the queue and the parallel code. It also follows long runs of calls, in which tables of up to forty dimensions are renamed and added into each other, answers are used again, and keys outgrow their 64 bits.
-- The rest of `add_table`: reading each of the other table's cells once, finding its key and its product, which labels come in or are too wide, and which dimension or cell a refusal names. It's compared with a plain version in those long runs of calls, and with adding the same figures cell by cell.
-- The rest of `apportion` and `divide`: finding each divisor, summing each total's weights and putting them in the order of their labels, what's left out or refused, and collecting the results. Random tables of up to 60,000 cells are compared with plain versions that use big integers.
-- Moving cells into new slots, against the conditions that the proofs rely on.
-- Finding a cell's key from its labels, and an `add` that brings a new label.
-- Each label's count of cells, which decides whether it's matched, and that a table gives back its vacant slots.
-- That `size`, `each`, `entries`, plans and a join's scanned side allow for what's queued, and the order of `entries`.
-- The estimates and the planner. On random networks of up to five tables, even or not, its order fits if any does, and is the cheapest of all wherever the estimates don't depend on the order. Random uneven pairs of tables are estimated exactly, and with catch-all labels on one dimension, no step is over three times as large as in the best order.
-- The memory record. Each part of a contraction's is compared with a count by hand, or with the bytes that were allocated. Random contractions, apportionments and divisions have to run under a memory limit of their figures for slots and labels together, plus 64 KB, and not under half of the figure for labels. Two fixed apportionments with 200,000 weights have to run under that limit too. Their peaks are set by the summed weights and the room for splitting a total, and by summing the weights. A table's `label_bytes()` is compared with the heap in the same way.
+Arithmetic:
+- One figure, times a scale and divided by its divisor, comes to the nearest integer, with a half going away from zero. It's refused exactly when that doesn't fit.
+- One total, split by a list of positive weights, gives parts that add up to it. Each is less than one unit from its exact share.
+- The units that are left over go to the largest remainders, and in a tie to the earliest in that list. This relies on a search that isn't proved, whose answer is checked on every call.
+- The fast way of adding up products, which a contraction uses for dense keys, gives each cell its exact sum. It gives up exactly when a product or a running total doesn't fit in 64 bits, and leaves nothing behind for the next cells.
 
-Array indexes, arithmetic that isn't meant to wrap, and that each coordinate fits its field, are checked at run time.
+Labels and keys. A cell is stored under a 64-bit key, which holds a number for each of its labels:
+- Given each dimension's count of labels, a key is too wide exactly when those numbers need more than 64 bits together. Otherwise each dimension gets bits of its own, and enough for all of its labels.
+- A label's number reads back the same from a key, and doesn't disturb the others. A key and its figure read back the same from a slot that was sized for them, whether of 8 bytes or 16.
+- An `add` to a cell whose labels are known renumbers no label.
+- Labels of up to 20 bytes are compared by a short code, and no other label has the same code.
+- The part of `label_bytes()` that's for the labels' texts is the sum of what's counted for each text.
+
+### Proved, as long as cells are moved correctly
+
+Cells are moved into new slots when a table or a set of sums grows, shrinks or goes to 16-byte slots, when keys need more bits, and when an answer is made. That move is only tested. Each rule here is about a cell's key, and finding the key from the labels is only tested too.
+- `get` returns the figure under the key, including any additions that are still queued, or 0 if it finds no key. Looking up many keys at once gives the same figures.
+- An `add` to a cell whose labels are known is refused exactly when the total doesn't fit. Otherwise it changes that figure by the amount, and changes no other.
+- For one cell of an `add_table`, and a product of any size, the check for overflow passes exactly when the new figure fits. Adding the product changes that figure by just that much, and changes no other.
+- An addition that was accepted and queued can't overflow later.
+- A figure that cancels gives up its slot once it has left the queue, and every other figure can still be found. No key has two slots.
+- The general way of adding up products, which is used for sparse keys or when the fast way gives up, is exact for sums of any size. It marks a sum as too large exactly when that doesn't fit in 64 bits.
+
+### Only tested
+
+- **Whole contractions:** that they're exact in any order of loading and joining, and overflow exactly when a figure doesn't fit. That takes in matching labels, pairing cells, sharing the work among cores and collecting the sums. Random tables are compared with a plain version that uses big integers: in every join order for up to four tables, and in the planner's order for twelve. A second plain version checks up to three tables of up to 100,000 cells, which is enough to use the queue and several cores.
+- **Long runs of calls,** against that second version. Tables of up to forty dimensions are renamed and added into each other, answers are used again, and keys outgrow their 64 bits.
+- **The rest of `add_table`:** that each of the other table's figures is multiplied and added once, to the right cell, and that no other figure changes. The same goes for which labels come in, when the whole call is too wide or overflows, and which dimension or cell a refusal names. It's compared with the plain version in those long runs, and with adding the same figures cell by cell.
+- **The rest of `apportion` and `divide`:** finding each divisor, summing each total's weights, putting them in the order of their labels (which settles a tie), what's left out or refused, and collecting the results. Random tables of up to 60,000 cells are compared with plain versions that use big integers.
+- **The rest of loading and reading:** an `add` that brings a new label, each label's count of cells (which decides whether it's matched), giving back vacant slots, the order of `entries`, and that `size`, `each`, `entries`, plans and joins see the additions that are still queued.
+- **The estimates and the planner.** On random sets of up to five tables, even or not, its order fits if any does, and is the cheapest of all wherever the estimates don't depend on the order. Random uneven pairs of tables are estimated exactly. With catch-all labels on one dimension, no step is over three times as large as in the best order.
+- **The memory record.** Each part of a contraction's is compared with a count by hand, or with the bytes that were allocated, and a table's `label_bytes()` is compared with the heap. Random contractions, apportionments and divisions have to run within their `peak_bytes` and `label_bytes` together, plus 64 KB, and have to need more than half of their `label_bytes`. Two apportionments with 200,000 weights have to stay within that limit too. They check that the record counts the summed weights, the work of summing them, and the room for splitting a total.
+
+Array indexes, arithmetic that isn't meant to wrap, and that each label's number fits its bits of the key, are checked at run time.
