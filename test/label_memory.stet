@@ -8,8 +8,13 @@ import tasks
 
 data Wrong { seed: u64, what: Text }
 
-// What the figures may leave out, which includes the allocator's free pages.
+// What the figures may leave out of the heap, which includes the allocator's free pages.
 const buffer_bytes = 64_000
+
+// A task is also charged for its stack, but only if the runtime happens to sample it while that's
+// deep. The stack holds batches, which a record doesn't count. So one stop can be chance, while a
+// record that's too low for the heap stops every run.
+const tries = 3
 
 fn bytes_left() -> Int {
   runtime.read(:memory_left) else panic("the task has a limit")
@@ -35,13 +40,18 @@ fn check_table(seed: u64) {
 }
 
 fn fits(memory: Int, call: concurrent fn() -> Memory fails Problem) -> Bool {
-  _ = tasks.isolated(tasks.Limits { memory }, f: call) catch tasks.StopReport(_) { return false }
+  _ = tasks.isolated(tasks.Limits { memory }, f: call) catch tasks.StopReport(report) {
+    if report.reason != :memory { fail report }
+    return false
+  }
+
   true
 }
 
 fn check_record(seed: u64, call: concurrent fn() -> Memory fails Problem) {
   memory = call()
-  if not fits(memory.peak_bytes + memory.label_bytes + buffer_bytes, call) {
+  enough = memory.peak_bytes + memory.label_bytes + buffer_bytes
+  if not any _ in 0..tries { fits(enough, call) } {
     fail Wrong { seed, what: "a record is too low" }
   }
 
