@@ -51,7 +51,7 @@ Tables are borrowed. If yours are in a List, pass `tables.map(table => table)`.
 
 A contraction's answer has the new `table`, the `memory` (`input_bytes`, `peak_bytes`, `result_bytes` and `label_bytes`), and the `steps`, each with its estimated and real cells, its multiplications and its bytes. `label_bytes` is the most that the call held at once for labels, on top of its inputs: to match them, to plan, and in the answer. The other bytes are those of hash slots, join indexes, and the cells and sums that a step works with.
 
-To size a job, add each table's `bytes()` and `label_bytes()` to the call's `peak_bytes` and `label_bytes`. The figures for labels are cautious, and may be up to about twice the real ones. Some tens of kilobytes of buffers for each core aren't counted, and nor is free memory that the allocator keeps. `bytes()` is what a table holds now, and while its slots grow it briefly holds the old ones too.
+To size a job, add each table's `bytes()` and `label_bytes()` to the call's `peak_bytes` and `label_bytes`. The figures for labels are cautious, and may be up to about twice the real ones. Some tens of kilobytes of buffers for each core aren't counted, and nor is free memory that the allocator keeps. The buffers are on the stack, which a task's memory limit only sometimes counts, so leave about 200 KB to spare even if a call has run with less. `bytes()` is what a table holds now, and while its slots grow it briefly holds the old ones too.
 
 Large contractions, `apportion`, `divide`, `entries` and the growth of a large table use all the cores, which `STET_CORES` can limit. Answers and memory records are the same on any number.
 
