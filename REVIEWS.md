@@ -21,3 +21,32 @@ README.md or NOTES.md names each of these, so none is counted as a bug.
 `apportion` reads all of a total's weights, however few parts come out. 20,000 totals of 3, over 36,000 weights, took 2.7 s to make 60,000 parts.
 
 Every test of memory still passes if `bytes_per_table`, a contraction's allowance of 400 bytes for each table, is set to 0.
+
+## 2027-01-09, second review, at 9df9e20
+**No bug found.** Gap 6 comes nearest, and README.md is wrong about gap 7.
+
+### What was tried
+This looked where the first review didn't. It all ran in a separate program that took the package by `stet add`, and none of it is committed.
+- Importing. README.md's example builds with no grants and prints the figures that it says, and `stet prove deps` passes there.
+- 150 contractions built from a known answer, of up to 24 tables and 3 million cells, whose figures along the way ran to over 1,000 bits and then canceled. Each matched a checksum worked out without the package, gave the same figures in the planner's order and in one set by hand, and ran within its record plus 200 KB. The 40 that were run again with `STET_CORES` at 1, 2 and 64 gave the same answers and records.
+- Tables of up to 40 million cells: canceled and refilled by `add_table` and by `each`, added into themselves, divided and totaled. All came out right, and the times stayed about in proportion to the sizes.
+- 24 tasks on the same tables at once, calls inside `parallel.map`, calls past a deadline, and calls after 85 others had been stopped for memory or time. Every answer was the same.
+- Plans of up to 2,415 tables, and of more combinations than a float can hold. Each was made or refused as `too_wide` in under a second.
+- One total split among a million rising, falling, peaked, sawtooth or near-MAX weights. The parts added up, in under 0.4 s.
+- Not tried: README.md's "Many different counts", and building for another language or machine.
+
+### More known gaps, for the owner to decide
+The owner has accepted the cause of each, so none is counted as a bug. Gaps 1 to 5 are still open.
+
+6. **Tables that have the same cells, such as quantities and their prices, can lead to a ruinous order.** This is gap 1 on everyday input, and it needs no heavy label. With every figure 1:
+   - sold, price and tax (firm, product) each have firm *f* with product (*f* + 1,000*k*) mod 5,000, for 1,000,000 firms and *k* from 0 to 4.
+   - content (product, industry) is full, for 5,000 products and 500 industries, and so is rate (industry).
+
+   Contract the five, keeping firm. It rightly gives 2,500 for each firm, but takes **27 s and 8 GB**. Joining the first three, then content with rate, and then those two takes **0.5 s and 139 MB**. The first three's join is estimated at 5 cells and has 5 million. The next is estimated at 2,500 and has 500 million. So `plan`, which README.md offers as the check on a large job, shows no step over 5,000 cells.
+
+   With random products and figures, 2 million firms were stopped at a limit of 12 GB after 157 s, where the order set by hand took 2 s. Two such tables are enough: with 200,000 firms and no tax, it took 5 s and 882 MB against 0.2 s and 24 MB. README.md's example, of one region for each product, wouldn't warn this user. Should the order be chosen again when a step turns out far larger than its estimate? If not, README.md should name this case.
+7. **Some ordinary codes load over ten times slower, where README.md says "up to three times".** Loading F0000000-retail to F2999999-retail took 14 to 18 s, and the same codes ending in -sales took 1.3 to 1.5 s. Multiplying the table by itself took 5 to 7 s against under 1. With 780,000 codes like FR000000-retail or NL000000-2025Q1, loading took 2.5 s against 0.3. These were the worst of a search of numbered patterns, and all have 15 bytes. The owner accepted slower patterns with that figure of three in README.md. Is ten acceptable too? Either way, the figure needs correcting.
+8. **Choosing one year can hide a heavy label.** A (year, region, maker) and B (year, region, user) have 5,000 makers or users in each of 30 years, spread over 200 regions, except that the last year's are all under one. C links each maker to 200 users, and a fourth table picks the last year. Summing everything away, a step is estimated at 152,000 cells and has 25 million. It took 0.7 s and 217 MB, against 0.02 s and 15 MB by hand. README.md names this under "Labels that are left out".
+
+### Also noticed
+Beyond gap 4, an eleventh table can make the order dearer. In the worst of 600 random networks of ten tables, by their estimates, adding one that holds just 1 took the call from 0.4 s to 2 s.
