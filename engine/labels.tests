@@ -1,3 +1,4 @@
+import random
 import /tests/helpers { expect_item_bytes }
 
 fn expect_numbered_like_a_set(texts: [Text]) {
@@ -46,6 +47,60 @@ test "long labels that differ in any one byte have different stamps" {
   size = each(21..=40)
   stamps = List.filled_by(size, at => stamp_of("{"a".repeat(at)}b{"a".repeat(size - at - 1)}"))
   expect Set.of(stamps.map(stamp => (stamp.first, stamp.second))).size == size
+}
+
+// Returns how many other labels a search passes on its way to one, on average.
+fn mean_detour(labels: Labels) -> F64 {
+  var passed = 0
+  for at, slot in labels.slots {
+    if slot.number != vacant.number {
+      passed += (at - labels.home(slot.stamp)).floor_mod(labels.slots.size)
+    }
+  }
+
+  F64(passed) / F64(labels.count())
+}
+
+// The codes fill three quarters of their slots, which is the most that any do. If they were placed
+// at random, a search would then pass 1.5 others.
+fn expect_spread(code: fn(Int) -> Text) {
+  codes = List.filled_by(98_303, n => code(n))
+  labels = Labels.of(codes.map(text => text[..]))
+  expect labels.slots.size == 131_072 and mean_detour(labels) < 2.0
+}
+
+fn drawn_text(size: Int, edit rng: random.Rng) -> Text {
+  var text = ""
+  for _ in 0..size { text.push(u8(rng.between(' ', '~'))) }
+  text
+}
+
+test "numbered codes are spread over the slots, wherever the number is" {
+  set_time_limit(120s)
+  others = each(0..=17)
+  before = each(0..=others)
+  var rng = random.new(u64(others))
+  (prefix, suffix) = (drawn_text(before, edit rng), drawn_text(others - before, edit rng))
+  expect_spread(n => "{prefix}{n.zero_pad(5)}{suffix}")
+}
+
+type Affix = Int where 0 <= it <= 15
+type Digits = Int where 1 <= it <= 9
+type Radix = Int where 8 <= it <= 36
+
+test "so they are whatever is around the number, and however it's counted" (
+  seed: u64,
+  before: Affix,
+  after: Affix,
+  digits: Digits,
+  radix: Radix,
+  first: u32,
+  step: Digits,
+) {
+  set_time_limit(120s)
+  var rng = random.new(seed)
+  (prefix, suffix) = (drawn_text(before, edit rng), drawn_text(after, edit rng))
+  expect_spread(n => "{prefix}{(first + n * step).to_radix(radix, digits)}{suffix}")
 }
 
 test "there's always a vacant slot, which ends a search" (count: u32) {
