@@ -27,7 +27,7 @@ None.
 - `add` checks each running total, so it can refuse an amount even if a later one would have brought the cell back.
 - With more than ten tables, `contract` may miss an order that fits, which `contract_in_order` can still be given.
 - The search keeps the cheapest order for each set of tables, and needn't compare whole orders. So another order's estimates may add up to less than those of the one that's chosen.
-- Figures are taken not to be hostile, so the hashes aren't keyed. It's acceptable that some patterns of labels load more slowly.
+- Figures are taken not to be hostile, so the hashes aren't keyed. Labels that are crafted to collide may be slow, but numbered codes take at most three times as long to load or match as other codes of about their length and count.
 - Estimates use each label's count of figures at the time of the call. Queued additions count and canceled figures don't, and an answer is like any other table.
 - Planning's memory is in proportion to the tables and labels that are given.
 - `memory.label_bytes` also has the call's small records for each table, dimension and step, and is never less than its answer's `label_bytes()`.

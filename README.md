@@ -116,7 +116,7 @@ These can still mislead an estimate, and so the order. If `steps` shows that one
 - **Sums.** If a result has many keys, the scanned cells are first copied into groups by those keys, so that each group is summed on one core and in its cache. What passes 64 bits is carried into a second map, which is empty again if the sum comes back (engine/summing.stet, engine/dense_sums.stet, engine/sums.stet).
 - **Apportioning and dividing.** Each figure is looked up in the divisors' own map, and each total in a map of the weights' groups, which are summed by a join and then sorted by their labels. The figures or totals are shared among the cores, so one total is split on one core (engine/lookup.stet, engine/weights.stet, engine/shares.stet, engine/rounding.stet).
 
-The hashes aren't keyed, so cells or labels that were crafted to collide can make it very slow. A few ordinary patterns of numbered labels also load up to three times slower than others.
+The hashes aren't keyed, so cells or labels that were crafted to collide can make it very slow. Numbered codes, whatever comes before and after the number, load and match about as fast as other labels of their length and count.
 
 ## Speed
 
@@ -184,6 +184,7 @@ Cells are moved into new slots when a table or a set of sums grows, shrinks or g
 - **The rest of `add_table`:** that each of the other table's figures is multiplied and added once, to the right cell, and that no other figure changes. The same goes for which labels come in, when the whole call is too wide or overflows, and which dimension or cell a refusal names. It's compared with the plain version in those long runs, and with adding the same figures cell by cell.
 - **The rest of `apportion` and `divide`:** finding each divisor, summing each total's weights, putting them in the order of their labels (which settles a tie), what's left out or refused, and collecting the results. Random tables of up to 60,000 cells are compared with plain versions that use big integers.
 - **The rest of loading and reading:** an `add` that brings a new label, each label's count of cells (which decides whether it's matched), giving back vacant slots, the order of `entries`, and that `size`, `each`, `entries`, plans and joins see the additions that are still queued.
+- **The speed of numbered codes.** With the number at any position, and with drawn text around it, codes have to be spread over their slots nearly as well as at random. Three patterns, of up to 3 million codes, have to load and match within three times as long as another.
 - **The estimates and the planner.** On random sets of up to five tables, even or not, its order fits if any does, and is the cheapest of all wherever the estimates don't depend on the order. Random uneven pairs of tables are estimated exactly. With catch-all labels on one dimension, no step is over three times as large as in the best order.
 - **The memory record.** Each part of a contraction's is compared with a count by hand, or with the bytes that were allocated, and a table's `label_bytes()` is compared with the heap. Random contractions, apportionments and divisions have to run within their `peak_bytes` and `label_bytes` together, plus 64 KB, and have to need more than half of their `label_bytes`. That checks the heap, so each gets three tries, in case it's charged for its stack. Two apportionments with 200,000 weights have to stay within that limit too. They check that the record counts the summed weights, the work of summing them, and the room for splitting a total.
 

@@ -116,12 +116,16 @@ fn slots_for(label_count: Size) -> Int {
 
 fn fewest_slots(label_count: Size) -> Int { 1 << (label_count + label_count / 3).bit_width() }
 
+// A sum of multiples of the words wouldn't do. Numbered codes would step evenly through the slots,
+// and for some layouts the steps nearly coincide, so that the codes pile up.
 inline fn Labels.home(self, stamp: Stamp) -> Int {
-  hash = stamp.first *% 0x9e37_79b9_7f4a_7c15
-    +% stamp.second *% 0xbf58_476d_1ce4_e5b9
-    +% stamp.third *% 0x94d0_49bb_1331_11eb
-  Int(hash.mul_high(u64(@slots.size)))
+  hash = folded_product(stamp.first ^ 0x9e37_79b9_7f4a_7c15, stamp.second ^ 0xbf58_476d_1ce4_e5b9)
+    ^ folded_product(stamp.third, 0x94d0_49bb_1331_11eb)
+  Int((hash *% 0x9e37_79b9_7f4a_7c15).mul_high(u64(@slots.size)))
 }
+
+// Combines both halves of the full product, so that a factor's high bits reach the low ones too.
+inline fn folded_product(a: u64, b: u64) -> u64 { (a *% b) ^ a.mul_high(b) }
 
 fn stamp_of(bytes: [u8]) -> Stamp {
   if bytes.size <= max_short_size { return short_stamp(bytes) }
