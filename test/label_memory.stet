@@ -12,9 +12,12 @@ data Wrong { seed: u64, what: Text }
 const buffer_bytes = 64_000
 
 // A task is also charged for its stack, but only if the runtime happens to sample it while that's
-// deep. The stack holds batches, which a record doesn't count. So one stop can be chance, while a
-// record that's too low for the heap stops every run.
+// deep. The stack holds batches, which a record doesn't count. So with only `buffer_bytes` to spare
+// one stop can be chance, while a record that's too low for the heap stops every run.
 const tries = 3
+
+// What README.md tells a caller to spare. That covers the stack, so no run may be stopped.
+const spare_bytes = 200_000
 
 fn bytes_left() -> Int {
   runtime.read(:memory_left) else panic("the task has a limit")
@@ -50,8 +53,12 @@ fn fits(memory: Int, call: concurrent fn() -> Memory fails Problem) -> Bool {
 
 fn check_record(seed: u64, call: concurrent fn() -> Memory fails Problem) {
   memory = call()
-  enough = memory.peak_bytes + memory.label_bytes + buffer_bytes
-  if not any _ in 0..tries { fits(enough, call) } {
+  recorded = memory.peak_bytes + memory.label_bytes
+  if not fits(recorded + spare_bytes, call) {
+    fail Wrong { seed, what: "a call needed more than its record and what's spared" }
+  }
+
+  if not any _ in 0..tries { fits(recorded + buffer_bytes, call) } {
     fail Wrong { seed, what: "a record is too low" }
   }
 
