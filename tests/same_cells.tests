@@ -1,9 +1,10 @@
 // Contractions of tables with the same cells, whose first joins are far larger than estimated.
 // test/same_cells.stet has larger ones, and lists these in every order.
 
-import sparsetable { contract, contract_in_order, plan }
-import ./firms { is_cheap, small }
-import ./helpers { in_turn }
+import random
+import sparsetable { Table, contract, contract_in_order, plan }
+import ./firms { is_cheap, most_products, small }
+import ./helpers { in_turn, scattered }
 
 test "quantities times prices times taxes are cheap, among five tables or twelve" {
   set_time_limit(120s)
@@ -37,4 +38,45 @@ test "huge figures along the way still overflow, or cancel cheaply" {
   tables[4] = small.rate(industry => if industry % 2 == 1 { -1 } else { 1 })
   answer = contract(tables.map(table => table), ["firm"])
   expect answer.table.size() == 0 and is_cheap(answer)
+}
+
+fn full(names: [Str], sizes: [Int]) -> Table {
+  var table = Table.new(names)
+  for n in 0..sizes[0] * (sizes.get(1) else 1) {
+    labels = ["{n % sizes[0]}", "{n / sizes[0]}"]
+    table.add(labels[..names.size].map(label => label[..]), 1)
+  }
+
+  table
+}
+
+type Alike = Int where 2 <= it <= 14
+
+// The tables by firm and product have one random set of cells, or nearly. Full tables lead on from
+// product, through one or two classifications, to a rate. If those are joined first, no step needs
+// more multiplications than the largest table has figures.
+test "no step is far larger than it has to be, however many tables have the same cells" (
+  seed: u64,
+  alike: Alike,
+) {
+  set_time_limit(120s)
+  var rng = random.new(seed)
+  sizes = [rng.between(200, 500), rng.between(20, 60), rng.between(20, 60)]
+  cells = scattered([("firm", rng.between(1000, 4000)), ("product", sizes[0])], 10_000, rng.next())
+  var tables = List.filled_by(alike, _ => {
+    var table = Table.new(["firm", "product"])
+    missing = [0.0, 0.0, 0.05][rng.below(3)]
+    cells.each((labels, _) => if not rng.chance(missing) { table.add(labels, rng.between(1, 3)) })
+    table
+  })
+
+  names = ["product"[..], "industry", "sector"][..rng.between(2, 3)]
+  for at in 0..names.size {
+    tables.push(full(names[at..].first_items(2), sizes[at..names.size]))
+  }
+
+  rng.shuffle(edit tables)
+
+  largest = tables.map(table => table.size()).max() else panic("there are tables")
+  expect most_products(contract(tables.map(table => table), ["firm"])) <= 3 * largest
 }
