@@ -26,9 +26,8 @@ pub data Network { axes: List<Axis>, tables: List<Shape> }
 // A step with no `right` sums a table on its own, and its result stands in for that table.
 pub data Step { left: Int, right: Int?, result: Int, axes: List<Int>, estimated_cells: F64 }
 
-fn Step.new(left: Int, right: Int?, result: Int, shape: Shape) -> Step {
-  Step { left, right, result, axes: shape.axes(), estimated_cells: shape.cells }
-}
+// How far a contraction has got. `results` has the shapes of those that haven't been used yet.
+pub data Progress { results: Map<Int, Shape> = Map(), join_count: Int = 0 }
 
 pub fn Shape.axes(self) -> List<Int> { @held.map(held => held.axis) }
 
@@ -61,31 +60,52 @@ pub fn is_complete(order: [Join], table_count: Int) -> Bool {
   true
 }
 
-// An axis is summed away as soon as nothing else needs it. For one that only a single table has,
-// that's just before the table's join, which then has fewer rows to multiply.
 pub fn Network.steps(self, order: [Join]) -> List<Step> {
   require is_complete(order, @tables.size)
 
-  if order.is_empty() { return [Step.new(0, none, 0, @summed(@tables[0]))] }
+  if not order.is_empty() { return @steps_after(Progress {}, order) }
+  var progress = Progress {}
+  [@advance(edit progress, 0, none)]
+}
 
-  // Each shape is dropped once it's used.
-  var shapes = @tables.map(shape => some(@summed(shape))), steps = List<Step>()
+// Returns the steps for the joins that remain.
+//
+// An axis is summed away as soon as nothing else needs it. For one that only a single table has,
+// that's just before the table's join, which then has fewer rows to multiply.
+pub fn Network.steps_after(self, take progress: Progress, order: [Join]) -> List<Step> {
+  var steps = List<Step>()
   for join in order {
-    sides = [join.left, join.right].map(operand => {
-      shape = shapes[operand].take() else panic("the order uses each operand once")
-      if operand < @tables.size and shape.held.size < @tables[operand].held.size {
-        steps.push(Step.new(operand, none, operand, shape))
+    for operand in [join.left, join.right] {
+      if not @shape_of(progress, operand).held.all(each => @is_needed(each)) {
+        steps.push(@advance(edit progress, operand, none))
       }
+    }
 
-      shape
-    })
-
-    shape = @joined(sides[0], sides[1])
-    steps.push(Step.new(join.left, join.right, shapes.size, shape))
-    shapes.push(shape)
+    steps.push(@advance(edit progress, join.left, join.right))
   }
 
   steps
+}
+
+// Estimates one step, whose result takes the place of its operands.
+pub fn Network.advance(self, edit progress: Progress, left: Int, right: Int?) -> Step {
+  (shape, result) = if right is some(other) {
+    joined = @joined(@shape_of(progress, left), @shape_of(progress, other))
+    _ = progress.results.swap_remove(left)
+    _ = progress.results.swap_remove(other)
+    progress.join_count += 1
+    (joined, @tables.size + progress.join_count - 1)
+  } else {
+    (@summed(@tables[left]), left)
+  }
+
+  step = Step { left, right, result, axes: shape.axes(), estimated_cells: shape.cells }
+  progress.results.put(result, shape)
+  step
+}
+
+pub fn Network.shape_of(self, progress: Progress, operand: Int) -> read Shape {
+  progress.results.get(operand) else @tables[operand]
 }
 
 // Returns a shape without the axes that nothing outside it needs.

@@ -38,6 +38,21 @@ test "an axis that one table has is summed before the join" {
   expect steps[0].right is none and steps[0].result == 0
 }
 
+test "the steps that remain are the same from any point on, and no table is summed twice" {
+  whole = network([[0, 1], [1, 2], [2, 3]], keep: [])
+  order = joins([(0, 1), (2, 3)])
+  steps = whole.steps(order)
+  expect steps.map(step => step.result) == [0, 3, 2, 4]
+
+  var progress = Progress {}
+  for at, step in steps {
+    expect whole.steps_after(progress, order[progress.join_count..]) == steps[at..]
+    expect whole.advance(edit progress, step.left, step.right) == step
+  }
+
+  expect progress.results.keys() == [4]
+}
+
 test "a lone table takes one step, even with nothing to sum" {
   expect network([[0, 1]], keep: [0, 1]).steps([]).size == 1
 }
