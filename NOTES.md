@@ -10,12 +10,15 @@ None.
 4. A figure that doesn't fit is reported as an overflow, and is never wrapped or rounded.
 5. A figure that cancels or rounds to zero takes no slot.
 6. A change that's refused leaves the table as it was.
-7. The memory record never shows less than the slots and indexes that were really held. The figures for slots and labels together never show less than all that was, apart from small buffers.
+7. The memory record never shows less than the slots and indexes that were really held, even if the order is chosen again. The figures for slots and labels together never show less than all that was, apart from small buffers.
 8. With up to ten tables, an order that fits is found if there is one.
 9. Every total that's apportioned is either left out whole, or its parts add up to it exactly, and each is less than one unit from its exact share.
 10. The figures of `apportion` and `divide` don't depend on the order in which labels or cells were loaded, the order of the weights' or divisors' dimensions, or the number of cores.
 11. After an `add_table` that succeeds, each figure is exactly what it was, plus the factor times the other table's.
 12. A table that `add_table` has changed works in every call like one that was loaded cell by cell.
+13. Choosing the order again changes no figure and no refusal, so a contraction whose plan fits is never refused as too wide.
+14. An order that the caller gives is always followed.
+15. Steps and memory records are the same on any number of cores.
 
 ## Other rules
 - A key has 64 bits, of which a dimension of n labels takes log2(n), rounded up. A table or a join that needs more is refused as `too_wide`.
@@ -29,6 +32,7 @@ None.
 - The search keeps the cheapest order for each set of tables, and needn't compare whole orders. So another order's estimates may add up to less than those of the one that's chosen.
 - Figures are taken not to be hostile, so the hashes aren't keyed. Labels that are crafted to collide may be slow, but numbered codes take at most three times as long to load or match as other codes of about their length and count.
 - Estimates use each label's count of figures at the time of the call. Queued additions count and canceled figures don't, and an answer is like any other table.
+- Any step can have the order chosen again, including the sum of one table. Its size is its `cells`, in which a figure that's too large for an Int may count several times.
 - Planning's memory is in proportion to the tables and labels that are given.
 - `memory.label_bytes` also has the call's small records for each table, dimension and step, and is never less than its answer's `label_bytes()`.
 - Adding 0 doesn't introduce a label.

@@ -41,15 +41,15 @@ demo/main.stet is a longer example. Build it with `stet build demo/main.stet -o 
 | `table.rename(name, new_name)` | Renames a dimension, which changes what it's matched with. |
 | `table.dimension_names()`, `table.size()`, `table.bytes()` | Its dimensions, its number of figures, and the memory of its slots. |
 | `table.label_bytes()` | The memory of its labels: their texts, and what finds and counts them. That includes labels with no figure left. |
-| `contract(tables, keep)` | Multiplies and sums, in the order that's estimated to be cheapest. |
-| `plan(tables, keep)` | Returns those steps and their estimated sizes, without joining. Nothing caps memory, so look here first if an answer may be huge. See [Estimates](#estimates) for what can mislead it. |
-| `contract_in_order(tables, keep, order)` | Uses your own list of `Join { left, right }`. The tables are numbered from 0, and each join's result takes the next number. |
+| `contract(tables, keep)` | Multiplies and sums, in the order that's estimated to be cheapest. If a step turns out far larger than its estimate, the rest is [chosen again](#choosing-the-order-again). |
+| `plan(tables, keep)` | Returns the steps that `contract` starts out with, and their estimated sizes, without joining. Nothing caps memory, so look here first if an answer may be huge. See [Estimates](#estimates) for what can mislead it. |
+| `contract_in_order(tables, keep, order)` | Always follows your own list of `Join { left, right }`. The tables are numbered from 0, and each join's result takes the next number. |
 | `apportion(totals, weights, over)` | Splits each total over the listed dimensions, in proportion to its weights. See [Apportioning and dividing](#apportioning-and-dividing). |
 | `divide(figures, divisors, scale)` | Multiplies each figure by the scale, divides it by its divisor, and rounds once. |
 
 Tables are borrowed. If yours are in a List, pass `tables.map(table => table)`.
 
-A contraction's answer has the new `table`, the `memory` (`input_bytes`, `peak_bytes`, `result_bytes` and `label_bytes`), and the `steps`, each with its estimated and real cells, its multiplications and its bytes. `label_bytes` is the most that the call held at once for labels, on top of its inputs: to match them, to plan, and in the answer. The other bytes are those of hash slots, join indexes, and the cells and sums that a step works with.
+A contraction's answer has the new `table`, the `memory` (`input_bytes`, `peak_bytes`, `result_bytes` and `label_bytes`), and the `steps` that were really taken, each with the estimate that it was chosen by, its real cells, its multiplications and its bytes. `label_bytes` is the most that the call held at once for labels, on top of its inputs: to match them, to plan, and in the answer. The other bytes are those of hash slots, join indexes, and the cells and sums that a step works with.
 
 To size a job, add each table's `bytes()` and `label_bytes()` to the call's `peak_bytes` and `label_bytes`. The figures for labels are cautious, and may be up to about twice the real ones. Some tens of kilobytes of buffers for each core aren't counted, and nor is free memory that the allocator keeps. The buffers are on the stack, which a task's memory limit only sometimes counts, so leave about 200 KB to spare even if a call has run with less. `bytes()` is what a table holds now, and while its slots grow it briefly holds the old ones too.
 
@@ -100,10 +100,19 @@ Both return a `Divided`, with the answer as `table`, a table of what was `left_o
 Along a shared dimension, the pairs that match are reckoned label by label: one table's figures under a label times the other's. So for two tables that share one dimension, with every dimension kept, the estimate is the real number of cells. A heavy label, such as a catch-all "other", is still taken to be heavy after its table has been summed or joined.
 
 These can still mislead an estimate, and so the order. If `steps` shows that one was far out, `contract_in_order` takes your own.
+- **Tables with the same cells,** such as quantities, prices and taxes by firm and product. A plan's estimates are too low for those, and lower with each further one. Three tables that fill a thousandth of their 5 billion cells are estimated to share 5, and share all 5 million.
 - **Dimensions that go together.** They're supposed independent. If two tables share product and region, and each product comes from one region, far more pairs match than is estimated. A join can also make a label heavy unnoticed. If the product "other" has one figure, in the region "rest", then every figure that's joined to "other" ends up under "rest".
 - **Labels that are left out.** If another table lacks some labels, a table's figures are supposed to fall by the same share under every label of its other dimensions.
 - **Sums.** Figures are supposed to merge at random and never to cancel. A dimension that only one table has is taken to be even.
 - **Many different counts.** After a sum or a join, labels are reckoned in bands with about the same counts, at most 16 for each table that has the dimension.
+
+## Choosing the order again
+
+`contract` follows its plan until a step makes over ten times its estimated cells. Then the joins that remain are chosen again, with every result so far taken at its real size. That changes no figure and no refusal. If more than ten operands are left and the new order would be too wide, the old one is kept, with new estimates.
+
+**It's skipped when it would cost more than it could save.** The steps that remain are first estimated again, in their old order. If their multiplications and cells move by no more, in all, than choosing would cost, they stay as they were, with their old estimates. Choosing is reckoned at 20 multiplications for each join that it would weigh, which comes to 800 for four operands, about 600,000 for ten, and 10n² for n above ten. Operands with uneven labels add one for every four labels that they'd be compared on.
+
+**A first join can still be far larger than its estimate,** since only a finished step shows that. If two tables share product and region, and each product comes from one region, their join may make a thousand times what was planned. The same goes for a heavy label that's hidden by picking one year. Only a result's size is corrected, so any later join can be misjudged in those ways too.
 
 ## How it works
 
@@ -111,7 +120,7 @@ These can still mislead an estimate, and so the order. If `steps` shows that one
 - **Loading.** Labels are looked up by a stamp of fixed size. In a large table, up to 32 amounts wait in a queue while their slots are fetched, and every read allows for them (engine/labels.stet, engine/store.stet).
 - **Adding a table.** The other table's labels are looked up once each, and its cells are read twice on one core: to check that every new figure fits, and then to add them through the same queue (adding.stet).
 - **Matching.** Each dimension gets the labels that have a figure in every table with that dimension. Cells are translated to those as they're read (matching.stet, engine/rows.stet).
-- **Order.** Sizes are estimated from each label's count of cells (engine/bands.stet, engine/spread.stet). Up to ten tables, every subset is searched. With more, the cheapest next join is taken each time, and planning time grows with the square of their number, times the labels that they share if those are uneven (engine/schedule.stet, engine/planner.stet).
+- **Order.** Sizes are estimated from each label's count of cells (engine/bands.stet, engine/spread.stet). Up to ten tables, every subset is searched. With more, the cheapest next join is taken each time, and planning time grows with the square of their number, times the labels that they share if those are uneven (engine/schedule.stet, engine/planner.stet). After a step that's far over its estimate, the same search runs on the operands that are left (engine/replanner.stet).
 - **Joins.** The smaller side is indexed by hash, and the larger is scanned. Where keys are dense, a key is its own hash, and a table whose coordinates are all join keys is probed in its own map (engine/join.stet, engine/index.stet).
 - **Sums.** If a result has many keys, the scanned cells are first copied into groups by those keys, so that each group is summed on one core and in its cache. What passes 64 bits is carried into a second map, which is empty again if the sum comes back (engine/summing.stet, engine/dense_sums.stet, engine/sums.stet).
 - **Apportioning and dividing.** Each figure is looked up in the divisors' own map, and each total in a map of the weights' groups, which are summed by a join and then sorted by their labels. The figures or totals are shared among the cores, so one total is split on one core (engine/lookup.stet, engine/weights.stet, engine/shares.stet, engine/rounding.stet).

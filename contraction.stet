@@ -43,15 +43,16 @@ pub data Answer { table: Table, memory: Memory, steps: List<Step> }
 // Multiplies the tables, matching dimensions by name and cells by label, and sums away every
 // dimension that isn't in `keep`. The answer has the kept dimensions, in the order given.
 //
-// The joins are made in the order that's estimated to be cheapest. The figures are exact, and only
-// one in the answer can overflow. The tables are borrowed, so pass a list of your own as
-// `tables.map(table => table)`.
+// The joins are made in the order that's estimated to be cheapest. If a step makes over ten times
+// its estimated cells, those that remain are chosen again, unless that would cost more than it
+// could save. The figures are exact, and only one in the answer can overflow. The tables are
+// borrowed, so pass a list of your own as `tables.map(table => table)`.
 pub fn contract(tables: [read Table], keep: [Str]) -> Answer fails Problem {
   matching = Matching.new(tables, keep)
-  run(tables, matching, planner.cheapest_order(matching.network))
+  run(tables, matching, planner.cheapest_order(matching.network), may_choose_again: true)
 }
 
-// Returns the steps that `contract` would take, without joining anything.
+// Returns the steps that `contract` would set out to take, without joining anything.
 pub fn plan(tables: [read Table], keep: [Str]) -> List<PlannedStep> fails Problem {
   matching = Matching.new(tables, keep)
   steps = matching.network.steps(planner.cheapest_order(matching.network).joins)
@@ -63,19 +64,23 @@ pub fn plan(tables: [read Table], keep: [Str]) -> List<PlannedStep> fails Proble
 pub fn contract_in_order(tables: [read Table], keep: [Str], order: [Join]) -> Answer fails Problem {
   matching = Matching.new(tables, keep)
   if not schedule.is_complete(order, tables.size) { fail :bad_order }
-  run(tables, matching, Order { joins: order })
+  run(tables, matching, Order { joins: order }, may_choose_again: false)
 }
 
 // What a step has made.
 type Partial { figures: Figures, columns: List<Column> }
 
-fn run(tables: [read Table], matching: Matching, order: Order) -> Answer fails Problem {
-  steps = matching.network.steps(order.joins)
+fn run(tables: [read Table], matching: Matching, order: Order, may_choose_again: Bool) -> Answer
+    fails Problem {
+  var steps = matching.network.steps(order.joins)
   matching.check_widths(steps)
 
   snapshots = tables.map(table => table.cells.snapshot())
   var partials = Map<Int, Partial>(), record = List<Step>(), held_bytes = 0, reading_bytes = 0
-  for at, step in steps {
+  var replanner = Replanner.new()
+  while record.size < steps.size {
+    at = record.size
+    step = steps[at]
     left = operand(step.left, tables, snapshots, matching, partials)
     right = if step.right is some(number) {
       operand(number, tables, snapshots, matching, partials)
@@ -106,6 +111,10 @@ fn run(tables: [read Table], matching: Matching, order: Order) -> Answer fails P
       figures: take joined.figures,
       columns: take joined.columns,
     })
+
+    if may_choose_again {
+      replanner.review(matching.network, edit steps, at, record[at].cells)
+    }
   }
 
   last = partials.swap_remove(steps[steps.size - 1].result) else panic("the last step made this")
@@ -116,7 +125,8 @@ fn run(tables: [read Table], matching: Matching, order: Order) -> Answer fails P
 
   running_bytes = snapshots.sum(snapshot => snapshot.bytes())
     + record.sum(step => step.own_bytes())
-    + max(reading_bytes, table.label_bytes() + label_scratch_bytes)
+    + replanner.held_bytes
+    + max(max(reading_bytes, replanner.scratch_bytes), table.label_bytes() + label_scratch_bytes)
   memory = Memory {
     input_bytes: tables.sum(input => input.bytes()),
     peak_bytes: record.map(step => step.peak_bytes).max() else panic("there's always a step"),

@@ -16,6 +16,7 @@ import ./engine/lookup { Lane, Lookup, Scanned }
 import ./engine/packing { Field }
 import ./engine/pieces { Piece }
 import ./engine/planner { Order }
+import ./engine/replanner { Replanner }
 import ./engine/rounding
 import ./engine/rows { Column }
 import ./engine/schedule { Axis, Held, Network, Shape }

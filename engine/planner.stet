@@ -12,14 +12,40 @@ const max_searched_tables = 10
 pub data Order { joins: List<Join>, search_bytes: Int = 0 }
 
 pub fn cheapest_order(network: Network) -> Order {
-  require network.tables.size >= 1
+  order_of(network, network.tables.map(shape => network.summed(shape)))
+}
 
-  tables = network.tables.map(shape => network.summed(shape))
+// Joins these shapes, which are already summed, and numbers them as if they were all the tables.
+pub fn order_of(network: Network, tables: [Shape]) -> Order {
+  require tables.size >= 1
+
   if tables.size <= max_searched_tables {
     search_subsets(network, tables)
   } else {
     Order { joins: join_greedily(network, tables) }
   }
+}
+
+// Weighing one join takes about as long as this many of a step's multiplications, and one of those
+// as long as comparing two tables' counts for this many labels.
+const products_per_candidate = 20
+const labels_per_product = 4
+
+// Returns about how many multiplications a step could make in the time that `order_of` takes.
+pub fn choosing_work(network: Network, tables: [read Shape]) -> Int {
+  count = tables.size
+  candidates = if count <= max_searched_tables { 3.pow(count) / 2 } else { count * count / 2 }
+
+  // Each table is compared with every earlier one that has the axis.
+  var holders = List.filled(network.axes.size, 0), labels = 0
+  for shape in tables {
+    for held in shape.held {
+      labels += holders[held.axis] * held.spread.size()
+      holders[held.axis] += 1
+    }
+  }
+
+  candidates * products_per_candidate + labels / labels_per_product
 }
 
 // The cheapest way that's known to join a set of tables. Sets are bit masks, and `left` is the set

@@ -4,6 +4,7 @@
 // An axis is a dimension's number in the whole contraction. An operand is a table or a join's
 // result: the tables are numbered from 0, and each result takes the next number.
 
+import ./encoding { word_bytes }
 import ./heap
 import ./spread { Bands, Spread }
 
@@ -24,10 +25,34 @@ pub data Shape { held: List<Held>, cells: F64 }
 pub data Network { axes: List<Axis>, tables: List<Shape> }
 
 // A step with no `right` sums a table on its own, and its result stands in for that table.
-pub data Step { left: Int, right: Int?, result: Int, axes: List<Int>, estimated_cells: F64 }
+pub data Step {
+  left: Int,
+  right: Int?,
+  result: Int,
+  axes: List<Int>,
+  estimated_cells: F64,
+  // Its multiplications, or for a sum of one table, the cells that it adds up.
+  estimated_products: F64,
+}
+
+// The room that a Step takes in a list.
+const step_bytes = 72
 
 // How far a contraction has got. `results` has the shapes of those that haven't been used yet.
 pub data Progress { results: Map<Int, Shape> = Map(), join_count: Int = 0 }
+
+// The room that a result takes in that Map: its number and Shape, and what finds them.
+const result_bytes = 64
+
+pub fn Progress.bytes(self) -> Int {
+  var bytes = heap.grown_list(@results.size, result_bytes)
+  for _, shape in @results { bytes += shape.bytes() }
+  bytes
+}
+
+pub fn bytes_of(steps: [Step]) -> Int {
+  heap.grown_list(steps.size, step_bytes) + steps.sum(step => heap.list(step.axes.size, word_bytes))
+}
 
 pub fn Shape.axes(self) -> List<Int> { @held.map(held => held.axis) }
 
@@ -89,17 +114,28 @@ pub fn Network.steps_after(self, take progress: Progress, order: [Join]) -> List
 
 // Estimates one step, whose result takes the place of its operands.
 pub fn Network.advance(self, edit progress: Progress, left: Int, right: Int?) -> Step {
-  (shape, result) = if right is some(other) {
-    joined = @joined(@shape_of(progress, left), @shape_of(progress, other))
-    _ = progress.results.swap_remove(left)
-    _ = progress.results.swap_remove(other)
-    progress.join_count += 1
-    (joined, @tables.size + progress.join_count - 1)
+  (shape, products, result) = if right is some(other) {
+    lefts = @shape_of(progress, left)
+    rights = @shape_of(progress, other)
+    (@joined(lefts, rights), @products(lefts, rights), @tables.size + progress.join_count)
   } else {
-    (@summed(@tables[left]), left)
+    (@summed(@tables[left]), @tables[left].cells, left)
   }
 
-  step = Step { left, right, result, axes: shape.axes(), estimated_cells: shape.cells }
+  if right is some(other) {
+    for operand in [left, other] { _ = progress.results.swap_remove(operand) }
+    progress.join_count += 1
+  }
+
+  step = Step {
+    left,
+    right,
+    result,
+    axes: shape.axes(),
+    estimated_cells: shape.cells,
+    estimated_products: products,
+  }
+
   progress.results.put(result, shape)
   step
 }

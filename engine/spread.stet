@@ -49,6 +49,9 @@ pub fn measure(take counts: List<List<Int>>) -> Measured {
 
 pub fn Bands.bytes(self) -> Int { heap.list(@fractions.size, word_bytes) }
 
+// The number of labels or bands that `overlap` may have to go through.
+pub fn Spread.size(self) -> Int { @by_label?.size else @weights.size }
+
 // The memory that each copy of it takes.
 pub fn Spread.bytes(self) -> Int { heap.list(@weights.size, word_bytes) }
 
