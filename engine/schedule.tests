@@ -70,6 +70,14 @@ test "estimates follow from how many cells match, and how many of those merge" {
   expect estimate([[0], [0]], keep: []) == 1.0
 }
 
-test "a Held is counted at its real size" {
+test "a Held and a Step are counted at their real sizes" {
   expect_item_bytes(held_bytes, () => Held { axis: 0, uses: 1 })
+  expect_item_bytes(step_bytes, () => Step {
+    left: 0,
+    right: none,
+    result: 0,
+    axes: [],
+    estimated_cells: 1.0,
+    estimated_products: 1.0,
+  })
 }
