@@ -195,6 +195,7 @@ Cells are moved into new slots when a table or a set of sums grows, shrinks or g
 - **The rest of loading and reading:** an `add` that brings a new label, each label's count of cells (which decides whether it's matched), giving back vacant slots, the order of `entries`, and that `size`, `each`, `entries`, plans and joins see the additions that are still queued.
 - **The speed of numbered codes.** With the number at any position, and with drawn text around it, codes have to be spread over their slots nearly as well as at random. Three patterns, of up to 3 million codes, have to load and match within three times as long as another.
 - **The estimates and the planner.** On random sets of up to five tables, even or not, its order fits if any does, and is the cheapest of all wherever the estimates don't depend on the order. Random uneven pairs of tables are estimated exactly. With catch-all labels on one dimension, no step is over three times as large as in the best order.
-- **The memory record.** Each part of a contraction's is compared with a count by hand, or with the bytes that were allocated, and a table's `label_bytes()` is compared with the heap. Random contractions, apportionments and divisions have to run, first time, within their `peak_bytes` and `label_bytes` together, plus 200 KB, and have to need more than half of their `label_bytes`. They also have to run with only 64 KB to spare. That checks the heap, so each gets three tries, in case it's charged for its stack. Two apportionments with 200,000 weights have to stay within that tighter limit too. They check that the record counts the summed weights, the work of summing them, and the room for splitting a total.
+- **Choosing the order again.** On random tables whose dimensions go together, a contraction follows its plan up to a step that's far over its estimate, and has the same figures and overflows as its plan would. On random networks of up to twenty tables, with random sizes for each step, the order stays whole and fits. With up to 14 tables that have the same cells, no step makes over three times as many multiplications as the largest table has figures. Steps and records are compared on 1, 2, 3 and 16 cores.
+- **The memory record.** Each part of a contraction's is compared with a count by hand, or with the bytes that were allocated, and a table's `label_bytes()` is compared with the heap. Random contractions, including those whose order is chosen again, and random apportionments and divisions have to run, first time, within their `peak_bytes` and `label_bytes` together, plus 200 KB, and have to need more than half of their `label_bytes`. They also have to run with only 64 KB to spare. That checks the heap, so each gets three tries, in case it's charged for its stack. Two apportionments with 200,000 weights have to stay within that tighter limit too. They check that the record counts the summed weights, the work of summing them, and the room for splitting a total.
 
 Array indexes, arithmetic that isn't meant to wrap, and that each label's number fits its bits of the key, are checked at run time.

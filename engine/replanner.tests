@@ -1,4 +1,5 @@
 import random
+import tasks
 import ./networks { made_uneven, random_network, width_of }
 import ./schedule { Axis, Held }
 
@@ -114,4 +115,21 @@ test "so they are with too many tables to search, where a new order may be too w
   })
 
   expect changed.count(has_changed => has_changed) >= 10
+}
+
+// Returns the memory that's recorded for choosing again, if every step is huge.
+fn bytes_recorded(network: Network, take steps: List<Step>) -> Int {
+  var replanner = Replanner.new()
+  for at in 0..steps.size { replanner.review(network, edit steps, at, 1 << 50) }
+  replanner.held_bytes + replanner.scratch_bytes
+}
+
+// The test fails if it needs more. In a whole contraction, a step's peak could hide that.
+test "choosing again holds no more than it records" (seed: u64, table_count: TableCount) {
+  set_time_limit(120s)
+  network = made_uneven(random_network(seed, table_count), seed)
+  steps = network.steps(planner.cheapest_order(network).joins)
+  recorded = bytes_recorded(network, steps)
+  limits = tasks.Limits { memory: recorded + schedule.bytes_of(steps) + 32_000 }
+  expect tasks.isolated(limits, f: () => bytes_recorded(network, steps)) == recorded
 }

@@ -5,6 +5,7 @@ import random
 import runtime
 import sparsetable { Memory, Problem, Table, apportion, contract, divide }
 import tasks
+import /tests/surveys { Survey }
 
 data Wrong { seed: u64, what: Text }
 
@@ -146,6 +147,17 @@ fn check_many_tables(seed: u64) {
   check_call(tables.map(table => table) + [zero], [], seed)
 }
 
+// Here the order is often chosen again, while earlier results are held.
+fn check_choosing_again(seed: u64) {
+  var rng = random.new(seed)
+  table_count = one_of([5, 10, 11, 12, 16, 40, 150], edit rng)
+  survey = Survey.drawn(seed, table_count, one_of([50, 600, 3000], edit rng))
+
+  // A call that overflows has no record.
+  _ = contract(survey.inputs(), survey.kept()) catch :overflow(_) { return }
+  check_call(survey.inputs(), survey.kept(), seed)
+}
+
 // Returns some of the weights' dimensions that the totals lack.
 fn drawn_over(totals: Table, weights: Table, edit rng: random.Rng) -> List<Str> {
   from weights
@@ -210,6 +222,7 @@ fn main() {
     check_table(u64(seed))
     check_many_labels(u64(seed))
     check_many_tables(u64(seed))
+    check_choosing_again(u64(seed))
     check_divisions_with_many_labels(u64(seed))
     if seed % 3 == 0 { check_divisions_with_many_cells(u64(seed)) }
   }

@@ -3,8 +3,8 @@
 
 import random
 import sparsetable { Table, contract, contract_in_order, plan }
-import ./firms { is_cheap, most_products, small }
-import ./helpers { in_turn, scattered }
+import ./firms { Economy, is_cheap, joins_of, most_products, small }
+import ./helpers { in_turn, scattered, table_of }
 
 test "quantities times prices times taxes are cheap, among five tables or twelve" {
   set_time_limit(120s)
@@ -38,6 +38,20 @@ test "huge figures along the way still overflow, or cancel cheaply" {
   tables[4] = small.rate(industry => if industry % 2 == 1 { -1 } else { 1 })
   answer = contract(tables.map(table => table), ["firm"])
   expect answer.table.size() == 0 and is_cheap(answer)
+}
+
+// Eleven tables are planned greedily. After one join ten are left, and each set of those is
+// searched.
+test "the memory of choosing again is in the record" {
+  set_time_limit(120s)
+  var tables = Economy { firms: 500, products: 500, industries: 400 }.tables()
+  _ = tables.remove(2)
+  tables.grow_by(7, table_of("", ["1"]))
+  chosen = contract(tables.map(table => table), ["firm"])
+  joins = joins_of(chosen.steps.map(step => copy step.planned.operands))
+  given = contract_in_order(tables.map(table => table), ["firm"], joins)
+  expect chosen.memory.peak_bytes == given.memory.peak_bytes
+  expect chosen.memory.label_bytes > given.memory.label_bytes + 1023 * 48
 }
 
 fn full(names: [Str], sizes: [Int]) -> Table {
