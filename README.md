@@ -42,7 +42,7 @@ demo/main.stet is a longer example. Build it with `stet build demo/main.stet -o 
 | `table.dimension_names()`, `table.size()`, `table.bytes()` | Its dimensions, its number of figures, and the memory of its slots. |
 | `table.label_bytes()` | The memory of its labels: their texts, and what finds and counts them. That includes labels with no figure left. |
 | `contract(tables, keep)` | Multiplies and sums, in the order that's estimated to be cheapest. If a step turns out far larger than its estimate, the rest is [chosen again](#choosing-the-order-again). |
-| `plan(tables, keep)` | Returns the steps that `contract` starts out with, and their estimated sizes, without joining. Nothing caps memory, so look here first if an answer may be huge. See [Estimates](#estimates) for what can mislead it. |
+| `plan(tables, keep)` | Returns the steps that `contract` starts out with, and their estimated sizes, without joining. Look here first if an answer may be huge, but see [Estimates](#estimates) for what can mislead it. |
 | `contract_in_order(tables, keep, order)` | Always follows your own list of `Join { left, right }`. The tables are numbered from 0, and each join's result takes the next number. |
 | `apportion(totals, weights, over)` | Splits each total over the listed dimensions, in proportion to its weights. See [Apportioning and dividing](#apportioning-and-dividing). |
 | `divide(figures, divisors, scale)` | Multiplies each figure by the scale, divides it by its divisor, and rounds once. |
@@ -63,6 +63,32 @@ A call that's refused fails with a `Problem`:
 | `too_wide(dimensions)` | A table's or a step's coordinates don't fit in 64 bits. A dimension of n labels takes log2(n) bits, rounded up, so 500 industries, 5,000 products, 200 regions and 30 years take 35. |
 | `negative_weight(labels)` | A total has a weight below zero. The labels are those of the first such part. |
 | `repeated_dimension`, `unknown_dimension`, `wrong_label_count`, `no_tables`, `bad_order` | The request doesn't make sense. |
+
+## Labels with no match
+
+**A label with no match drops out of a contraction, with no warning.** Quantities of flour 3 and ore 5, times prices of ore 100 and "flour " 10, with a space at its end, total 500 and not 530. To find such figures, divide at a scale of zero. That can't overflow, and leaves out just the quantities with no price:
+
+```stet
+unpriced = divide(quantities, prices, scale: 0).left_out
+for entry in unpriced.entries() { Console.print("no price for {entry.labels[0]}") }  // flour
+```
+
+The quantities have to have every dimension of the prices, and a price of zero counts as none.
+
+## Limiting a call's memory
+
+The package doesn't cap memory, and a plan can be far too low. To limit one call, run it in a task of its own, with `import tasks`:
+
+```stet
+limits = tasks.Limits { memory: 500_000_000 }
+answer = tasks.isolated(limits, f: () => contract([made, prices], keep: ["industry"]))
+  catch tasks.StopReport(report) {
+    Log.line("the contraction was stopped: {report}")
+    return
+  }
+```
+
+A call that's stopped for memory has the `reason` `:memory`. Its memory is freed, and its tables are as they were. The limit is loose, so a call may briefly use two or three times as much. It doesn't count the given tables, or the copy of the answer that's made on the way out of the task. A call in such a task runs on one core, which `stet check` may warn of.
 
 ## Adding one table into another
 
@@ -150,7 +176,7 @@ bench/adding.stet times `add_table`. Adding 2 million figures to as many takes a
 
 bench/dividing.stet times `apportion` and `divide`. Splitting 10,000 totals 200 ways takes about 50 ms on four cores and 130 on one, and dividing those 2 million parts by their totals about 40 and 110. With 2 million weights, apportioning takes up to 0.5 s on four cores and 1.1 s on one.
 
-bench/main.stet compares joins with a plain Map, and bench/unusual.stet times other kinds of work. A tiny contraction takes about 5 µs, with its loading and reading. `size` takes about 0.1 µs on a large table that's being loaded, since it looks up what's queued. Planning ten tables that share 100,000 labels takes under 0.1 s. Planning 200 takes about 1 s if those labels are even, and 4 s if they aren't, since every pair of tables is matched label by label.
+bench/main.stet compares joins with a plain Map, and bench/unusual.stet times other kinds of work. A tiny contraction takes about 5 µs, with its loading and reading. `size` takes about 0.1 µs on a large table that's being loaded, since it looks up what's queued. Planning ten tables that share 100,000 labels takes under 0.1 s. Planning 200 takes about 1 s if those labels are even, and 4 s if they aren't, since every pair of tables is matched label by label. If every step is far over its estimate, weighing whether to choose again adds about 10 ms for 200 tables and 1 s for 2,000.
 
 ## What's proved, and what's only tested
 

@@ -50,3 +50,9 @@ The owner has accepted the cause of each, so none is counted as a bug. Gaps 1 to
 
 ### Also noticed
 Beyond gap 4, an eleventh table can make the order dearer. In the worst of 600 random networks of ten tables, by their estimates, adding one that holds just 1 took the call from 0.4 s to 2 s.
+
+## The owner's answers
+- Gaps 6 and 7 are mended. The order is chosen again after a step that's far over its estimate, and numbered codes are spread like any others.
+- Gaps 1 and 8 are accepted, so a first join can still be far larger than its estimate. README.md shows how to limit a call's memory.
+- Gaps 2, 3 and 4 stay as they are. README.md shows how to find the figures whose labels have no match.
+- For gap 5, the record needn't count the stack. A call is tested to run, first time, with 200 KB to spare.

@@ -78,3 +78,11 @@ test "the record's result counts both tables" {
   expect real.memory.peak_bytes >= real.memory.result_bytes
   expect real.memory.label_bytes >= real.table.label_bytes() + real.left_out.label_bytes()
 }
+
+test "a scale of zero finds the quantities that a contraction drops for want of a price" {
+  quantities = table_of("product", ["flour 3", "ore 5"])
+  var prices = table_of("product", ["ore 100"])
+  prices.add(["flour "], 10)
+  expect contract([quantities, prices], []).table.get([]) == 500
+  expect lines_of(divide(quantities, prices, scale: 0).left_out) == ["flour 3"]
+}

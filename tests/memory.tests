@@ -1,5 +1,6 @@
 import sim
 import sparsetable { Join, Memory, Table, contract, contract_in_order }
+import tasks
 import ./helpers { in_turn, scattered, table_of }
 
 const word = 8
@@ -171,4 +172,26 @@ test "what the steps don't record is in proportion to the labels and tables that
 
   label_count = all.sum(firms => firms.label_count())
   expect allocated <= 2 * recorded + 256 * label_count + 16_000 * tables.size
+}
+
+// This is how README.md says to limit a call.
+fn size_within(memory: Int, left: Table, right: Table) -> Int? {
+  (limits, keep) = (tasks.Limits { memory }, ["a", "b"][..])
+  answer = tasks.isolated(
+    limits,
+    f: () => contract([left, right], keep),
+  ) catch tasks.StopReport(report) {
+    expect report.reason == :memory
+    return none
+  }
+
+  answer.table.size()
+}
+
+test "a caller can limit one call's memory, and go on with the same tables" {
+  set_time_limit(120s)
+  sim.allow_panics(1)
+  (left, right) = (ones("a", 500), ones("b", 500))
+  expect size_within(500_000, left, right) is none
+  expect size_within(500_000_000, left, right) == 250_000
 }
