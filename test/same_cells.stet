@@ -1,6 +1,5 @@
 // Contracts large or many tables that have the same cells, in a built program.
 
-import random
 import sparsetable { Answer, Join, Problem, Table, contract, contract_in_order, plan }
 import /tests/firms { Economy, is_cheap, joins_of, most_products, small }
 
@@ -42,14 +41,18 @@ fn arrangements(count: Int) -> List<List<Int>> {
   all
 }
 
-// The five tables are listed in every order, and the twelve in some.
+// The five tables are listed in every order. Ten of the twelve look alike to the planner, so it's
+// the other two that are put in every place.
 fn every_listing() {
   tables = small.tables()
-  var listings = arrangements(5), rng = random.new(1)
-  for _ in 0..40 {
-    var twelve = [0, 1, 3, 4] + List.filled(8, 2)
-    rng.shuffle(edit twelve)
-    listings.push(twelve)
+  var listings = arrangements(5)
+  for content_at in 0..11 {
+    for rate_at in 0..12 {
+      var twelve = [0, 1] + List.filled(8, 2)
+      twelve.insert(content_at, 3)
+      twelve.insert(rate_at, 4)
+      listings.push(twelve)
+    }
   }
 
   for listed in listings {
