@@ -134,7 +134,7 @@ These can still mislead an estimate, and so the order. If `steps` shows that one
 
 ## Choosing the order again
 
-`contract` follows its plan until a step makes over ten times its estimated cells. Then the joins that remain are chosen again, with every result so far taken at its real size. That changes no figure and no refusal. If more than ten operands are left and the new order would be too wide, the old one is kept, with new estimates.
+`contract` follows its plan until a step makes over ten times its estimated cells. Then the joins that remain are chosen again, with every result so far taken at its real size. That changes no figure and no refusal. Like a plan, the new order is chosen for its work, so it may hold more results at once. If more than ten operands are left and the new order would be too wide, the old one is kept, with new estimates.
 
 **It's skipped when it would cost more than it could save.** The steps that remain are first estimated again, in their old order. If their multiplications and cells move by no more, in all, than choosing would cost, they stay as they were, with their old estimates. Choosing is reckoned at 20 multiplications for each join that it would weigh, which comes to 800 for four operands, about 600,000 for ten, and 10n² for n above ten. Operands with uneven labels add one for every four labels that they'd be compared on.
 

@@ -6,7 +6,7 @@ import ./packing
 import ./schedule { Join, Network, Shape }
 
 // The search tries about 3^n / 2 splits, which for this many tables takes some milliseconds.
-const max_searched_tables = 10
+pub const max_searched_tables = 10
 
 // `search_bytes` is the memory that the search took for its sets of tables.
 pub data Order { joins: List<Join>, search_bytes: Int = 0 }

@@ -61,10 +61,14 @@ fn Replanner.choose_again(edit self, network: Network, planned: [Step]) -> List<
   if chosen.all(step => fits(network, step)) { chosen } else { kept }
 }
 
+// Of operands that are alike, the search joins the last ones first, and the greedy planner the
+// first ones. The latest result goes at that end, so that it's used up before more are made and
+// held.
 fn operands_below(limit: Int, joins: [Join]) -> List<Int> {
   var numbers = joins.map(join => join.left) + joins.map(join => join.right)
   numbers.retain(number => number < limit)
   numbers.sort_by_int(number => number)
+  if numbers.size > planner.max_searched_tables { numbers.reverse() }
   numbers
 }
 

@@ -40,6 +40,15 @@ test "huge figures along the way still overflow, or cancel cheaply" {
   expect answer.table.size() == 0 and is_cheap(answer)
 }
 
+test "choosing again among many tables that are alike doesn't pile up results" {
+  set_time_limit(120s)
+  table = Economy { firms: 10_000, products: 100, industries: 1 }.by_firm((_, _) => 1)
+  tables: List<read Table> = List.filled_by(20, _ => table)
+  planned = joins_of(plan(tables, ["firm"]).map(step => copy step.operands))
+  as_planned = contract_in_order(tables, ["firm"], planned).memory.peak_bytes
+  expect contract(tables, ["firm"]).memory.peak_bytes <= as_planned + 2 * 8 * table.size()
+}
+
 // Eleven tables are planned greedily. After one join ten are left, and each set of those is
 // searched.
 test "the memory of choosing again is in the record" {
