@@ -1,5 +1,5 @@
 import sparsetable { Table, apportion, contract }
-import ./helpers { lines_of, table_of }
+import ./helpers { diagonal, lines_of, numbered, table_of }
 
 const most = Int.max_value()
 const least = Int.min_value()
@@ -104,24 +104,16 @@ test "the overflow that's reported is the first by the changed table's labels, a
   expect_unchanged(table, before)
 }
 
-// Has 32 dimensions, and an amount at each of these labels along their diagonal.
-fn diagonal(labels: [Str], amount: Int, is_reversed: Bool = false) -> Table {
-  names = List.filled_by(32, n => "d{if is_reversed { 31 - n } else { n }}")
-  var table = Table.new(names.map(name => name[..]))
-  for label in labels { table.add(List.filled(32, label), amount) }
-  table
-}
-
 test "new labels may fill all 64 bits, and more are refused before any overflow" {
-  before = diagonal(["a", "b"], 1)
+  names = numbered("d", 32)
+  before = diagonal(names, ["a", "b"])
   var table = copy before
-  names = before.dimension_names().map(name => "{name}")
-  too_many = diagonal(["b", "c", "d", "e"], most, is_reversed: true)
+  too_many = diagonal(names.reversed(), ["b", "c", "d", "e"], most)
   expect table.add_table(too_many, each(1, -1)) fails :too_wide(names)
   table.add_table(too_many, 0)
   expect_unchanged(table, before)
 
-  var enough = diagonal(["e", "d", "c", "b"], 2, is_reversed: true)
+  var enough = diagonal(names.reversed(), ["e", "d", "c", "b"], 2)
   enough.add(List.filled(32, "e"), -2)
   table.add_table(enough, 1)
   expect table.entries().map(entry => (entry.labels[31], entry.value))

@@ -1,5 +1,5 @@
 import sparsetable { Table, apportion, contract, divide }
-import ./helpers { lines_of, table_of }
+import ./helpers { diagonal, lines_of, numbered, table_of }
 
 const most = Int.max_value()
 const least = Int.min_value()
@@ -131,25 +131,14 @@ test "what's left out can be tried again with other weights" {
   expect lines_of(second.table) == ["fishing 10 17", "fishing 11 17", "fishing 9 16"]
 }
 
-// Has this many dimensions of 256 labels, and a weight or total of 1 along their diagonal.
-fn diagonal(prefix: Str, dimension_count: Int) -> Table {
-  names = List.filled_by(dimension_count, n => "{prefix}{n}")
-  var table = Table.new(names.map(name => name[..]))
-  for n in 0..256 {
-    label = n.zero_pad(3)
-    table.add(List.filled(dimension_count, label[..]), 1)
-  }
-
-  table
-}
-
 test "an answer may take all 64 bits of a key, and no more" {
-  weights = diagonal("w", 8)
+  labels = List.filled_by(256, n => n.zero_pad(3))
+  weights = diagonal(numbered("w", 8), labels)
   over = weights.dimension_names()
   entries = apportion(table_of("", ["130"]), weights, over).table.entries()
   expect entries == weights.entries()[..130]
 
-  totals = diagonal("t", 1)
+  totals = diagonal(["t0"], labels)
   expect apportion(totals, weights, over[..7]).table.size() == 256
   expect apportion(totals, weights, over) fails :too_wide([
     "t0", "w0", "w1", "w2", "w3", "w4", "w5", "w6", "w7",

@@ -26,6 +26,17 @@ pub fn scattered(dimensions: [(Str, Int)], count: Int, seed: u64) -> Table {
   table
 }
 
+// Returns the prefix with each number from 0 after it.
+pub fn numbered(prefix: Str, count: Int) -> List<Text> { List.filled_by(count, n => "{prefix}{n}") }
+
+// For each label, has the amount in the cell with that label in every dimension. So few figures
+// take many bits of a key.
+pub fn diagonal(dimensions: [Text], labels: [Text], amount: Int = 1) -> Table {
+  var table = Table.new(dimensions.map(name => name[..]))
+  for label in labels { table.add(List.filled(dimensions.size, label[..]), amount) }
+  table
+}
+
 pub fn lines_of(table: Table) -> List<Text> {
   table.entries().map(entry => "{entry.labels.join(" ")} {entry.value}".trim())
 }

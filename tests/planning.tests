@@ -1,7 +1,7 @@
 import random
 import sparsetable { Answer, Join, Table, contract, contract_in_order, plan }
 import tasks
-import ./helpers { every_order, lines_of, scattered, table_of }
+import ./helpers { diagonal, every_order, lines_of, numbered, scattered, table_of }
 
 fn work(answer: Answer) -> Int { answer.steps.sum(step => step.products + step.cells) }
 
@@ -50,27 +50,21 @@ test "a table that picks few cells is applied before the large join" {
   expect_cheapest([supply, demand, picks], ["industry", "region"])
 }
 
-// Has 16 cells on its diagonal, so each dimension takes 4 bits.
-fn diagonal(names: [Text]) -> Table {
-  var table = Table.new(names.map(name => name[..]))
-  for n in 0..16 { table.add(List.filled(names.size, "{n}"[..]), 1) }
-  table
-}
-
-fn ten_names(prefix: Str) -> List<Text> { List.filled_by(10, n => "{prefix}{n}") }
+// With these labels, each dimension takes 4 bits.
+const sixteen = numbered("", 16)
 
 test "an order that's too wide is refused, and the planner finds another" {
-  left = diagonal(ten_names("a"))
-  right = diagonal(ten_names("b"))
+  left = diagonal(numbered("a", 10), sixteen)
+  right = diagonal(numbered("b", 10), sixteen)
   bad = [Join { left: 0, right: 1 }, Join { left: 4, right: 2 }, Join { left: 5, right: 3 }]
   expect contract_in_order([left, right, left, right], [], bad) fails :too_wide(_)
   expect lines_of(contract([left, right, left, right], []).table) == ["256"]
 }
 
 test "an answer can take 64 bits, and no more" {
-  left = diagonal(ten_names("a"))
-  right = diagonal(ten_names("b"))
-  names = ten_names("a") + ten_names("b")
+  left = diagonal(numbered("a", 10), sixteen)
+  right = diagonal(numbered("b", 10), sixteen)
+  names = numbered("a", 10) + numbered("b", 10)
   keep = names.map(name => name[..])
   widest = contract([left, right], keep[..16]).table
   expect widest.size() == 256 and widest.get(List.filled(16, "15")) == 1
@@ -82,7 +76,7 @@ test "if every order is too wide, that's reported" {
   // Each pair of tables shares 20 bits, so any join of two has 80.
   pairs = List.filled_by(6, pair => List.filled_by(5, n => "p{pair}d{n}"))
   tables = [(0, 1, 2), (0, 3, 4), (1, 3, 5), (2, 4, 5)].map(
-    ((a, b, c)) => diagonal(pairs[a] + pairs[b] + pairs[c])
+    ((a, b, c)) => diagonal(pairs[a] + pairs[b] + pairs[c], sixteen)
   )
   expect contract(tables.map(table => table), []) fails :too_wide(_)
 }
@@ -102,10 +96,10 @@ test "a long chain is followed link by link, however it's listed" {
 }
 
 test "if the answer itself is too wide, that's what is reported" {
-  names = ten_names("a") + ten_names("b")
+  names = numbered("a", 10) + numbered("b", 10)
   keep = names[..17].reversed()
   expect plan(
-    [diagonal(names[..10]), diagonal(names[10..])],
+    [diagonal(names[..10], sixteen), diagonal(names[10..], sixteen)],
     keep.map(name => name[..]),
   ) fails :too_wide(keep)
 }
