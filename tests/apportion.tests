@@ -1,5 +1,5 @@
 import sparsetable { Table, apportion, contract, divide }
-import ./helpers { diagonal, lines_of, numbered, table_of }
+import ./helpers { all_eight, diagonal, lines_of, numbered, table_of, widest_diagonal }
 
 const most = Int.max_value()
 const least = Int.min_value()
@@ -95,6 +95,11 @@ test "negative weights are refused even if a total's weights cancel" {
   expect apportion(wages(), weights, ["region"]) fails :negative_weight(["fishing", "south"])
 }
 
+test "a negative weight is refused even if its share is far less than a unit" {
+  weights = table_of("region", ["north 1000", "south -1"])
+  expect apportion(table_of("", ["1"]), weights, ["region"]) fails :negative_weight(["south"])
+}
+
 test "a dimension to split over has to be new, and one of the weights'" {
   expect apportion(wages(), jobs(), ["industry"]) fails :repeated_dimension("industry")
   expect apportion(wages(), jobs(), ["region", "region"]) fails :repeated_dimension("region")
@@ -143,6 +148,27 @@ test "an answer may take all 64 bits of a key, and no more" {
   expect apportion(totals, weights, over) fails :too_wide([
     "t0", "w0", "w1", "w2", "w3", "w4", "w5", "w6", "w7",
   ])
+}
+
+test "an answer that's too wide is refused before a negative weight" {
+  var weights = widest_diagonal(), totals = table_of("firm", ["a 1", "b 1"])
+  weights.add(all_eight("l0"), -2)
+  over = weights.dimension_names()
+  expect apportion(totals, weights, over) fails :too_wide(["firm"] + numbered("d", 8))
+
+  totals.add(["b"], -1)
+  expect apportion(totals, weights, over) fails :negative_weight(["a"] + List<Text>.filled(8, "l0"))
+}
+
+fn regions_of_100_firms(total: Int) -> List<Text> {
+  totals = diagonal(["firm"], numbered("f", 100), total)
+  parts = apportion(totals, table_of("region", ["north 3", "south 2"]), ["region"]).table
+  lines_of(contract([parts], ["region"]).table)
+}
+
+test "each total is rounded on its own, so many small ones favor the large parts" {
+  expect regions_of_100_firms(1) == ["north 100"]
+  expect regions_of_100_firms(1000) == ["north 60000", "south 40000"]
 }
 
 test "parts can be divided by their totals, as in the README" {

@@ -1,5 +1,7 @@
-import sparsetable { Join, Table, contract_in_order }
-import ./helpers { every_order, lines_of, scattered, table_of }
+import sparsetable { Join, Table, contract, contract_in_order, plan }
+import ./helpers {
+  all_eight, every_order, lines_of, numbered, scattered, table_of, widest_diagonal,
+}
 
 const one_join = [Join { left: 0, right: 1 }]
 
@@ -9,6 +11,12 @@ test "labels are matched by their text, and unmatched ones add nothing" {
   prices = table_of("product", ["ore 100", "salt 7", "bran 1", "flour 10"])
   answer = contract_in_order([made, prices], ["industry"], one_join)
   expect lines_of(answer.table) == ["mills 34", "mines 500"]
+}
+
+test "labels are matched byte for byte, even if they look the same" {
+  quantities = table_of("product", ["z 4", "\u{e9} 3"])
+  prices = table_of("product", ["z 10", "e\u{301} 10"])
+  expect lines_of(contract([quantities, prices], ["product"]).table) == ["z 40"]
 }
 
 test "the answer's dimensions are in the order that they were asked for" {
@@ -60,6 +68,14 @@ test "a request that makes no sense is refused" {
   expect contract_in_order([sales], ["product"], []) fails :unknown_dimension("product")
   expect contract_in_order([sales], ["year", "year"], []) fails :repeated_dimension("year")
   expect contract_in_order([sales, sales], [], []) fails :bad_order
+}
+
+test "so is a plan, and an unknown dimension is reported before a bad order" {
+  sales = table_of("region year", [])
+  expect plan([], []) fails :no_tables
+  expect plan([sales], ["product"]) fails :unknown_dimension("product")
+  expect plan([sales], ["product", "product"]) fails :repeated_dimension("product")
+  expect contract_in_order([sales, sales], ["product"], []) fails :unknown_dimension("product")
 }
 
 test "each step is recorded" {
@@ -124,4 +140,14 @@ test "a label of an answer is still matched after one of its figures cancels" {
   var totals = contract_in_order([sales], ["region", "year"], []).table
   totals.add(["north", "2025"], -1)
   expect lines_of(contract_in_order([totals], ["region"], []).table) == ["north 2", "south 4"]
+}
+
+test "contracting a table alone frees the bits of its canceled labels" {
+  var table = widest_diagonal()
+  for label in numbered("l", 256)[1..] { table.add(all_eight(label), -1) }
+  expect table.add(all_eight("new"), 1) fails :too_wide(numbered("d", 8))
+
+  var answer = contract([table], table.dimension_names()).table
+  answer.add(all_eight("new"), 1)
+  expect answer.entries().map(entry => entry.value) == [1, 1]
 }

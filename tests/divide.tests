@@ -1,5 +1,5 @@
 import sparsetable { Table, contract, divide }
-import ./helpers { lines_of, table_of }
+import ./helpers { all_eight, diagonal, lines_of, numbered, table_of, widest_diagonal }
 
 const most = Int.max_value()
 const least = Int.min_value()
@@ -69,6 +69,20 @@ test "the answer and what's left out are tables like any other" {
   real.table.add(["rye", "2026"], 1)
   expect lines_of(contract([real.left_out], ["year"]).table) == ["2026 40", "2027 1"]
   expect lines_of(contract([real.table], ["year"]).table) == ["2025 2000", "2026 953"]
+}
+
+test "an answer remembers its labels, even if every figure rounds to zero" {
+  var thirds = divide(widest_diagonal(), table_of("", ["3"]), 1).table
+  expect thirds.size() == 0
+  expect thirds.add(all_eight("new"), 1) fails :too_wide(numbered("d", 8))
+}
+
+test "what's left out has only the labels of its own figures" {
+  divisors = diagonal(["d0"], numbered("l", 256)[1..])
+  var left_out = divide(widest_diagonal(), divisors, 1).left_out
+  expect lines_of(left_out) == ["l0 l0 l0 l0 l0 l0 l0 l0 1"]
+  left_out.add(all_eight("new"), 1)
+  expect left_out.size() == 2
 }
 
 test "the record's result counts both tables" {

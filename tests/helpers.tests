@@ -71,3 +71,9 @@ pub fn expect_item_bytes<T>(bytes: Int, make: fn() -> T) {
   allocated = sim.bytes_allocated(() => { expect List.filled_by(1000, _ => make()).size == 1000 })
   expect allocated / 1000 == bytes
 }
+
+// Has the dimensions d0 to d7 and the labels l0 to l255, which take all 64 bits of a key.
+pub fn widest_diagonal() -> Table { diagonal(numbered("d", 8), numbered("l", 256)) }
+
+// The cell of `widest_diagonal` that has this label in every dimension.
+pub fn all_eight(label: Str) -> List<Str> { List.filled(8, label) }
