@@ -30,8 +30,8 @@ fn parts(totals: Table, weights: Table, part_axes: [Int], matching: Matching) ->
   from constants
 
   snapshots = [totals.cells.snapshot(), weights.cells.snapshot()]
-  total_side = table_side(totals, snapshots[0], matching, 0)
-  weight_side = table_side(weights, snapshots[1], matching, 1)
+  total_side = matching.side(0, totals, snapshots[0])
+  weight_side = matching.side(1, weights, snapshots[1])
 
   // The parts take the same low bits of the answer's keys and the weights', the last axis lowest.
   part_columns = part_axes.reversed().map(axis => {

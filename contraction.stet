@@ -55,8 +55,7 @@ pub fn contract(tables: [read Table], keep: [Str]) -> Answer fails Problem {
 // Returns the steps that `contract` would set out to take, without joining anything.
 pub fn plan(tables: [read Table], keep: [Str]) -> List<PlannedStep> fails Problem {
   matching = Matching.new(tables, keep)
-  steps = matching.network.steps(planner.cheapest_order(matching.network).joins)
-  matching.check_widths(steps)
+  steps = matching.steps(planner.cheapest_order(matching.network).joins)
   steps.map(step => matching.describe(step))
 }
 
@@ -72,9 +71,7 @@ type Partial { figures: Figures, columns: List<Column> }
 
 fn run(tables: [read Table], matching: Matching, order: Order, may_choose_again: Bool) -> Answer
     fails Problem {
-  var steps = matching.network.steps(order.joins)
-  matching.check_widths(steps)
-
+  var steps = matching.steps(order.joins)
   snapshots = tables.map(table => table.cells.snapshot())
   var partials = Map<Int, Partial>(), record = List<Step>(), held_bytes = 0, reading_bytes = 0
   var replanner = Replanner.new()
@@ -159,21 +156,6 @@ fn Step.own_bytes(self) -> Int {
     + @planned.dimensions.sum(name => heap.handle_bytes + word_bytes + heap.block(name.size))
 }
 
-// Refuses an order that's too wide, before any join is made.
-fn Matching.check_widths(self, steps: [schedule.Step]) fails Problem {
-  // If the answer itself is too wide, no other order would help, so that's the one to report.
-  @check_width(@keep)
-  for step in steps { @check_width(step.axes) }
-}
-
-fn Matching.describe(self, step: schedule.Step) -> PlannedStep {
-  PlannedStep {
-    operands: if step.right is some(right) { [step.left, right] } else { [step.left] },
-    dimensions: @names(step.axes),
-    estimated_cells: step.estimated_cells,
-  }
-}
-
 fn operand(
   number: Int,
   tables: [read Table],
@@ -182,95 +164,11 @@ fn operand(
   partials: Map<Int, Partial>,
 ) -> Side {
   if partials.get(number) is some(partial) { return Side.of(partial.figures, partial.columns) }
-  table_side(tables[number], snapshots[number], matching, number)
+  matching.side(number, tables[number], snapshots[number])
 }
-
-// `number` is the table's position among those that were matched.
-fn table_side(table: Table, snapshot: Snapshot, matching: Matching, number: Int) -> Side {
-  Side {
-    digits: [snapshot.pieces()],
-    columns: table_columns(table, matching, number),
-    size: matching.most_cells[number],
-    store: table.cells,
-  }
-}
-
-fn table_columns(table: Table, matching: Matching, number: Int) -> List<Column> {
-  from matching
-
-  List.filled_by(table.dimensions.size, at => {
-    axis = matching.network.tables[number].held[at].axis
-    Column {
-      axis,
-      label_count: matching.network.axes[axis].label_count,
-      field: table.dimensions[at].field,
-      translation: matching.translations[number][at],
-    }
-  })
-}
-
-// A new table, the most bytes that were held for cells while it was made, and those that it took
-// for labels besides its own.
-data Built { table: Table, peak_bytes: Int, label_scratch_bytes: Int }
 
 fn Partial.into_table(take self, matching: Matching) -> Built fails Problem {
   dimensions = matching.kept_dimensions(@columns)
   if first_by_labels(dimensions, @figures.overflows()) is some(labels) { fail :overflow(labels) }
   Built.of(dimensions, (take @figures).into_ints())
-}
-
-// Returns the dimensions of an answer whose keys have these columns.
-fn Matching.kept_dimensions(self, columns: [Column]) -> List<Dimension> {
-  @keep.map(axis => Dimension {
-    name: @labels.key_at(axis),
-    labels: Labels.of(@labels.value_at(axis)),
-    field: (columns.first_where(column => column.axis == axis)
-      else panic("a kept axis is never summed away")).field,
-  })
-}
-
-// Of several cells that are at fault, the first by its labels is reported, so that the order of
-// loading or joining makes no difference.
-fn first_by_labels(dimensions: [Dimension], cells: [Piece]) -> List<Text>? {
-  var first: List<Str>? = none
-  pieces.each_cell(cells, (key, _) => {
-    labels = dimensions.map(dimension => dimension.label_in(key))
-    if first is not some(earlier) or labels < earlier { first = labels }
-  })
-
-  first.map(labels => owned(labels))
-}
-
-fn Built.of(take dimensions: List<Dimension>, take cells: List<Block>) -> Built {
-  label_scratch_bytes = count_all(edit dimensions, blocks.pieces_of(cells))
-  map = CellMap.of(cells)
-  peak_bytes = map.peak_bytes
-  Built { table: Table { dimensions, cells: Store.of(map) }, peak_bytes, label_scratch_bytes }
-}
-
-// Sets each label's count of cells, and returns the memory that its lanes took.
-fn count_all(edit dimensions: [Dimension], cells: [Piece]) -> Int {
-  // Each lane has counts of its own, which only pays if there are far more cells than labels.
-  words = pieces.word_count(cells)
-  label_count = dimensions.sum(dimension => Int(dimension.labels.count()))
-  lanes = min(pieces.lanes_for(words), words / (8 * label_count + 1) + 1)
-  counted = parallel.map(pieces.share_out(cells, lanes), lane => {
-    var counts = dimensions.map(dimension => List.filled(dimension.labels.count(), 0))
-    pieces.each_batch(lane, (edit keys, edit _) => {
-      for at, dimension in dimensions { count_keys(edit counts[at], dimension.field, keys) }
-    })
-
-    counts
-  })
-
-  for at, edit dimension in dimensions {
-    dimension.cell_counts =
-      List.filled_by(dimension.labels.count(), label => counted.sum(lane => lane[at][label]))
-  }
-
-  bytes_of_lists(counted)
-}
-
-fn count_keys(edit counts: [Int], field: Field, keys: [u64]) {
-  for key in keys { counts[field.unpack(key)] += 1 }
 }

@@ -35,9 +35,9 @@ fn quotients(figures: Table, divisors: Table, scale: Int, matching: Matching) ->
   from constants
 
   snapshot = figures.cells.snapshot()
-  side = table_side(figures, snapshot, matching, 0)
+  side = matching.side(0, figures, snapshot)
   output = rows.laid_out(side.columns)
-  by_divisor = Lookup { map: divisors.cells, join: table_columns(divisors, matching, 1), output }
+  by_divisor = Lookup { map: divisors.cells, join: matching.columns(1, divisors), output }
   scanned = by_divisor.scan(side, (edit lane, key, figure, divisor) => {
     if rounding.quotient(figure, scale, divisor) is some(rounded) {
       lane.made.add(key, rounded)
@@ -77,52 +77,4 @@ fn Found.into_tables(
   }
 
   Divided { table: take answer.table, left_out: take rest.table, memory }
-}
-
-// Makes a table of some of this one's cells, with only the labels that they have.
-fn Table.part(self, take cells: List<Block>) -> Built {
-  in_use = @dimensions.map(dimension => dimension.in_use(blocks.pieces_of(cells)))
-  fields = packing.tight_fields(in_use.map(each => each.texts.size))
-    else panic("the table's own fields are no smaller")
-  repacked = parallel.map(blocks.pieces_of(cells), piece => Block.of([piece], old_key => {
-    var key: u64 = 0
-    for at, dimension in @dimensions {
-      key |= fields[at].pack(in_use[at].numbers[dimension.field.unpack(old_key)])
-    }
-
-    key
-  }))
-
-  repacking_bytes = blocks.bytes_of(cells) + blocks.bytes_of(repacked)
-  _ = take cells
-  dimensions = List.filled_by(@dimensions.size, at => {
-    Dimension { name: @dimensions[at].name, labels: Labels.of(in_use[at].texts), field: fields[at] }
-  })
-
-  var built = Built.of(dimensions, repacked)
-  built.peak_bytes = max(built.peak_bytes, repacking_bytes)
-  built.label_scratch_bytes += in_use.sum(each => each.bytes())
-  built
-}
-
-// The labels that some cells have in one dimension, and each coordinate's position among them.
-type InUse { texts: List<Str>, numbers: List<Int> }
-
-fn Dimension.in_use(self, cells: [Piece]) -> InUse {
-  from self
-
-  var in_use = InUse { texts: [], numbers: List.filled(@labels.count(), rows.unmatched) }
-  pieces.each_cell(cells, (key, _) => {
-    edit number = in_use.numbers[@field.unpack(key)]
-    if number == rows.unmatched {
-      number = in_use.texts.size
-      in_use.texts.push(@label_in(key))
-    }
-  })
-
-  in_use
-}
-
-fn InUse.bytes(self) -> Int {
-  heap.grown_list(@texts.size, pair_bytes) + heap.list(@numbers.size, word_bytes)
 }

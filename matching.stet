@@ -1,4 +1,5 @@
 // Matches dimensions by name and labels by text, and gives each a number that all the tables share.
+// A call then reads its tables, and names its results, through those numbers.
 
 part of sparsetable
 
@@ -204,4 +205,56 @@ fn Matching.names(self, axes: [Int]) -> List<Text> { axes.map(axis => "{@labels.
 
 fn Matching.check_width(self, axes: [Int]) fails Problem {
   if packing.tight_fields(@network.label_counts(axes)) is none { fail :too_wide(@names(axes)) }
+}
+
+// Returns the steps of an order of joins. One that's too wide is refused, before any join is made.
+fn Matching.steps(self, order: [Join]) -> List<schedule.Step> fails Problem {
+  steps = @network.steps(order)
+
+  // If the answer itself is too wide, no other order would help, so that's the one to report.
+  @check_width(@keep)
+  for step in steps { @check_width(step.axes) }
+  steps
+}
+
+fn Matching.describe(self, step: schedule.Step) -> PlannedStep {
+  PlannedStep {
+    operands: if step.right is some(right) { [step.left, right] } else { [step.left] },
+    dimensions: @names(step.axes),
+    estimated_cells: step.estimated_cells,
+  }
+}
+
+// Returns a table as one side of a join. `number` is its position among those that were matched.
+fn Matching.side(self, number: Int, table: Table, snapshot: Snapshot) -> Side {
+  Side {
+    digits: [snapshot.pieces()],
+    columns: @columns(number, table),
+    size: @most_cells[number],
+    store: table.cells,
+  }
+}
+
+fn Matching.columns(self, number: Int, table: Table) -> List<Column> {
+  from self
+
+  List.filled_by(table.dimensions.size, at => {
+    axis = @network.tables[number].held[at].axis
+    Column {
+      axis,
+      label_count: @network.axes[axis].label_count,
+      field: table.dimensions[at].field,
+      translation: @translations[number][at],
+    }
+  })
+}
+
+// Returns the dimensions of an answer whose keys have these columns.
+fn Matching.kept_dimensions(self, columns: [Column]) -> List<Dimension> {
+  @keep.map(axis => Dimension {
+    name: @labels.key_at(axis),
+    labels: Labels.of(@labels.value_at(axis)),
+    field: (columns.first_where(column => column.axis == axis)
+      else panic("a kept axis is never summed away")).field,
+  })
 }

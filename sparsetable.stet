@@ -2,7 +2,7 @@
 
 pub module
 
-part tables, reading, adding, matching, contraction, dividing, apportioning
+part tables, reading, adding, matching, building, contraction, dividing, apportioning
 
 import parallel
 import sorted { sort_unstable }
