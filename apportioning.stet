@@ -45,14 +45,12 @@ fn parts(totals: Table, weights: Table, part_axes: [Int], matching: Matching) ->
   summed = Weights.of(weight_side, join_columns, output[..part_axes.size], estimated_cells)
 
   by_group = Lookup { map: summed.numbers, join: join_columns, output, fan_out: summed.fan_out() }
-  var scanned = by_group.scan(total_side, (edit lane, key, total, number) => {
+  scanned = by_group.scan(total_side, (edit lane, key, total, number) => {
     split_total(edit lane, key, total, summed.group(number))
   })
 
-  scanned.peak_bytes = max(summed.peak_bytes, summed.bytes() + scanned.peak_bytes)
-  label_bytes = snapshots.sum(snapshot => snapshot.bytes())
-    + max(rows.reading_bytes(total_side.columns), rows.reading_bytes(weight_side.columns))
-  Found { scanned, output, label_bytes }
+  peak = Peak.of_scan(scanned, snapshots, [total_side, weight_side]).with_weights(summed)
+  Found { scanned, output, peak }
 }
 
 fn split_total(edit lane: Lane, key: u64, total: Int, group: Group) {

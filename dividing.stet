@@ -28,14 +28,13 @@ fn Table.check_has(self, names: [Str]) fails Problem {
 }
 
 // The cells that came of scanning the first table, and the columns of their output keys.
-// `label_bytes` is the most that it took for labels, besides the matching.
-type Found { scanned: Scanned, output: List<Column>, label_bytes: Int }
+type Found { scanned: Scanned, output: List<Column>, peak: Peak }
 
 fn quotients(figures: Table, divisors: Table, scale: Int, matching: Matching) -> Found {
   from constants
 
-  snapshot = figures.cells.snapshot()
-  side = matching.side(0, figures, snapshot)
+  snapshots = [figures.cells.snapshot()]
+  side = matching.side(0, figures, snapshots[0])
   output = rows.laid_out(side.columns)
   by_divisor = Lookup { map: divisors.cells, join: matching.columns(1, divisors), output }
   scanned = by_divisor.scan(side, (edit lane, key, figure, divisor) => {
@@ -46,7 +45,8 @@ fn quotients(figures: Table, divisors: Table, scale: Int, matching: Matching) ->
     }
   })
 
-  Found { scanned, output, label_bytes: snapshot.bytes() + rows.reading_bytes(side.columns) }
+  peak = Peak.of_scan(scanned, snapshots, [side])
+  Found { scanned, output, peak }
 }
 
 // If any cell is at fault, this fails with what `refusal` makes of the first one's labels.
@@ -56,25 +56,15 @@ fn Found.into_tables(
   matching: Matching,
   refusal: fn(take List<Text>) -> Problem,
 ) -> Divided fails Problem {
-  Scanned { made, faults, unmatched, peak_bytes } = take @scanned
+  Scanned { made, faults, unmatched, .. } = take @scanned
   dimensions = matching.kept_dimensions(@output)
   if first_by_labels(dimensions, blocks.pieces_of(faults)) is some(labels) { fail refusal(labels) }
 
   unmatched_bytes = blocks.bytes_of(unmatched)
   answer = Built.of(dimensions, made)
-  rest = tables[0].part(unmatched)
+  left_out = tables[0].part(unmatched)
 
-  // The unmatched cells are held while the answer is made, and then the answer while their table
-  // is.
-  building_bytes = max(unmatched_bytes + answer.peak_bytes, answer.table.bytes() + rest.peak_bytes)
-  building_label_bytes = answer.table.label_bytes()
-    + max(answer.label_scratch_bytes, rest.table.label_bytes() + rest.label_scratch_bytes)
-  memory = Memory {
-    input_bytes: tables.sum(input => input.bytes()),
-    peak_bytes: max(peak_bytes, building_bytes),
-    result_bytes: answer.table.bytes() + rest.table.bytes(),
-    label_bytes: matching.label_peak(Order { joins: [] }, max(@label_bytes, building_label_bytes)),
-  }
-
-  Divided { table: take answer.table, left_out: take rest.table, memory }
+  peak = @peak.with_tables(answer, unmatched_bytes, left_out)
+  memory = Memory.of(tables, matching, peak, answer.table.bytes() + left_out.table.bytes())
+  Divided { table: take answer.table, left_out: take left_out.table, memory }
 }

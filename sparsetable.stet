@@ -2,7 +2,7 @@
 
 pub module
 
-part tables, reading, adding, matching, building, contraction, dividing, apportioning
+part tables, reading, adding, matching, building, contraction, dividing, apportioning, memory
 
 import parallel
 import sorted { sort_unstable }
@@ -10,7 +10,7 @@ import ./engine/blocks { Block, Figures }
 import ./engine/cell_map { CellMap }
 import ./engine/encoding { is_int, word_bytes }
 import ./engine/heap
-import ./engine/join { Side }
+import ./engine/join { Joined, Side }
 import ./engine/labels { Labels, stamp_bytes }
 import ./engine/lookup { Lane, Lookup, Scanned }
 import ./engine/packing { Field }
