@@ -176,7 +176,7 @@ bench/adding.stet times `add_table`. Adding 2 million figures to as many takes a
 
 bench/dividing.stet times `apportion` and `divide`. Splitting 10,000 totals 200 ways takes about 50 ms on four cores and 130 on one, and dividing those 2 million parts by their totals about 40 and 110. With 2 million weights, apportioning takes up to 0.5 s on four cores and 1.1 s on one.
 
-bench/main.stet compares joins with a plain Map, and bench/unusual.stet times other kinds of work. A tiny contraction takes about 5 µs, with its loading and reading. `size` takes about 0.1 µs on a large table that's being loaded, since it looks up what's queued. Planning ten tables that share 100,000 labels takes under 0.1 s. Planning 200 takes about 1 s if those labels are even, and 4 s if they aren't, since every pair of tables is matched label by label. If every step is far over its estimate, weighing whether to choose again adds about 10 ms for 200 tables and 1 s for 2,000.
+bench/against_map.stet compares joins with a plain Map, and bench/unusual.stet times other kinds of work. A tiny contraction takes about 5 µs, with its loading and reading. `size` takes about 0.1 µs on a large table that's being loaded, since it looks up what's queued. Planning ten tables that share 100,000 labels takes under 0.1 s. Planning 200 takes about 1 s if those labels are even, and 4 s if they aren't, since every pair of tables is matched label by label. If every step is far over its estimate, weighing whether to choose again adds about 10 ms for 200 tables and 1 s for 2,000.
 
 ## What's proved, and what's only tested
 

@@ -4,9 +4,9 @@
 // The best times go to standard error. Standard output has a digest of the answers, which is the
 // same for every correct version of the package.
 
-import io
 import random
 import sparsetable { Table, contract }
+import ./timing
 
 const large_dimensions: [Str; 4] = ["industry", "product", "region", "year"]
 
@@ -127,10 +127,10 @@ fn grouping(dimension: Str, members: [Text], group: Str, group_count: Int) -> Ta
 // The time that each job has taken in all, and a digest of what's been read.
 data Report { times: Map<Text, Duration> = Map(), figures: Int = 0, digest: u64 = 0 }
 
-fn Report.timed<T: Owned, E>(edit self, job: Str, work: fn() -> T fails E) -> T fails E {
-  start = Clock.monotonic()
-  outcome = work()
-  @times.get_or_insert(job, 0s) += Clock.monotonic() - start
+// Does the work, and adds its time to the job's.
+fn Report.charge<T: Owned, E>(edit self, job: Str, work: fn() -> T fails E) -> T fails E {
+  (outcome, time) = timing.measure(work)
+  @times.get_or_insert(job, 0s) += time
   outcome
 }
 
@@ -141,9 +141,9 @@ fn digest_of(labels: [Str], value: Int) -> u64 {
 }
 
 fn Report.answer(edit self, job: Str, tables: [read Table], keep: [Str]) {
-  table = @timed(job, () => contract(tables, keep)).table
+  table = @charge(job, () => contract(tables, keep)).table
   @figures += table.size()
-  digest = @timed("read the answers", () => {
+  digest = @charge("read the answers", () => {
     var sum: u64 = 0
     table.each((labels, value) => { sum = sum +% digest_of(labels, value) })
     sum
@@ -153,9 +153,9 @@ fn Report.answer(edit self, job: Str, tables: [read Table], keep: [Str]) {
 }
 
 fn Report.sorted_answer(edit self, job: Str, tables: [read Table], keep: [Str]) {
-  table = @timed(job, () => contract(tables, keep)).table
+  table = @charge(job, () => contract(tables, keep)).table
   @figures += table.size()
-  digest = @timed("read the sorted flows", () => {
+  digest = @charge("read the sorted flows", () => {
     var chain: u64 = 0
     for entry in table.entries() { chain = chain *% 31 +% digest_of(entry.labels, entry.value) }
     chain
@@ -166,10 +166,10 @@ fn Report.sorted_answer(edit self, job: Str, tables: [read Table], keep: [Str]) 
 
 fn Report.run(edit self, accounts: Accounts) {
   var rng = random.new(2)
-  supply = @timed("load supply, in order", () => accounts.load(accounts.supply))
-  use = @timed("load use, shuffled", () => accounts.load(accounts.use))
-  prices = @timed("load the small tables", () => accounts.prices(edit rng))
-  shares = @timed("load the small tables", () => accounts.shares(edit rng))
+  supply = @charge("load supply, in order", () => accounts.load(accounts.supply))
+  use = @charge("load use, shuffled", () => accounts.load(accounts.use))
+  prices = @charge("load the small tables", () => accounts.prices(edit rng))
+  shares = @charge("load the small tables", () => accounts.shares(edit rng))
   sectors = grouping("industry", accounts.industries, "sector", 20)
   countries = grouping("region", accounts.regions, "country", 27)
 
@@ -195,17 +195,12 @@ fn main() {
   accounts = random_accounts(Env.args().get(1)?.to_int() else 5_000_000)
   var report = Report {}, best = Map<Text, Duration>()
   for _ in 0..runs {
-    start = Clock.monotonic()
-    report.run(accounts)
-    report.times["a whole run"] = Clock.monotonic() - start
+    (_, whole) = timing.measure(() => report.run(accounts))
+    report.times["a whole run"] = whole
     for job, time in report.times { best[job] = min(time, best.get(job) else time) }
     report.times.clear()
   }
 
-  for job, time in best {
-    ms = time.float_seconds() * 1000.0
-    io.print_error("{job.pad_end(24)}{ms.to_fixed(1).pad_start(8)} ms")
-  }
-
+  for job, time in best { timing.print_time(job, time) }
   Console.print("{(report.figures / runs).with_commas()} figures, digest {report.digest.hex(16)}")
 }

@@ -1,12 +1,7 @@
 // Times `add_table` on tables of several shapes.
 
-import sparsetable { Problem, Table }
-
-fn timed(name: Str, work: fn() fails Problem) {
-  start = Clock.monotonic()
-  work() catch problem { Console.print("{problem}") }
-  Console.print("{name.pad_end(48)}{"{(Clock.monotonic() - start).ms()}".pad_start(6)} ms")
-}
+import sparsetable { Table }
+import ./timing { timed }
 
 // Has this amount for each of 400 industries, 25 years and 200 regions.
 fn full(amount: Int, is_reversed: Bool = false) -> Table {
@@ -42,7 +37,9 @@ fn main() {
 
   var huge = full(-Int.max_value())
   timed("add products that don't fit", () => huge.add_table(other, Int.max_value()))
-  timed("refuse 2,000,000 overflows", () => huge.add_table(other, 1))
+  timed("refuse 2,000,000 overflows", () => {
+    huge.add_table(other, 1) catch problem { Console.print("{problem}") }
+  })
 
   var firms = Table.new(["firm"]), no_firms = Table.new(["firm"])
   for n in 0..1_000_000 { firms.add(["{n}"], 1) }

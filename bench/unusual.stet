@@ -1,14 +1,12 @@
 // Times what the accounts in accounts.stet never do, so that tuning for them can't slow it down
 // unnoticed. The times go to standard error, and a digest of the answers to standard output.
 
-import io
 import random
 import sparsetable { Table, contract }
+import ./timing { timed }
 
-fn timed<E>(name: Str, work: fn() -> Int fails E) fails E {
-  start = Clock.monotonic()
-  digest = work()
-  io.print_error("{name.pad_end(36)}{"{(Clock.monotonic() - start).ms()}".pad_start(6)} ms")
+fn run_job<E>(name: Str, work: fn() -> Int fails E) fails E {
+  digest = timed(name, work)
   Console.print("{name}: {digest}")
 }
 
@@ -49,21 +47,21 @@ fn tiny() -> Int {
 fn time_loading() {
   short = numbered("", 300)
   abc = ["a", "b", "c"][..]
-  timed("100,000 tiny contractions", () => List.filled_by(100_000, _ => tiny()).sum())
-  timed("add to few cells", () => scattered(abc, short[..10], 2_000_000).size())
-  timed("add and cancel", () => scattered(abc, short[..50], 2_000_000).size())
-  timed("add huge amounts", () => scattered(abc, short, 2_000_000, 1 << 59).size())
-  timed("add with long labels", () => {
+  run_job("100,000 tiny contractions", () => List.filled_by(100_000, _ => tiny()).sum())
+  run_job("add to few cells", () => scattered(abc, short[..10], 2_000_000).size())
+  run_job("add and cancel", () => scattered(abc, short[..50], 2_000_000).size())
+  run_job("add huge amounts", () => scattered(abc, short, 2_000_000, 1 << 59).size())
+  run_job("add with long labels", () => {
     scattered(abc, numbered("manufacture of other products, class ", 300), 2_000_000).size()
   })
 
-  timed("add, and get each time", () => {
+  run_job("add, and get each time", () => {
     var sum = 0
     _ = scattered(abc, short, 2_000_000, after: (table, cell) => { sum += table.get(cell) })
     sum
   })
 
-  timed("add, and count each time", () => {
+  run_job("add, and count each time", () => {
     var sum = 0
     _ = scattered(abc, short, 2_000_000, after: (table, _) => { sum += table.size() })
     sum
@@ -73,24 +71,24 @@ fn time_loading() {
 fn time_joining() {
   many = numbered("", 1_000_000)
   var links = Table.new([]), next = Table.new([])
-  timed("add with a million labels", () => {
+  run_job("add with a million labels", () => {
     links = scattered(["a", "b"], many, 2_000_000)
     next = scattered(["b", "c"], many, 2_000_001)
     links.size()
   })
 
-  timed("join with a million labels", () => contract([links, next], ["a", "c"]).table.size())
-  timed("sort with a million labels", () => links.entries()[1000].value)
+  run_job("join with a million labels", () => contract([links, next], ["a", "c"]).table.size())
+  run_job("sort with a million labels", () => links.entries()[1000].value)
 
   few = many[..400]
   (left, right) = (scattered(["i", "j"], few, 300_000), scattered(["j", "k"], few, 300_001))
-  timed("multiply full matrices", () => contract([left, right], ["i", "k"]).table.size())
+  run_job("multiply full matrices", () => contract([left, right], ["i", "k"]).table.size())
 
   (rows, columns) = (scattered(["i"], many[..2000], 9999), scattered(["k"], many[..2000], 9999))
-  timed("make an outer product", () => contract([rows, columns], ["i", "k"]).table.size())
+  run_job("make an outer product", () => contract([rows, columns], ["i", "k"]).table.size())
 
   huge = scattered(["i", "j", "k"], few, 2_000_000, 1 << 59)
-  timed("join huge figures, and overflow", () => {
+  run_job("join huge figures, and overflow", () => {
     _ = contract([huge, huge, left], ["i", "k"]) catch :overflow(labels) { return labels.size }
     0
   })

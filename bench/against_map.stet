@@ -1,8 +1,10 @@
-// Times the package on random accounts, beside a plain version that uses the standard Map, and
-// checks that the two agree. The argument is the number of cells in the largest table.
+// Shows how much faster the package's joins are than plain ones that use the standard Map, on
+// random accounts, and checks that the two agree. The argument is the number of cells in the
+// largest table.
 
 import random
 import sparsetable { Answer, Table, contract }
+import ./timing { timed }
 
 const industries = 500
 const products = 5000
@@ -51,13 +53,6 @@ fn plain_join(
   sums
 }
 
-fn timed<T: Owned, E>(name: Str, work: fn() -> T fails E) -> T fails E {
-  start = Clock.monotonic()
-  outcome = work()
-  Console.print("{name.pad_end(32)}{"{(Clock.monotonic() - start).ms()}".pad_start(6)} ms")
-  outcome
-}
-
 fn check(name: Str, answer: Answer, plain: Map<(Int, Int, Int), Int>) {
   if answer.table.size() != plain.size { fail Mismatch { name } }
   for (a, b, c), value in plain {
@@ -94,12 +89,14 @@ fn main() {
   _ = timed("join two large tables", () => contract([supply, supply], ["region"]))
   _ = timed("join four tables", () => contract([supply, use, prices, supply], ["buyer", "year"]))
 
-  // Both tables have the same labels and the same hash, which is the worst case for `each`.
+  // `add_table` would be faster, and adding.stet times that. This is here to time the order in
+  // which `each` visits cells. With the same labels and hash in both tables, a bad one would pile
+  // them up.
   var merged = copy supply
   more = load(
     dimensions,
     supply_figures[..count / 10]
       + random_figures(count, [industries, products, regions, years], seed: 4),
   )
-  timed("add one table to another", () => more.each((labels, value) => merged.add(labels, value)))
+  timed("feed `each` into `add`", () => more.each((labels, value) => merged.add(labels, value)))
 }
