@@ -4,6 +4,7 @@
 
 import random
 import sparsetable { Answer, Table, contract }
+import /tests/checks { check }
 import ./timing { timed }
 
 const industries = 500
@@ -12,7 +13,6 @@ const regions = 200
 const years = 30
 
 data Figure { coordinates: List<Int>, value: Int }
-data Mismatch { name: Text }
 
 fn random_figures(count: Int, label_counts: [Int], seed: u64) -> List<Figure> {
   var rng = random.new(seed)
@@ -53,10 +53,10 @@ fn plain_join(
   sums
 }
 
-fn check(name: Str, answer: Answer, plain: Map<(Int, Int, Int), Int>) {
-  if answer.table.size() != plain.size { fail Mismatch { name } }
+fn compare(name: Str, answer: Answer, plain: Map<(Int, Int, Int), Int>) {
+  check(answer.table.size() == plain.size, name)
   for (a, b, c), value in plain {
-    if answer.table.get(["{a}", "{b}", "{c}"]) != value { fail Mismatch { name } }
+    check(answer.table.get(["{a}", "{b}", "{c}"]) == value, name)
   }
 
   made = answer.steps.sum(step => step.products).with_commas()
@@ -76,13 +76,13 @@ fn main() {
 
   valued =
     timed("value at prices", () => contract([supply, prices], ["industry", "region", "year"]))
-  check("prices", valued, timed("  with a plain Map", () => {
+  compare("prices", valued, timed("  with a plain Map", () => {
     plain_join(supply_figures, price_figures, (left, _) => (left[0], left[2], left[3]))
   }))
 
   flows =
     timed("flows between industries", () => contract([supply, use], ["industry", "buyer", "year"]))
-  check("flows", flows, timed("  with a plain Map", () => {
+  compare("flows", flows, timed("  with a plain Map", () => {
     plain_join(supply_figures, use_figures, (left, right) => (left[0], right[1], left[3]))
   }))
 

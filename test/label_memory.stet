@@ -5,9 +5,8 @@ import random
 import runtime
 import sparsetable { Memory, Problem, Table, apportion, contract, divide }
 import tasks
+import /tests/checks { check, seeds_to_try }
 import /tests/surveys { Survey }
-
-data Wrong { seed: u64, what: Text }
 
 // What the figures may leave out of the heap, which includes the allocator's free pages.
 const buffer_bytes = 64_000
@@ -37,10 +36,8 @@ fn check_table(seed: u64) {
     (bytes_left() - loaded - slots, labels, before - loaded - slots)
   })
 
-  if reported < least { fail Wrong { seed, what: "a table's figure is too low" } }
-  if reported > 2 * most + buffer_bytes {
-    fail Wrong { seed, what: "a table's figure is too high" }
-  }
+  check(reported >= least, "a table's figure is too low", seed)
+  check(reported <= 2 * most + buffer_bytes, "a table's figure is too high", seed)
 }
 
 fn fits(memory: Int, call: concurrent fn() -> Memory fails Problem) -> Bool {
@@ -55,17 +52,12 @@ fn fits(memory: Int, call: concurrent fn() -> Memory fails Problem) -> Bool {
 fn check_record(seed: u64, call: concurrent fn() -> Memory fails Problem) {
   memory = call()
   recorded = memory.peak_bytes + memory.label_bytes
-  if not fits(recorded + spare_bytes, call) {
-    fail Wrong { seed, what: "a call needed more than its record and what's spared" }
-  }
-
-  if not any _ in 0..tries { fits(recorded + buffer_bytes, call) } {
-    fail Wrong { seed, what: "a record is too low" }
-  }
+  check(fits(recorded + spare_bytes, call), "a call needed more than its record and spare", seed)
+  check(any _ in 0..tries { fits(recorded + buffer_bytes, call) }, "a record is too low", seed)
 
   // A small limit isn't enforced closely.
-  if memory.label_bytes > 4 * buffer_bytes and fits(memory.label_bytes / 2, call) {
-    fail Wrong { seed, what: "a record is too high" }
+  if memory.label_bytes > 4 * buffer_bytes {
+    check(not fits(memory.label_bytes / 2, call), "a record is too high", seed)
   }
 }
 
@@ -216,14 +208,12 @@ fn check_divisions_with_many_cells(seed: u64) {
 }
 
 fn main() {
-  first = Env.args().get(0)?.to_int() else 0
-  count = Env.args().get(1)?.to_int() else 300
-  for seed in first..first + count {
-    check_table(u64(seed))
-    check_many_labels(u64(seed))
-    check_many_tables(u64(seed))
-    check_choosing_again(u64(seed))
-    check_divisions_with_many_labels(u64(seed))
-    if seed % 3 == 0 { check_divisions_with_many_cells(u64(seed)) }
+  for seed in seeds_to_try(300) {
+    check_table(seed)
+    check_many_labels(seed)
+    check_many_tables(seed)
+    check_choosing_again(seed)
+    check_divisions_with_many_labels(seed)
+    if seed % 3 == 0 { check_divisions_with_many_cells(seed) }
   }
 }

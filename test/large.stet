@@ -2,13 +2,8 @@
 // that are known in advance.
 
 import random
-import sparsetable { Divided, Problem, Table, apportion, contract, divide, plan }
-
-data Wrong { what: Text }
-
-fn check(holds: Bool, what: Str) {
-  if not holds { fail Wrong { what } }
-}
+import sparsetable { Divided, Table, apportion, contract, divide, plan }
+import /tests/checks { check, within_a_second }
 
 // Each of a thousand sellers sends 1 to each of a thousand of the two thousand buyers.
 fn trade(sign: Int) -> Table {
@@ -73,28 +68,24 @@ fn firms(dimensions: [Str], most: Int, seed: u64) -> Table {
   table
 }
 
-fn check_planned_quickly(tables: [read Table]) {
-  start = Clock.monotonic()
-  steps = plan(tables, [])
-  check(steps.size == 9 and Clock.monotonic() - start < 1s, "the time to plan ten tables")
+fn check_plan_of_ten(tables: [read Table]) {
+  steps = within_a_second("plan ten tables", () => plan(tables, []))
+  check(steps.size == 9, "the steps for ten tables")
 }
 
 fn many_labels() {
   even = firms(["firm"], 1, seed: 0)
   check(contract(List.filled_by(10, _ => even), []).table.get([]) == 100_000, "ten tables")
-  check_planned_quickly(List.filled_by(10, _ => even))
+  check_plan_of_ten(List.filled_by(10, _ => even))
 
   // Hardly any two firms have the same counts in all of these.
   uneven = List.filled_by(10, n => firms(["firm", "d{n / 2}"], 4, u64(n)))
-  check_planned_quickly(uneven.map(table => table))
+  check_plan_of_ten(uneven.map(table => table))
 }
 
-fn within_a_second(what: Str, call: fn() -> Divided fails Problem) -> Table {
-  start = Clock.monotonic()
-  Divided { table, left_out, .. } = call()
-  check(Clock.monotonic() - start < 1s, "the time to {what}")
-  check(left_out.size() == 0, "what's left out")
-  table
+fn all_matched(take divided: Divided) -> Table {
+  check(divided.left_out.size() == 0, "what's left out")
+  take divided.table
 }
 
 fn many_parts() {
@@ -104,8 +95,8 @@ fn many_parts() {
     for region in 1..=200 { weights.add(["{industry}", "r{region}"], region) }
   }
 
-  parts = within_a_second("apportion", () => apportion(totals, weights, ["region"]))
-  shares = within_a_second("divide", () => divide(parts, totals, 10_000))
+  parts = all_matched(within_a_second("apportion", () => apportion(totals, weights, ["region"])))
+  shares = all_matched(within_a_second("divide", () => divide(parts, totals, 10_000)))
   check(parts.size() == 2_000_000, "the number of parts")
   check(contract([parts], ["industry", "year"]).table.entries() == totals.entries(), "their sums")
   regions = ["r1"[..], "r2", "r100", "r200"]
@@ -124,14 +115,9 @@ fn sparse_parts() {
     for site in n..n + 2 { weights.add([site.zero_pad(6), "{n}"], 1) }
   }
 
-  parts = within_a_second("apportion sparsely", () => apportion(totals, weights, ["site"]))
+  parts =
+    all_matched(within_a_second("apportion sparsely", () => apportion(totals, weights, ["site"])))
   check(parts.size() == 200_000 and parts.get(["99", "000099"]) == 2, "sparse parts")
-}
-
-fn check_quick(what: Str, work: fn() fails Problem) {
-  start = Clock.monotonic()
-  work()
-  check(Clock.monotonic() - start < 1s, "the time to {what}")
 }
 
 fn many_revisions() {
@@ -143,11 +129,11 @@ fn many_revisions() {
     other.add([region, year, industry], if n % 200 < 100 { 1 } else { 2 })
   }
 
-  check_quick("add a large table", () => table.add_table(other, -3))
+  within_a_second("add a large table", () => table.add_table(other, -3))
   check(table.size() == 1_000_000, "the figures that are left")
   table.each((_, value) => check(value == -3, "a figure that's left"))
 
-  check_quick("add 10,000 small tables", () => {
+  within_a_second("add 10,000 small tables", () => {
     for n in 0..10_000 {
       var revision = Table.new(["region", "year", "industry"])
       revision.add(["r1", "{n % 25}", "{n / 25}"], 5)
@@ -163,7 +149,7 @@ fn many_revisions() {
 fn revisions_with_many_labels() {
   var table = firms(["firm", "site"], 4, seed: 0)
   size = table.size()
-  check_quick("add 10,000 small tables with new labels", () => {
+  within_a_second("add 10,000 small tables with new labels", () => {
     for n in 0..10_000 {
       var revision = Table.new(["site", "firm"])
       revision.add(["new {n}", "new {n}"], 1)
@@ -178,9 +164,9 @@ fn revisions_with_many_labels() {
 fn tables_with_the_same_keys() {
   sales = trade(1)
   var table = copy sales
-  check_quick("cancel a table", () => table.add_table(sales, -1))
+  within_a_second("cancel a table", () => table.add_table(sales, -1))
   check(table.size() == 0 and table.bytes() == Table.new([]).bytes(), "a canceled table")
-  check_quick("refill a table", () => table.add_table(sales, 2))
+  within_a_second("refill a table", () => table.add_table(sales, 2))
   check(contract([table, sales], []).table.get([]) == 2_000_000, "a refilled table")
 }
 

@@ -1,8 +1,7 @@
 // Times numbered codes against others of about their length and count, in a built program.
 
 import sparsetable { Table, contract }
-
-data Wrong { what: Text }
+import /tests/checks { Wrong, check }
 
 // Each is a prefix, a number of so many digits, and a suffix.
 data Codes { prefix: Text, digits: Int, suffix: Text, count: Int }
@@ -27,7 +26,7 @@ fn Times.improve(edit self, codes: Codes) {
 
   var ones = 0
   squares.each((_, value) => { ones += Int(value == 1) })
-  if ones != codes.count or squares.size() != codes.count { fail Wrong { what: "the figures" } }
+  check(ones == codes.count and squares.size() == codes.count, "the figures")
 }
 
 fn compare(codes: Codes, others: Codes) {

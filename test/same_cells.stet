@@ -1,19 +1,9 @@
 // Contracts large or many tables that have the same cells, in a built program.
 
 import sparsetable { Answer, Join, Problem, Table, contract, contract_in_order, plan }
+import /bench/timing
+import /tests/checks { check }
 import /tests/firms { Economy, is_cheap, joins_of, most_products, small }
-
-data Wrong { what: Text }
-
-fn check(holds: Bool, what: Str) {
-  if not holds { fail Wrong { what } }
-}
-
-fn time_of(call: fn() -> Answer fails Problem) -> Duration {
-  start = Clock.monotonic()
-  _ = call()
-  Clock.monotonic() - start
-}
 
 // The gate's scripts run side by side, so each time is the best of a few.
 fn takes_at_most(
@@ -23,8 +13,8 @@ fn takes_at_most(
 ) -> Bool {
   var best = forever, other_best = forever
   for _ in 0..5 {
-    other_best = min(other_best, time_of(other))
-    best = min(best, time_of(call))
+    other_best = min(other_best, timing.measure(() => { _ = other() }).1)
+    best = min(best, timing.measure(() => { _ = call() }).1)
     if best <= other_best * times { return true }
   }
 

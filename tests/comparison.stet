@@ -4,8 +4,7 @@
 import big { Integer }
 import random
 import sparsetable { Answer, Join, Problem, Table, contract, contract_in_order }
-
-pub data Mismatch { seed: u64, what: Text }
+import ./checks { Wrong, check }
 
 // What a case turned out to be. One that would take the plain version too long is skipped.
 pub type Kind = skipped | overflow | figures
@@ -152,23 +151,23 @@ pub fn outcome_of(table: Table, seed: u64) -> Outcome {
   if visited.sorted() != entries
       or table.size() != entries.size
       or entries.any(((labels, value)) => table.get(borrowed(labels)) != value) {
-    fail Mismatch { seed, what: "entries, each, size and get disagree" }
+    fail Wrong { seed, what: "entries, each, size and get disagree" }
   }
 
   :figures(entries)
 }
 
-fn check(seed: u64, expected: Outcome, contraction: fn() -> Answer fails Problem) {
+fn check_contraction(seed: u64, expected: Outcome, contraction: fn() -> Answer fails Problem) {
   answer = contraction() catch :overflow(labels) {
     if expected == :overflow(labels) { return }
-    fail Mismatch { seed, what: "an overflow" }
+    fail Wrong { seed, what: "an overflow" }
   }
 
-  if outcome_of(answer.table, seed) != expected { fail Mismatch { seed, what: "an answer" } }
+  check(outcome_of(answer.table, seed) == expected, "an answer", seed)
 
   // An answer is a table like any other.
   again = contract([answer.table], answer.table.dimension_names()).table
-  if outcome_of(again, seed) != expected { fail Mismatch { seed, what: "an answer used again" } }
+  check(outcome_of(again, seed) == expected, "an answer used again", seed)
 }
 
 pub fn compare(seed: u64, max_cells: Int) -> Kind {
@@ -181,10 +180,7 @@ pub fn compare(seed: u64, max_cells: Int) -> Kind {
       random_table(sizes, max_cells, edit rng)
     }
 
-    if outcome_of(table, seed) != model.outcome() {
-      fail Mismatch { seed, what: "a table as it was loaded" }
-    }
-
+    check(outcome_of(table, seed) == model.outcome(), "a table as it was loaded", seed)
     tables.push(table)
     plain.push(model)
   }
@@ -197,7 +193,7 @@ pub fn compare(seed: u64, max_cells: Int) -> Kind {
     Join { left: if n == 0 { 0 } else { tables.size + n - 1 }, right: n + 1 }
   })
 
-  check(seed, expected, () => contract(inputs, borrowed(names)))
-  check(seed, expected, () => contract_in_order(inputs, borrowed(names), in_turn))
+  check_contraction(seed, expected, () => contract(inputs, borrowed(names)))
+  check_contraction(seed, expected, () => contract_in_order(inputs, borrowed(names), in_turn))
   if expected is :overflow(_) { :overflow } else { :figures }
 }

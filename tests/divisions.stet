@@ -4,7 +4,8 @@
 import big { Integer }
 import random
 import sparsetable { Divided, Problem, Table, apportion, divide }
-import ./comparison { Mismatch, Plain, borrowed, labels_of, names_of, outcome_of, some_of }
+import ./checks { Wrong }
+import ./comparison { Plain, borrowed, labels_of, names_of, outcome_of, some_of }
 
 // What a case turned out to be. One that would take the plain version too long is skipped.
 pub type Kind = skipped | refused | some_left_out | all_matched | none_matched
@@ -137,17 +138,17 @@ fn drawn_table(
 fn check_table(table: Table, plain: Plain, seed: u64) {
   if table.dimension_names() != borrowed(names_of(plain.dimensions))
       or outcome_of(table, seed) != plain.outcome() {
-    fail Mismatch { seed, what: "a table's figures" }
+    fail Wrong { seed, what: "a table's figures" }
   }
 }
 
-fn check(seed: u64, expected: Expected, call: fn() -> Divided fails Problem) -> Kind {
+fn check_call(seed: u64, expected: Expected, call: fn() -> Divided fails Problem) -> Kind {
   found = call() catch problem {
     if expected is :refusal(wanted) and wanted == problem { return :refused }
-    fail Mismatch { seed, what: "a refusal: {problem}" }
+    fail Wrong { seed, what: "a refusal: {problem}" }
   }
 
-  :tables(answer, left_out) = expected else fail Mismatch { seed, what: "no refusal" }
+  :tables(answer, left_out) = expected else fail Wrong { seed, what: "no refusal" }
   check_table(found.table, answer, seed)
   check_table(found.left_out, left_out, seed)
   if answer.cells.is_empty() { return :none_matched }
@@ -162,7 +163,7 @@ pub fn compare_divide(seed: u64, max_cells: Int) -> Kind {
     drawn_table(some_of(dimensions, edit rng), sizes, max_cells, 0.5, edit rng)
   scale = [0, 1, -1, 100, -10_000, Int.max_value(), Int.min_value()][rng.below(7)]
   expected = plain_divide(plain_figures, plain_divisors, scale)
-  check(seed, expected, () => divide(figures, divisors, scale))
+  check_call(seed, expected, () => divide(figures, divisors, scale))
 }
 
 pub fn compare_apportion(seed: u64, max_cells: Int) -> Kind {
@@ -175,5 +176,5 @@ pub fn compare_apportion(seed: u64, max_cells: Int) -> Kind {
   (weights, plain_weights) = drawn_table(others, sizes, max_cells, negative_rate, edit rng)
   expected =
     plain_apportion(plain_totals, plain_weights, over, 4 * max_cells + 1000) else return :skipped
-  check(seed, expected, () => apportion(totals, weights, borrowed(names_of(over))))
+  check_call(seed, expected, () => apportion(totals, weights, borrowed(names_of(over))))
 }

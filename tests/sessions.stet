@@ -6,7 +6,8 @@
 import big { Integer }
 import random
 import sparsetable { Problem, Table, contract }
-import ./comparison { Mismatch, Plain, borrowed, labels_of, names_of, outcome_of, plain_contract }
+import ./checks
+import ./comparison { Plain, borrowed, labels_of, names_of, outcome_of, plain_contract }
 
 // What a session has come across.
 pub type Event =
@@ -60,9 +61,7 @@ pub fn run(seed: u64, max_cells: Int) -> Set<Event> {
   session.events
 }
 
-fn Session.check(self, holds: Bool, what: Str) {
-  if not holds { fail Mismatch { seed: @seed, what } }
-}
+fn Session.check(self, holds: Bool, what: Str) { checks.check(holds, what, @seed) }
 
 fn Session.check_table(self, number: Int) {
   (table, plain) = (@tables[number], @models[number].plain)
