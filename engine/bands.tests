@@ -1,5 +1,5 @@
 import random
-import /tests/helpers { expect_item_bytes }
+import ./item_sizes { expect_item_bytes }
 
 fn pairs_by_label(counts: [List<Int>], a: Int, b: Int) -> F64 {
   F64(List.filled_by(counts[a].size, label => counts[a][label] * counts[b][label]).sum())

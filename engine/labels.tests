@@ -1,5 +1,5 @@
 import random
-import /tests/helpers { expect_item_bytes }
+import ./item_sizes { expect_item_bytes }
 
 fn expect_numbered_like_a_set(texts: [Text]) {
   var labels = Labels.new(), model = Set<Text>()

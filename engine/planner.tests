@@ -1,7 +1,8 @@
+import ./item_sizes { expect_item_bytes }
 import ./networks { made_uneven, random_network, width_of }
 import ./schedule { Axis, Held }
 import ./spread { Measured }
-import /tests/helpers { every_order, expect_item_bytes }
+import /tests/orders { every_order }
 
 fn width(network: Network, shape: Shape) -> Int {
   shape.held.sum(held => width_of(network.axes[held.axis]))

@@ -2,6 +2,7 @@ import random
 import tasks
 import ./networks { made_uneven, random_network, width_of }
 import ./schedule { Axis, Held }
+import /tests/orders { in_turn, joins }
 
 // Has three tables by firm and product, one by product and industry, and one by industry. The
 // answer is by firm.
@@ -20,12 +21,8 @@ fn firms_network(firms: Size, products: Size, industries: Size, cells: F64) -> N
   }
 }
 
-fn joins(pairs: [(Int, Int)]) -> List<Join> { pairs.map(((left, right)) => Join { left, right }) }
-
-const in_turn = joins([(0, 1), (5, 2), (6, 3), (7, 4)])
-
 fn after_first_step(network: Network, cells: Int) -> List<Step> {
-  var steps = network.steps(in_turn), replanner = Replanner.new()
+  var steps = network.steps(in_turn(5)), replanner = Replanner.new()
   replanner.review(network, edit steps, 0, cells)
   steps
 }
@@ -36,7 +33,7 @@ fn joins_in(steps: [Step]) -> List<Join> {
 
 test "ten times the estimate changes nothing, and one cell more has the rest chosen again" {
   network = firms_network(20_000, 500, 100, cells: 100_000.0)
-  planned = network.steps(in_turn)
+  planned = network.steps(in_turn(5))
   expect planned[0].estimated_cells == 1000.0
   expect after_first_step(network, 10_000) == planned
 
@@ -52,7 +49,7 @@ test "a result at its real size can change the order, and it goes on a table's l
 
 test "the steps and their estimates stay, if choosing would cost more than it could save" {
   network = firms_network(200, 50, 10, cells: 100.0)
-  expect after_first_step(network, 100) == network.steps(in_turn)
+  expect after_first_step(network, 100) == network.steps(in_turn(5))
 }
 
 test "a large join that no result has made larger isn't a reason to choose again" {

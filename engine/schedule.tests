@@ -1,6 +1,5 @@
-import /tests/helpers { expect_item_bytes }
-
-fn joins(pairs: [(Int, Int)]) -> List<Join> { pairs.map(((left, right)) => Join { left, right }) }
+import ./item_sizes { expect_item_bytes }
+import /tests/orders { joins }
 
 fn network(tables: [List<Int>], keep: [Int]) -> Network {
   Network {

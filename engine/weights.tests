@@ -1,5 +1,5 @@
+import ./item_sizes { expect_item_bytes }
 import ./packing { Field }
-import /tests/helpers { expect_item_bytes }
 
 type Few = u8 where it < 3
 

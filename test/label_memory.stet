@@ -6,6 +6,7 @@ import runtime
 import sparsetable { Memory, Problem, Table, apportion, contract, divide }
 import tasks
 import /tests/checks { check, seeds_to_try }
+import /tests/helpers { borrowed }
 import /tests/surveys { Survey }
 
 // What the figures may leave out of the heap, which includes the allocator's free pages.
@@ -122,11 +123,11 @@ fn check_many_tables(seed: u64) {
   // Neighbors share all but one of their dimensions.
   tables = List.filled_by(table_count - 1, n => {
     names = List.filled_by(width, at => "{n + at}{padding}")
-    var table = Table.new(names.map(name => name[..]))
+    var table = Table.new(borrowed(names))
     for label in 0..label_count {
       for step in 0..rng.between(1, 3) {
         labels = List.filled_by(width, at => "{(label + step * at) % label_count}")
-        cell = labels.map(text => text[..])
+        cell = borrowed(labels)
         table.add(cell, 1 - table.get(cell))
       }
     }
@@ -178,7 +179,7 @@ fn grid(dimensions: [Str], count: Int, most: Int, seed: u64) -> Table {
   label_counts = dimensions.map(_ => one_of([2, 20, 40, 40, 40], edit rng))
   for _ in 0..count {
     labels = label_counts.map(label_count => "{rng.below(label_count)}")
-    cell = labels.map(label => label[..])
+    cell = borrowed(labels)
     table.add(cell, rng.between(1, most) - table.get(cell))
   }
 

@@ -1,9 +1,10 @@
 // Contracts large or many tables that have the same cells, in a built program.
 
-import sparsetable { Answer, Join, Problem, Table, contract, contract_in_order, plan }
+import sparsetable { Answer, Problem, Table, contract, contract_in_order, plan }
 import /bench/timing
 import /tests/checks { check }
-import /tests/firms { Economy, is_cheap, joins_of, most_products, small }
+import /tests/firms { Economy, is_cheap, small }
+import /tests/orders { joins, joins_of, most_products }
 
 // The gate's scripts run side by side, so each time is the best of a few.
 fn takes_at_most(
@@ -61,7 +62,7 @@ fn a_million_firms() {
   check(most_products(answer) <= 5_000_000, "their multiplications")
   check(answer.memory.peak_bytes < 300_000_000, "their memory")
 
-  by_hand = [(0, 1), (5, 2), (3, 4), (6, 7)].map(((left, right)) => Join { left, right })
+  by_hand = joins([(0, 1), (5, 2), (3, 4), (6, 7)])
   check(
     takes_at_most(
       3,
@@ -75,12 +76,12 @@ fn a_million_firms() {
 // Every step is far over its estimate, and no order is better than another.
 fn check_not_slowed(table: Table, count: Int) {
   tables: List<read Table> = List.filled_by(count, _ => table)
-  joins = joins_of(plan(tables, ["firm"]).map(step => step.operands))
+  planned = joins_of(plan(tables, ["firm"]).map(step => step.operands))
   check(
     takes_at_most(
       2,
       () => contract(tables, ["firm"]),
-      () => contract_in_order(tables, ["firm"], joins),
+      () => contract_in_order(tables, ["firm"], planned),
     ),
     "the time for {count} tables",
   )

@@ -1,5 +1,5 @@
 import sparsetable { Table, apportion, contract, divide }
-import ./helpers { all_eight, diagonal, lines_of, numbered, table_of, widest_diagonal }
+import ./helpers { all_eight, borrowed, diagonal, lines_of, numbered, table_of, widest_diagonal }
 
 const most = Int.max_value()
 const least = Int.min_value()
@@ -14,7 +14,7 @@ const job_lines: List<Text> = [
   "west farming 9",
 ]
 
-fn jobs() -> Table { table_of("region industry", job_lines.map(line => line[..])) }
+fn jobs() -> Table { table_of("region industry", borrowed(job_lines)) }
 
 fn wages() -> Table {
   table_of("industry", ["milling 100", "mining 7", "fishing 50"])
@@ -39,7 +39,7 @@ fn expect_wages_by_region(weights: Table) {
 
 test "wages are split by jobs, however those were loaded" {
   expect_wages_by_region(jobs())
-  expect_wages_by_region(table_of("region industry", job_lines.map(line => line[..]).reversed()))
+  expect_wages_by_region(table_of("region industry", borrowed(job_lines).reversed()))
 
   var swapped = Table.new(["industry", "region"])
   jobs().each((labels, value) => swapped.add(labels.reversed(), value))

@@ -3,8 +3,10 @@
 
 import big { Integer }
 import random
-import sparsetable { Answer, Join, Problem, Table, contract, contract_in_order }
+import sparsetable { Answer, Problem, Table, contract, contract_in_order }
 import ./checks { Wrong, check }
+import ./helpers { borrowed }
+import ./orders { in_turn }
 
 // What a case turned out to be. One that would take the plain version too long is skipped.
 pub type Kind = skipped | overflow | figures
@@ -21,8 +23,6 @@ fn label_of(number: Int) -> Text { "{number * 7919 % 10_007}{"x".repeat(number %
 pub fn labels_of(coordinates: [Int]) -> List<Text> { coordinates.map(number => label_of(number)) }
 
 pub fn names_of(dimensions: [Int]) -> List<Text> { dimensions.map(dimension => "d{dimension}") }
-
-pub fn borrowed(texts: [Text]) -> List<Str> { texts.map(text => text[..]) }
 
 pub fn some_of(choices: [Int], edit rng: random.Rng) -> List<Int> {
   var chosen = choices.filter(_ => rng.below(5) < 3)
@@ -189,11 +189,11 @@ pub fn compare(seed: u64, max_cells: Int) -> Kind {
   expected = (plain_contract(plain, keep, 4 * max_cells + 100) else return :skipped).outcome()
   names = names_of(keep)
   inputs: List<read Table> = tables.map(table => table)
-  in_turn = List.filled_by(tables.size - 1, n => {
-    Join { left: if n == 0 { 0 } else { tables.size + n - 1 }, right: n + 1 }
-  })
-
   check_contraction(seed, expected, () => contract(inputs, borrowed(names)))
-  check_contraction(seed, expected, () => contract_in_order(inputs, borrowed(names), in_turn))
+  check_contraction(
+    seed,
+    expected,
+    () => contract_in_order(inputs, borrowed(names), in_turn(tables.size)),
+  )
   if expected is :overflow(_) { :overflow } else { :figures }
 }

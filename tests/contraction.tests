@@ -1,7 +1,6 @@
 import sparsetable { Join, Table, contract, contract_in_order, plan }
-import ./helpers {
-  all_eight, every_order, lines_of, numbered, scattered, table_of, widest_diagonal,
-}
+import ./helpers { all_eight, lines_of, numbered, scattered, table_of, widest_diagonal }
+import ./orders { every_order }
 
 const one_join = [Join { left: 0, right: 1 }]
 

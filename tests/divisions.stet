@@ -5,7 +5,8 @@ import big { Integer }
 import random
 import sparsetable { Divided, Problem, Table, apportion, divide }
 import ./checks { Wrong }
-import ./comparison { Plain, borrowed, labels_of, names_of, outcome_of, some_of }
+import ./comparison { Plain, labels_of, names_of, outcome_of, some_of }
+import ./helpers { borrowed }
 
 // What a case turned out to be. One that would take the plain version too long is skipped.
 pub type Kind = skipped | refused | some_left_out | all_matched | none_matched

@@ -1,6 +1,7 @@
 // Tables of firms and their products that have the same cells, which misleads the estimates.
 
-import sparsetable { Answer, Join, Table }
+import sparsetable { Answer, Table }
+import ./orders { most_products }
 
 // Each firm has five products, which are evenly spaced.
 pub data Economy { firms: Int, products: Int, industries: Int }
@@ -50,16 +51,7 @@ pub fn Economy.is_answer(self, table: Table, figure: fn(Int) -> Int) -> Bool {
   table.size() == @firms and @firms.all_below(firm => table.get(["f{firm}"]) == figure(firm))
 }
 
-pub fn most_products(answer: Answer) -> Int {
-  answer.steps.map(step => step.products).max() else panic("there's always a step")
-}
-
 // This is for the small economy.
 pub fn is_cheap(answer: Answer) -> Bool {
   most_products(answer) <= 200_000 and answer.memory.peak_bytes < 20_000_000
-}
-
-// Returns the joins of a plan, or of the steps that were taken, from each step's operands.
-pub fn joins_of(operands: [List<Int>]) -> List<Join> {
-  operands.filter(each => each.size == 2).map(each => Join { left: each[0], right: each[1] })
 }

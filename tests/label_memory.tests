@@ -5,7 +5,7 @@ import runtime
 import sim
 import sparsetable { Table, apportion, contract }
 import tasks
-import ./helpers { table_of }
+import ./helpers { borrowed, table_of }
 
 // The small buffers that the figures may leave out.
 const buffer_bytes = 32_000
@@ -74,7 +74,7 @@ test "multiplying 100,000 firms by themselves holds no more than is recorded" {
 
 test "an empty table or answer holds no more than it reports for its dimensions" {
   names = List.filled_by(each(1, 2, 3, 5, 1000), n => "d{n}")
-  dimensions = names.map(name => name[..])
+  dimensions = borrowed(names)
   expect_table_reported(() => Table.new(dimensions))
   expect_table_reported(() => contract([Table.new(dimensions)], dimensions).table)
 }

@@ -1,7 +1,8 @@
 import sim
 import sparsetable { Join, Memory, Table, contract, contract_in_order }
 import tasks
-import ./helpers { in_turn, scattered, table_of }
+import ./helpers { scattered, table_of }
+import ./orders { in_turn }
 
 const word = 8
 const slot = 2 * word

@@ -4,7 +4,8 @@
 import big { Integer }
 import random
 import sparsetable { Answer, Table, contract, contract_in_order }
-import ./helpers { every_order }
+import ./helpers { borrowed }
+import ./orders { every_order }
 
 const dimension_names: List<Text> = ["industry", "product", "region", "year"]
 const label_names: List<Text> = ["a", "b", "c"]
@@ -77,8 +78,6 @@ fn random_table(edit rng: random.Rng) -> PlainTable {
 
   PlainTable { dimensions, cells }
 }
-
-fn borrowed(texts: [Text]) -> List<Str> { texts.map(text => text[..]) }
 
 // Loads the cells in a random order, along with one that's canceled afterward.
 fn load(plain: PlainTable, edit rng: random.Rng) -> Table {

@@ -1,7 +1,8 @@
 import random
 import sparsetable { Answer, Join, Table, contract, contract_in_order, plan }
 import tasks
-import ./helpers { diagonal, every_order, lines_of, numbered, scattered, table_of }
+import ./helpers { borrowed, diagonal, lines_of, numbered, scattered, table_of }
+import ./orders { every_order }
 
 fn work(answer: Answer) -> Int { answer.steps.sum(step => step.products + step.cells) }
 
@@ -65,7 +66,7 @@ test "an answer can take 64 bits, and no more" {
   left = diagonal(numbered("a", 10), sixteen)
   right = diagonal(numbered("b", 10), sixteen)
   names = numbered("a", 10) + numbered("b", 10)
-  keep = names.map(name => name[..])
+  keep = borrowed(names)
   widest = contract([left, right], keep[..16]).table
   expect widest.size() == 256 and widest.get(List.filled(16, "15")) == 1
   expect contract([left, right], keep[..17]) fails :too_wide(_)
@@ -100,7 +101,7 @@ test "if the answer itself is too wide, that's what is reported" {
   keep = names[..17].reversed()
   expect plan(
     [diagonal(names[..10], sixteen), diagonal(names[10..], sixteen)],
-    keep.map(name => name[..]),
+    borrowed(keep),
   ) fails :too_wide(keep)
 }
 

@@ -3,8 +3,9 @@
 
 import random
 import sparsetable { Table, contract, contract_in_order, plan }
-import ./firms { Economy, is_cheap, joins_of, most_products, small }
-import ./helpers { in_turn, scattered, table_of }
+import ./firms { Economy, is_cheap, small }
+import ./helpers { scattered, table_of }
+import ./orders { in_turn, joins_of, most_products }
 
 test "quantities times prices times taxes are cheap, among five tables or twelve" {
   set_time_limit(120s)

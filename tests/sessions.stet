@@ -7,7 +7,8 @@ import big { Integer }
 import random
 import sparsetable { Problem, Table, contract }
 import ./checks
-import ./comparison { Plain, borrowed, labels_of, names_of, outcome_of, plain_contract }
+import ./comparison { Plain, labels_of, names_of, outcome_of, plain_contract }
+import ./helpers { borrowed }
 
 // What a session has come across.
 pub type Event =

@@ -3,7 +3,8 @@
 
 import random
 import sparsetable { Table }
-import ./comparison { borrowed, labels_of, names_of, some_of }
+import ./comparison { labels_of, names_of, some_of }
+import ./helpers { borrowed }
 
 pub data Survey { tables: List<Table>, keep: List<Text> }
 

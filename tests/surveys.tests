@@ -1,5 +1,5 @@
 import sparsetable { Answer, PlannedStep, Step, contract, contract_in_order, plan }
-import ./firms { joins_of }
+import ./orders { joins_of }
 
 type Ending = overflow | as_planned | new_estimates | new_order
 

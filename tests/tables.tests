@@ -1,5 +1,5 @@
 import sparsetable { Entry, LabelCount, Problem, Table, contract }
-import ./helpers { lines_of, scattered, table_of }
+import ./helpers { borrowed, lines_of, scattered, table_of }
 
 test "amounts for one cell add up, and other cells are zero" {
   var output = Table.new(["industry", "year"])
@@ -66,7 +66,7 @@ test "a renamed dimension keeps its figures, and is matched by its new name" {
 
 test "coordinates can fill all 64 bits, and one more label is refused" {
   names = List.filled_by(16, n => "d{n}")
-  var wide = Table.new(names.map(name => name[..]))
+  var wide = Table.new(borrowed(names))
   for n in 0..16 { wide.add(List.filled(16, "{n}"[..]), n + 1) }
   before = copy wide
   expect wide.add(List.filled(16, "new"), 1) fails :too_wide(_)
@@ -77,7 +77,7 @@ test "coordinates can fill all 64 bits, and one more label is refused" {
 
 test "a label counts toward the 64 bits after it cancels, but not if only 0 was added to it" {
   names = List.filled_by(64, n => "d{n}")
-  var wide = Table.new(names.map(name => name[..]))
+  var wide = Table.new(borrowed(names))
   wide.add(List.filled(64, "first"), 1)
   wide.add(List.filled(64, "nothing"), 0)
   wide.add(List.filled(64, "canceled"), 1)
@@ -91,7 +91,7 @@ data Change { first: FewLabels, last: FewLabels, amount: Int }
 // The table repacks its keys whenever the dimension in the low bits runs out of them.
 test "a table agrees with a Map as it outgrows its fields" (changes: List<Change>) {
   names = List.filled_by(32, n => "d{n}")
-  var table = Table.new(names.map(name => name[..])), model = Map<(Text, Text), Int>()
+  var table = Table.new(borrowed(names)), model = Map<(Text, Text), Int>()
   for change in changes {
     first = "{change.first}"
     last = "{change.last}"

@@ -2,7 +2,8 @@
 
 import random
 import sparsetable { Answer, Table, contract, contract_in_order, plan }
-import ./helpers { every_order, in_turn, table_of }
+import ./helpers { table_of }
+import ./orders { every_order, in_turn, most_products }
 
 const count = 5000
 
@@ -185,10 +186,6 @@ fn every_label(dimension: Str) -> Table {
   table
 }
 
-fn largest_step(answer: Answer) -> Int {
-  answer.steps.map(step => step.products).max() else panic("there's always a step")
-}
-
 // The extra tables have a 1 for every label, so they needn't make any step larger.
 test "no step is far larger than it has to be, whichever labels are heavy" (
   seed: u64,
@@ -201,12 +198,12 @@ test "no step is far larger than it has to be, whichever labels are heavy" (
   keep = [names[rng.below(3)]]
   least = every_order(3)
       .map(order => {
-        largest_step(contract_in_order(tables.map(table => table), keep, order))
+        most_products(contract_in_order(tables.map(table => table), keep, order))
       })
       .min()
     else panic("there are three orders")
 
   for _ in 0..extra_count % 12 { tables.push(every_label(names[rng.below(3)])) }
   rng.shuffle(edit tables)
-  expect largest_step(contract(tables.map(table => table), keep)) <= 3 * least
+  expect most_products(contract(tables.map(table => table), keep)) <= 3 * least
 }
