@@ -18,7 +18,7 @@ pub data Memory {
 }
 
 // Allowances for the small records that a call keeps for each table, step and dimension. They're
-// measured, and test/label_memory.stet compares them with the heap.
+// measured, and test/random_heap_use.stet compares them with the heap.
 const bytes_per_table = 400
 const bytes_per_step = 400
 const bytes_per_dimension = 200

@@ -33,7 +33,7 @@ test "the record agrees with a count by hand" {
     input_bytes: (16 + 8 + 16 + 8) * word,
     peak_bytes: answer.steps[0].peak_bytes,
     result_bytes: 4 * slot,
-    label_bytes: answer.memory.label_bytes,  // label_memory.tests checks this one.
+    label_bytes: answer.memory.label_bytes,  // heap_use.tests checks this one.
   }
 }
 

@@ -1,31 +1,15 @@
 // Compares the figures for slots and labels with what the heap really held.
-// test/label_memory.stet does the same for random tables and contractions, in a built program.
+// test/random_heap_use.stet does the same for random tables and contractions, in a built program.
 
-import runtime
 import sim
-import sparsetable { Table, apportion, contract }
-import tasks
+import sparsetable { apportion, contract }
 import ./helpers { borrowed, table_of }
 
 // The small buffers that the figures may leave out.
 const buffer_bytes = 32_000
 
-fn bytes_left() -> Int {
-  runtime.read(:memory_left) else panic("the task has a limit")
-}
-
-// The allocator keeps some free pages, which count as used. So the heap grows by at least what a
-// table holds, and gets back at most that when the table is dropped.
-fn expect_table_reported(make: concurrent fn() -> Table fails sparsetable.Problem) {
-  (least, reported, most) = tasks.isolated(tasks.Limits { memory: 1 << 30 }, f: () => {
-    before = bytes_left()
-    table = make()
-    (loaded, slots, labels) = (bytes_left(), table.bytes(), table.label_bytes())
-    _ = take table
-    (bytes_left() - loaded - slots, labels, before - loaded - slots)
-  })
-
-  expect least <= reported <= 2 * most + buffer_bytes
+fn expect_table_reported(make: concurrent fn() -> Table fails Problem) {
+  expect check_table_reported(make, buffer_bytes) succeeds
 }
 
 // The test fails if the call needs more than it recorded, or under half of its figure for labels.

@@ -2,10 +2,10 @@
 // random tables and calls. The arguments are the first seed and the number of cases.
 
 import random
-import runtime
 import sparsetable { Memory, Problem, Table, apportion, contract, divide }
 import tasks
 import /tests/checks { check, seeds_to_try }
+import /tests/heap_use { check_table_reported }
 import /tests/helpers { borrowed }
 import /tests/surveys { Survey }
 
@@ -20,25 +20,10 @@ const tries = 3
 // What README.md tells a caller to spare. That covers the stack, so no run may be stopped.
 const spare_bytes = 200_000
 
-fn bytes_left() -> Int {
-  runtime.read(:memory_left) else panic("the task has a limit")
-}
-
-// Since free pages count as used, the heap grows by at least what a table holds, and gets back at
-// most that when the table is dropped.
 fn check_table(seed: u64) {
   var rng = random.new(seed)
   padding = drawn_padding(edit rng)
-  (least, reported, most) = tasks.isolated(tasks.Limits { memory: 1 << 30 }, f: () => {
-    before = bytes_left()
-    table = drawn_table(8000, padding, seed)
-    (loaded, slots, labels) = (bytes_left(), table.bytes(), table.label_bytes())
-    _ = take table
-    (bytes_left() - loaded - slots, labels, before - loaded - slots)
-  })
-
-  check(reported >= least, "a table's figure is too low", seed)
-  check(reported <= 2 * most + buffer_bytes, "a table's figure is too high", seed)
+  check_table_reported(() => drawn_table(8000, padding, seed), buffer_bytes, seed)
 }
 
 fn fits(memory: Int, call: concurrent fn() -> Memory fails Problem) -> Bool {
