@@ -5,7 +5,7 @@ import big { Integer }
 import random
 import sparsetable { Divided, Problem, Table, apportion, divide }
 import ./checks { Wrong }
-import ./comparison { Plain, labels_of, names_of, outcome_of, some_of }
+import ./plain_by_joins { Plain, labels_of, names_of, outcome_of, some_of }
 import ./helpers { borrowed }
 
 // What a case turned out to be. One that would take the plain version too long is skipped.

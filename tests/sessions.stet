@@ -7,7 +7,7 @@ import big { Integer }
 import random
 import sparsetable { Problem, Table, contract }
 import ./checks
-import ./comparison { Plain, labels_of, names_of, outcome_of, plain_contract }
+import ./plain_by_joins { Plain, labels_of, names_of, outcome_of, plain_contract }
 import ./helpers { borrowed }
 
 // What a session has come across.

@@ -3,7 +3,7 @@
 
 import random
 import sparsetable { Table }
-import ./comparison { labels_of, names_of, some_of }
+import ./plain_by_joins { labels_of, names_of, some_of }
 import ./helpers { borrowed }
 
 pub data Survey { tables: List<Table>, keep: List<Text> }

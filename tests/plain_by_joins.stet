@@ -1,5 +1,6 @@
-// Compares the package with a plain version on random accounts of any size. The plain version joins
-// Maps one after another, with integers of any size, and calls nothing of the package's.
+// Compares contractions with a plain version that joins Maps one after another, with integers of
+// any size, and calls nothing of the package's. Unlike the one in plain_by_combinations.tests, it's
+// fast enough for large tables. divisions.stet and sessions.stet use its plain tables too.
 
 import big { Integer }
 import random

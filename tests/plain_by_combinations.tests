@@ -1,5 +1,7 @@
-// Compares the package with a plain version, which tries every combination of labels and computes
-// with integers of any size. The plain version calls nothing of the package's.
+// Compares contractions with a plain version that tries every combination of labels, and computes
+// with integers of any size. It calls nothing of the package's, and makes no join, so it can't
+// share a mistake about joining. It only suits tiny tables, and plain_by_joins.stet takes large
+// ones.
 
 import big { Integer }
 import random
