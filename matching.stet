@@ -204,7 +204,7 @@ fn matched_counts(cells_per_label: [Int], translation: [Int], label_count: Size)
 fn Matching.names(self, axes: [Int]) -> List<Text> { axes.map(axis => "{@labels.key_at(axis)}") }
 
 fn Matching.check_width(self, axes: [Int]) fails Problem {
-  if packing.tight_fields(@network.label_counts(axes)) is none { fail :too_wide(@names(axes)) }
+  if not @network.fits(axes) { fail :too_wide(@names(axes)) }
 }
 
 // Returns the steps of an order of joins. One that's too wide is refused, before any join is made.

@@ -59,6 +59,13 @@ spec fn is_too_wide(label_counts: [Size]) -> Bool {
   label_counts.map(count => bits_for(count)).sum() > 64
 }
 
+// Whether these dimensions fit in a key together. It makes no list, since a planner asks it often.
+pub fn fits<T>(dimensions: [T], label_count: pure fn(T) -> Size) -> Bool {
+  claim result == not is_too_wide(dimensions.map(each => label_count(each)))
+
+  dimensions.sum(each => Int(bits_for(label_count(each)))) <= key_bits
+}
+
 // Returns the narrowest fields for dimensions with this many labels, or none if they don't fit.
 pub fn tight_fields(label_counts: [Size]) -> List<Field>? {
   claim (result is none) == is_too_wide(label_counts)

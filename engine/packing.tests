@@ -24,6 +24,7 @@ test "open fields hold every label whenever tight ones do" (counts: List<u16>, g
   sizes = counts.map(count => Size(count)) + [0]
   open = open_fields(sizes, growing % sizes.size)
   expect (open is none) == (tight_fields(sizes) is none)
+  expect (open is none) == not fits(sizes, size => size)
   if open is some(fields) {
     for at, size in sizes { expect size == 0 or fields[at].can_hold(size - 1) }
   }

@@ -2,7 +2,6 @@
 // the cells of its result. An order whose results all fit in a key is preferred at any cost.
 
 import ./heap
-import ./packing
 import ./schedule { Join, Network, Shape }
 
 // The search tries about 3^n / 2 splits, which for this many tables takes some milliseconds.
@@ -94,7 +93,7 @@ fn cheapest_split(network: Network, best: [Subplan], set: Int) -> Subplan {
 fn split(network: Network, best: [Subplan], left: Int, right: Int) -> Subplan {
   shape = network.joined(best[left].shape, best[right].shape)
   so_far = cost_without_result(network, best[left], best[right])
-  cost = if so_far.is_finite() and fits(network, shape) {
+  cost = if so_far.is_finite() and network.fits_shape(shape) {
     so_far + shape.cells
   } else {
     F64.infinity()
@@ -161,7 +160,7 @@ fn offer(network: Network, shapes: [Shape?], right: Int, edit candidates: Heap<C
     if best is some(known) and known.rank <= (false, are_unrelated, products) { continue }
 
     joined = network.joined(other, shape)
-    rank = (not fits(network, joined), are_unrelated, products + joined.cells)
+    rank = (not network.fits_shape(joined), are_unrelated, products + joined.cells)
     if best is not some(known) or rank < known.rank {
       best = Candidate { join: Join { left, right }, rank }
     }
@@ -171,8 +170,3 @@ fn offer(network: Network, shapes: [Shape?], right: Int, edit candidates: Heap<C
 }
 
 fn is_better(a: Candidate, b: Candidate) -> Bool { a.rank < b.rank }
-
-fn fits(network: Network, shape: Shape) -> Bool {
-  shape.held.sum(held => Int(packing.bits_for(network.axes[held.axis].label_count)))
-    <= packing.key_bits
-}

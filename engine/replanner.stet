@@ -1,7 +1,6 @@
 // Follows a contraction's steps, and chooses the joins that remain again when a result turns out
 // far larger than its estimate.
 
-import ./packing
 import ./planner
 import ./schedule { Join, Network, Progress, Shape, Step }
 
@@ -58,7 +57,7 @@ fn Replanner.choose_again(edit self, network: Network, planned: [Step]) -> List<
   @scratch_bytes = max(@scratch_bytes, step_bytes + order.search_bytes + 2 * shape_bytes)
 
   // With many operands the planner may miss an order that fits, and the planned one is known to.
-  if chosen.all(step => fits(network, step)) { chosen } else { kept }
+  if chosen.all(step => network.fits(step.axes)) { chosen } else { kept }
 }
 
 // Of operands that are alike, the search joins the last ones first, and the greedy planner the
@@ -94,7 +93,3 @@ fn change_in_work(before: [Step], after: [Step]) -> F64 {
 }
 
 fn work(step: Step) -> F64 { step.estimated_products + step.estimated_cells }
-
-fn fits(network: Network, step: Step) -> Bool {
-  packing.tight_fields(network.label_counts(step.axes)) is not none
-}

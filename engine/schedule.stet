@@ -6,6 +6,7 @@
 
 import ./encoding { word_bytes }
 import ./heap
+import ./packing
 import ./spread { Bands, Spread }
 
 pub data Join { left: Int, right: Int }
@@ -220,6 +221,12 @@ fn Network.space(self, shape: Shape, is_chosen: fn(Held) -> Bool) -> F64 {
   space
 }
 
-pub fn Network.label_counts(self, axes: [Int]) -> List<Size> {
-  axes.map(axis => @axes[axis].label_count)
+// Whether a result with these axes fits in a key.
+pub fn Network.fits(self, axes: [Int]) -> Bool {
+  packing.fits(axes, axis => @axes[axis].label_count)
+}
+
+// Like `fits`, without making a list of the shape's axes.
+pub fn Network.fits_shape(self, shape: Shape) -> Bool {
+  packing.fits(shape.held, held => @axes[held.axis].label_count)
 }
