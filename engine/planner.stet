@@ -117,8 +117,18 @@ fn add_joins(best: [Subplan], set: Int, table_count: Int, edit order: List<Join>
   table_count + order.size - 1
 }
 
-// A join that could come next. The lowest rank is the best.
-type Candidate { join: Join, rank: (Bool, Bool, F64) }
+// How good a join is. Ranks are compared field by field, and the lowest is the best.
+type Rank {
+  is_too_wide: Bool,
+  // Joining two small operands with no axis in common looks cheap, but makes later joins wider.
+  are_unrelated: Bool,
+  cost: F64,
+}
+
+Rank is Ordered
+
+// A join that could come next.
+type Candidate { join: Join, rank: Rank }
 
 // Always makes the cheapest join that's available. Only each operand's best join with an earlier
 // one is kept. If that partner gets used up, the next best can't be cheaper, so it isn't looked for
@@ -153,14 +163,16 @@ fn offer(network: Network, shapes: [Shape?], right: Int, edit candidates: Heap<C
   // A tie goes to the nearest, or else like tables would all want the same partner.
   for left in reverse 0..right {
     other = shapes[left] else continue
-
-    // Joining two small operands with no axis in common looks cheap, but makes later joins wider.
     are_unrelated = not other.meets(shape)
     products = network.products(other, shape)
-    if best is some(known) and known.rank <= (false, are_unrelated, products) { continue }
+
+    // Working out a result's shape takes longest, so that's skipped if the join has already lost.
+    at_best = Rank { is_too_wide: false, are_unrelated, cost: products }
+    if best is some(known) and known.rank <= at_best { continue }
 
     joined = network.joined(other, shape)
-    rank = (not network.fits_shape(joined), are_unrelated, products + joined.cells)
+    is_too_wide = not network.fits_shape(joined)
+    rank = Rank { is_too_wide, are_unrelated, cost: products + joined.cells }
     if best is not some(known) or rank < known.rank {
       best = Candidate { join: Join { left, right }, rank }
     }

@@ -2,7 +2,7 @@
 // far larger than its estimate.
 
 import ./planner
-import ./schedule { Join, Network, Progress, Shape, Step }
+import ./schedule { Join, Network, Progress, Shape, Step, joins_in }
 
 // A step may make this many times its estimated cells, and leave the order as it is.
 const tolerance = 10.0
@@ -22,7 +22,7 @@ pub fn Replanner.new() -> Replanner { Replanner {} }
 pub fn Replanner.review(edit self, network: Network, edit steps: List<Step>, at: Int, cells: Int) {
   if at == steps.size - 1 { return }
 
-  result = network.advance(edit @progress, steps[at].left, steps[at].right).result
+  result = network.follow(edit @progress, steps[at]).result
   @progress.results[result].cells = F64(cells)
   @held_bytes = max(@held_bytes, @progress.bytes())
   if F64(cells) > tolerance * steps[at].estimated_cells
@@ -35,7 +35,7 @@ pub fn Replanner.review(edit self, network: Network, edit steps: List<Step>, at:
 // Returns steps to take in place of those that were planned, or none if choosing them would cost
 // more than it could save.
 fn Replanner.choose_again(edit self, network: Network, planned: [Step]) -> List<Step>? {
-  joins = planned.filter_map(step => step.right.map(right => Join { left: step.left, right }))
+  joins = joins_in(planned)
   kept = network.steps_after(@progress, joins)
   first_result = network.tables.size + @progress.join_count
   numbers = operands_below(first_result, joins)

@@ -27,10 +27,6 @@ fn after_first_step(network: Network, cells: Int) -> List<Step> {
   steps
 }
 
-fn joins_in(steps: [Step]) -> List<Join> {
-  steps.filter_map(step => step.right.map(right => Join { left: step.left, right }))
-}
-
 test "ten times the estimate changes nothing, and one cell more has the rest chosen again" {
   network = firms_network(20_000, 500, 100, cells: 100_000.0)
   planned = network.steps(in_turn(5))

@@ -51,6 +51,10 @@ pub fn Progress.bytes(self) -> Int {
   bytes
 }
 
+fn Step.join(self) -> Join? { @right.map(right => Join { left: @left, right }) }
+
+pub fn joins_in(steps: [Step]) -> List<Join> { steps.filter_map(step => step.join()) }
+
 pub fn bytes_of(steps: [Step]) -> Int {
   heap.grown_list(steps.size, step_bytes) + steps.sum(step => heap.list(step.axes.size, word_bytes))
 }
@@ -91,7 +95,7 @@ pub fn Network.steps(self, order: [Join]) -> List<Step> {
 
   if not order.is_empty() { return @steps_after(Progress {}, order) }
   var progress = Progress {}
-  [@advance(edit progress, 0, none)]
+  [@sum_step(edit progress, 0)]
 }
 
 // Returns the steps for the joins that remain.
@@ -103,42 +107,59 @@ pub fn Network.steps_after(self, take progress: Progress, order: [Join]) -> List
   for join in order {
     for operand in [join.left, join.right] {
       if not @shape_of(progress, operand).held.all(each => @is_needed(each)) {
-        steps.push(@advance(edit progress, operand, none))
+        steps.push(@sum_step(edit progress, operand))
       }
     }
 
-    steps.push(@advance(edit progress, join.left, join.right))
+    steps.push(@join_step(edit progress, join))
   }
 
   steps
 }
 
-// Estimates one step, whose result takes the place of its operands.
-pub fn Network.advance(self, edit progress: Progress, left: Int, right: Int?) -> Step {
-  (shape, products, result) = if right is some(other) {
-    lefts = @shape_of(progress, left)
-    rights = @shape_of(progress, other)
-    (@joined(lefts, rights), @products(lefts, rights), @tables.size + progress.join_count)
-  } else {
-    (@summed(@tables[left]), @tables[left].cells, left)
-  }
-
-  if right is some(other) {
-    for operand in [left, other] { _ = progress.results.swap_remove(operand) }
-    progress.join_count += 1
-  }
-
+// Estimates the sum of one table, which then stands in for that table.
+fn Network.sum_step(self, edit progress: Progress, table: Int) -> Step {
+  shape = @summed(@tables[table])
   step = Step {
-    left,
-    right,
-    result,
+    left: table,
+    right: none,
+    result: table,
     axes: shape.axes(),
     estimated_cells: shape.cells,
-    estimated_products: products,
+    estimated_products: @tables[table].cells,
   }
 
-  progress.results.put(result, shape)
+  progress.results.put(table, shape)
   step
+}
+
+// Estimates a join, whose result takes the place of its operands.
+fn Network.join_step(self, edit progress: Progress, join: Join) -> Step {
+  left = @shape_of(progress, join.left)
+  right = @shape_of(progress, join.right)
+  shape = @joined(left, right)
+  step = Step {
+    left: join.left,
+    right: join.right,
+    result: @tables.size + progress.join_count,
+    axes: shape.axes(),
+    estimated_cells: shape.cells,
+    estimated_products: @products(left, right),
+  }
+
+  for operand in [join.left, join.right] { _ = progress.results.swap_remove(operand) }
+  progress.join_count += 1
+  progress.results.put(step.result, shape)
+  step
+}
+
+// Moves past a step that was worked out earlier, and returns it with its estimates made again.
+pub fn Network.follow(self, edit progress: Progress, step: Step) -> Step {
+  if step.join() is some(join) {
+    @join_step(edit progress, join)
+  } else {
+    @sum_step(edit progress, step.left)
+  }
 }
 
 pub fn Network.shape_of(self, progress: Progress, operand: Int) -> read Shape {

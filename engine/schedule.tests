@@ -46,7 +46,7 @@ test "the steps that remain are the same from any point on, and no table is summ
   var progress = Progress {}
   for at, step in steps {
     expect whole.steps_after(progress, order[progress.join_count..]) == steps[at..]
-    expect whole.advance(edit progress, step.left, step.right) == step
+    expect whole.follow(edit progress, step) == step
   }
 
   expect progress.results.keys() == [4]
