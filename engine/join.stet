@@ -48,12 +48,15 @@ pub fn join(left: Side, right: Side, axes: [Int], seed: u64, estimated_cells: F6
   from constants
 
   room = estimated_cells.to_int_clamped(0, left.size + right.size)
-  if left.size < right.size {
+  if indexes_left(left.size, right.size) {
     probe(right, left, axes, seed, room)
   } else {
     probe(left, right, axes, seed, room)
   }
 }
+
+// Whether a join of sides with this many cells indexes the left one, and scans the right.
+pub fn indexes_left(left_size: Int, right_size: Int) -> Bool { left_size < right_size }
 
 fn probe(scanned: Side, indexed: Side, axes: [Int], seed: u64, room: Size) -> Joined {
   from constants

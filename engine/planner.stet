@@ -5,7 +5,18 @@ import ./heap
 import ./schedule { Join, Network, Shape }
 
 // The search tries about 3^n / 2 splits, which for this many tables takes some milliseconds.
-pub const max_searched_tables = 10
+const max_searched_tables = 10
+
+// The ways to choose an order. Of tables that are alike, one joins the last that are listed first,
+// and the other the first. planner.tests holds each to that, since `line_up` goes by it.
+table Method | starts_from_last: Bool {
+  subsets    | true
+  greedy     | false
+}
+
+fn method_for(table_count: Int) -> Method {
+  if table_count <= max_searched_tables { :subsets } else { :greedy }
+}
 
 // `search_bytes` is the memory that the search took for its sets of tables.
 pub data Order { joins: List<Join>, search_bytes: Int = 0 }
@@ -18,11 +29,18 @@ pub fn cheapest_order(network: Network) -> Order {
 pub fn order_of(network: Network, tables: [Shape]) -> Order {
   require tables.size >= 1
 
-  if tables.size <= max_searched_tables {
-    search_subsets(network, tables)
-  } else {
-    Order { joins: join_greedily(network, tables) }
+  match method_for(tables.size) {
+    :subsets => search_subsets(network, tables)
+    :greedy => Order { joins: join_greedily(network, tables) }
   }
+}
+
+// Lists the numbers of operands so that, of those that are alike, `order_of` starts with the
+// latest. A result is then used up before more are made and held.
+pub fn line_up(take operands: List<Int>) -> List<Int> {
+  operands.sort_by_int(number => number)
+  if not method_for(operands.size).starts_from_last { operands.reverse() }
+  operands
 }
 
 // Weighing one join takes about as long as this many of a step's multiplications, and one of those
@@ -33,7 +51,10 @@ const labels_per_product = 4
 // Returns about how many multiplications a step could make in the time that `order_of` takes.
 pub fn choosing_work(network: Network, tables: [read Shape]) -> Int {
   count = tables.size
-  candidates = if count <= max_searched_tables { 3.pow(count) / 2 } else { count * count / 2 }
+  candidates = match method_for(count) {
+    :subsets => 3.pow(count) / 2
+    :greedy => count * count / 2
+  }
 
   // Each table is compared with every earlier one that has the axis.
   var holders = List.filled(network.axes.size, 0), labels = 0

@@ -116,6 +116,19 @@ fn rank(network: Network, left: Shape, right: Shape) -> (Bool, Bool, F64) {
   (is_too_wide, are_unrelated, join_cost(network, left, right))
 }
 
+test "of operands that are alike and lined up, the latest is in the first join" {
+  count = each(2..30)
+  shape = Shape { held: [Held { axis: 0, uses: 1 }], cells: 100.0 }
+  network = Network {
+    axes: [Axis { label_count: 100, uses: count }],
+    tables: List.filled(count, shape),
+  }
+
+  numbers = line_up(List.filled_by(count, number => number))
+  first = order_of(network, network.tables).joins[0]
+  expect [numbers[first.left], numbers[first.right]].has(count - 1)
+}
+
 test "choosing is reckoned by the joins that are weighed, and the uneven labels that are compared" {
   work = [4, 10, 200].map(count => {
     network = random_network(0, count)

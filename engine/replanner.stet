@@ -1,6 +1,7 @@
 // Follows a contraction's steps, and chooses the joins that remain again when a result turns out
 // far larger than its estimate.
 
+import ./join { indexes_left }
 import ./planner
 import ./schedule { Join, Network, Progress, Shape, Step, joins_in }
 
@@ -38,7 +39,7 @@ fn Replanner.choose_again(edit self, network: Network, planned: [Step]) -> List<
   joins = joins_in(planned)
   kept = network.steps_after(@progress, joins)
   first_result = network.tables.size + @progress.join_count
-  numbers = operands_below(first_result, joins)
+  numbers = planner.line_up(operands_at_hand(joins, first_result))
   shapes: List<read Shape> = numbers.map(number => network.shape_of(@progress, number))
 
   // Working out steps takes a copy of the results' shapes, and a join's is no larger than its
@@ -60,21 +61,18 @@ fn Replanner.choose_again(edit self, network: Network, planned: [Step]) -> List<
   if chosen.all(step => network.fits(step.axes)) { chosen } else { kept }
 }
 
-// Of operands that are alike, the search joins the last ones first, and the greedy planner the
-// first ones. The latest result goes at that end, so that it's used up before more are made and
-// held.
-fn operands_below(limit: Int, joins: [Join]) -> List<Int> {
+// Returns the operands of these joins that already exist, and so are numbered below their results.
+fn operands_at_hand(joins: [Join], first_result: Int) -> List<Int> {
   var numbers = joins.map(join => join.left) + joins.map(join => join.right)
-  numbers.retain(number => number < limit)
-  numbers.sort_by_int(number => number)
-  if numbers.size > planner.max_searched_tables { numbers.reverse() }
+  numbers.retain(number => number < first_result)
   numbers
 }
 
-// Of two sides with as many cells, a join indexes the right one. A table's own map may do for that,
-// where a result's index would take several times its own memory.
+// Joins a table and a result so that, if they have as many cells, it's the table that's indexed.
+// Its own map may do for that, where a result's index would take several times its own memory.
 fn oriented(network: Network, left: Int, right: Int) -> Join {
-  if left < network.tables.size <= right {
+  (indexed, scanned) = if indexes_left(1, 1) { (left, right) } else { (right, left) }
+  if network.is_table(scanned) and not network.is_table(indexed) {
     Join { left: right, right: left }
   } else {
     Join { left, right }

@@ -162,6 +162,8 @@ pub fn Network.follow(self, edit progress: Progress, step: Step) -> Step {
   }
 }
 
+pub fn Network.is_table(self, operand: Int) -> Bool { operand < @tables.size }
+
 pub fn Network.shape_of(self, progress: Progress, operand: Int) -> read Shape {
   progress.results.get(operand) else @tables[operand]
 }

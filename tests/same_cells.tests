@@ -18,6 +18,14 @@ test "quantities times prices times taxes are cheap, among five tables or twelve
   }
 }
 
+test "once the order is chosen again, a table is indexed and not a result of the same size" {
+  set_time_limit(120s)
+  tables = small.tables()
+  step = contract(tables.map(table => table), ["firm"]).steps[1]
+  expect step.planned.operands.has(5) and step.cells == tables[0].size()
+  expect step.index_bytes == 0  // The table's own map is the index.
+}
+
 test "their plan is still too low, and an order that's given is followed" {
   set_time_limit(120s)
   tables = small.tables()
