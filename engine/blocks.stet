@@ -24,34 +24,36 @@ pub inline fn Block.new(
   Block { words, encoding: slot, keys, magnitudes }
 }
 
-// Copies cells. `rekey` may give them other keys, and is called twice for each.
-pub inline fn Block.of(cells: [Piece], rekey: fn(u64) -> u64) -> Block {
+// `each_cell` has to visit the same cells both times that it's called: once to find how many words
+// they need, and once to write them.
+inline fn Block.gathered(each_cell: fn(fn(Cell))) -> Block {
   var size = 0, keys: u64 = 0, magnitudes: u64 = 0
-  pieces.each_cell(cells, (key, value) => {
+  each_cell(cell => {
     size += 1
-    keys |= rekey(key)
-    magnitudes |= encoding.magnitude(value)
+    keys |= cell.key
+    magnitudes |= encoding.magnitude(cell.value)
   })
 
   Block.new(size, keys, magnitudes, (edit words, slot) => {
     var at = 0
-    pieces.each_cell(cells, (key, value) => {
-      slot.write(edit words, at, Cell { key: rekey(key), value })
+    each_cell(cell => {
+      slot.write(edit words, at, cell)
       at += slot.step()
     })
   })
 }
 
+// Copies cells. `rekey` may give them other keys, and is called twice for each.
+pub inline fn Block.of(cells: [Piece], rekey: fn(u64) -> u64) -> Block {
+  Block.gathered(visit => {
+    pieces.each_cell(cells, (key, value) => visit(Cell { key: rekey(key), value }))
+  })
+}
+
 // None of the cells may be zero.
 pub fn Block.of_cells(cells: [Cell]) -> Block {
-  var keys: u64 = 0, magnitudes: u64 = 0
-  for cell in cells {
-    keys |= cell.key
-    magnitudes |= encoding.magnitude(cell.value)
-  }
-
-  Block.new(cells.size, keys, magnitudes, (edit words, slot) => {
-    for at, cell in cells { slot.write(edit words, at * slot.step(), cell) }
+  Block.gathered(visit => {
+    for cell in cells { visit(cell) }
   })
 }
 

@@ -88,6 +88,13 @@ pub fn open_fields(label_counts: [Size], growing: Int) -> List<Field>? {
   fields
 }
 
+// Returns an Int that sorts as the key does. Flipping the top bit takes the same from every key.
+pub inline fn sort_key(key: u64) -> Int {
+  claim result == key + Int.min_value()
+
+  Int.wrap(key) ^ Int.min_value()
+}
+
 pub fn Field.can_hold(self, coordinate: Int) -> Bool { 0 <= coordinate < 1 << @bits }
 
 // Returns a coordinate's part of a key. The parts are combined with `|`.

@@ -6,6 +6,7 @@ import ./blocks { Block }
 import ./dense_sums { DenseSums }
 import ./encoding { Cell }
 import ./grouping
+import ./packing
 import ./pieces { Pick, Piece, batch_size }
 
 const min_group_cells = 4096
@@ -55,17 +56,9 @@ fn sort_by_placing(group: [Piece], first_key: u64, range_bits: Int) -> Block {
 }
 
 fn sort_by_radix(group: [Piece], size: Int) -> Block {
-  var cells = List<Cell>(), keys: u64 = 0, magnitudes: u64 = 0
+  var cells = List<Cell>()
   cells.reserve_exact(size)
-  pieces.each_cell(group, (key, value) => {
-    cells.push(Cell { key, value })
-    keys |= key
-    magnitudes |= encoding.magnitude(value)
-  })
-
-  // Flipping the top bit makes a key sort as an Int the way that it does as a u64.
-  cells.sort_by_int(cell => Int.wrap(cell.key) ^ Int.min_value())
-  Block.new(size, keys, magnitudes, (edit words, slot) => {
-    for at, cell in cells { slot.write(edit words, at * slot.step(), cell) }
-  })
+  pieces.each_cell(group, (key, value) => cells.push(Cell { key, value }))
+  cells.sort_by_int(cell => packing.sort_key(cell.key))
+  Block.of_cells(cells)
 }

@@ -6,6 +6,7 @@ import ./cell_map { CellMap }
 import ./encoding { word_bytes }
 import ./index { Reader }
 import ./join { Joined, Side }
+import ./packing
 import ./rows { Column }
 import ./store { Store }
 import ./writer { Writer }
@@ -47,8 +48,7 @@ pub fn Weights.of(
   reading_bytes = figures.bytes() + terms_bytes
   _ = take figures
 
-  // Flipping the top bit makes a key sort as an Int the way that it does as a u64.
-  parallel.sort_by_int(edit terms, term => Int.wrap(term.key) ^ Int.min_value())
+  parallel.sort_by_int(edit terms, term => packing.sort_key(term.key))
   sorting_bytes = 2 * terms_bytes
   add_up_digits(edit terms)
 
