@@ -45,14 +45,9 @@ fn Table.part(self, take cells: List<Block>) -> Built {
   in_use = @dimensions.map(dimension => dimension.in_use(blocks.pieces_of(cells)))
   fields = packing.tight_fields(in_use.map(each => each.texts.size))
     else panic("the table's own fields are no smaller")
-  repacked = parallel.map(blocks.pieces_of(cells), piece => Block.of([piece], old_key => {
-    var key: u64 = 0
-    for at, dimension in @dimensions {
-      key |= fields[at].pack(in_use[at].numbers[dimension.field.unpack(old_key)])
-    }
-
-    key
-  }))
+  repacked = parallel.map(blocks.pieces_of(cells), piece => {
+    @moved_to(fields, [piece], (at, coordinate) => in_use[at].numbers[coordinate])
+  })
 
   repacking_bytes = blocks.bytes_of(cells) + blocks.bytes_of(repacked)
   _ = take cells

@@ -222,14 +222,28 @@ fn Dimension.push_label(edit self, label: Str) {
 fn Table.repack(edit self, fields: [Field]) {
   @cells.settle((keys, growths) => count_cells(edit @dimensions, keys, growths))
   snapshot = @cells.snapshot()
-  repacked = Block.of(snapshot.pieces(), old_key => {
-    var key: u64 = 0
-    for at, dimension in @dimensions { key |= fields[at].pack(dimension.field.unpack(old_key)) }
-    key
-  })
+  repacked = @moved_to(fields, snapshot.pieces(), (_, coordinate) => coordinate)
 
   // The old slots are freed before the new ones are made.
   @cells = Store.of(CellMap.new(0))
   @cells = Store.of(CellMap.of([repacked]))
   for at, edit dimension in @dimensions { dimension.field = fields[at] }
+}
+
+// Copies some of the table's cells, with their keys laid out in other fields. `renumber` is given a
+// dimension's position and a coordinate in it, and returns the new coordinate.
+inline fn Table.moved_to(
+  self,
+  fields: [Field],
+  cells: [Piece],
+  renumber: fn(Int, Int) -> Int,
+) -> Block {
+  Block.of(cells, old_key => {
+    var key: u64 = 0
+    for at, dimension in @dimensions {
+      key |= fields[at].pack(renumber(at, dimension.field.unpack(old_key)))
+    }
+
+    key
+  })
 }
