@@ -54,6 +54,9 @@ type Source {
   label_count: Size,
 }
 
+// Stands in `coordinates` for a label that has no figure, and so is never looked up.
+const no_figure = -1
+
 // Returns a source for each of this table's dimensions. A Matching would read all of its labels.
 fn Table.sources_in(self, other: Table) -> List<Source> {
   from other
@@ -68,7 +71,7 @@ fn Table.sources_in(self, other: Table) -> List<Source> {
 fn Source.new(dimension: Dimension, cells_per_label: [Int], known: Labels) -> Source {
   from dimension
 
-  var coordinates = List.filled(cells_per_label.size, rows.unmatched), new_labels = List<Str>()
+  var coordinates = List.filled(cells_per_label.size, no_figure), new_labels = List<Str>()
   for at, found in known.find_all(dimension.labels.texts) {
     if cells_per_label[at] == 0 { continue }
     coordinates[at] = found else (known.count() + new_labels.size)

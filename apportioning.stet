@@ -45,21 +45,21 @@ fn parts(totals: Table, weights: Table, part_axes: [Int], matching: Matching) ->
   summed = Weights.of(weight_side, join_columns, output[..part_axes.size], estimated_cells)
 
   by_group = Lookup { map: summed.numbers, join: join_columns, output, fan_out: summed.fan_out() }
-  scanned = by_group.scan(total_side, (edit lane, key, total, number) => {
-    split_total(edit lane, key, total, summed.group(number))
+  scanned = by_group.scan(total_side, (edit outbox, key, total, number) => {
+    split_total(edit outbox, key, total, summed.group(number))
   })
 
   peak = Peak.of_scan(scanned, snapshots, [total_side, weight_side]).with_weights(summed)
   Found { scanned, output, peak }
 }
 
-fn split_total(edit lane: Lane, key: u64, total: Int, group: Group) {
+fn split_total(edit outbox: Outbox, key: u64, total: Int, group: Group) {
   if group.amounts.find_where(weight => weight < 0) is some(at) {
-    return lane.faults.add(key | group.part_keys[at], 1)
+    return outbox.faults.add(key | group.part_keys[at], 1)
   }
 
-  lane.scratch_bytes = max(lane.scratch_bytes, shares.splitting_bytes(group.amounts.size))
+  outbox.scratch_bytes = max(outbox.scratch_bytes, shares.splitting_bytes(group.amounts.size))
   for at, part in shares.split(total, group.amounts) {
-    lane.made.add(key | group.part_keys[at], part)
+    outbox.made.add(key | group.part_keys[at], part)
   }
 }

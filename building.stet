@@ -41,7 +41,7 @@ fn count_keys(edit counts: [Int], field: Field, keys: [u64]) {
 }
 
 // Makes a table of some of this one's cells, with only the labels that they have.
-fn Table.part(self, take cells: List<Block>) -> Built {
+fn Table.with_only(self, take cells: List<Block>) -> Built {
   in_use = @dimensions.map(dimension => dimension.in_use(blocks.pieces_of(cells)))
   fields = packing.tight_fields(in_use.map(each => each.texts.size))
     else panic("the table's own fields are no smaller")
@@ -64,13 +64,16 @@ fn Table.part(self, take cells: List<Block>) -> Built {
 // The labels that some cells have in one dimension, and each coordinate's position among them.
 type InUse { texts: List<Str>, numbers: List<Int> }
 
+// Stands in `numbers` for a label that none of the cells has.
+const not_seen = -1
+
 fn Dimension.in_use(self, cells: [Piece]) -> InUse {
   from self
 
-  var in_use = InUse { texts: [], numbers: List.filled(@labels.count(), rows.unmatched) }
+  var in_use = InUse { texts: [], numbers: List.filled(@labels.count(), not_seen) }
   pieces.each_cell(cells, (key, _) => {
     edit number = in_use.numbers[@field.unpack(key)]
-    if number == rows.unmatched {
+    if number == not_seen {
       number = in_use.texts.size
       in_use.texts.push(@label_in(key))
     }

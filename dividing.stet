@@ -21,12 +21,6 @@ pub fn divide(figures: Table, divisors: Table, scale: Int) -> Divided fails Prob
     .into_tables(tables, matching, labels => :overflow(labels))
 }
 
-fn Table.check_has(self, names: [Str]) fails Problem {
-  for name in names {
-    if @find_dimension(name) is none { fail :unknown_dimension(name) }
-  }
-}
-
 // The cells that came of scanning the first table, and the columns of their output keys.
 type Found { scanned: Scanned, output: List<Column>, peak: Peak }
 
@@ -37,11 +31,11 @@ fn quotients(figures: Table, divisors: Table, scale: Int, matching: Matching) ->
   side = matching.side(0, figures, snapshots[0])
   output = rows.laid_out(side.columns)
   by_divisor = Lookup { map: divisors.cells, join: matching.columns(1, divisors), output }
-  scanned = by_divisor.scan(side, (edit lane, key, figure, divisor) => {
+  scanned = by_divisor.scan(side, (edit outbox, key, figure, divisor) => {
     if rounding.quotient(figure, scale, divisor) is some(rounded) {
-      lane.made.add(key, rounded)
+      outbox.made.add(key, rounded)
     } else {
-      lane.faults.add(key, 1)
+      outbox.faults.add(key, 1)
     }
   })
 
@@ -62,7 +56,7 @@ fn Found.into_tables(
 
   unmatched_bytes = blocks.bytes_of(unmatched)
   answer = Built.of(dimensions, made)
-  left_out = tables[0].part(unmatched)
+  left_out = tables[0].with_only(unmatched)
 
   peak = @peak.with_tables(answer, unmatched_bytes, left_out)
   memory = Memory.of(tables, matching, peak, answer.table.bytes() + left_out.table.bytes())

@@ -12,7 +12,7 @@ import ./engine/encoding { is_int, word_bytes }
 import ./engine/heap
 import ./engine/join { Joined, Side }
 import ./engine/labels { Labels, stamp_bytes }
-import ./engine/lookup { Lane, Lookup, Scanned }
+import ./engine/lookup { Lookup, Outbox, Scanned }
 import ./engine/packing { Field }
 import ./engine/pieces { Piece }
 import ./engine/planner { Order }

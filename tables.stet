@@ -123,6 +123,13 @@ fn Table.find_dimension(self, name: Str) -> Int? {
   @dimensions.find_where(dimension => dimension.name == name)
 }
 
+// Refuses the first name that isn't one of the table's dimensions.
+fn Table.check_has(self, names: [Str]) fails Problem {
+  for name in names {
+    if @find_dimension(name) is none { fail :unknown_dimension(name) }
+  }
+}
+
 inline fn Table.check_label_count(self, labels: [Str]) fails Problem {
   if labels.size != @dimensions.size {
     fail :wrong_label_count(LabelCount { expected: @dimensions.size, given: labels.size })

@@ -140,16 +140,17 @@ pub inline fn Index.each_match(
 ) -> Int {
   var found = [0; batch_size], pairs = Pairs {}, matches = 0
   reader.each_batch(cells, (keys, output_keys, values) => {
-    edit factors = found[..keys.size]
     if self is :groups(groups) {
-      var done = Progress { row: 0, cell: 0 }
-      groups.find(keys, edit factors)
-      while done.row < keys.size {
-        count = groups.pair(factors, output_keys, values, edit done, edit pairs)
+      edit group_numbers = found[..keys.size]
+      var next = Cursor { row: 0, cell: 0 }
+      groups.find(keys, edit group_numbers)
+      while next.row < keys.size {
+        count = groups.pair(group_numbers, output_keys, values, edit next, edit pairs)
         visit(pairs.keys[..count], pairs.lefts[..count], pairs.rights[..count])
         matches += count
       }
     } else {
+      edit factors = found[..keys.size]
       matches += @look_up(keys, edit factors)
       visit(output_keys, values, factors)
     }
@@ -178,7 +179,7 @@ data Pairs {
 }
 
 // The next row of a batch to be paired, and the next cell of its group.
-data Progress { row: Int, cell: Int }
+data Cursor { row: Int, cell: Int }
 
 // Pairs rows with their groups' cells until `pairs` is full. Returns the number of pairs.
 fn Groups.pair(
@@ -186,18 +187,18 @@ fn Groups.pair(
   groups: [Int],
   keys: [u64],
   values: [Int],
-  edit done: Progress,
+  edit next: Cursor,
   edit pairs: Pairs,
 ) -> Int {
   require keys.size == groups.size, values.size == groups.size
 
-  var count = 0, skipped = done.cell
-  for row in done.row..groups.size {
+  var count = 0, skipped = next.cell
+  for row in next.row..groups.size {
     if groups.get(row + 8) is some(later) { @cells.prefetch(@starts[later]) }
     (key, value) = (keys[row], values[row])
     for at, cell in @cells[@starts[groups[row]] + skipped..@starts[groups[row] + 1]] {
       if count == batch_size {
-        done = Progress { row, cell: skipped + at }
+        next = Cursor { row, cell: skipped + at }
         return count
       }
 
@@ -209,6 +210,6 @@ fn Groups.pair(
     skipped = 0
   }
 
-  done.row = groups.size
+  next.row = groups.size
   count
 }

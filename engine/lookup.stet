@@ -20,7 +20,7 @@ pub data Lookup {
 }
 
 // Where one lane puts what it makes of its matches, by output keys.
-pub data Lane {
+pub data Outbox {
   made: Writer = Writer.new(),
   // Any cell here is a reason to refuse the whole call.
   faults: Writer = Writer.new(),
@@ -37,7 +37,7 @@ pub data Scanned {
 }
 
 // Calls `visit` for each cell that has a match, with its output key, its value and the map's.
-pub inline fn Lookup.scan(self, side: Side, visit: pure fn(edit Lane, u64, Int, Int)) -> Scanned {
+pub inline fn Lookup.scan(self, side: Side, visit: pure fn(edit Outbox, u64, Int, Int)) -> Scanned {
   require side.digits.size == 1
 
   cells = side.digits[0]
@@ -50,9 +50,9 @@ inline fn Lookup.scan_share(
   self,
   cells: [Piece],
   reader: Reader,
-  visit: pure fn(edit Lane, u64, Int, Int),
+  visit: pure fn(edit Outbox, u64, Int, Int),
 ) -> Scanned {
-  var lane = Lane {}, unmatched = Writer.new(), found = [0; batch_size]
+  var outbox = Outbox {}, unmatched = Writer.new(), found = [0; batch_size]
   var join_keys = [u64(0); batch_size], output_keys = [u64(0); batch_size]
   pieces.each_batch(cells, (edit keys, edit values) => {
     // A cell with an unmatched label has no join key.
@@ -73,15 +73,15 @@ inline fn Lookup.scan_share(
       if other == 0 {
         unmatched.add(keys[at], values[at])
       } else {
-        visit(edit lane, output_keys[at], values[at], other)
+        visit(edit outbox, output_keys[at], values[at], other)
       }
     }
   })
 
-  lane.finish(unmatched)
+  outbox.finish(unmatched)
 }
 
-fn Lane.finish(take self, take unmatched: Writer) -> Scanned {
+fn Outbox.finish(take self, take unmatched: Writer) -> Scanned {
   (made, made_bytes) = (take @made).finish()
   (faults, fault_bytes) = (take @faults).finish()
   (rest, rest_bytes) = unmatched.finish()

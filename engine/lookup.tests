@@ -26,7 +26,7 @@ fn scaled(cells: CellMap, translation: [Int], factors: [Int]) -> Scanned {
   store = Store.of(map)
   Lookup { map: store, join: [row], output: [row, column] }.scan(
     side,
-    (edit lane, key, value, factor) => { lane.made.add(key, value * factor) },
+    (edit outbox, key, value, factor) => { outbox.made.add(key, value * factor) },
   )
 }
 
