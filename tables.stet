@@ -142,15 +142,15 @@ inline fn Table.key_of(self, labels: [Str]) -> u64? {
 
   var key: u64 = 0
   for at, dimension in @dimensions {
-    number = dimension.labels.find_short(labels[at]) else return @key_of_any(labels)
+    number = dimension.labels.find_short(labels[at]) else return @key_of_slowly(labels)
     key |= dimension.field.pack(number)
   }
 
   key
 }
 
-// Like key_of, for labels of any length.
-fn Table.key_of_any(self, labels: [Str]) -> u64? {
+// `key_of` goes on here once a label is long or new, so that its own loop stays small and fast.
+fn Table.key_of_slowly(self, labels: [Str]) -> u64? {
   var key: u64 = 0
   for at, dimension in @dimensions {
     key |= dimension.field.pack(try dimension.labels.find(labels[at]))

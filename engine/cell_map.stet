@@ -467,6 +467,9 @@ inline fn home_of(key: u64, seed: u64, word_count: Int) -> Int {
 
   spread = (key +% seed) *% 0x9e37_79b9_7f4a_7c15
   hash = (spread ^ (spread >> 32)) *% 0xbf58_476d_1ce4_e5b9
+
+  // For 2^k words, the two shifts come to 64 - k, which leaves the hash's top k bits. They're kept
+  // apart because the first shows the compiler that the result fits in an Int, whatever the count.
   Int((hash >> 1) >> word_count.leading_zeros()) & -line_words
 }
 
@@ -525,6 +528,8 @@ inline fn stops_in(line: [u64], key_mask: u64, extra: Extra, key: u64) -> u32 {
     zero |= if line[k] == 0 { u32(1) << k } else { 0 }
   }
 
+  // A wide slot is vacant if its second word is zero, so that bit is moved to its first word. 0x55
+  // then keeps the even bits, which are first words, or a value could be taken for a key.
   (equal | (zero >> extra)) & if extra == 0 { 0xff } else { 0x55 }
 }
 

@@ -96,6 +96,9 @@ simd fn Piece.extract(
 
     // A branch on whether each slot is vacant would be mispredicted half the time.
     var in_use = bits_where(block, word => word != 0)
+
+    // A wide slot is in use if its second word isn't zero. That bit is moved to its first word,
+    // where the cell is read from, and the mask keeps just those even bits.
     if @encoding.extra == 1 { in_use = (in_use >> 1) & 0x5555_5555_5555_5555 }
     if pick.mask != 0 {
       in_use &= bits_where(block, word => (word & mask) == pick.bits)

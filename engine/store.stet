@@ -20,6 +20,9 @@ const min_cells_for_waiting = 4096
 // A full queue of amounts of this size can't overflow a figure of this size.
 const max_magnitude_for_waiting: u64 = 1 << 56
 
+// `scattered_pieces` reads the slots in runs of this many words. A run is long enough to be read at
+// nearly the speed of one sweep, and short enough that its cells can't pile up far in another map.
+// It has to be a power of two, as the number of words is, so that the runs cover them exactly.
 const run_words = 128
 
 type Waiting = Int where 0 <= it <= max_waiting

@@ -25,6 +25,10 @@ const max_read_per_product = 64
 // With this many bits of groups, lanes get about equal work even if the cells are uneven.
 const min_group_bits = 6
 
+// Lanes only get sums of their own if each makes at least this many products for every output key.
+// Adding the lanes' sums together is then a small part of the work.
+const min_products_per_key = 8
+
 // Skipping this many words of slots takes about as long as one product.
 const words_per_product = 8
 
@@ -59,11 +63,10 @@ pub fn Scan.sum(self) -> Summed {
   group_bits =
     min((key_bits - best_range_bits).clamp(min_group_bits, grouping.max_group_bits), scanned_bits)
 
-  // Adding the lanes' sums together should be a small part of the work.
   separate_lanes = if key_bits > max_range_bits {
     1
   } else {
-    (work >> (key_bits + 3)).clamp(1, lanes)
+    ((work >> key_bits) / min_products_per_key).clamp(1, lanes)
   }
 
   if separate_lanes < min(lanes, 1 << group_bits) { return @sum_in_groups(group_bits, work) }
