@@ -29,6 +29,8 @@ fn orders_of(operands: [Int], next: Int) -> List<List<Join>> {
   for at, left in operands {
     for right in operands[at + 1..] {
       rest = operands.filter(operand => operand != left and operand != right) + [next]
+
+      // allow(may-not-terminate): each call has one operand fewer, and tests only have a few
       for order in orders_of(rest, next + 1) { orders.push([Join { left, right }] + order) }
     }
   }
