@@ -468,8 +468,8 @@ inline fn home_of(key: u64, seed: u64, word_count: Int) -> Int {
   spread = (key +% seed) *% 0x9e37_79b9_7f4a_7c15
   hash = (spread ^ (spread >> 32)) *% 0xbf58_476d_1ce4_e5b9
 
-  // For 2^k words, the two shifts come to 64 - k, which leaves the hash's top k bits. They're kept
-  // apart because the first shows the compiler that the result fits in an Int, whatever the count.
+  // For 2^k words, the two shifts come to 64 - k, which leaves the hash's top k bits. As one shift,
+  // that could be 64 for all that the compiler knows, so it would have to be checked at run time.
   Int((hash >> 1) >> word_count.leading_zeros()) & -line_words
 }
 
