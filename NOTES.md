@@ -17,9 +17,8 @@ None.
 
 ## Other rules
 Labels:
-- Labels and dimension names are compared byte for byte, and sorted that way, so "10" comes before "9".
-- A label with no figure left is remembered, and counts toward its table's 64 bits. So even an empty table can refuse a new label as `too_wide`.
-- The answer of a contraction, `apportion` or `divide` remembers every label that was matched in a kept dimension, even one whose figures all came to zero, and it's those labels that can make it `too_wide`. A table of what was left out has only the labels of its own figures.
+- The answer of a contraction, `apportion` or `divide` remembers every label that was matched in a kept dimension, even one whose figures all came to zero, and it's those labels that can make it `too_wide`.
+- A table of what was left out has only the labels of its own figures.
 
 Refusals:
 - `add` checks each running total, so it can refuse an amount even if a later one would have brought the cell back.
@@ -29,7 +28,6 @@ Refusals:
 - A negative weight is refused even if its part would round to zero, or its total's weights add up to zero.
 
 The order of joins:
-- With more than ten tables, `contract` may miss an order that fits, which `contract_in_order` can still be given.
 - Estimates use each label's count of figures at the time of the call. Queued additions count and canceled figures don't, and an answer is like any other table.
 - The search keeps the cheapest order for each set of tables, and needn't compare whole orders. So another order's estimates may add up to less than those of the one that's chosen.
 - Any step can have the order chosen again, including the sum of one table. Its size is its `cells`, in which a figure that's too large for an Int may count several times.

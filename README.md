@@ -1,8 +1,22 @@
 # sparsetable
 
-A Stet package that multiplies and sums mostly empty tables of integers along named dimensions, such as industry, product, region and year. Give it some tables and the dimensions to keep. It matches their labels, multiplies the figures, sums away the rest, and returns a new table with a record of the memory that it used. It also adds one table into another, splits totals into parts that add up, and divides one table by another.
+This is a Stet package for economic tables that are mostly empty, such as output by industry, product, region and year. A table holds integers, and each is found by one label in each of its named dimensions. Only the figures that aren't zero are stored.
 
-Add it to a program with `stet add PATH/TO/THIS/FOLDER accounts/sparsetable`, and then:
+Its main job is a *contraction*. You give it some tables and the dimensions to keep, and it matches their labels, multiplies the figures and sums away the other dimensions. The answer is exact, or else the call is refused. It can also add one table into another, split totals into parts that add up, and divide one table by another.
+
+Read the examples first, and then [what's proved](#whats-proved-and-whats-only-tested). Before you rely on a real job, read the [warnings and limits](#warnings-and-limits). The rest is for reference.
+
+## A first contraction
+
+Make a program, and add this package to it:
+
+```sh
+stet new report tool empty
+cd report
+stet add PATH/TO/THIS/FOLDER accounts/sparsetable
+```
+
+Put this in src/main.stet. It values each industry's products at their prices.
 
 ```stet
 import accounts/sparsetable { Table, contract }
@@ -20,22 +34,153 @@ fn main() {
 
   answer = contract([made, prices], keep: ["industry"])
   for entry in answer.table.entries() {
-    Console.print("{entry.labels[0]} {entry.value}")  // milling 34, then mining 500
+    Console.print("{entry.labels[0]} {entry.value}")
   }
-
-  Console.print("up to {answer.memory.peak_bytes + answer.memory.label_bytes} bytes at the peak")
 }
 ```
 
-demo/main.stet is a longer example. Build it with `stet build demo/main.stet -o tmp/demo`, and run `tmp/demo`.
+Then `stet run` prints:
 
-## Calls
+```text
+milling 34
+mining 500
+```
+
+The two tables share the dimension product, so each quantity is multiplied by its product's price. Only industry is kept, so milling's 3 × 10 and 4 × 1 are added together. The answer also has a [record of the memory](#the-memory-record) that the call used. For a large job, use `stet build`, since `stet run` doesn't optimize.
+
+There's a longer example with three tables, which `stet run demo/main.stet` runs from this folder.
+
+## More examples
+
+Each of these can take the place of the body of `main`. For all of them, the imports are:
+
+```stet
+import accounts/sparsetable { Table, apportion, contract, divide }
+import tasks
+```
+
+### Adding one table into another
+
+`add_table` multiplies the other table's figures by a factor, and adds them to the cells with the same labels.
+
+```stet
+var supply = Table.new(["product", "year"])
+supply.add(["flour", "2025"], 100)
+supply.add(["bran", "2025"], 40)
+
+var use = Table.new(["year", "product"])
+use.add(["2025", "flour"], 100)
+use.add(["2025", "bran"], 55)
+
+var balance = copy supply
+balance.add_table(use, factor: -1)
+for entry in balance.entries() { Console.print("{entry.labels.join(" ")} {entry.value}") }
+```
+
+This prints just `bran 2025 -15`, since the flour has canceled.
+
+### Splitting totals, and dividing
+
+`apportion` splits each total into whole parts, in proportion to some weights. `divide` multiplies each figure by a scale, divides it and rounds once. Each gives back the figures that had no match, as `left_out`.
+
+```stet
+var wages = Table.new(["industry"])
+wages.add(["milling"], 1000)
+wages.add(["fishing"], 50)
+
+var jobs = Table.new(["region", "industry"])
+jobs.add(["north", "milling"], 1)
+jobs.add(["south", "milling"], 2)
+
+regional = apportion(wages, jobs, over: ["region"])
+percentages = divide(regional.table, wages, scale: 100).table
+for entry in regional.table.entries() {
+  Console.print("{entry.labels.join(" ")} {entry.value}, or {percentages.get(entry.labels)}%")
+}
+
+for entry in regional.left_out.entries() { Console.print("no jobs in {entry.labels[0]}") }
+```
+
+This prints:
+
+```text
+milling north 333, or 33%
+milling south 667, or 67%
+no jobs in fishing
+```
+
+### Finding labels with no match
+
+**A label with no match drops out of a contraction, with no warning.** To find such figures, divide at a scale of zero. That can't overflow, and it leaves out just the quantities with no price.
+
+```stet
+var quantities = Table.new(["product"])
+quantities.add(["flour"], 3)
+quantities.add(["ore"], 5)
+
+var prices = Table.new(["product"])
+prices.add(["flour "], 10)  // This label has a space at its end.
+prices.add(["ore"], 100)
+
+Console.print("total {contract([quantities, prices], keep: []).table.get([])}")
+unpriced = divide(quantities, prices, scale: 0).left_out
+for entry in unpriced.entries() { Console.print("no price for {entry.labels[0]}") }
+```
+
+This prints `total 500`, where 530 was meant, and then `no price for flour`. The quantities have to have every dimension of the prices, and a price of zero counts as none.
+
+### Limiting a call's memory
+
+**The package doesn't cap memory, and its estimates can be far too low.** To limit one call, run it in a task of its own.
+
+```stet
+var sellers = Table.new(["seller"]), buyers = Table.new(["buyer"])
+for n in 0..5000 {
+  sellers.add(["{n}"], 1)
+  buyers.add(["{n}"], 1)
+}
+
+limits = tasks.Limits { memory: 10_000_000 }
+answer = tasks.isolated(limits, f: () => contract([sellers, buyers], keep: ["seller", "buyer"]))
+  catch tasks.StopReport(report) {
+    Console.print("stopped: {report.reason}")
+    return
+  }
+
+Console.print("{answer.table.size()} figures")
+```
+
+The answer would have 25 million figures, so this prints `stopped: the work ran out of memory`. The `reason` is `:memory`, and the runtime also logs where the call was. Its memory is freed, and its tables are as they were.
+
+The limit is loose, so a call may briefly use two or three times as much. It doesn't count the given tables, or the copy of the answer that's made on the way out of the task. A call in such a task runs on one core, which `stet check` may warn of.
+
+## What's proved, and what's only tested
+
+Single steps are proved for every input. Those include storing one figure, adding up products, splitting one total and dividing one figure. It's also proved that a change that's refused leaves its table as it was. The proofs about storing figures take it on trust that cells are moved correctly, as when a table grows. All the proofs are about calls that return, so they don't rule out a panic or an endless search.
+
+**The figures of a whole contraction, `add_table`, `apportion` or `divide` are only tested,** by comparing them with slow, plain versions on random tables. The order of joins, the memory record and the speed are only tested too.
+
+[The last section](#the-proofs-and-tests-in-detail) lists each rule.
+
+## Warnings and limits
+
+- **A figure is a signed 64-bit integer.** One that doesn't fit is refused as `overflow`. In a contraction, a division or an `add_table`, figures along the way may be any size, so only a final one can overflow.
+- **A cell's labels have to fit in 64 bits together.** A dimension of n labels takes log2(n) bits, rounded up, so 500 industries, 5,000 products, 200 regions and 30 years take 35. A table, or a step of a contraction, that needs more is refused as `too_wide`.
+- **A label still counts toward those bits after its figures have canceled.** So a table that takes revisions for a long time may refuse a new label, even if it's empty. Contracting it alone, keeping every dimension, gives a table without such labels.
+- **Labels and dimension names are compared byte for byte.** Two ways of writing "é" don't match, and "10" sorts before "9".
+- **`apportion` rounds each total on its own, so many small totals that share weights favor the large parts.** If 100 firms each have a total of 1, and the weights are north 3 and south 2, then north gets all 100. In one trial with a median total of 41 over 200 regions, the regions' sums were from 30% under to 15% over their exact shares. Use smaller units: with 1,000 for each firm, north gets 60,000 and south 40,000.
+- **`apportion` reads all of each total's weights, however few parts come out.** So 20,000 totals of 3, over 36,000 weights, take several seconds.
+- **A join can be far larger than its estimate,** and take gigabytes with no warning. [The order of joins](#the-order-of-joins) says when, and the last example shows how to set a limit.
+- **With more than ten tables, the order is chosen less carefully.** An eleventh table, even one that just holds 1, can make a call several times slower, or have it refused as `too_wide` though some order fits. `contract_in_order` can still be given that order.
+- **The hashes aren't keyed,** so cells or labels that were crafted to collide can make it very slow. Numbered codes, whatever comes before and after the number, load and match about as fast as other labels of their length and count, and take at most three times as long.
+
+## The calls
 
 | Call | What it does |
 |-|-|
 | `Table.new(dimensions)` | Makes an empty table. With no dimensions, it holds one figure. |
 | `table.add(labels, amount)` | Adds to a cell. A cell that reaches zero gives up its slot. |
-| `table.add_table(other, factor)` | Adds each of another table's figures, times the factor, in place. See [Adding one table into another](#adding-one-table-into-another). |
+| `table.add_table(other, factor)` | Adds each of another table's figures, times the factor, in place. |
 | `table.get(labels)` | Returns a figure, or 0 for an empty cell. |
 | `table.entries()`, `table.each(visit)` | Give the figures that aren't zero: sorted by their labels, or faster in no order. |
 | `table.rename(name, new_name)` | Renames a dimension, which changes what it's matched with. |
@@ -44,14 +189,10 @@ demo/main.stet is a longer example. Build it with `stet build demo/main.stet -o 
 | `contract(tables, keep)` | Multiplies and sums, in the order that's estimated to be cheapest. If a step turns out far larger than its estimate, the rest is [chosen again](#choosing-the-order-again). |
 | `plan(tables, keep)` | Returns the steps that `contract` starts out with, and their estimated sizes, without joining. Look here first if an answer may be huge, but see [Estimates](#estimates) for what can mislead it. |
 | `contract_in_order(tables, keep, order)` | Always follows your own list of `Join { left, right }`. The tables are numbered from 0, and each join's result takes the next number. |
-| `apportion(totals, weights, over)` | Splits each total over the listed dimensions, in proportion to its weights. See [Apportioning and dividing](#apportioning-and-dividing). |
+| `apportion(totals, weights, over)` | Splits each total over the listed dimensions, in proportion to its weights. |
 | `divide(figures, divisors, scale)` | Multiplies each figure by the scale, divides it by its divisor, and rounds once. |
 
 Tables are borrowed. If yours are in a List, pass `tables.map(table => table)`.
-
-A contraction's answer has the new `table`, the `memory` (`input_bytes`, `peak_bytes`, `result_bytes` and `label_bytes`), and the `steps` that were really taken, each with the estimate that it was chosen by, its real cells, its multiplications and its bytes. `label_bytes` is the most that the call held at once for labels, on top of its inputs: to match them, to plan, and in the answer. The other bytes are those of hash slots, join indexes, and the cells and sums that a step works with.
-
-To size a job, add each table's `bytes()` and `label_bytes()` to the call's `peak_bytes` and `label_bytes`. The figures for labels are cautious, and may be up to about twice the real ones. Some tens of kilobytes of buffers for each core aren't counted, and nor is free memory that the allocator keeps. The buffers are on the stack, which a task's memory limit only sometimes counts, so leave about 200 KB to spare even if a call has run with less. `bytes()` is what a table holds now, and while its slots grow it briefly holds the old ones too.
 
 Large contractions, `apportion`, `divide`, `entries` and the growth of a large table use all the cores, which `STET_CORES` can limit. Answers and memory records are the same on any number.
 
@@ -59,58 +200,19 @@ A call that's refused fails with a `Problem`:
 
 | Problem | When |
 |-|-|
-| `overflow(labels)` | A cell doesn't fit in a signed 64-bit integer. In a contraction, a division or an `add_table`, figures along the way may be any size, so only a final one can overflow. |
-| `too_wide(dimensions)` | A table's or a step's coordinates don't fit in 64 bits. A dimension of n labels takes log2(n) bits, rounded up, so 500 industries, 5,000 products, 200 regions and 30 years take 35. |
+| `overflow(labels)` | That cell's figure doesn't fit in a signed 64-bit integer. |
+| `too_wide(dimensions)` | A table's or a step's labels don't fit in 64 bits together. |
 | `negative_weight(labels)` | A total has a weight below zero. The labels are those of the first such part. |
 | `repeated_dimension`, `unknown_dimension`, `wrong_label_count`, `no_tables`, `bad_order` | The request doesn't make sense. |
 
-## Labels with no match
+### The rules of `add_table`
 
-**A label with no match drops out of a contraction, with no warning.** Quantities of flour 3 and ore 5, times prices of ore 100 and "flour " 10, with a space at its end, total 500 and not 530. To find such figures, divide at a scale of zero. That can't overflow, and leaves out just the quantities with no price:
-
-```stet
-unpriced = divide(quantities, prices, scale: 0).left_out
-for entry in unpriced.entries() { Console.print("no price for {entry.labels[0]}") }  // flour
-```
-
-The quantities have to have every dimension of the prices, and a price of zero counts as none.
-
-## Limiting a call's memory
-
-The package doesn't cap memory, and a plan can be far too low. To limit one call, run it in a task of its own, with `import tasks`:
-
-```stet
-limits = tasks.Limits { memory: 500_000_000 }
-answer = tasks.isolated(limits, f: () => contract([made, prices], keep: ["industry"]))
-  catch tasks.StopReport(report) {
-    Log.line("the contraction was stopped: {report}")
-    return
-  }
-```
-
-A call that's stopped for memory has the `reason` `:memory`. Its memory is freed, and its tables are as they were. The limit is loose, so a call may briefly use two or three times as much. It doesn't count the given tables, or the copy of the answer that's made on the way out of the task. A call in such a task runs on one core, which `stet check` may warn of.
-
-## Adding one table into another
-
-```stet
-// supply is by product and year, and use by year and product.
-var balance = copy supply
-balance.add_table(use, factor: -1)
-```
-
-Each of the other table's figures is multiplied by the factor, and added to the cell with the same labels. The other table is only borrowed, and there's no memory record. A call that's refused changes nothing.
+The other table is only borrowed, and there's no memory record. A call that's refused changes nothing.
 - The two must have the same dimensions, in any order, even at a factor of zero. Otherwise `unknown_dimension` names the first of the changed table's that the other lacks, or else the first of the other's that the changed one lacks.
 - New labels come in with their figures, or are refused as `too_wide`. A label that has no figure in the other table doesn't come in, and none does at a factor of zero.
 - On average, the time goes with the other table's figures and labels, so a small batch into a large table is quick. As with `add`, a call now and then has to move all of the changed table's cells, such as when its slots grow or its keys need more bits.
 
-## Apportioning and dividing
-
-```stet
-// wages is by industry, and jobs by region and industry.
-regional = apportion(wages, jobs, over: ["region"])
-percentages = divide(regional.table, wages, scale: 100)
-for entry in regional.left_out.entries() { Console.print("no jobs in {entry.labels[0]}") }
-```
+### The rules of `apportion` and `divide`
 
 Both return a `Divided`, with the answer as `table`, a table of what was `left_out`, and the `memory`, whose `result_bytes` counts both tables. What's left out keeps its dimensions, labels and figures, so look there for a misspelled label, or try it again with other weights. Products and sums along the way are exact, and a result of zero takes no slot.
 
@@ -121,7 +223,21 @@ Both return a `Divided`, with the answer as `table`, a table of what was `left_o
 
 **`divide`** answers with the figures' dimensions, which must include all of the divisors'. It rounds to the nearest integer, and a half goes away from zero. A figure whose divisor is empty is left out.
 
-## Estimates
+## The memory record
+
+A table is a flat hash map, though inside a step a dense key may be its own hash. A slot takes 8 bytes while the table's keys and its largest figure can share 64 bits, and otherwise 16. In a large table, up to 32 additions may wait in a queue, and every call allows for them.
+
+A contraction's answer has the new `table`, the `memory`, and the `steps` that were really taken. Each step has the estimate that it was chosen by, its real cells, its multiplications and its bytes.
+
+In `memory`, `input_bytes` is what the given tables' slots take, and `result_bytes` is what the answer's take. `peak_bytes` is the most that the call held at once, on top of its inputs, for hash slots, join indexes, and the cells and sums that a step works with. `label_bytes` is the same for labels: to match them, to plan, and in the answer.
+
+To size a job, add each table's `bytes()` and `label_bytes()` to the call's `peak_bytes` and `label_bytes`. The figures for labels are cautious, and may be up to about twice the real ones. Some tens of kilobytes of buffers for each core aren't counted, and nor is free memory that the allocator keeps. The buffers are on the stack, which a task's memory limit only sometimes counts, so leave about 200 KB to spare even if a call has run with less. `bytes()` is what a table holds now, and while its slots grow it briefly holds the old ones too.
+
+## The order of joins
+
+A contraction joins two tables or earlier results at a time, in the order that's estimated to be cheapest. That order changes its time and memory, and never its figures.
+
+### Estimates
 
 Along a shared dimension, the pairs that match are reckoned label by label: one table's figures under a label times the other's. So for two tables that share one dimension, with every dimension kept, the estimate is the real number of cells. A heavy label, such as a catch-all "other", is still taken to be heavy after its table has been summed or joined.
 
@@ -132,7 +248,7 @@ These can still mislead an estimate, and so the order. If `steps` shows that one
 - **Sums.** Figures are supposed to merge at random and never to cancel. A dimension that only one table has is taken to be even.
 - **Many different counts.** After a sum or a join, labels are reckoned in bands with about the same counts, at most 16 for each table that has the dimension.
 
-## Choosing the order again
+### Choosing the order again
 
 `contract` follows its plan until a step makes over ten times its estimated cells. Then the joins that remain are chosen again, with every result so far taken at its real size. That changes no figure and no refusal. Like a plan, the new order is chosen for its work, so it may hold more results at once. If more than ten operands are left and the new order would be too wide, the old one is kept, with new estimates.
 
@@ -140,47 +256,18 @@ These can still mislead an estimate, and so the order. If `steps` shows that one
 
 **A first join can still be far larger than its estimate,** since only a finished step shows that. If two tables share product and region, and each product comes from one region, their join may make a thousand times what was planned. The same goes for a heavy label that's hidden by picking one year. Only a result's size is corrected, so any later join can be misjudged in those ways too.
 
-## How it works
-
-- **Storage.** A table is one open-addressed array of slots, each a packed key and a value. A slot takes 8 bytes while every key and value can share 64 bits, and otherwise 16. Zero marks a vacant slot (engine/cell_map.stet, engine/encoding.stet, engine/packing.stet).
-- **Loading.** Labels are looked up by a stamp of fixed size. In a large table, up to 32 amounts wait in a queue while their slots are fetched, and every read allows for them (engine/labels.stet, engine/store.stet).
-- **Adding a table.** The other table's labels are looked up once each, and its cells are read twice on one core: to check that every new figure fits, and then to add them through the same queue (adding.stet).
-- **Matching.** Each dimension gets the labels that have a figure in every table with that dimension. Cells are translated to those as they're read (matching.stet, engine/rows.stet).
-- **Order.** Sizes are estimated from each label's count of cells (engine/bands.stet, engine/spread.stet). Up to ten tables, every subset is searched. With more, the cheapest next join is taken each time, and planning time grows with the square of their number, times the labels that they share if those are uneven (engine/schedule.stet, engine/planner.stet). After a step that's far over its estimate, the same search runs on the operands that are left (engine/replanner.stet).
-- **Joins.** The smaller side is indexed by hash, and the larger is scanned. Where keys are dense, a key is its own hash, and a table whose coordinates are all join keys is probed in its own map (engine/join.stet, engine/index.stet).
-- **Sums.** If a result has many keys, the scanned cells are first copied into groups by those keys, so that each group is summed on one core and in its cache. What passes 64 bits is carried into a second map, which is empty again if the sum comes back (engine/summing.stet, engine/dense_sums.stet, engine/sums.stet).
-- **Apportioning and dividing.** Each figure is looked up in the divisors' own map, and each total in a map of the weights' groups, which are summed by a join and then sorted by their labels. The figures or totals are shared among the cores, so one total is split on one core (engine/lookup.stet, engine/weights.stet, engine/shares.stet, engine/rounding.stet).
-
-The hashes aren't keyed, so cells or labels that were crafted to collide can make it very slow. Numbered codes, whatever comes before and after the number, load and match about as fast as other labels of their length and count.
-
 ## Speed
 
-bench/accounts.stet times a full run of a country's accounts, with a supply table and a use table of 5 million figures each, which take 67 MB apiece. Build it with `stet build bench/accounts.stet -o tmp/accounts`. On a shared server:
+These times are from a shared server with four cores. To take your own, build a benchmark, as in `stet build bench/accounts.stet -o tmp/accounts`, and run it.
 
-| Job | Four cores | One core |
-|-|-:|-:|
-| Load both tables, cell by cell | 400 ms | 460 ms |
-| Total both by year | 7 ms | 27 ms |
-| Value both at prices | 31 ms | 96 ms |
-| Roll both up to sector, country and year | 33 ms | 98 ms |
-| Flows from maker to industry, by year | 46 ms | 150 ms |
-| Those 2.9 million flows as sorted entries | 60 ms | 110 ms |
-| The flows of each of 25 single years | 85 ms | 190 ms |
-| Supply times use | 17 ms | 65 ms |
-| Read the other answers with `each` | 36 ms | 35 ms |
-| The whole run | 0.73 s | 1.24 s |
+- **bench/accounts.stet** runs a country's accounts, with two tables of 5 million figures that take 67 MB apiece. Loading both takes 0.4 s, and valuing both at prices takes 31 ms. The whole run takes 0.73 s, or 1.24 s on one core. It peaks at about 600 MB, of which 230 are 2.9 million sorted `entries`. `each` reads a table in far less.
+- **bench/adding.stet** times `add_table`, which uses one core. Adding 2 million figures to as many takes about 80 ms, or 0.4 s if their products don't fit in 64 bits. Adding a table of one figure takes about 1 µs.
+- **bench/dividing.stet** splits 10,000 totals 200 ways in about 50 ms, and divides those parts by their totals in 40. With 2 million weights, apportioning takes up to 0.5 s, or 1.1 s on one core. One total is always split on one core.
+- **bench/against_map.stet** compares joins with a plain Map, and **bench/unusual.stet** times other kinds of work. A tiny contraction takes about 5 µs. `size` takes about 0.1 µs on a large table that's being loaded.
 
-The process peaks at about 600 MB, of which 120 are the benchmark's own figures and 230 the sorted entries. `each` reads a table in far less.
+Up to ten tables, planning tries every subset, which takes under 0.1 s even if they share 100,000 labels. With more, it takes the cheapest next join each time, and its time grows with the square of their number. So 200 such tables take about 1 s if the labels are even, and 4 s if they aren't. If every step is far over its estimate, weighing whether to choose again adds about 10 ms for 200 tables and 1 s for 2,000.
 
-bench/adding.stet times `add_table`. Adding 2 million figures to as many takes about 80 ms, or 0.4 s if their products don't fit in 64 bits. Making a table of one figure and adding it to those takes about 1 µs.
-
-bench/dividing.stet times `apportion` and `divide`. Splitting 10,000 totals 200 ways takes about 50 ms on four cores and 130 on one, and dividing those 2 million parts by their totals about 40 and 110. With 2 million weights, apportioning takes up to 0.5 s on four cores and 1.1 s on one.
-
-bench/against_map.stet compares joins with a plain Map, and bench/unusual.stet times other kinds of work. A tiny contraction takes about 5 µs, with its loading and reading. `size` takes about 0.1 µs on a large table that's being loaded, since it looks up what's queued. Planning ten tables that share 100,000 labels takes under 0.1 s. Planning 200 takes about 1 s if those labels are even, and 4 s if they aren't, since every pair of tables is matched label by label. If every step is far over its estimate, weighing whether to choose again adds about 10 ms for 200 tables and 1 s for 2,000.
-
-## What's proved, and what's only tested
-
-The proofs cover single steps, such as storing one figure, adding up products, splitting one total or dividing one figure. **The figures of a whole contraction, `add_table`, `apportion` or `divide` are only tested.** The proofs are about calls that return, so they don't rule out a panic or an endless search.
+## The proofs and tests in detail
 
 ### Proved
 
@@ -214,14 +301,14 @@ Cells are moved into new slots when a table or a set of sums grows, shrinks or g
 
 ### Only tested
 
-- **Whole contractions:** that they're exact in any order of loading and joining, and overflow exactly when a figure doesn't fit. That takes in matching labels, pairing cells, sharing the work among cores and collecting the sums. Random tables are compared with a plain version that uses big integers: in every join order for up to four tables, and in the planner's order for twelve. A second plain version checks up to three tables of up to 100,000 cells, which is enough to use the queue and several cores.
-- **Long runs of calls,** against that second version. Tables of up to forty dimensions are renamed and added into each other, answers are used again, and keys outgrow their 64 bits.
-- **The rest of `add_table`:** that each of the other table's figures is multiplied and added once, to the right cell, and that no other figure changes. The same goes for which labels come in, when the whole call is too wide or overflows, and which dimension or cell a refusal names. It's compared with the plain version in those long runs, and with adding the same figures cell by cell.
-- **The rest of `apportion` and `divide`:** finding each divisor, summing each total's weights, putting them in the order of their labels (which settles a tie), what's left out or refused, and collecting the results. Random tables of up to 60,000 cells are compared with plain versions that use big integers.
-- **The rest of loading and reading:** an `add` that brings a new label, each label's count of cells (which decides whether it's matched), giving back vacant slots, the order of `entries`, and that `size`, `each`, `entries`, plans and joins see the additions that are still queued.
-- **The speed of numbered codes.** With the number at any position, and with drawn text around it, codes have to be spread over their slots nearly as well as at random. Three patterns, of up to 3 million codes, have to load and match within three times as long as another.
-- **The estimates and the planner.** On random sets of up to five tables, even or not, its order fits if any does, and is the cheapest of all wherever the estimates don't depend on the order. Random uneven pairs of tables are estimated exactly. With catch-all labels on one dimension, no step is over three times as large as in the best order.
-- **Choosing the order again.** On random tables whose dimensions go together, a contraction follows its plan up to a step that's far over its estimate, and has the same figures and overflows as its plan would. On random networks of up to twenty tables, with random sizes for each step, the order stays whole and fits. With up to 14 tables that have the same cells, no step makes over three times as many multiplications as the largest table has figures. Steps and records are compared on 1, 2, 3 and 16 cores.
-- **The memory record.** Each part of a contraction's is compared with a count by hand, or with the bytes that were allocated, and a table's `label_bytes()` is compared with the heap. Random contractions, including those whose order is chosen again, and random apportionments and divisions have to run, first time, within their `peak_bytes` and `label_bytes` together, plus 200 KB, and have to need more than half of their `label_bytes`. They also have to run with only 64 KB to spare. That checks the heap, so each gets three tries, in case it's charged for its stack. Two apportionments with 200,000 weights have to stay within that tighter limit too. They check that the record counts the summed weights, the work of summing them, and the room for splitting a total.
+- **Whole contractions** are tested to be exact in any order of loading and joining, and to overflow exactly when a figure doesn't fit. That takes in matching labels, pairing cells, sharing the work among cores and collecting the sums. One plain version checks every join order of up to four tiny tables, and the planner's order for twelve (tests/plain_by_combinations.tests). Another checks up to three tables of up to 100,000 cells (tests/plain_by_joins.stet).
+- **Long runs of calls** are compared with that second version, on tables of up to forty dimensions (tests/sessions.stet).
+- **The rest of `add_table`** is checked in those runs: that each figure is multiplied and added once, to the right cell, that no other changes, which labels come in, and what's refused.
+- **The rest of `apportion` and `divide`** is compared with plain versions, on tables of up to 60,000 cells (tests/divisions.stet). That covers finding each divisor, summing the weights, putting them in the order of their labels (which settles a tie), what's left out or refused, and collecting the results.
+- **The rest of loading and reading** is only tested too. That means an `add` that brings a new label, each label's count of cells (which decides whether it's matched), giving back vacant slots, the order of `entries`, and that `size`, `each`, `entries`, plans and joins see the additions that are still queued.
+- **Numbered codes** have to be spread over their slots nearly as well as at random, and three patterns of up to 3 million codes are timed (engine/labels.tests, test/numbered_codes.stet).
+- **The planner's order** is compared with every other, for up to five tables. It has to fit if any does, and be the cheapest wherever the estimates don't depend on the order (engine/planner.tests). **The estimates** are tried on uneven tables (tests/uneven.tests).
+- **Choosing the order again** is tested to change no figure or overflow, to keep an order that fits, and to avoid a ruinous step when up to 14 tables have the same cells (tests/surveys.tests, engine/replanner.tests, tests/same_cells.tests). Steps and records are compared on 1, 2, 3 and 16 cores (test/cores.sh).
+- **The memory record** is compared with counts by hand (tests/memory.tests) and with the heap (tests/heap_use.tests, test/random_heap_use.stet). Random calls have to run, first time, within their `peak_bytes` and `label_bytes` plus 200 KB, and in one of three tries with only 64 KB to spare. They also have to need more than half of their `label_bytes`. No test would notice if the record left out its allowance of 400 bytes for each table.
 
 Array indexes, arithmetic that isn't meant to wrap, and that each label's number fits its bits of the key, are checked at run time.

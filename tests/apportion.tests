@@ -171,7 +171,7 @@ test "each total is rounded on its own, so many small ones favor the large parts
   expect regions_of_100_firms(1000) == ["north 60000", "south 40000"]
 }
 
-test "parts can be divided by their totals, as in the README" {
+test "parts can be divided by their totals" {
   regional = apportion(wages(), jobs(), over: ["region"])
   percentages = divide(regional.table, wages(), scale: 100)
   expect percentages.table.entries().map(entry => entry.value) == [34, 33, 33, 14, 57, 29]
