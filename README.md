@@ -156,7 +156,7 @@ The limit is loose, so a call may briefly use two or three times as much. It doe
 
 ## What's proved, and what's only tested
 
-Single steps are proved for every input. Those include storing one figure, adding up products, splitting one total and dividing one figure. It's also proved that a change that's refused leaves its table as it was. The proofs about storing figures take it on trust that cells are moved correctly, as when a table grows. All the proofs are about calls that return, so they don't rule out a panic or an endless search.
+Single steps are proved for every input. Those include storing one figure, adding up products, splitting one total and dividing one figure. It's also proved that a change that's refused leaves its table as it was. The proofs about storing figures and sparse sums take it on trust that cells are moved correctly, as when a table grows, and that a cell is found from its labels. All the proofs are about calls that return, so they don't rule out a panic or an endless search.
 
 **The figures of a whole contraction, `add_table`, `apportion` or `divide` are only tested,** by comparing them with slow, plain versions on random tables. The order of joins, the memory record and the speed are only tested too.
 
